@@ -4,6 +4,7 @@ import server/two_worlds
 import ./account { joined, signed_in }
 import ./main { play }
 import ./people { invited }
+import ./shop { Shop }
 
 // This fails if a user can see or change what's another's, or use what's only for staff. It finds
 // each export by itself, and the list has what members are meant to share.
@@ -13,6 +14,9 @@ test "each route keeps users apart" with scenarios {
     :shared("/_calls/account/join"),
     :shared("/_calls/reset/*"),
     :shared("/_calls/operations/list"),
+    :shared("/_calls/posts/show"),
+    :shared_input("/_calls/posts/*", "needs"),
+    :shared_input("/_calls/posts/*", "provides"),
   ])
 }
 
@@ -44,6 +48,8 @@ fn set_up_users(name: Str) -> Customer {
   expect signed_out.post("/_calls/sign_out", "").status() == 204
   ((editor, _), (leaver, leaver_id)) =
     (invited("editor-{name}", :editor), invited("left-{name}", :editor))
+  shop = Shop.listing(admin, ["rip-{name}", "bore-{name}"])
+  _ = shop.jig(user, "Sled by {name}", needs: ["rip-{name}"], provides: ["bore-{name}"])
   Customer {
     people: [user],
     staff: [copy admin, copy editor],  // They may see every user's data.

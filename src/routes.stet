@@ -5,6 +5,7 @@ import ./account
 import ./account_mail
 import ./operations
 import ./people
+import ./posts
 import ./reset
 import ./state { database }
 
@@ -19,6 +20,7 @@ pub fn add(edit router: backend.Router) {
   account.add_routes(edit router)
   operations.add_routes(edit router)
   people.add_routes(edit router)
+  posts.add_routes(edit router)
   reset.add_routes(edit router)
   backend.add_sign_out(edit router, database)
   router.background(() => account_mail.send_codes(database))

@@ -5,6 +5,7 @@ import server/members
 import server/saved_state
 import server/store
 import ../share/category { Category }
+import ../share/kind { Kind }
 import ./roles { Role }
 
 // A form shows the message that follows each `where`.
@@ -27,13 +28,48 @@ pub OperationIndexes is store.Indexes<Text, Operation> {
   }
 }
 
+pub type Title = Text
+  where not it.is_blank() and it.char_count() <= 80, "Enter a title of up to 80 characters."
+
+pub type Summary = Text where it.char_count() <= 200, "Keep the summary to 200 characters."
+
+pub type Instructions = Text
+  where it.char_count() <= 10_000, "Keep the instructions to 10,000 characters."
+
+pub type OperationIds = List<Text> where it.size <= 30, "Choose no more than 30 operations."
+
+pub data Post {
+  author_id: Text,
+  kind: Kind,
+  title: Title,
+  summary: Summary,
+  instructions: Instructions,
+  needs: OperationIds,
+  provides: OperationIds,
+  posted: Moment,
+} where not needs.is_empty() and provides.is_empty() == (kind is :project)
+
+pub data PostIndexes { operation: store.Index<Text> }
+
+pub PostIndexes is store.Indexes<Text, Post> {
+  fn add_keys(edit self, _id: Text, post: Post) {
+    for id in Set.of(post.needs + post.provides) { @operation.add(id) }
+  }
+}
+
 pub type State {
   // By user id. Show these to others, and not email addresses.
   pub names: store.Table<Text, UserName> = store.Table(),
   pub operations: store.Table<Text, Operation, store.InMemory, OperationIndexes> = store.Table(),
+  pub posts: store.Table<Text, Post, store.InMemory, PostIndexes> = store.Table(),
 }
 
 pub State is store.Tables
+
+// How many posts need or provide an operation.
+pub fn State.uses_of(self, operation_id: Str) -> Int {
+  @posts.count_by(it => it.operation, operation_id)
+}
 
 pub const database = saved_state.Database<State>.new()
 
@@ -55,7 +91,7 @@ pub State is saved_state.Stored {
   // This runs after every change, and nothing is saved if a rule is broken. Each `proved require`
   // has the prover show that no mutation could break that rule.
   fn rules(before: State, after: State, edit tx: saved_state.Tx) {
-    State { names, operations } = after
+    State { names, operations, posts } = after
     is_editor = tx.role >= Role.editor.rank()
 
     only_own_name = names.all_changes(before.names, (member_id, _, _) => member_id == tx.user_id)
@@ -64,5 +100,32 @@ pub State is saved_state.Stored {
     only_editors = operations.all_changes(before.operations, (_, _, _) => is_editor)
     kept_list = tx.keeps_rule("only an editor changes the list of operations", only_editors)
     proved require kept_list
+
+    only_authors = posts.all_old_rows(before.posts, post => post.author_id == tx.user_id)
+    kept_posts = tx.keeps_rule("only its author can change or delete a post", only_authors)
+    proved require kept_posts
+
+    is_author = posts.all_new_values(before.posts, post => post.author_id, id => id == tx.user_id)
+    kept_authors = tx.keeps_rule("nobody can post in someone else's name", is_author)
+    proved require kept_authors
+  }
+
+  fn invariants(before: State, after: State, edit checks: saved_state.Checks) {
+    State { operations, posts, .. } = after
+
+    are_listed = posts.all_changes(before.posts, (_, _, new_post) => {
+      post = new_post else return true
+      post.needs.all(id => operations.has(id)) and post.provides.all(id => operations.has(id))
+    })
+
+    kept_listed = checks.keeps_rule("a post only names operations that are listed", are_listed)
+    proved require kept_listed
+
+    none_in_use = operations.all_changes(before.operations, (id, _, _) => {
+      operations.has(id) or after.uses_of(id) == 0
+    })
+
+    kept_in_use = checks.keeps_rule("an operation that a post names isn't removed", none_in_use)
+    proved require kept_in_use
   }
 }

@@ -10,7 +10,21 @@ fn operation(name: OperationName) -> Operation {
 fn sample_state() -> State {
   var sample = State {}
   for name in ["rip", "bore", "carve"] { sample.operations.insert(name, operation(name)) }
+  sample.posts.insert("sled", jig_by("ann"))
   sample
+}
+
+fn jig_by(author_id: Str, title: Title = "Sled", need: Str = "rip", gift: Str = "bore") -> Post {
+  Post {
+    author_id,
+    kind: :jig,
+    title,
+    summary: "",
+    instructions: "",
+    needs: [Text(need)],
+    provides: [Text(gift)],
+    posted: Moment.epoch(),
+  }
 }
 
 // Returns whether the rules let `user_id` make this edit to the sample.
@@ -32,4 +46,25 @@ test "only an editor changes the list of operations" {
   (role, id) = (each(0, editor), each("rip", "new"))
   expect is_allowed("bo", role, it => it.operations.put(id, operation("Saw"))) == (role == editor)
   expect is_allowed("bo", role, it => it.operations.remove("carve")) == (role == editor)
+}
+
+test "only its author can change or delete a post, even if the other is an admin" {
+  expect is_allowed("ann", it => it.posts.put("sled", jig_by("ann", title: "Fence")))
+  expect is_allowed("ann", it => it.posts.remove("sled"))
+
+  (role, edited) = (each(0, Role.admin.rank()), jig_by(each("ann", "bo"), title: "Fence"))
+  expect not is_allowed("bo", role, it => it.posts.put("sled", edited))
+  expect not is_allowed("bo", role, it => it.posts.remove("sled"))
+}
+
+test "nobody can post in someone else's name" {
+  expect is_allowed("bo", it => it.posts.put("new", jig_by("bo")))
+  expect not is_allowed("bo", it => it.posts.put("new", jig_by("ann")))
+  expect not is_allowed("ann", it => it.posts.put("sled", jig_by("bo")))
+}
+
+test "a post only names operations that are listed" {
+  expect not is_allowed("bo", it => it.posts.put("new", jig_by("bo", need: "weld")))
+  expect not is_allowed("bo", it => it.posts.put("new", jig_by("bo", gift: "weld")))
+  expect not is_allowed("bo", editor, it => it.operations.remove(each("rip", "bore")))
 }

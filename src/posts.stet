@@ -1,0 +1,92 @@
+// Writing and reading one project or jig.
+import calls { Edit, Seen }
+import server/backend { Tx, User }
+import ../share/kind { Kind }
+import ./access
+import ./account
+import ./state { Instructions, OperationIds, State, Summary, Title }
+
+// What an author writes. Whether it's a project or a jig is settled when it's first posted.
+pub data Details {
+  title: Title,
+  summary: Summary = "",
+  instructions: Instructions = "",
+  needs: OperationIds = [],
+  provides: OperationIds = [],
+}
+
+pub data Post {
+  id: Text,
+  kind: Kind,
+  details: Details,
+  author: Text,
+  posted: Moment,
+  may_change: Bool,
+}
+
+fn Details.new(saved: state.Post) -> Details {
+  state.Post { title, summary, instructions, needs, provides, .. } = saved
+  Details { title, summary, instructions, needs, provides }
+}
+
+export query show(user: User, db: State, id: Text) -> Post {
+  saved = access.post(db, user, id)
+  Post {
+    id,
+    kind: saved.kind,
+    details: Details(saved),
+    author: account.name_of(db, saved.author_id),
+    posted: saved.posted,
+    may_change: access.may_change(user, saved),
+  }
+}
+
+export mutation add(user: User, edit db: State, edit tx: Tx, kind: Kind, details: Details) -> Text {
+  check_operations(db, kind, details)
+  Details { title, summary, instructions, needs, provides } = details
+  (id, author_id, posted) = (tx.new_id(), user.id, tx.now)
+  post = state.Post { author_id, kind, title, summary, instructions, needs, provides, posted }
+  db.posts.insert(id, post)
+  id
+}
+
+export mutation update(user: User, edit db: State, id: Text, change: Edit<Details>) -> Details {
+  saved = access.post_to_change(db, user, id)
+  details = change.over(Details(saved))
+  check_operations(db, saved.kind, details)
+  Details { title, summary, instructions, needs, provides } = details
+  db.posts.put(id, state.Post { ..saved, title, summary, instructions, needs, provides })
+  details
+}
+
+export mutation delete(user: User, edit db: State, id: Text, seen: Seen<Details>) {
+  seen.check_unchanged(Details(access.post_to_change(db, user, id)))
+  db.posts.remove(id)
+}
+
+fn check_operations(db: State, kind: Kind, details: Details) {
+  if details.needs.is_empty() {
+    fail calls.invalid("Choose at least one operation that it needs.", field: "needs")
+  }
+
+  if kind is :jig and details.provides.is_empty() {
+    fail calls.invalid("Choose at least one operation that it provides.", field: "provides")
+  }
+
+  if kind is :project and not details.provides.is_empty() {
+    fail calls.invalid("Only a jig can provide an operation.")
+  }
+
+  check_listed(db, details.needs, "needs")
+  check_listed(db, details.provides, "provides")
+}
+
+fn check_listed(db: State, ids: [Text], field: Str) {
+  if not ids.all(id => db.operations.has(id)) {
+    fail calls.invalid("One of these operations is no longer on the list.", field: field)
+  }
+
+  if Set.of(ids).size < ids.size {
+    fail calls.invalid("Name each operation only once.", field: field)
+  }
+}

@@ -1,0 +1,42 @@
+// Sets up a board for a scene, in which operations go by their names.
+import server/scenarios { TestClient }
+import ./account { signed_in }
+import ./operations { Wording }
+import ./posts { Details }
+import ./state { OperationName, Title }
+
+pub type Shop { ids: Map<Text, Text> }
+
+// Has the admin list six operations.
+pub fn Shop.new() -> Shop {
+  Shop.listing(signed_in("admin"), ["bore", "crosscut", "miter", "rip", "spline", "turn"])
+}
+
+pub fn Shop.listing(editor: TestClient, names: [Text]) -> Shop {
+  var ids = Map<Text, Text>()
+  for name in names {
+    wording = Wording { name: OperationName.of(name) else never, category: :cutting }
+    ids[name] = editor.send(Server.operations.add(wording))
+  }
+
+  Shop { ids }
+}
+
+pub fn Shop.id(self, name: Str) -> Text { @ids.get(name) else panic("that isn't listed") }
+
+pub fn Shop.details(self, title: Str, needs: [Text], provides: [Text] = []) -> Details {
+  Details {
+    title: Title.of(title) else never,
+    needs: needs.map(name => @id(name)),
+    provides: provides.map(name => @id(name)),
+  }
+}
+
+// These two return the new post's id.
+pub fn Shop.project(self, author: TestClient, title: Str, needs: [Text]) -> Text {
+  author.send(Server.posts.add(:project, @details(title, needs)))
+}
+
+pub fn Shop.jig(self, author: TestClient, title: Str, needs: [Text], provides: [Text]) -> Text {
+  author.send(Server.posts.add(:jig, @details(title, needs, provides)))
+}
