@@ -1,5 +1,5 @@
 // The list of workshop operations, which the editors keep.
-import calls
+import calls { Edit, Seen }
 import unicode
 import extra/text_order
 import server/backend { Staff, Tx, User }
@@ -10,7 +10,8 @@ import ./state { Hint, OperationName, State }
 // What an editor says about an operation.
 pub data Wording { name: OperationName, category: Category, usual_tools: Hint = "" }
 
-pub data Operation { key id: Text, wording: Wording }
+// `uses` is how many posts name it.
+pub data Operation { key id: Text, wording: Wording, uses: Int }
 
 fn Wording.new(saved: state.Operation) -> Wording {
   Wording { name: saved.name, category: saved.category, usual_tools: saved.usual_tools }
@@ -19,7 +20,7 @@ fn Wording.new(saved: state.Operation) -> Wording {
 // They're in order of category, and then of name.
 export query list(user: User, db: State) -> List<Operation> {
   access.operations(db, user)
-    .map((id, saved) => Operation { id, wording: Wording(saved) })
+    .map((id, saved) => Operation { id, wording: Wording(saved), uses: db.uses_of(id) })
     .sorted_by(it => (Int(it.wording.category), text_order.sort_key(it.wording.name)))
 }
 
@@ -27,6 +28,28 @@ export mutation add(_: Staff, edit db: State, edit tx: Tx, wording: Wording) -> 
   id = tx.new_id()
   save(edit db, id, wording)
   id
+}
+
+// Posts and benches refer to an operation by its id, so they all follow a new name.
+export mutation reword(_: Staff, edit db: State, id: Text, change: Edit<Wording>) -> Wording {
+  wording = change.over(wording_of(db, id))
+  save(edit db, id, wording)
+  wording
+}
+
+// Taking an operation out of a post would change that post, which only its author may do.
+export mutation remove(_: Staff, edit db: State, id: Text, seen: Seen<Wording>) {
+  wording = wording_of(db, id)
+  seen.check_unchanged(wording)
+  if db.uses_of(id) > 0 {
+    fail calls.invalid("“{wording.name}” can't be removed while a post names it.")
+  }
+
+  db.operations.remove(id)
+}
+
+fn wording_of(db: State, id: Str) -> Wording {
+  Wording(db.operations.get(id) else fail calls.not_found("That operation has been removed."))
 }
 
 fn save(edit db: State, id: Str, wording: Wording) {

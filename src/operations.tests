@@ -1,8 +1,9 @@
 import test_tabs { css }
-import server/scenarios { anonymous }
+import server/scenarios { anonymous, becomes_true }
 import ./account { joined, signed_in }
 import ./main { play }
 import ./people { invited }
+import ./shop { Shop }
 
 test "an editor adds operations, and they're listed by category and name"
     with scenarios, test_tabs {
@@ -35,5 +36,54 @@ test "a member can only read the list, and a visitor can't do that" with scenari
     expect ann.send(adding) fails e and e.kind is :forbidden
     expect ann.send(Server.operations.list()).is_empty()
     expect anonymous().send(Server.operations.list()) fails e and e.kind is :signed_out
+  })
+}
+
+test "an editor renames an operation, and removes one that no post names"
+    with scenarios, test_tabs {
+  play(() => {
+    (shop, ann) = (Shop(), joined("ann"))
+    _ = shop.project(ann, "Shelf", ["rip", "bore"])
+    _ = shop.jig(ann, "Fence", needs: ["rip"], provides: ["rip", "miter"])
+    tab = signed_in("admin").open_tab("/operations")
+    expect tab.texts(css("td:nth-child(4)")) == ["1", "0", "1", "2", "0", "0"]
+    expect not tab.is_visible("Remove rip") and not tab.is_visible("Remove miter")
+
+    tab.click("Edit rip")
+    tab.type("Name", "Bore")
+    tab.click("Save")
+    expect tab.is_visible("“bore” is already on the list.")
+    tab.type("Name", "Rip")
+    tab.click("Save")
+    tab.click("Remove turn")
+    tab.click("Remove")
+    expect tab.texts(css("td strong")) == ["bore", "crosscut", "miter", "Rip", "spline"]
+  })
+}
+
+test "a member is offered no buttons, and the server refuses them too" with scenarios, test_tabs {
+  play(() => {
+    (shop, ann, rip) = (Shop(), joined("ann"), Wording { name: "rip", category: :cutting })
+    tab = ann.open_tab("/operations")
+    expect tab.count(css("td button")) == 0 and not tab.is_visible("Add an operation")
+
+    change = Edit.of(rip, Wording { ..rip, name: "Tear" })
+    expect ann.send(Server.operations.reword(shop.id("rip"), change)) fails e
+      and e.kind is :forbidden
+    expect ann.send(Server.operations.remove(shop.id("rip"), Seen.of(rip))) fails e
+      and e.kind is :forbidden
+  })
+}
+
+test "an operation isn't removed if a post names it while the editor decides"
+    with scenarios, test_tabs {
+  play(() => {
+    (shop, ann, tab) = (Shop(), joined("ann"), signed_in("admin").open_tab("/operations"))
+    tab.click("Remove turn")
+    tab.set_network(:late_request(2s))
+    tab.click("Remove")
+    _ = shop.project(ann, "Bowl", ["turn"])
+    expect becomes_true(10s, () => tab.is_visible("“turn” can't be removed while a post names it."))
+    expect ann.send(Server.operations.list()).size == 6
   })
 }

@@ -2,7 +2,7 @@
 import editing { Draft }
 import widgets/dialog
 import ../../share/category { Category }
-import ../../src/operations { Wording }
+import ../../src/operations { Operation, Wording }
 import ./layout { Field }
 
 pub view AddOperationDialog(on.close) {
@@ -22,6 +22,29 @@ pub view AddOperationDialog(on.close) {
       <WordingFields wording={edit @draft}/>
       <footer>
         <button class="primary">"Add"</button>
+        <button type="button" on.click={on.close()}>"Cancel"</button>
+      </footer>
+    </form>
+  </dialog.Dialog>
+}
+
+pub view EditOperationDialog(operation: Operation, on.close) {
+  var draft = Draft.of(operation.wording)
+
+  <dialog.Dialog aria-label="Edit an operation" on.close={on.close()}>
+    <h2>"Edit an operation"</h2>
+    <form
+      edits={edit @draft}
+      key={operation.id}
+      on.submit={
+        await Server.operations.reword(operation.id, form)
+        await on.close()
+      }
+    >
+      <WordingFields wording={edit @draft}/>
+      <p class="muted">"Posts and benches will show the new name, so keep its meaning the same."</p>
+      <footer>
+        <button class="primary">"Save"</button>
         <button type="button" on.click={on.close()}>"Cancel"</button>
       </footer>
     </form>
