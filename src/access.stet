@@ -2,7 +2,8 @@
 // test the user themselves.
 import calls
 import server/backend { User }
-import ./state { Operation, Post, State }
+import server/private_rows { Private }
+import ./state { Bench, Operation, Post, State }
 
 // Every member may read the list of operations. The exports that change it take `Staff`.
 pub fn operations(db: State, _user: User) -> Map<Text, Operation> { db.operations.all().to_map() }
@@ -21,4 +22,18 @@ pub fn post_to_change(db: State, user: User, id: Str) -> Post {
   saved = post(db, user, id)
   if not may_change(user, saved) { fail calls.forbidden("Only its author can change a post.") }
   saved
+}
+
+// This is the only way to look inside a bench (see main.stet). A new member's is empty.
+pub fn own_bench(db: State, user: User) -> Bench {
+  claim if db.benches.row(user.id)?.owner != user.id { identical(result, Bench {}) }
+
+  stored = db.benches.get(user.id) else return Bench {}
+  stored.read(private_rows.read_as(user.id)) else Bench {}
+}
+
+pub fn change_own_bench(edit db: State, user: User, change: fn(edit Bench)) {
+  var bench = own_bench(db, user)
+  change(edit bench)
+  db.benches.put(user.id, Private(user.id, bench))
 }

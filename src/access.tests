@@ -5,6 +5,7 @@ import ./account { joined, signed_in }
 import ./main { play }
 import ./people { invited }
 import ./shop { Shop }
+import ./bench
 
 // This fails if a user can see or change what's another's, or use what's only for staff. It finds
 // each export by itself, and the list has what members are meant to share.
@@ -15,6 +16,7 @@ test "each route keeps users apart" with scenarios {
     :shared("/_calls/reset/*"),
     :shared("/_calls/operations/list"),
     :shared("/_calls/posts/show"),
+    :shared_input("/_calls/bench/set_tool", "operation_id"),
     :shared_input("/_calls/posts/*", "needs"),
     :shared_input("/_calls/posts/*", "provides"),
   ])
@@ -32,6 +34,21 @@ test "only editors can tell what a member's email address is" with scenarios {
       () => admin.post_call(Server.people.invite("Ann", "ann@example.com", :member)),
       () => admin.post_call(Server.people.invite("Ann", "amy@example.com", :member)),
     )
+    _ = Shop().project(bo, "Shelf", ["rip"])
+  })
+}
+
+test "nobody else can tell what's on a member's bench, not even an admin" with scenarios {
+  set_time_limit(5m)
+  two_worlds.run(play, worlds => {
+    (shop, ann, bo, admin) = (Shop(), joined("ann"), joined("bo"), signed_in("admin"))
+    _ = shop.jig(ann, "Sled", needs: ["rip"], provides: ["miter"])
+    _ = worlds.secretly(owner: ann, outsiders: [bo, admin, anonymous()], () => {
+      shop.tick(ann, ["turn"])
+      ann.post_call(Server.bench.set_tool(shop.id("rip"), true))
+    })
+
+    for outsider in [bo, admin] { _ = shop.project(outsider, "Frame", ["miter"]) }
   })
 }
 
@@ -50,6 +67,7 @@ fn set_up_users(name: Str) -> Customer {
     (invited("editor-{name}", :editor), invited("left-{name}", :editor))
   shop = Shop.listing(admin, ["rip-{name}", "bore-{name}"])
   _ = shop.jig(user, "Sled by {name}", needs: ["rip-{name}"], provides: ["bore-{name}"])
+  shop.tick(user, ["rip-{name}"])
   Customer {
     people: [user],
     staff: [copy admin, copy editor],  // They may see every user's data.

@@ -1,6 +1,7 @@
 // Sets up a board for a scene, in which operations go by their names.
 import server/scenarios { TestClient }
 import ./account { signed_in }
+import ./bench
 import ./operations { Wording }
 import ./posts { Details }
 import ./state { OperationName, Title }
@@ -39,4 +40,8 @@ pub fn Shop.project(self, author: TestClient, title: Str, needs: [Text]) -> Text
 
 pub fn Shop.jig(self, author: TestClient, title: Str, needs: [Text], provides: [Text]) -> Text {
   author.send(Server.posts.add(:jig, @details(title, needs, provides)))
+}
+
+pub fn Shop.tick(self, member: TestClient, names: [Text]) {
+  for name in names { member.send(Server.bench.set_tool(@id(name), true)) }
 }

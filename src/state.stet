@@ -2,6 +2,7 @@
 // synced to a log on disk before the reply is sent.
 import unicode
 import server/members
+import server/private_rows { Private }
 import server/saved_state
 import server/store
 import ../share/category { Category }
@@ -57,11 +58,18 @@ pub PostIndexes is store.Indexes<Text, Post> {
   }
 }
 
+// `tools` has the ids of the operations that a member has ticked. Only they can change it, so it
+// may still have one that an editor has since removed.
+pub data Bench { tools: Set<Text> = Set() }
+
 pub type State {
   // By user id. Show these to others, and not email addresses.
   pub names: store.Table<Text, UserName> = store.Table(),
   pub operations: store.Table<Text, Operation, store.InMemory, OperationIndexes> = store.Table(),
   pub posts: store.Table<Text, Post, store.InMemory, PostIndexes> = store.Table(),
+
+  // By user id. These are private, since a list of someone's tools would interest a thief.
+  pub benches: store.Table<Text, Private<Bench>> = store.Table(),
 }
 
 pub State is store.Tables
@@ -91,7 +99,7 @@ pub State is saved_state.Stored {
   // This runs after every change, and nothing is saved if a rule is broken. Each `proved require`
   // has the prover show that no mutation could break that rule.
   fn rules(before: State, after: State, edit tx: saved_state.Tx) {
-    State { names, operations, posts } = after
+    State { names, operations, posts, benches } = after
     is_editor = tx.role >= Role.editor.rank()
 
     only_own_name = names.all_changes(before.names, (member_id, _, _) => member_id == tx.user_id)
@@ -108,6 +116,13 @@ pub State is saved_state.Stored {
     is_author = posts.all_new_values(before.posts, post => post.author_id, id => id == tx.user_id)
     kept_authors = tx.keeps_rule("nobody can post in someone else's name", is_author)
     proved require kept_authors
+
+    only_own_bench = benches.all_changes(before.benches, (member_id, _, bench) => {
+      member_id == tx.user_id and (bench is none or bench?.owner == member_id)
+    })
+
+    kept_benches = tx.keeps_rule("only its owner can change a bench", only_own_bench)
+    proved require kept_benches
   }
 
   fn invariants(before: State, after: State, edit checks: saved_state.Checks) {

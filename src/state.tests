@@ -11,6 +11,7 @@ fn sample_state() -> State {
   var sample = State {}
   for name in ["rip", "bore", "carve"] { sample.operations.insert(name, operation(name)) }
   sample.posts.insert("sled", jig_by("ann"))
+  sample.benches.insert("ann", Private("ann", Bench { tools: Set.of([Text("rip")]) }))
   sample
 }
 
@@ -67,4 +68,13 @@ test "a post only names operations that are listed" {
   expect not is_allowed("bo", it => it.posts.put("new", jig_by("bo", need: "weld")))
   expect not is_allowed("bo", it => it.posts.put("new", jig_by("bo", gift: "weld")))
   expect not is_allowed("bo", editor, it => it.operations.remove(each("rip", "bore")))
+}
+
+test "only its owner can change a bench, even if the other is an admin" {
+  expect is_allowed("ann", it => it.benches.put("ann", Private("ann", Bench {})))
+  expect not is_allowed("ann", it => it.benches.put("ann", Private("bo", Bench {})))
+
+  (role, planted) = (Role.admin.rank(), Private(each("ann", "bo"), Bench {}))
+  expect not is_allowed("bo", role, it => it.benches.put("ann", planted))
+  expect not is_allowed("bo", role, it => it.benches.remove("ann"))
 }

@@ -3,6 +3,7 @@ import calls { CallError }
 import site
 import ./layout { Layout }
 import ./account_screen
+import ./bench_screen
 import ./board_screen
 import ./operations_screen
 import ./people_screen

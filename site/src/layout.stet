@@ -39,11 +39,15 @@ pub view Shell(children: view()) in Layout {
     <header>
       <a class="brand" href="/"><Icon name={icons.pencil_ruler}/>"Your Bench Can Build"</a>
       <nav>
+        <NavLink href="/" section="" icon={icons.layout_grid} label="Board"/>
+        <NavLink href="/bench" section="bench" icon={icons.hammer} label="My bench"/>
         if @is_editor {
-          <a href="/operations" aria-current={current_if("operations")}>
-            <Icon name={icons.list_checks}/>
-            "Operations"
-          </a>
+          <NavLink
+            href="/operations"
+            section="operations"
+            icon={icons.list_checks}
+            label="Operations"
+          />
         }
       </nav>
       <div class="row"><AccountMenu name={@name} is_editor={@is_editor}/></div>
@@ -52,8 +56,12 @@ pub view Shell(children: view()) in Layout {
   </div>
 }
 
-fn current_if(section: Str) -> Literal? {
-  if (router.segments().first() else "") == section { "page" } else { none }
+view NavLink(section: Str, icon: icons.Drawing, label: Str, ...a) {
+  live is_current = (router.segments().first() else "") == section
+
+  <a aria-current={if @is_current { "page" }} ...>
+    <Icon name={icon}/> {label}
+  </a>
 }
 
 view AccountMenu(name: Str, is_editor: Bool) {

@@ -1,0 +1,27 @@
+.racks { columns: 19rem; column-gap: 1rem }
+.rack { break-inside: avoid; margin-bottom: 1rem; padding: 1rem 0.5rem 0.5rem }
+
+.rack h2 {
+  display: flex;
+  align-items: center;
+  gap: 0.5rem;
+  margin: 0 0.6rem 0.5rem;
+  font-size: 1.1rem;
+}
+
+.rack h2 :global(svg) { color: var(--primary-text) }
+
+.tick {
+  display: flex;
+  align-items: flex-start;
+  gap: 0.65rem;
+  margin-top: 2px;
+  padding: 0.45rem 0.6rem;
+  border-radius: var(--radius);
+  cursor: pointer;
+  overflow-wrap: anywhere;
+}
+
+.tick:hover { background: var(--muted) }
+.tick:has(:checked) { background: color-mix(in srgb, var(--primary) 9%, transparent) }
+.tick small { display: block; color: var(--muted-foreground) }
