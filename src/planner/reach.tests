@@ -1,0 +1,33 @@
+import ./series { works }
+
+// Each jig is its id, what it needs and what it provides, with a letter for each operation.
+pub fn recipes_of(jigs: [(Str, Str, Str)]) -> Recipes {
+  Map.of(jigs, ((id, needs, provides)) => {
+    (Text(id), Recipe { needs: letters(needs), provides: letters(provides) })
+  })
+}
+
+pub fn letters(text: Str) -> List<Text> { List.filled_by(text.size, i => Text(text[i..i + 1])) }
+
+fn reach_of(tools: Str, jigs: [(Str, Str, Str)]) -> Text {
+  Reach(Set.of(letters(tools)), recipes_of(jigs)).operations.keys().sorted().join("")
+}
+
+test "one jig leads to another, whichever was posted first" {
+  expect reach_of("a", [("Late", "bc", "d"), ("Early", "a", "bc")]) == "abcd"
+}
+
+test "a jig needs all of its operations, and not just one" {
+  expect reach_of("a", [("Sled", "ab", "c")]) == "a"
+}
+
+test "no jig helps build itself, directly or through others" {
+  expect reach_of("a", [("Sled", "ab", "b")]) == "a"
+  expect reach_of("a", [("Hen", "b", "c"), ("Egg", "c", "b")]) == "a"
+}
+
+test "a series only works in order, with no repeats, and if it reaches the goal" {
+  (tools, recipes) = (Set.of(letters("a")), recipes_of([("X", "a", "b"), ("Y", "b", "c")]))
+  expect works(tools, recipes, letters("XY"), letters("ac"))
+  expect not works(tools, recipes, letters(each("YX", "X", "XXY", "XYZ", "")), letters("ac"))
+}
