@@ -1,0 +1,90 @@
+// Which jigs a member should build for a post, and which operations they'd still lack.
+import ../../share/standing { Standing }
+import ./reach { Reach }
+import ./series { achieves, has_no_repeats, is_covered, is_in_order, works }
+
+// `steps` has the ids of the jigs, in the order to build them. They cover all that's needed, apart
+// from the operations in `lacking`.
+pub data Plan { steps: List<Text>, lacking: List<Text> }
+
+// The promises that every plan keeps.
+spec fn is_sound(plan: Plan, reach: Reach, needs: [Text]) -> Bool {
+  is_in_order(reach.tools, reach.recipes, plan.steps)
+    and has_no_repeats(plan.steps)
+    and every need in needs {
+      plan.lacking.has(need)
+        or is_covered(need, reach.tools, reach.recipes, plan.steps, plan.steps.size)
+    }
+    and every operation in plan.lacking { needs.has(operation) and is_beyond(reach, operation) }
+}
+
+// Whether no series of jigs at all would cover this operation.
+spec fn is_beyond(reach: Reach, operation: Text) -> Bool {
+  every steps: List<Text> {
+    not (is_in_order(reach.tools, reach.recipes, steps)
+      and is_covered(operation, reach.tools, reach.recipes, steps, steps.size))
+  }
+}
+
+// This is quicker than making a plan, and `for_post` claims that the two agree.
+pub fn standing(reach: Reach, needs: [Text]) -> Standing {
+  claim (result is :ready) == every need in needs { reach.tools.has(need) }
+
+  if needs.all(need => reach.tools.has(need)) { return :ready }
+  if needs.all(need => reach.operations.has(need)) { :after_jigs } else { :out_of_reach }
+}
+
+pub fn for_post(reach: Reach, id: Text) -> Plan {
+  require reach.recipes.has(id)
+  spec wanted = reach.recipes[id].needs
+  claim is_sound(result, reach, wanted)
+
+  // No jig helps build itself.
+  claim not result.steps.has(id)
+  claim match standing(reach, wanted) {
+    :ready => result.lacking.is_empty() and result.steps.is_empty()
+    :after_jigs => result.lacking.is_empty() and not result.steps.is_empty()
+    :out_of_reach => not result.lacking.is_empty()
+  }
+
+  earlier_jigs = reach.order[..reach.order.find(id) else reach.order.size]
+  needs = reach.recipes[id].needs
+  goals = needs.filter(need => reach.operations.has(need))
+  Plan { steps: trimmed(reach, earlier_jigs, goals), lacking: lacking(reach, needs) }
+}
+
+pub fn lacking(reach: Reach, needs: [Text]) -> List<Text> {
+  claim every operation in result { is_beyond(reach, operation) }
+
+  prove every steps: List<Text> {
+    if is_in_order(reach.tools, reach.recipes, steps) {
+      every operation: Text {
+        if is_covered(operation, reach.tools, reach.recipes, steps, steps.size) {
+          reach.operations.has(operation)
+        }
+      }
+    }
+  } by {
+    if is_in_order(reach.tools, reach.recipes, steps) { reach.misses_nothing(steps, steps.size) }
+  }
+
+  needs.filter(need => not reach.operations.has(need))
+}
+
+// Drops each step that a series can do without. It goes backward, since dropping a step can only
+// free those that come before it.
+fn trimmed(reach: Reach, start: [Text], goals: [Text]) -> List<Text> {
+  proved require achieves(reach.tools, reach.recipes, start, goals)
+  claim achieves(reach.tools, reach.recipes, result, goals)
+  claim every id in result { start.has(id) }
+  claim if every goal in goals { reach.tools.has(goal) } { result.is_empty() }
+
+  if goals.all(goal => reach.tools.has(goal)) { return [] }
+  var steps: List<Text> = start
+  for _, id in reverse start {
+    shorter = steps.filter(step => step != id)
+    if works(reach.tools, reach.recipes, shorter, goals) { steps = shorter }
+  }
+
+  steps
+}
