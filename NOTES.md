@@ -6,7 +6,8 @@
 - **Does a jig that you've already built count as a tool?** Here it does, but only when you say so:
   "I've built this" ticks the operations that it provides, as if you'd ticked them yourself.
 - **Which series of jigs is shown when several would do?** The spec doesn't say, so it's one with the
-  fewest jigs.
+  fewest jigs. On a very tangled board that search gives up, and the series then just has no jig to
+  spare.
 
 ## Rules that always hold
 Who may see and do what:

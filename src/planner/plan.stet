@@ -2,6 +2,7 @@
 import ../../share/standing { Standing }
 import ./reach { Reach }
 import ./series { achieves, has_no_repeats, is_covered, is_in_order, works }
+import ./shortest
 
 // `steps` has the ids of the jigs, in the order to build them. They cover all that's needed, apart
 // from the operations in `lacking`.
@@ -50,7 +51,21 @@ pub fn for_post(reach: Reach, id: Text) -> Plan {
   earlier_jigs = reach.order[..reach.order.find(id) else reach.order.size]
   needs = reach.recipes[id].needs
   goals = needs.filter(need => reach.operations.has(need))
-  Plan { steps: trimmed(reach, earlier_jigs, goals), lacking: lacking(reach, needs) }
+  Plan { steps: steps_for(reach, goals, earlier_jigs, id), lacking: lacking(reach, needs) }
+}
+
+// Returns a shortest series without the jig `banned`, or else what's needed of `fallback`.
+fn steps_for(reach: Reach, goals: [Text], fallback: [Text], banned: Text) -> List<Text> {
+  proved require achieves(reach.tools, reach.recipes, fallback, goals)
+
+  if goals.all(goal => reach.tools.has(goal)) { return [] }
+  if shortest.search(reach, goals, banned) is some(found)
+      and not found.has(banned)
+      and works(reach.tools, reach.recipes, found, goals) {
+    return found
+  }
+
+  trimmed(reach, fallback, goals)
 }
 
 pub fn lacking(reach: Reach, needs: [Text]) -> List<Text> {
@@ -77,9 +92,7 @@ fn trimmed(reach: Reach, start: [Text], goals: [Text]) -> List<Text> {
   proved require achieves(reach.tools, reach.recipes, start, goals)
   claim achieves(reach.tools, reach.recipes, result, goals)
   claim every id in result { start.has(id) }
-  claim if every goal in goals { reach.tools.has(goal) } { result.is_empty() }
 
-  if goals.all(goal => reach.tools.has(goal)) { return [] }
   var steps: List<Text> = start
   for _, id in reverse start {
     shorter = steps.filter(step => step != id)

@@ -27,6 +27,23 @@ test "only what no jig can give is lacking, and the rest is still planned" {
   expect plan_of("", [("P", "a", "")]) == ("", "a")
 }
 
+test "one jig that does both jobs beats two, and a direct one beats a chain" {
+  expect plan_of("a", [("X", "a", "b"), ("Y", "a", "c"), ("Z", "a", "bc"), ("P", "bc", "")]).0
+    == "Z"
+  expect plan_of("a", [("X", "a", "b"), ("Y", "b", "c"), ("Z", "a", "c"), ("P", "c", "")]).0 == "Z"
+}
+
+test "if the search gives up, the plan still has no jig that it could do without" {
+  goals: List<Text> = List.filled_by(20, i => "goal {i}")
+  var recipes = recipes_of([("Idle", "a", "z"), ("Base", "a", "b"), ("Wider", "a", "bc")])
+  for goal in goals { recipes[goal] = Recipe { needs: ["c"], provides: [goal] } }
+  recipes["P"] = Recipe { needs: goals }
+  reach = Reach(Set.of(letters("a")), recipes)
+
+  expect shortest.search(reach, goals, "P") is none
+  expect for_post(reach, "P").steps == ["Wider"] + goals
+}
+
 // ## Against a model
 // The model tries every subset of the other posts, with operations as bits.
 
@@ -68,7 +85,7 @@ test "a plan agrees with trying every set of jigs" (
 
   steps = plan.steps.map(id => 1 << (id.to_int() else never))
   expect (goals & ~covered_with(steps.sum(), tools, jigs)) == 0
-  for step in steps {
-    expect (goals & ~covered_with(steps.sum() - step, tools, jigs)) != 0
+  for chosen in 0..1 << jigs.size {
+    if chosen.count_ones() < steps.size { expect (goals & ~covered_with(chosen, tools, jigs)) != 0 }
   }
 }
