@@ -30,7 +30,15 @@ fn Details.new(saved: state.Post) -> Details {
 }
 
 export query show(user: User, db: State, id: Text) -> Post {
-  saved = access.post(db, user, id)
+  shown(db, user, id, access.post(db, user, id))
+}
+
+// This spares someone else from typing an edit that would be refused.
+export query to_edit(user: User, db: State, id: Text) -> Post {
+  shown(db, user, id, access.post_to_change(db, user, id))
+}
+
+fn shown(db: State, user: User, id: Text, saved: state.Post) -> Post {
   Post {
     id,
     kind: saved.kind,

@@ -1,3 +1,4 @@
+import test_tabs { BrowserTab, css }
 import server/scenarios { anonymous }
 import ./account { joined, signed_in }
 import ./main { play }
@@ -51,5 +52,85 @@ test "a post is refused, new or edited, if its operations make no sense" {
       expect ann.send(updating) fails e and e.message.starts_with(message)
       expect ann.send(Server.posts.add(kind, wrong)) fails e and e.message.starts_with(message)
     }
+  })
+}
+
+// ## Through the page
+
+fn pick(tab: BrowserTab, field: Str, name: Str) {
+  tab.type(field, name)
+  tab.click(css("[role=option]", text: name))
+}
+
+fn id_in(tab: BrowserTab) -> Text { tab.address().strip_prefix("/posts/") else panic("no post") }
+
+test "a member posts a jig, is told what's missing, edits it and deletes it" with test_tabs {
+  play(() => {
+    (shop, ann) = (Shop(), joined("ann"))
+    tab = ann.open_tab("/")
+    tab.click("Post a jig")
+    tab.type("Title", "Sled")
+    pick(tab, "Operations it needs", "rip")
+    pick(tab, "Operations it needs", "bore")
+    tab.click("Post it")
+    expect tab.has_text(css(".field-error"), "Choose at least one operation that it provides.")
+    pick(tab, "Operations it provides", "miter")
+    tab.click("Post it")
+    id = id_in(tab)
+    expect ann.send(Server.posts.show(id)).details
+      == shop.details("Sled", ["rip", "bore"], ["miter"])
+
+    tab.click("Edit")
+    tab.type("Instructions", "Square the fence.")
+    tab.press_in("Operations it needs", "backspace")
+    tab.click("Save")
+    expect tab.is_visible("Square the fence.")
+    expect ann.send(Server.posts.show(id)).details.needs == [shop.id("rip")]
+
+    tab.click("Delete")
+    tab.click("Delete it")
+    expect tab.address() == "/" and tab.is_visible("Your jig has been deleted.")
+    expect ann.send(Server.posts.show(id)) fails e and e.kind is :not_found
+  })
+}
+
+test "someone else's post has no buttons to change it, and no editor" with test_tabs {
+  play(() => {
+    id = Shop().project(joined("ann"), "Shelf", ["rip"])
+    tab = joined("bo").open_tab("/posts/{id}")
+    expect tab.has_text(css("hgroup"), "Project by ann")
+    expect not tab.is_visible("Edit") and not tab.is_visible("Delete")
+    tab.visit("/posts/{id}/edit")
+    expect tab.is_visible("Only its author can change a post.")
+  })
+}
+
+test "an edit doesn't overwrite one from another device unasked" with test_tabs {
+  play(() => {
+    ann = joined("ann")
+    id = Shop().project(ann, "Shelf", ["rip"])
+    editor = "/posts/{id}/edit"
+    (laptop, phone) = (ann.open_tab(editor), ann.open_tab(editor, browser: "phone"))
+    laptop.type("Title", "Oak shelf")
+    phone.type("Title", "Pine shelf")
+    laptop.click("Save")
+    phone.click("Save")
+    expect phone.has_text(css("body"), "This changed to “Oak shelf” while you were editing")
+    expect ann.send(Server.posts.show(id)).details.title == "Oak shelf"
+  })
+}
+
+test "a post may name 30 operations, and the form explains that 31 is too many" with test_tabs {
+  play(() => {
+    names: List<Text> = List.filled_by(31, i => "cut {i + 10}")
+    _ = Shop.listing(signed_in("admin"), names)
+    tab = joined("ann").open_tab("/new/project")
+    tab.type("Title", "Harpsichord")
+    for name in names { pick(tab, "Operations it needs", name) }
+    tab.click("Post it")
+    expect tab.is_visible("Choose no more than 30 operations.")
+    tab.press_in("Operations it needs", "backspace")
+    tab.click("Post it")
+    expect tab.texts(css("h1")) == ["Harpsichord"]
   })
 }

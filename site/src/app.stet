@@ -7,6 +7,8 @@ import ./bench_screen
 import ./board_screen
 import ./operations_screen
 import ./people_screen
+import ./post_forms
+import ./post_screen
 import ./reset_screens
 import ./sign_in { SignInForm }
 

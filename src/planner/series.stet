@@ -28,7 +28,9 @@ pub spec fn is_in_order(tools: Set<Text>, recipes: Recipes, steps: [Text]) -> Bo
 }
 
 pub spec fn has_no_repeats(steps: [Text]) -> Bool {
-  every j in 0..steps.size { every i in 0..j { steps[i] != steps[j] } }
+  every j in 0..steps.size {
+    every i in 0..j { steps[i] != steps[j] }
+  }
 }
 
 // Whether the steps can be built as they're listed, once each, and then cover all the goals.

@@ -1,0 +1,63 @@
+// One project or jig.
+import calls
+import icons { Icon }
+import router
+import widgets/dialog
+import widgets/relative_time { RelativeTime }
+import widgets/toasts
+import ../../src/posts { Post }
+import ./layout { Shell }
+
+view PostScreen(id: Text) at "/posts/{id}" in Shell {
+  live post = await Server.posts.show(id)
+  live details = @post.details
+
+  <title>{@details.title}</title>
+  <header>
+    <hgroup>
+      <h1>{@details.title}</h1>
+      <p>
+        "{@post.kind.title} by {@post.author}, posted "
+        <RelativeTime at={@post.posted} is_past={true}/>
+      </p>
+    </hgroup>
+    if @post.may_change { <AuthorButtons post={@post}/> }
+  </header>
+  <div class="post">
+    <article class="stack">
+      if not @details.summary.is_blank() { <p class="summary">{@details.summary}</p> }
+      <h2>"How it's made"</h2>
+      if @details.instructions.is_blank() {
+        <p class="muted">"There are no instructions yet."</p>
+      } else {
+        <p class="instructions">{@details.instructions}</p>
+      }
+    </article>
+  </div>
+}
+
+view AuthorButtons(post: Post) {
+  live decision = calls.deciding_on(post.details)
+  live warning = if post.kind is :jig { "It will go from everyone's plans." } else { "" }
+
+  <a class="button ghost" href="/posts/{post.id}/edit"><Icon name={icons.pencil}/> "Edit"</a>
+  <button
+    class="ghost"
+    on.click={
+      question = "Delete “{post.details.title}”?"
+      if await dialog.confirm(
+        question,
+        detail: @warning,
+        accept: "Delete it",
+        is_destructive: true,
+      ) {
+        await Server.posts.delete(post.id, @decision.seen)
+        toasts.show("Your {post.kind.name} has been deleted.")
+        router.replace("/")
+      }
+    }
+  >
+    <Icon name={icons.trash_2}/>
+    "Delete"
+  </button>
+}
