@@ -17,3 +17,14 @@ fieldset[name=code] { display: contents }
 .post-form { width: 100%; max-width: 44rem; margin-inline: auto }
 .post-form textarea { min-height: 11rem }
 .picker { display: grid; gap: 0.35rem }
+
+/* Each standing has one color, wherever it's shown. */
+:root {
+  --ready: light-dark(#22703a, #7fd198);
+  --after-jigs: light-dark(#955a00, #f0b954);
+  --out-of-reach: light-dark(#5c5f6b, #b0b4c2);
+}
+
+.standing-ready { --tone: var(--ready) }
+.standing-after_jigs { --tone: var(--after-jigs) }
+.standing-out_of_reach { --tone: var(--out-of-reach) }

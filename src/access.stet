@@ -3,12 +3,20 @@
 import calls
 import server/backend { User }
 import server/private_rows { Private }
+import server/store
 import ./state { Bench, Operation, Post, State }
 
 // Every member may read the list of operations. The exports that change it take `Staff`.
 pub fn operations(db: State, _user: User) -> Map<Text, Operation> { db.operations.all().to_map() }
 
-// Every member may read every post.
+// Every member may read every post. These come oldest first.
+pub fn posts(db: State, _user: User) -> store.Iter<Text, Post, store.InMemory> {
+  from db
+  claim not result.has_started
+
+  db.posts.all()
+}
+
 pub fn post(db: State, _user: User, id: Str) -> Post {
   db.posts.get(id) else fail calls.not_found("That post has been deleted, or never existed.")
 }

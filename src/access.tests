@@ -16,6 +16,7 @@ test "each route keeps users apart" with scenarios {
     :shared("/_calls/reset/*"),
     :shared("/_calls/operations/list"),
     :shared("/_calls/posts/show"),
+    :shared("/_calls/guide/for_post"),
     :shared_input("/_calls/bench/set_tool", "operation_id"),
     :shared_input("/_calls/posts/*", "needs"),
     :shared_input("/_calls/posts/*", "provides"),

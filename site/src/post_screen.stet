@@ -1,15 +1,18 @@
-// One project or jig.
+// One project or jig, and the reader's plan for it.
 import calls
 import icons { Icon }
 import router
 import widgets/dialog
 import widgets/relative_time { RelativeTime }
 import widgets/toasts
+import ../../src/guide
 import ../../src/posts { Post }
+import ./guide_view { GuideView }
 import ./layout { Shell }
 
 view PostScreen(id: Text) at "/posts/{id}" in Shell {
   live post = await Server.posts.show(id)
+  live plan = await Server.guide.for_post(id)
   live details = @post.details
 
   <title>{@details.title}</title>
@@ -24,6 +27,9 @@ view PostScreen(id: Text) at "/posts/{id}" in Shell {
     if @post.may_change { <AuthorButtons post={@post}/> }
   </header>
   <div class="post">
+    <aside class="stack" aria-label="Your plan">
+      <GuideView guide={@plan} goal={@details.title}/>
+    </aside>
     <article class="stack">
       if not @details.summary.is_blank() { <p class="summary">{@details.summary}</p> }
       <h2>"How it's made"</h2>

@@ -1,0 +1,78 @@
+// A reader's plan: the jigs in order, then what they're for, and then whatever is lacking.
+import icons { Icon }
+import ../../share/standing { Standing }
+import ../../src/guide { Gap, Guide, Need, Step }
+
+// `goal` names the last step.
+pub view GuideView(guide: Guide, goal: Str) {
+  <div class="card guide standing-{guide.standing.name}">
+    <h2 class="verdict"><StandingIcon standing={guide.standing}/> {verdict(guide)}</h2>
+    <ol class="steps">
+      for i, step in guide.steps key step.id { <JigStep number={i + 1} step={step}/> }
+      <li>
+        <span class="marker last" aria-hidden="true"><Icon name={icons.flag}/></span>
+        <h3>{goal}</h3>
+        <Needs needs={guide.needs}/>
+      </li>
+    </ol>
+    if not guide.gaps.is_empty() {
+      <div class="gaps">
+        <h3>"What you lack"</h3>
+        for gap in guide.gaps { <GapView gap={gap}/> }
+      </div>
+    }
+  </div>
+}
+
+fn verdict(guide: Guide) -> Text {
+  match guide.standing {
+    :ready => "You can build this now"
+    :after_jigs => "You can build this after {guide.steps.size.with_noun("jig", "jigs")}"
+    :out_of_reach => "You lack {guide.gaps.size.with_noun("operation", "operations")}"
+  }
+}
+
+pub view StandingIcon(standing: Standing) {
+  match standing {
+    :ready => <Icon name={icons.circle_check}/>
+    :after_jigs => <Icon name={icons.route}/>
+    :out_of_reach => <Icon name={icons.lock}/>
+  }
+}
+
+view JigStep(number: Int, step: Step) {
+  <li>
+    <span class="marker" aria-hidden="true">"{number}"</span>
+    <h3><a href="/posts/{step.id}">{step.title}</a></h3>
+    <p class="muted">"A jig by {step.author}, which gives you: {step.provides.join(", ")}"</p>
+    <Needs needs={step.needs}/>
+  </li>
+}
+
+view Needs(needs: List<Need>) {
+  <ul class="needs">
+    for need in needs {
+      <li>
+        <span>"{need.name} "</span>
+        match need.source {
+          :tools => <span class="badge success">"your tools"</span>
+          :step(number) => <span class="badge warning">"step {number}"</span>
+          :lacking => <span class="badge danger">"lacking"</span>
+        }
+      </li>
+    }
+  </ul>
+}
+
+view GapView(gap: Gap) {
+  <div class="gap">
+    <strong>{gap.name}</strong>
+    if not gap.usual_tools.is_blank() { <p class="muted">"Usual tools: {gap.usual_tools}"</p> }
+    for detour in gap.detours {
+      <p class="detour">
+        <a href="/posts/{detour.id}">{detour.title}</a>
+        " would give you this, but for that you lack: {detour.lacking.join(", ")}"
+      </p>
+    }
+  </div>
+}

@@ -1,0 +1,86 @@
+import calls { Edit, Seen }
+import test_tabs { BrowserTab, css }
+import server/scenarios { becomes_true }
+import ./account { joined }
+import ./main { play }
+import ./shop { Shop }
+import ./posts
+
+with scenarios, test_tabs
+
+pub fn steps_in(tab: BrowserTab) -> List<Text> { tab.texts(css(".steps h3")) }
+pub fn verdict_in(tab: BrowserTab) -> Text { tab.texts(css(".verdict")).join("") }
+
+test "a plan lists a shared jig once, and says where each operation comes from" {
+  play(() => {
+    (shop, ann, bo) = (Shop(), joined("ann"), joined("bo"))
+    _ = shop.jig(ann, "Cradle", needs: ["miter", "crosscut"], provides: ["spline"])
+    _ = shop.jig(ann, "Miter sled", needs: ["crosscut"], provides: ["miter"])
+    _ = shop.jig(ann, "Sled", needs: ["rip"], provides: ["crosscut"])
+    frame = shop.project(ann, "Frame", ["rip", "miter", "spline"])
+    shop.tick(bo, ["rip"])
+
+    tab = bo.open_tab("/posts/{frame}")
+    expect verdict_in(tab) == "You can build this after 3 jigs"
+    expect steps_in(tab) == ["Sled", "Miter sled", "Cradle", "Frame"]
+    expect tab.is_visible("A jig by ann, which gives you: crosscut")
+    expect tab.texts(css(".needs li")) == [
+      "rip your tools",
+      "crosscut step 1",
+      "miter step 2",
+      "crosscut step 1",
+      "rip your tools",
+      "miter step 2",
+      "spline step 3",
+    ]
+
+    // Ann wrote them all, but has ticked nothing.
+    expect verdict_in(ann.open_tab("/posts/{frame}")) == "You lack 3 operations"
+  })
+}
+
+test "a plan says what's lacking, and which jig would help if it could be built" {
+  play(() => {
+    (shop, ann) = (Shop(), joined("ann"))
+    _ = shop.jig(ann, "Big lathe", needs: ["bore", "miter"], provides: ["turn"])
+    _ = shop.jig(ann, "Drill lathe", needs: ["bore", "crosscut"], provides: ["turn"])
+    _ = shop.jig(ann, "Sled", needs: ["rip"], provides: ["crosscut"])
+    chuck = shop.jig(ann, "Chuck", needs: ["turn"], provides: ["turn"])
+    stool = shop.project(ann, "Stool", ["crosscut", "turn"])
+    shop.tick(ann, ["rip"])
+
+    tab = ann.open_tab("/posts/{stool}")
+    expect verdict_in(tab) == "You lack 1 operation" and tab.texts(css(".gap strong")) == ["turn"]
+    expect tab.texts(css(".needs li")) == ["rip your tools", "crosscut step 1", "turn lacking"]
+    expect tab.texts(css(".detour")) == [
+      "Drill lathe would give you this, but for that you lack: bore",
+      "Big lathe would give you this, but for that you lack: bore, miter",
+    ]
+
+    tab.visit("/posts/{chuck}")
+    expect verdict_in(tab) == "You lack 1 operation" and steps_in(tab) == ["Chuck"]
+  })
+}
+
+test "an open plan follows as a jig's author changes it and deletes it" {
+  play(() => {
+    (shop, ann, bo) = (Shop(), joined("ann"), joined("bo"))
+    sled = shop.jig(ann, "Sled", needs: ["rip"], provides: ["miter"])
+    shop.tick(bo, ["rip"])
+    tab = bo.open_tab("/posts/{shop.project(bo, "Frame", ["miter"])}")
+    expect verdict_in(tab) == "You can build this after 1 jig"
+
+    harder = shop.details("Better sled", ["rip", "bore"], ["miter"])
+    _ = ann.send(
+      Server.posts.update(sled, Edit.of(shop.details("Sled", ["rip"], ["miter"]), harder))
+    )
+    expect becomes_true(15s, () => verdict_in(tab) == "You lack 1 operation")
+    shop.tick(bo, ["bore"])
+    expect becomes_true(15s, () => steps_in(tab) == ["Better sled", "Frame"])
+    ann.send(Server.posts.delete(sled, Seen.of(harder)))
+    expect becomes_true(15s, () => steps_in(tab) == ["Frame"])
+    expect verdict_in(tab) == "You lack 1 operation"
+    shop.tick(bo, ["miter"])
+    expect becomes_true(15s, () => verdict_in(tab) == "You can build this now")
+  })
+}

@@ -1,0 +1,26 @@
+// What the board looks like from one member's bench. No plan is ever saved: each query works this
+// out afresh, which is how everyone's plans follow a change to a post.
+import server/backend { User }
+import ./access
+import ./planner/reach { Reach }
+import ./planner/series { Recipe }
+import ./state { Operation, State }
+
+pub type Outlook { pub readonly reach: Reach, operations: Map<Text, Operation> }
+
+pub fn Outlook.new(db: State, user: User) -> Outlook {
+  var recipes = Map<Text, Recipe>()
+  for row in access.posts(db, user) {
+    post = row.value()
+    recipes[row.key()] = Recipe { needs: post.needs, provides: post.provides }
+  }
+
+  reach = Reach(access.own_bench(db, user).tools, recipes)
+  Outlook { reach, operations: access.operations(db, user) }
+}
+
+pub fn Outlook.operation(self, id: Str) -> Operation {
+  @operations.get(id) else panic("a post only names operations that are listed")
+}
+
+pub fn Outlook.names(self, ids: [Text]) -> List<Text> { ids.map(id => @operation(id).name) }
