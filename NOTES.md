@@ -30,3 +30,10 @@ Posts:
 - A post only names operations that are on the list, so one that's in use can't be removed.
 - Every post needs at least one operation. A jig provides at least one, and a project provides none.
 - No two operations have the same name, whatever their capitals.
+
+## Other rules
+- A post stays a project or a jig, as it was first posted. It can name up to 30 operations that it
+  needs, and 30 that it provides.
+- Each lane of the board has its newest posts first, but those that are out of reach go by how few
+  operations you lack.
+- A renamed operation keeps its ticks and its posts. A removed one goes from every bench.

@@ -1,7 +1,9 @@
 // What the board looks like from one member's bench. No plan is ever saved: each query works this
 // out afresh, which is how everyone's plans follow a change to a post.
 import server/backend { User }
+import ../share/standing { Standing }
 import ./access
+import ./planner/plan
 import ./planner/reach { Reach }
 import ./planner/series { Recipe }
 import ./state { Operation, State }
@@ -24,3 +26,10 @@ pub fn Outlook.operation(self, id: Str) -> Operation {
 }
 
 pub fn Outlook.names(self, ids: [Text]) -> List<Text> { ids.map(id => @operation(id).name) }
+
+// Picks out the posts that have a standing. Those that lack the fewest operations come first.
+pub fn Outlook.with_standing(self, ids: [Text], standing: Standing) -> List<Text> {
+  ids
+    .filter(id => plan.standing(@reach, @reach.recipes[id].needs) == standing)
+    .sorted_by(id => plan.lacking(@reach, @reach.recipes[id].needs).size)
+}

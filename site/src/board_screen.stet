@@ -1,11 +1,86 @@
-// The first screen.
+// The first screen: what this reader can build now, after some jigs, and not yet.
+import icons { Icon }
+import ../../share/kind { Kind }
+import ../../src/bench
+import ../../src/board { Filter, Pages }
+import ./lane { LaneView }
 import ./layout { Shell }
 
-view BoardScreen() at "/" in Shell {
+view BoardScreen(
+  edit kind: Kind = :project,
+  edit search: Text = "",
+  edit only_mine: Bool = false,
+  edit ready: Int = 1,
+  edit after_jigs: Int = 1,
+  edit out_of_reach: Int = 1,
+) at "/" in Shell {
+  live lanes = await Server.board.lanes(
+    Filter { kind: @kind, search: @search, only_mine: @only_mine },
+    Pages { ready: @ready, after_jigs: @after_jigs, out_of_reach: @out_of_reach },
+  )
+  live tools = await Server.bench.tools()
+  live is_filtered = @only_mine or not @search.is_blank()
+
+  fn turn_to_first_pages() { (@ready, @after_jigs, @out_of_reach) = (1, 1, 1) }
+
   <header>
-    <h1>"Projects your bench can build"</h1>
+    <h1>"{@kind.title}s your bench can build"</h1>
     <a class="button" href="/new/jig">"Post a jig"</a>
-    <a class="button primary" href="/new/project">"Post a project"</a>
+    <a class="button primary" href="/new/project"><Icon name={icons.plus}/> "Post a project"</a>
   </header>
-  <p class="empty">"Nothing has been posted yet."</p>
+  if @tools.is_empty() { <EmptyBench/> }
+  <div class="row filters">
+    <div class="segmented">
+      for choice in Kind.all {
+        <button
+          aria-pressed={choice == @kind}
+          on.click={
+            @kind = choice
+            turn_to_first_pages()
+          }
+        >
+          "{choice.title}s"
+        </button>
+      }
+    </div>
+    <input
+      type="search"
+      aria-label="Search"
+      placeholder="Search by title, operation or author"
+      value={edit @search}
+      on.input={turn_to_first_pages()}
+    />
+    <label>
+      <input type="checkbox" checked={edit @only_mine} on.change={turn_to_first_pages()}/>
+      "Only my posts"
+    </label>
+  </div>
+  if @lanes.all(lane => lane.total == 0) {
+    <p class="empty">
+      if @is_filtered { "No {@kind.name}s match." } else { "Nobody has posted a {@kind.name} yet." }
+    </p>
+  } else {
+    <div class="lanes">
+      for lane in @lanes {
+        <LaneView
+          lane={lane}
+          on.turn={match lane.standing {
+            :ready => @ready = value
+            :after_jigs => @after_jigs = value
+            :out_of_reach => @out_of_reach = value
+          }}
+        />
+      }
+    </div>
+  }
+}
+
+view EmptyBench() {
+  <div class="card row prompt">
+    <div>
+      <strong>"Start with your tools"</strong>
+      <p>"Tick the operations that you can do, and this board sorts itself around your bench."</p>
+    </div>
+    <a class="button end" href="/bench"><Icon name={icons.hammer}/> "Set up my bench"</a>
+  </div>
 }

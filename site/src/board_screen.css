@@ -1,0 +1,7 @@
+.filters input[type=search] { flex: 1 1 14rem; width: auto; max-width: 24rem }
+.lanes { display: grid; gap: 1rem; align-items: start }
+.prompt p { margin: 0; color: var(--muted-foreground) }
+
+@media (min-width: 52rem) {
+  .lanes { grid-template-columns: repeat(3, minmax(0, 1fr)) }
+}
