@@ -4,7 +4,10 @@ import calls
 import server/backend { User }
 import server/private_rows { Private }
 import server/store
+import ./roles { Role }
 import ./state { Bench, Operation, Post, State }
+
+pub fn is_editor(user: User) -> Bool { user.role >= Role.editor.rank() }
 
 // Every member may read the list of operations. The exports that change it take `Staff`.
 pub fn operations(db: State, _user: User) -> Map<Text, Operation> { db.operations.all().to_map() }

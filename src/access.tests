@@ -75,7 +75,7 @@ fn set_up_users(name: Str) -> Customer {
     staff: [copy admin, copy editor],  // They may see every user's data.
     staff_only: [
       "/_calls/people/*", "/_calls/operations/add", "/_calls/operations/reword",
-      "/_calls/operations/remove",
+      "/_calls/operations/remove", "/_calls/starter_set/load",
     ],
     refused: [(signed_out, "/_calls/account/my_name"), (editor, only_for_admins)],
     leavers: [(leaver, admin.new_call(Server.people.set_disabled(leaver_id, true)))],

@@ -49,10 +49,15 @@ fn shown(db: State, user: User, id: Text, saved: state.Post) -> Post {
   }
 }
 
-export mutation add(user: User, edit db: State, edit tx: Tx, kind: Kind, details: Details) -> Text {
+export mutation add(edit db: State, edit tx: Tx, kind: Kind, details: Details) -> Text {
+  publish(edit db, edit tx, kind, details)
+}
+
+// Saves a new post in the caller's name, and returns its id.
+pub fn publish(edit db: State, edit tx: Tx, kind: Kind, details: Details) -> Text {
   check_operations(db, kind, details)
   Details { title, summary, instructions, needs, provides } = details
-  (id, author_id, posted) = (tx.new_id(), user.id, tx.now)
+  (id, author_id, posted) = (tx.new_id(), tx.user_id, tx.now)
   post = state.Post { author_id, kind, title, summary, instructions, needs, provides, posted }
   db.posts.insert(id, post)
   id

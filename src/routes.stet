@@ -10,6 +10,7 @@ import ./operations
 import ./people
 import ./posts
 import ./reset
+import ./starter_set
 import ./state { database }
 
 pub fn config() -> http.Config {
@@ -28,6 +29,7 @@ pub fn add(edit router: backend.Router) {
   people.add_routes(edit router)
   posts.add_routes(edit router)
   reset.add_routes(edit router)
+  starter_set.add_routes(edit router)
   backend.add_sign_out(edit router, database)
   router.background(() => account_mail.send_codes(database))
   router.background(() => account_mail.send_links(database))

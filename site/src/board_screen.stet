@@ -3,8 +3,10 @@ import icons { Icon }
 import ../../share/kind { Kind }
 import ../../src/bench
 import ../../src/board { Filter, Pages }
+import ../../src/starter_set
 import ./lane { LaneView }
 import ./layout { Shell }
+import ./starter_offer { StarterOffer }
 
 view BoardScreen(
   edit kind: Kind = :project,
@@ -19,6 +21,7 @@ view BoardScreen(
     Pages { ready: @ready, after_jigs: @after_jigs, out_of_reach: @out_of_reach },
   )
   live tools = await Server.bench.tools()
+  live is_new_board = await Server.starter_set.is_offered()
   live is_filtered = @only_mine or not @search.is_blank()
 
   fn turn_to_first_pages() { (@ready, @after_jigs, @out_of_reach) = (1, 1, 1) }
@@ -28,7 +31,7 @@ view BoardScreen(
     <a class="button" href="/new/jig">"Post a jig"</a>
     <a class="button primary" href="/new/project"><Icon name={icons.plus}/> "Post a project"</a>
   </header>
-  if @tools.is_empty() { <EmptyBench/> }
+  if @is_new_board { <StarterOffer/> } else if @tools.is_empty() { <EmptyBench/> }
   <div class="row filters">
     <div class="segmented">
       for choice in Kind.all {

@@ -8,6 +8,7 @@ import ../../src/account
 import ../../src/operations { Operation }
 import ./layout { Shell }
 import ./operation_forms { AddOperationDialog, EditOperationDialog }
+import ./starter_offer { StarterOffer }
 
 data Row { name: Text, category: Text, usual_tools: Text, uses: Int, operation: Operation }
 
@@ -43,6 +44,7 @@ view OperationsScreen() at "/operations" in Shell {
       </button>
     }
   </header>
+  if @is_editor and @listed.is_empty() { <StarterOffer/> }
   <OperationTable listed={@listed} is_editor={@is_editor} on.edit={@editing_id = value}/>
   if @is_adding { <AddOperationDialog on.close={@is_adding = false}/> }
   if @listed.first_where(it => it.id == @editing_id) is some(operation) {

@@ -1,0 +1,49 @@
+// Lets an editor fill a new board in one step.
+import calls
+import server/backend { Staff, Tx, User }
+import ../share/kind { Kind }
+import ./access
+import ./posts { Details }
+import ./starter/examples { Example }
+import ./starter/usual { Usual }
+import ./state { Operation, State }
+
+export query is_offered(user: User, db: State) -> Bool {
+  access.is_editor(user) and db.operations.size() == 0
+}
+
+// The examples are posted in the editor's own name, so they can change or delete them.
+export mutation load(_: Staff, edit db: State, edit tx: Tx, with_examples: Bool) {
+  if db.operations.size() > 0 {
+    fail calls.invalid("The starter set is only for a board that has no operations yet.")
+  }
+
+  var ids = List<Text>()
+  for usual in Usual.all {
+    id = tx.new_id()
+    db.operations.insert(id, Operation {
+      name: usual.title,
+      category: usual.category,
+      usual_tools: usual.tools,
+    })
+
+    ids.push(id)
+  }
+
+  if not with_examples { return }
+  for example in examples.jigs + examples.projects {
+    kind: Kind = if example.provides.is_empty() { :project } else { :jig }
+    _ = posts.publish(edit db, edit tx, kind, details_of(example, ids))
+  }
+}
+
+// `ids` has the id of each of the usual operations, in their order.
+fn details_of(example: Example, ids: [Text]) -> Details {
+  Details {
+    title: example.title,
+    summary: example.summary,
+    instructions: example.steps.join("\n\n"),
+    needs: example.needs.map(usual => ids[Int(usual)]),
+    provides: example.provides.map(usual => ids[Int(usual)]),
+  }
+}
