@@ -15,6 +15,7 @@ test "each route keeps users apart" with scenarios {
     :shared("/_calls/account/join"),
     :shared("/_calls/reset/*"),
     :shared("/_calls/operations/list"),
+    :shared("/_calls/advice/for_bench"),
     :shared("/_calls/board/lanes"),
     :shared("/_calls/posts/show"),
     :shared("/_calls/guide/for_post"),

@@ -27,6 +27,8 @@ pub fn Outlook.operation(self, id: Str) -> Operation {
 
 pub fn Outlook.names(self, ids: [Text]) -> List<Text> { ids.map(id => @operation(id).name) }
 
+pub fn Outlook.is_project(self, id: Str) -> Bool { @reach.recipes[id].provides.is_empty() }
+
 // Picks out the posts that have a standing. Those that lack the fewest operations come first.
 pub fn Outlook.with_standing(self, ids: [Text], standing: Standing) -> List<Text> {
   ids

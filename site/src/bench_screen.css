@@ -1,5 +1,12 @@
+.bench { display: grid; gap: 1rem; align-items: start }
+
+@media (min-width: 52rem) {
+  .bench { grid-template-columns: minmax(0, 1fr) 18rem }
+  aside { position: sticky; top: calc(var(--look-bars) + 1rem) }
+}
+
 .racks { columns: 19rem; column-gap: 1rem }
-.rack { break-inside: avoid; margin-bottom: 1rem; padding: 1rem 0.5rem 0.5rem }
+.rack { display: block; break-inside: avoid; margin-bottom: 1rem; padding: 1rem 0.5rem 0.5rem }
 
 .rack h2 {
   display: flex;
@@ -24,4 +31,5 @@
 
 .tick:hover { background: var(--muted) }
 .tick:has(:checked) { background: color-mix(in srgb, var(--primary) 9%, transparent) }
+.tick .badge { flex: none; margin-inline-start: auto }
 .tick small { display: block; color: var(--muted-foreground) }

@@ -1,13 +1,16 @@
 // Where a member ticks the operations that their tools can do.
 import icons { Icon }
 import ../../share/category { Category }
+import ../../src/advice
 import ../../src/bench
 import ../../src/operations { Operation }
+import ./advice_view { AdviceView }
 import ./layout { Shell }
 
 view BenchScreen() at "/bench" in Shell {
   live listed = await Server.operations.list()
   live tools = await Server.bench.tools()
+  live outlook = await Server.advice.for_bench()
 
   <title>"My bench"</title>
   <header>
@@ -17,17 +20,27 @@ view BenchScreen() at "/bench" in Shell {
     </hgroup>
     <span class="badge" id="ticked">"{@tools.size} of {@listed.size} ticked"</span>
   </header>
-  if @listed.is_empty() {
+  <div class="bench">
+    <Racks listed={@listed} tools={@tools} by_jig={@outlook.by_jig}/>
+    <aside class="stack" aria-label="How far your bench goes">
+      <AdviceView advice={@outlook}/>
+    </aside>
+  </div>
+}
+
+view Racks(listed: List<Operation>, tools: List<Text>, by_jig: List<Text>) {
+  if listed.is_empty() {
     <p class="empty">"There's nothing to tick until an editor lists some operations."</p>
+    return
   }
   <div class="racks">
     for category in Category.all {
-      members = @listed.filter(it => it.wording.category == category)
+      members = listed.filter(it => it.wording.category == category)
       if members.is_empty() { continue }
       <section class="card rack" aria-label={category.title}>
         <h2><Icon name={icon_for(category)}/> {category.title}</h2>
-        for operation in members {
-          <Tick operation={operation} is_saved={@tools.has(operation.id)}/>
+        for it in members {
+          <Tick operation={it} is_saved={tools.has(it.id)} is_by_jig={by_jig.has(it.id)}/>
         }
       </section>
     }
@@ -35,7 +48,7 @@ view BenchScreen() at "/bench" in Shell {
 }
 
 // The box shows what's being saved until the server replies, and goes back if that's refused.
-view Tick(operation: Operation, is_saved: Bool) {
+view Tick(operation: Operation, is_saved: Bool, is_by_jig: Bool) {
   live is_ticked = Server.bench.set_tool.pending_for(operation.id)?.is_ticked else is_saved
 
   <label class="tick">
@@ -45,7 +58,11 @@ view Tick(operation: Operation, is_saved: Bool) {
       checked={@is_ticked}
       on.change={Server.bench.set_tool(operation.id, checked)}
     />
-    <span>{operation.wording.name} <small>{operation.wording.usual_tools}</small></span>
+    <span>
+      <span class="name">{operation.wording.name}</span>
+      <small>{operation.wording.usual_tools}</small>
+    </span>
+    if is_by_jig { <span class="badge warning">"with a jig"</span> }
   </label>
 }
 

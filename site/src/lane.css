@@ -31,7 +31,16 @@ h2 {
 }
 
 .nothing { margin: 0; padding: 1.5rem 1rem; text-align: center; color: var(--muted-foreground) }
-.post-card { position: relative; display: grid; gap: 0.25rem; padding: 1rem; overflow-wrap: anywhere }
+
+.post-card {
+  position: relative;
+  display: grid;
+  gap: 0.25rem;
+  margin: 0;
+  padding: 1rem;
+  overflow-wrap: anywhere;
+}
+
 .post-card:hover { border-color: var(--tone) }
 .post-card p { margin: 0; font-size: 0.9rem }
 h3 { margin: 0; font: 600 1.1rem / 1.3 var(--font-heading) }
@@ -40,8 +49,8 @@ h3 a { color: inherit; text-decoration: none }
 /* The title's link covers the whole card. */
 h3 a::after { content: ""; position: absolute; inset: 0 }
 
-.detail { margin-top: 0.5rem; padding-top: 0.6rem; border-top: 1px dashed var(--border) }
-.caption { display: block; margin-bottom: 0.3rem; font-size: 0.8rem; font-weight: 600; color: var(--tone) }
+.detail { margin-top: 0.35rem; padding-top: 0.6rem; border-top: 1px dashed var(--border) }
+.caption { display: block; margin-bottom: 0.3rem; font-weight: 600; color: var(--tone) }
 ol, ul { margin: 0; font-size: 0.875rem }
 ol { padding-inline-start: 1.3rem }
 ol li::marker { font-weight: 600; color: var(--tone) }

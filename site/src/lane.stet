@@ -42,7 +42,7 @@ view CardView(card: Card) {
       <Chips class="lacking" label="You lack" names={card.lacking}/>
     } else if not card.jigs.is_empty() {
       <div class="detail">
-        <span class="caption">"First build"</span>
+        <small class="caption">"First build"</small>
         <ol>
           for i, title in card.jigs key i { <li>{title}</li> }
         </ol>
@@ -53,7 +53,7 @@ view CardView(card: Card) {
 
 view Chips(label: Str, names: List<Text>, ...ul) {
   <div class="detail">
-    <span class="caption">{label}</span>
+    <small class="caption">{label}</small>
     <ul ...>
       for name in names { <li>{name}</li> }
     </ul>

@@ -1,0 +1,30 @@
+import test_tabs { css }
+import server/scenarios
+import ./account { joined }
+import ./main { play }
+import ./shop { Shop }
+
+test "the bench counts projects as they're ticked, and says what to get next"
+    with scenarios, test_tabs {
+  play(() => {
+    (shop, ann) = (Shop(), joined("ann"))
+    _ = shop.jig(ann, "Sled", needs: ["rip"], provides: ["crosscut"])
+    _ = shop.jig(ann, "Cradle", needs: ["miter"], provides: ["spline"])
+    _ = shop.project(ann, "Shelf", ["rip"])
+    _ = shop.project(ann, "Box", ["crosscut"])
+    _ = shop.project(ann, "Crate", ["crosscut", "rip"])
+    _ = shop.project(ann, "Peg", ["bore"])
+    _ = shop.project(ann, "Stool", ["bore", "turn"])
+
+    tab = ann.open_tab("/bench")
+    expect tab.texts(css(".tallies strong")) == ["0", "0", "5"]
+    expect tab.texts(css(".tips strong")) == ["rip", "bore", "crosscut"]
+    expect tab.texts(css(".tips span"))[..2]
+      == ["Brings 3 projects within reach", "Brings 1 project within reach"]
+
+    tab.click("rip")
+    expect tab.texts(css(".tallies strong")) == ["1", "2", "2"]
+    expect tab.texts(css(".tips strong")) == ["bore"]
+    expect tab.texts(css(".tick:has(.badge) .name")) == ["crosscut"]
+  })
+}
