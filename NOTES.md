@@ -37,3 +37,4 @@ Posts:
 - Each lane of the board has its newest posts first, but those that are out of reach go by how few
   operations you lack.
 - A renamed operation keeps its ticks and its posts. A removed one goes from every bench.
+- The ticks from a jig that you've built stay on your bench if its post is changed or deleted.

@@ -18,6 +18,7 @@ test "each route keeps users apart" with scenarios {
     :shared("/_calls/advice/for_bench"),
     :shared("/_calls/board/lanes"),
     :shared("/_calls/posts/show"),
+    :shared("/_calls/jigs/*"),
     :shared("/_calls/guide/for_post"),
     :shared_input("/_calls/bench/set_tool", "operation_id"),
     :shared_input("/_calls/posts/*", "needs"),

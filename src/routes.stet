@@ -7,6 +7,7 @@ import ./advice
 import ./bench
 import ./board
 import ./guide
+import ./jigs
 import ./operations
 import ./people
 import ./posts
@@ -27,6 +28,7 @@ pub fn add(edit router: backend.Router) {
   bench.add_routes(edit router)
   board.add_routes(edit router)
   guide.add_routes(edit router)
+  jigs.add_routes(edit router)
   operations.add_routes(edit router)
   people.add_routes(edit router)
   posts.add_routes(edit router)

@@ -6,13 +6,16 @@ import widgets/dialog
 import widgets/relative_time { RelativeTime }
 import widgets/toasts
 import ../../src/guide
+import ../../src/jigs
 import ../../src/posts { Post }
 import ./guide_view { GuideView }
+import ./jig_panel { JigPanel }
 import ./layout { Shell }
 
 view PostScreen(id: Text) at "/posts/{id}" in Shell {
   live post = await Server.posts.show(id)
   live plan = await Server.guide.for_post(id)
+  live benefits = await Server.jigs.benefits(id)
   live details = @post.details
 
   <title>{@details.title}</title>
@@ -29,6 +32,7 @@ view PostScreen(id: Text) at "/posts/{id}" in Shell {
   <div class="post">
     <aside class="stack" aria-label="Your plan">
       <GuideView guide={@plan} goal={@details.title}/>
+      if @post.kind is :jig { <JigPanel id={id} benefits={@benefits}/> }
     </aside>
     <article class="stack">
       if not @details.summary.is_blank() { <p class="summary">{@details.summary}</p> }
