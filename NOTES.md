@@ -12,17 +12,18 @@
 ## Rules that always hold
 Who may see and do what:
 - A visitor can join and sign in, and sees nothing of the board.
-- A member reads every post and the list of operations, posts projects and jigs, and keeps a bench.
+- A member reads every post and the list of operations, posts projects and jigs, and keeps a bench
+  and a build list.
 - Only an editor or an admin changes the list of operations. They can also invite and disable
   members, and only an admin gives out roles.
 - Only its author can change or delete a post, and nobody can post in someone else's name.
-- Nobody else can see or change what's on your bench, not even an admin.
+- Nobody else can see or change what's on your bench or your build list, not even an admin.
 
 Plans:
 - A project is only called buildable when each operation that it needs is covered by your tools or
   by an earlier step. The same goes for each jig on the way.
 - No jig helps build itself, directly or through other jigs.
-- A jig that's needed twice is listed once.
+- A jig that's needed twice is listed once, in one project's plan and across a build list.
 - You're only told that you lack an operation when no series of jigs could give it to you.
 - When a post is changed or deleted, everyone's plans follow.
 
@@ -38,3 +39,4 @@ Posts:
   operations you lack.
 - A renamed operation keeps its ticks and its posts. A removed one goes from every bench.
 - The ticks from a jig that you've built stay on your bench if its post is changed or deleted.
+- Only projects go on a build list, and one that's deleted leaves it.

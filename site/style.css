@@ -16,6 +16,12 @@ fieldset[name=code] { display: contents }
 .short-form { max-width: 28rem }
 .post-form { width: 100%; max-width: 44rem; margin-inline: auto }
 .post-form textarea { min-height: 11rem }
+.beside-plan { display: grid; gap: 2rem; align-items: start }
+
+@media (min-width: 56rem) {
+  .beside-plan { grid-template-columns: minmax(0, 1fr) minmax(0, 28rem); gap: 3rem }
+}
+
 .picker { display: grid; gap: 0.35rem }
 
 /* Each standing has one color, wherever it's shown. */

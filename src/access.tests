@@ -6,6 +6,7 @@ import ./main { play }
 import ./people { invited }
 import ./shop { Shop }
 import ./bench
+import ./build_list
 
 // This fails if a user can see or change what's another's, or use what's only for staff. It finds
 // each export by itself, and the list has what members are meant to share.
@@ -18,6 +19,7 @@ test "each route keeps users apart" with scenarios {
     :shared("/_calls/advice/for_bench"),
     :shared("/_calls/board/lanes"),
     :shared("/_calls/posts/show"),
+    :shared_input("/_calls/build_list/*", "id"),
     :shared("/_calls/jigs/*"),
     :shared("/_calls/guide/for_post"),
     :shared_input("/_calls/bench/set_tool", "operation_id"),
@@ -42,13 +44,15 @@ test "only editors can tell what a member's email address is" with scenarios {
   })
 }
 
-test "nobody else can tell what's on a member's bench, not even an admin" with scenarios {
+test "nobody else can tell what's on a member's bench or list, not even an admin" with scenarios {
   set_time_limit(5m)
   two_worlds.run(play, worlds => {
     (shop, ann, bo, admin) = (Shop(), joined("ann"), joined("bo"), signed_in("admin"))
     _ = shop.jig(ann, "Sled", needs: ["rip"], provides: ["miter"])
+    bowl = shop.project(bo, "Bowl", ["turn"])
     _ = worlds.secretly(owner: ann, outsiders: [bo, admin, anonymous()], () => {
       shop.tick(ann, ["turn"])
+      ann.send(Server.build_list.set_wanted(bowl, true))
       ann.post_call(Server.bench.set_tool(shop.id("rip"), true))
     })
 
@@ -71,6 +75,7 @@ fn set_up_users(name: Str) -> Customer {
     (invited("editor-{name}", :editor), invited("left-{name}", :editor))
   shop = Shop.listing(admin, ["rip-{name}", "bore-{name}"])
   _ = shop.jig(user, "Sled by {name}", needs: ["rip-{name}"], provides: ["bore-{name}"])
+  user.send(Server.build_list.set_wanted(shop.project(user, "Box by {name}", ["rip-{name}"]), true))
   shop.tick(user, ["rip-{name}"])
   Customer {
     people: [user],

@@ -6,6 +6,7 @@ import ./account_mail
 import ./advice
 import ./bench
 import ./board
+import ./build_list
 import ./guide
 import ./jigs
 import ./operations
@@ -27,6 +28,7 @@ pub fn add(edit router: backend.Router) {
   advice.add_routes(edit router)
   bench.add_routes(edit router)
   board.add_routes(edit router)
+  build_list.add_routes(edit router)
   guide.add_routes(edit router)
   jigs.add_routes(edit router)
   operations.add_routes(edit router)

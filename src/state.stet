@@ -58,9 +58,9 @@ pub PostIndexes is store.Indexes<Text, Post> {
   }
 }
 
-// `tools` has the ids of the operations that a member has ticked. Only they can change it, so it
-// may still have one that an editor has since removed.
-pub data Bench { tools: Set<Text> = Set() }
+// The ids of the operations that a member has ticked, and of the projects on their build list. Only
+// they can change these, so either may still have one that has since been removed.
+pub data Bench { tools: Set<Text> = Set(), wanted: List<Text> = [] }
 
 pub type State {
   // By user id. Show these to others, and not email addresses.

@@ -5,6 +5,7 @@ import ./layout { Layout }
 import ./account_screen
 import ./bench_screen
 import ./board_screen
+import ./build_list_screen
 import ./operations_screen
 import ./people_screen
 import ./post_forms

@@ -3,10 +3,10 @@ import icons { Icon }
 import ../../share/standing { Standing }
 import ../../src/guide { Gap, Guide, Need, Step }
 
-// `goal` names the last step.
-pub view GuideView(guide: Guide, goal: Str) {
+// `subject` is what the verdict calls the thing to build, and `goal` names the last step.
+pub view GuideView(guide: Guide, subject: Str, goal: Str) {
   <div class="card guide standing-{guide.standing.name}">
-    <h2 class="verdict"><StandingIcon standing={guide.standing}/> {verdict(guide)}</h2>
+    <h2 class="verdict"><StandingIcon standing={guide.standing}/> {verdict(guide, subject)}</h2>
     <ol class="steps">
       for i, step in guide.steps key step.id { <JigStep number={i + 1} step={step}/> }
       <li>
@@ -24,10 +24,10 @@ pub view GuideView(guide: Guide, goal: Str) {
   </div>
 }
 
-fn verdict(guide: Guide) -> Text {
+fn verdict(guide: Guide, subject: Str) -> Text {
   match guide.standing {
-    :ready => "You can build this now"
-    :after_jigs => "You can build this after {guide.steps.size.with_noun("jig", "jigs")}"
+    :ready => "You can build {subject} now"
+    :after_jigs => "You can build {subject} after {guide.steps.size.with_noun("jig", "jigs")}"
     :out_of_reach => "You lack {guide.gaps.size.with_noun("operation", "operations")}"
   }
 }

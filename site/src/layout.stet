@@ -42,6 +42,7 @@ pub view Shell(children: view()) in Layout {
       <nav>
         <NavLink href="/" section="" icon={icons.layout_grid} label="Board"/>
         <NavLink href="/bench" section="bench" icon={icons.hammer} label="My bench"/>
+        <NavLink href="/list" section="list" icon={icons.bookmark} label="My list"/>
         if @is_editor {
           <NavLink
             href="/operations"

@@ -5,9 +5,11 @@ import router
 import widgets/dialog
 import widgets/relative_time { RelativeTime }
 import widgets/toasts
+import ../../src/build_list
 import ../../src/guide
 import ../../src/jigs
 import ../../src/posts { Post }
+import ./build_list_screen { WantButton }
 import ./guide_view { GuideView }
 import ./jig_panel { JigPanel }
 import ./layout { Shell }
@@ -16,6 +18,7 @@ view PostScreen(id: Text) at "/posts/{id}" in Shell {
   live post = await Server.posts.show(id)
   live plan = await Server.guide.for_post(id)
   live benefits = await Server.jigs.benefits(id)
+  live is_wanted = await Server.build_list.has(id)
   live details = @post.details
 
   <title>{@details.title}</title>
@@ -28,10 +31,11 @@ view PostScreen(id: Text) at "/posts/{id}" in Shell {
       </p>
     </hgroup>
     if @post.may_change { <AuthorButtons post={@post}/> }
+    if @post.kind is :project { <WantButton id={id} is_wanted={@is_wanted}/> }
   </header>
-  <div class="post">
+  <div class="beside-plan">
     <aside class="stack" aria-label="Your plan">
-      <GuideView guide={@plan} goal={@details.title}/>
+      <GuideView guide={@plan} subject="this" goal={@details.title}/>
       if @post.kind is :jig { <JigPanel id={id} benefits={@benefits}/> }
     </aside>
     <article class="stack">

@@ -27,7 +27,15 @@ spec fn is_beyond(reach: Reach, operation: Text) -> Bool {
   }
 }
 
-// This is quicker than making a plan, and `for_post` claims that the two agree.
+spec fn agrees_with(plan: Plan, expected: Standing) -> Bool {
+  match expected {
+    :ready => plan.lacking.is_empty() and plan.steps.is_empty()
+    :after_jigs => plan.lacking.is_empty() and not plan.steps.is_empty()
+    :out_of_reach => not plan.lacking.is_empty()
+  }
+}
+
+// This is quicker than making a plan, and each plan is proved to agree with it.
 pub fn standing(reach: Reach, needs: [Text]) -> Standing {
   claim (result is :ready) == every need in needs { reach.tools.has(need) }
 
@@ -38,29 +46,32 @@ pub fn standing(reach: Reach, needs: [Text]) -> Standing {
 pub fn for_post(reach: Reach, id: Text) -> Plan {
   require reach.recipes.has(id)
   spec wanted = reach.recipes[id].needs
-  claim is_sound(result, reach, wanted)
+  claim is_sound(result, reach, wanted) and agrees_with(result, standing(reach, wanted))
 
   // No jig helps build itself.
   claim not result.steps.has(id)
-  claim match standing(reach, wanted) {
-    :ready => result.lacking.is_empty() and result.steps.is_empty()
-    :after_jigs => result.lacking.is_empty() and not result.steps.is_empty()
-    :out_of_reach => not result.lacking.is_empty()
-  }
 
   earlier_jigs = reach.order[..reach.order.find(id) else reach.order.size]
   needs = reach.recipes[id].needs
   goals = needs.filter(need => reach.operations.has(need))
-  Plan { steps: steps_for(reach, goals, earlier_jigs, id), lacking: lacking(reach, needs) }
+  Plan { steps: steps_for(reach, goals, earlier_jigs, [id]), lacking: lacking(reach, needs) }
 }
 
-// Returns a shortest series without the jig `banned`, or else what's needed of `fallback`.
-fn steps_for(reach: Reach, goals: [Text], fallback: [Text], banned: Text) -> List<Text> {
+// Makes one plan for all that several projects need.
+pub fn for_projects(reach: Reach, needs: [Text]) -> Plan {
+  claim is_sound(result, reach, needs) and agrees_with(result, standing(reach, needs))
+
+  goals = needs.filter(need => reach.operations.has(need))
+  Plan { steps: steps_for(reach, goals, reach.order, []), lacking: lacking(reach, needs) }
+}
+
+// Returns a shortest series without the `banned` jigs, or else what's needed of `fallback`.
+fn steps_for(reach: Reach, goals: [Text], fallback: [Text], banned: [Text]) -> List<Text> {
   proved require achieves(reach.tools, reach.recipes, fallback, goals)
 
   if goals.all(goal => reach.tools.has(goal)) { return [] }
   if shortest.search(reach, goals, banned) is some(found)
-      and not found.has(banned)
+      and not found.any(id => banned.has(id))
       and works(reach.tools, reach.recipes, found, goals) {
     return found
   }

@@ -40,7 +40,7 @@ test "if the search gives up, the plan still has no jig that it could do without
   recipes["P"] = Recipe { needs: goals }
   reach = Reach(Set.of(letters("a")), recipes)
 
-  expect shortest.search(reach, goals, "P") is none
+  expect shortest.search(reach, goals, []) is none
   expect for_post(reach, "P").steps == ["Wider"] + goals
 }
 

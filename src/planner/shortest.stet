@@ -10,8 +10,8 @@ const max_tries = 2_000
 data Ending { steps: List<Text>, open: List<Text> }
 
 // This works backward from the goals, breadth first, so the first series that's whole is a shortest
-// one. It never uses the jig `banned`.
-pub fn search(reach: Reach, goals: [Text], banned: Str) -> List<Text>? {
+// one. It never uses a jig that's `banned`.
+pub fn search(reach: Reach, goals: [Text], banned: [Text]) -> List<Text>? {
   first = Ending { steps: [], open: beyond_tools(reach, goals) }
   if first.open.is_empty() { return first.steps }
 
@@ -21,7 +21,7 @@ pub fn search(reach: Reach, goals: [Text], banned: Str) -> List<Text>? {
     for id in ending.open.flat_map(operation => reach.providers_of(operation)) {
       tries += 1
       if tries > max_tries { return none }
-      if id == banned { continue }
+      if banned.has(id) { continue }
 
       longer = ending.preceded_by(reach, id, reach.recipes[id])
       if longer.open.is_empty() { return longer.steps }
