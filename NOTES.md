@@ -40,3 +40,5 @@ Posts:
 - A renamed operation keeps its ticks and its posts. A removed one goes from every bench.
 - The ticks from a jig that you've built stay on your bench if its post is changed or deleted.
 - Only projects go on a build list, and one that's deleted leaves it.
+- A post can have one photo, and a member 200 MB of them. The page shrinks each, which also drops
+  where it was taken. A file that's sent without the page is kept as it came.

@@ -4,6 +4,7 @@ import server/two_worlds
 import ./account { joined, signed_in }
 import ./main { play }
 import ./people { invited }
+import ./photos { picture }
 import ./shop { Shop }
 import ./bench
 import ./build_list
@@ -19,6 +20,7 @@ test "each route keeps users apart" with scenarios {
     :shared("/_calls/advice/for_bench"),
     :shared("/_calls/board/lanes"),
     :shared("/_calls/posts/show"),
+    :shared("/photos/:id"),
     :shared_input("/_calls/build_list/*", "id"),
     :shared("/_calls/jigs/*"),
     :shared("/_calls/guide/for_post"),
@@ -74,8 +76,9 @@ fn set_up_users(name: Str) -> Customer {
   ((editor, _), (leaver, leaver_id)) =
     (invited("editor-{name}", :editor), invited("left-{name}", :editor))
   shop = Shop.listing(admin, ["rip-{name}", "bore-{name}"])
-  _ = shop.jig(user, "Sled by {name}", needs: ["rip-{name}"], provides: ["bore-{name}"])
+  sled = shop.jig(user, "Sled by {name}", needs: ["rip-{name}"], provides: ["bore-{name}"])
   user.send(Server.build_list.set_wanted(shop.project(user, "Box by {name}", ["rip-{name}"]), true))
+  user.send(Server.photos.set(sled, picture()))
   shop.tick(user, ["rip-{name}"])
   Customer {
     people: [user],

@@ -20,6 +20,7 @@ pub data Card {
   title: Text,
   summary: Text,
   author: Text,
+  photo: Text?,  // its version
   jigs: List<Text>,
   lacking: List<Text>,
   provides: List<Text>,
@@ -86,6 +87,7 @@ fn card(db: State, user: User, outlook: Outlook, id: Text) -> Card {
     title: post.title,
     summary: post.summary,
     author: account.name_of(db, post.author_id),
+    photo: post.photo?.version,
     jigs: planned.steps.map(jig_id => access.post(db, user, jig_id).title),
     lacking: outlook.names(planned.lacking),
     provides: outlook.names(post.provides),

@@ -21,6 +21,7 @@ pub data Post {
   details: Details,
   author: Text,
   posted: Moment,
+  photo: Text?,  // its version
   may_change: Bool,
 }
 
@@ -45,6 +46,7 @@ fn shown(db: State, user: User, id: Text, saved: state.Post) -> Post {
     details: Details(saved),
     author: account.name_of(db, saved.author_id),
     posted: saved.posted,
+    photo: saved.photo?.version,
     may_change: access.may_change(user, saved),
   }
 }

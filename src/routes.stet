@@ -1,6 +1,7 @@
 // The server's routes.
 import server/backend
 import server/http
+import server/verbs { Verbs }
 import ./account
 import ./account_mail
 import ./advice
@@ -11,6 +12,7 @@ import ./guide
 import ./jigs
 import ./operations
 import ./people
+import ./photos
 import ./posts
 import ./reset
 import ./starter_set
@@ -33,9 +35,11 @@ pub fn add(edit router: backend.Router) {
   jigs.add_routes(edit router)
   operations.add_routes(edit router)
   people.add_routes(edit router)
+  photos.add_routes(edit router)
   posts.add_routes(edit router)
   reset.add_routes(edit router)
   starter_set.add_routes(edit router)
+  router.stream("GET /photos/:id", photos.send)
   backend.add_sign_out(edit router, database)
   router.background(() => account_mail.send_codes(database))
   router.background(() => account_mail.send_links(database))

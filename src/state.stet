@@ -1,6 +1,8 @@
 // What the server saves, and the rules that it follows. Rows are held in memory, and each change is
 // synced to a log on disk before the reply is sent.
 import unicode
+import server/attachments
+import server/backend_uploads { SavedFile }
 import server/members
 import server/private_rows { Private }
 import server/saved_state
@@ -39,6 +41,9 @@ pub type Instructions = Text
 
 pub type OperationIds = List<Text> where it.size <= 30, "Choose no more than 30 operations."
 
+// `version` is new for each upload.
+pub data Photo { version: Text, file: SavedFile }
+
 pub data Post {
   author_id: Text,
   kind: Kind,
@@ -48,6 +53,7 @@ pub data Post {
   needs: OperationIds,
   provides: OperationIds,
   posted: Moment,
+  photo: Photo? = none,
 } where not needs.is_empty() and provides.is_empty() == (kind is :project)
 
 pub data PostIndexes { operation: store.Index<Text> }
@@ -89,11 +95,14 @@ pub const store_options: saved_state.Options = saved_state.Options {
     // So that an admin who leaves can be removed by another.
     top_role: Role.admin.rank(),
   },
+  // Anyone can join, so no one member may fill the disk with photos.
+  files: attachments.Options { max_bytes_per_owner: 200_000_000 },
 }
 
 pub State is saved_state.Stored {
   keeps_members = true
   keeps_jobs = true
+  keeps_files = true
   staff_role = Role.editor.rank()  // The lowest rank for an export that takes `Staff`.
 
   // This runs after every change, and nothing is saved if a rule is broken. Each `proved require`

@@ -38,7 +38,16 @@ h2 {
   gap: 0.25rem;
   margin: 0;
   padding: 1rem;
+  overflow: hidden;
   overflow-wrap: anywhere;
+}
+
+.cover {
+  width: calc(100% + 2rem);
+  max-width: none;
+  margin: -1rem -1rem 0.5rem;
+  aspect-ratio: 16 / 9;
+  object-fit: cover;
 }
 
 .post-card:hover { border-color: var(--tone) }

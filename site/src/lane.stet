@@ -3,6 +3,7 @@ import extra/data_table/pagination { Pagination }
 import ../../share/standing { Standing }
 import ../../src/board { Card, Lane }
 import ./guide_view { StandingIcon }
+import ./photo { Photo }
 
 pub view LaneView(lane: Lane, on.turn: Int) {
   <section class="lane standing-{lane.standing.name}" aria-label={lane.standing.title}>
@@ -32,6 +33,9 @@ table empty_text(standing: Standing) -> Str {
 
 view CardView(card: Card) {
   <article class="card post-card">
+    if card.photo is some(version) {
+      <Photo class="cover" post_id={card.id} version={version} alt=""/>
+    }
     <h3><a href="/posts/{card.id}">{card.title}</a></h3>
     if not card.summary.is_blank() { <p>{card.summary}</p> }
     <small class="muted">"by {card.author}"</small>

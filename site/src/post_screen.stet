@@ -13,6 +13,7 @@ import ./build_list_screen { WantButton }
 import ./guide_view { GuideView }
 import ./jig_panel { JigPanel }
 import ./layout { Shell }
+import ./photo { Photo, PhotoEditor }
 
 view PostScreen(id: Text) at "/posts/{id}" in Shell {
   live post = await Server.posts.show(id)
@@ -40,6 +41,10 @@ view PostScreen(id: Text) at "/posts/{id}" in Shell {
     </aside>
     <article class="stack">
       if not @details.summary.is_blank() { <p class="summary">{@details.summary}</p> }
+      if @post.photo is some(version) {
+        <Photo class="photo" post_id={id} version={version} alt="A photo of {@details.title}"/>
+      }
+      if @post.may_change { <PhotoEditor post={@post}/> }
       <h2>"How it's made"</h2>
       if @details.instructions.is_blank() {
         <p class="muted">"There are no instructions yet."</p>
