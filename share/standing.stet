@@ -2,5 +2,5 @@
 pub table Standing | title: Str {
   ready            | "Build it now"
   after_jigs       | "Build a jig first"
-  out_of_reach     | "Out of reach for now"
+  out_of_reach     | "Out of reach"
 }

@@ -8,14 +8,15 @@ import ./outlook { Outlook }
 import ./planner/plan
 import ./state { State }
 
-pub data Entry { key id: Text, title: Text, standing: Standing }
+pub data Entry { key id: Text, title: Text, summary: Text, standing: Standing }
 pub data BuildList { entries: List<Entry>, guide: Guide }
 
 export query show(user: User, db: State) -> BuildList {
   (outlook, ids) = (Outlook(db, user), wanted(db, user))
   entries = ids.map(id => {
     post = access.post(db, user, id)
-    Entry { id, title: post.title, standing: plan.standing(outlook.reach, post.needs) }
+    standing = plan.standing(outlook.reach, post.needs)
+    Entry { id, title: post.title, summary: post.summary, standing }
   })
 
   needs = Set.of(ids.flat_map(id => outlook.reach.recipes[id].needs)).keys()

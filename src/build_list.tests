@@ -29,7 +29,7 @@ test "a jig that two projects on the list need is listed once" with test_tabs {
     tab.click("My list")
     expect tab.texts(css(".entry a")) == ["Box", "Frame", "Bowl"]
     expect tab.texts(css(".entry small"))
-      == ["Build a jig first", "Build a jig first", "Out of reach for now"]
+      == ["Build a jig first", "Build a jig first", "Out of reach"]
     expect verdict_in(tab) == "You lack 1 operation"
 
     tab.click("Remove Bowl")

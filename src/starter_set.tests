@@ -34,6 +34,7 @@ test "only an editor loads the starter set, only once, and the examples are thei
     expect ann.send(Server.starter_set.load(true)) fails e and e.kind is :forbidden
 
     tab = admin.open_tab("/")
+    tab.click("Also post some example jigs and projects in my name")
     tab.click("Load the starter set")
     expect not tab.is_visible("Load the starter set")
     expect tab.is_visible("Nobody has posted a project yet.")

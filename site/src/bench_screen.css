@@ -22,7 +22,7 @@
   display: flex;
   align-items: flex-start;
   gap: 0.65rem;
-  margin-top: 2px;
+  margin: 2px 0 0;
   padding: 0.45rem 0.6rem;
   border-radius: var(--radius);
   cursor: pointer;

@@ -62,7 +62,7 @@ view Tick(operation: Operation, is_saved: Bool, is_by_jig: Bool) {
       <span class="name">{operation.wording.name}</span>
       <small>{operation.wording.usual_tools}</small>
     </span>
-    if is_by_jig { <span class="badge warning">"with a jig"</span> }
+    if is_by_jig { <span class="badge warning">"a jig can do it"</span> }
   </label>
 }
 

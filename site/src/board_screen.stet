@@ -26,12 +26,18 @@ view BoardScreen(
 
   fn turn_to_first_pages() { (@ready, @after_jigs, @out_of_reach) = (1, 1, 1) }
 
+  if @is_new_board {
+    <h1>"Set up the board"</h1>
+    <StarterOffer/>
+    <p>"Or " <a href="/operations">"write your own list"</a> "."</p>
+    return
+  }
   <header>
     <h1>"{@kind.title}s your bench can build"</h1>
     <a class="button" href="/new/jig">"Post a jig"</a>
     <a class="button primary" href="/new/project"><Icon name={icons.plus}/> "Post a project"</a>
   </header>
-  if @is_new_board { <StarterOffer/> } else if @tools.is_empty() { <EmptyBench/> }
+  if @tools.is_empty() { <EmptyBench/> }
   <div class="row filters">
     <div class="segmented">
       for choice in Kind.all {
@@ -49,7 +55,7 @@ view BoardScreen(
     <input
       type="search"
       aria-label="Search"
-      placeholder="Search by title, operation or author"
+      placeholder="Title, operation or author"
       value={edit @search}
       on.input={turn_to_first_pages()}
     />

@@ -21,7 +21,7 @@ view BuildListScreen() at "/list" in Shell {
     </div>
   } else {
     <div class="beside-plan">
-      <ul class="list entries">
+      <ul class="entries">
         for entry in @list.entries { <EntryRow entry={entry}/> }
       </ul>
       <GuideView guide={@list.guide} subject="the whole list" goal="Your projects"/>
@@ -30,10 +30,11 @@ view BuildListScreen() at "/list" in Shell {
 }
 
 view EntryRow(entry: Entry) {
-  <li class="standing-{entry.standing.name}">
+  <li class="card standing-{entry.standing.name}">
     <span class="toned"><StandingIcon standing={entry.standing}/></span>
     <div class="entry">
       <a href="/posts/{entry.id}">{entry.title}</a>
+      <p>{entry.summary}</p>
       <small class="toned">{entry.standing.title}</small>
     </div>
     <button

@@ -19,6 +19,7 @@ h2 {
   margin: 0.1rem 0.25rem;
   font-size: 1.15rem;
   color: var(--tone);
+  scroll-margin-top: 6rem;
 }
 
 .total {
@@ -51,14 +52,15 @@ h2 {
 }
 
 .post-card:hover { border-color: var(--tone) }
-.post-card p { margin: 0; font-size: 0.9rem }
+.post-card > :is(p, small) { margin: 0 }
+.post-card p { font-size: 0.9rem }
 h3 { margin: 0; font: 600 1.1rem / 1.3 var(--font-heading) }
 h3 a { color: inherit; text-decoration: none }
 
 /* The title's link covers the whole card. */
 h3 a::after { content: ""; position: absolute; inset: 0 }
 
-.detail { margin-top: 0.35rem; padding-top: 0.6rem; border-top: 1px dashed var(--border) }
+.detail { margin: 0.5rem 0 0; padding-top: 0.6rem; border-top: 1px dashed var(--border) }
 .caption { display: block; margin-bottom: 0.3rem; font-weight: 600; color: var(--tone) }
 ol, ul { margin: 0; font-size: 0.875rem }
 ol { padding-inline-start: 1.3rem }
@@ -66,3 +68,4 @@ ol li::marker { font-weight: 600; color: var(--tone) }
 li { margin: 0 }
 ul { display: flex; flex-wrap: wrap; gap: 0.3rem; padding: 0; list-style: none }
 ul li { padding: 0.1rem 0.5rem; border-radius: 0.35rem; background: var(--muted) }
+.pages { justify-content: center; border-radius: var(--radius); background: var(--card) }

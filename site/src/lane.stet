@@ -7,7 +7,7 @@ import ./photo { Photo }
 
 pub view LaneView(lane: Lane, on.turn: Int) {
   <section class="lane standing-{lane.standing.name}" aria-label={lane.standing.title}>
-    <h2>
+    <h2 id="lane-{lane.standing.name}" tabindex="-1">
       <StandingIcon standing={lane.standing}/>
       {lane.standing.title}
       <span class="total">"{lane.total}"</span>
@@ -16,10 +16,14 @@ pub view LaneView(lane: Lane, on.turn: Int) {
     for card in lane.cards { <CardView card={card}/> }
     if lane.page_count > 1 {
       <Pagination
+        class="pages"
         page={lane.page}
         page_count={lane.page_count}
         label="Pages of “{lane.standing.title}”"
-        on.change={on.turn(value)}
+        on.change={
+          on.turn(value)
+          Window.focus("lane-{lane.standing.name}")
+        }
       />
     }
   </section>

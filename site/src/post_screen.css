@@ -1,7 +1,8 @@
-h1, article { overflow-wrap: anywhere }
-.summary { font-size: 1.15rem }
+h1, article, .summary { overflow-wrap: anywhere }
+.summary { margin: 0; font-size: 1.15rem }
 .photo { align-self: start; max-width: 100%; max-height: 30rem; border-radius: var(--radius) }
-.instructions { font-size: 1.05rem; max-width: 65ch; white-space: pre-wrap; line-height: 1.65 }
+.instructions h2 { font-size: 1.2rem }
+.instructions p { font-size: 1rem; line-height: 1.6; white-space: pre-wrap }
 
 /* The plan comes first on a phone, and goes on the right where there's room. */
 @media (min-width: 56rem) {

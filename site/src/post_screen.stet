@@ -34,24 +34,29 @@ view PostScreen(id: Text) at "/posts/{id}" in Shell {
     if @post.may_change { <AuthorButtons post={@post}/> }
     if @post.kind is :project { <WantButton id={id} is_wanted={@is_wanted}/> }
   </header>
+  if not @details.summary.is_blank() { <p class="summary">{@details.summary}</p> }
   <div class="beside-plan">
     <aside class="stack" aria-label="Your plan">
       <GuideView guide={@plan} subject="this" goal={@details.title}/>
       if @post.kind is :jig { <JigPanel id={id} benefits={@benefits}/> }
     </aside>
     <article class="stack">
-      if not @details.summary.is_blank() { <p class="summary">{@details.summary}</p> }
       if @post.photo is some(version) {
         <Photo class="photo" post_id={id} version={version} alt="A photo of {@details.title}"/>
       }
       if @post.may_change { <PhotoEditor post={@post}/> }
-      <h2>"How it's made"</h2>
-      if @details.instructions.is_blank() {
-        <p class="muted">"There are no instructions yet."</p>
-      } else {
-        <p class="instructions">{@details.instructions}</p>
-      }
+      <Instructions text={@details.instructions}/>
     </article>
+  </div>
+}
+
+view Instructions(text: Text) {
+  live paragraphs = text.lines().filter(line => not line.is_blank())
+
+  <div class="card instructions">
+    <h2>"How it's made"</h2>
+    if @paragraphs.is_empty() { <p class="muted">"There are no instructions yet."</p> }
+    for i, paragraph in @paragraphs key i { <p>{paragraph}</p> }
   </div>
 }
 

@@ -10,9 +10,9 @@ pub view StarterOffer() {
       </p>
     </hgroup>
     <label>
-      <input type="checkbox" name="with_examples"/>
+      <input type="checkbox" name="with_examples" checked/>
       "Also post some example jigs and projects in my name"
     </label>
-    <footer><button>"Load the starter set"</button></footer>
+    <footer><button class="primary">"Load the starter set"</button></footer>
   </form>
 }
