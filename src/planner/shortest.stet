@@ -4,7 +4,7 @@ import ./reach { Reach }
 import ./series { Recipe }
 
 // How many jigs one search may try, which keeps a tangled board from slowing everyone down.
-const max_tries = 2_000
+const max_tries = 10_000
 
 // The end of a series, and the operations that earlier steps would have to provide for it.
 data Ending { steps: List<Text>, open: List<Text> }
