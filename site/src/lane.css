@@ -31,7 +31,14 @@ h2 {
   background: var(--tone);
 }
 
-.nothing { margin: 0; padding: 1.5rem 1rem; text-align: center; color: var(--muted-foreground) }
+.nothing {
+  margin: 0;
+  padding: 1.5rem 1rem;
+  border-radius: var(--radius);
+  text-align: center;
+  color: var(--muted-foreground);
+  background: var(--background);
+}
 
 .post-card {
   position: relative;
