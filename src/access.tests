@@ -1,13 +1,16 @@
+import calls { Seen }
 import server/access_test { Customer }
+import server/request_search
 import server/scenarios { anonymous }
 import server/two_worlds
 import ./account { joined, signed_in }
+import ./bench
+import ./build_list
+import ./jigs
 import ./main { play }
 import ./people { invited }
 import ./photos { picture }
 import ./shop { Shop }
-import ./bench
-import ./build_list
 
 // This fails if a user can see or change what's another's, or use what's only for staff. It finds
 // each export by itself, and the list has what members are meant to share.
@@ -42,7 +45,7 @@ test "only editors can tell what a member's email address is" with scenarios {
       () => admin.post_call(Server.people.invite("Ann", "ann@example.com", :member)),
       () => admin.post_call(Server.people.invite("Ann", "amy@example.com", :member)),
     )
-    _ = Shop().project(bo, "Shelf", ["rip"])
+    bo.send(Server.photos.set(Shop().project(bo, "Shelf", ["rip"]), picture()))
   })
 }
 
@@ -50,7 +53,7 @@ test "nobody else can tell what's on a member's bench or list, not even an admin
   set_time_limit(5m)
   two_worlds.run(play, worlds => {
     (shop, ann, bo, admin) = (Shop(), joined("ann"), joined("bo"), signed_in("admin"))
-    _ = shop.jig(ann, "Sled", needs: ["rip"], provides: ["miter"])
+    sled = shop.jig(ann, "Sled", needs: ["rip"], provides: ["miter"])
     bowl = shop.project(bo, "Bowl", ["turn"])
     _ = worlds.secretly(owner: ann, outsiders: [bo, admin, anonymous()], () => {
       shop.tick(ann, ["turn"])
@@ -58,8 +61,17 @@ test "nobody else can tell what's on a member's bench or list, not even an admin
       ann.post_call(Server.bench.set_tool(shop.id("rip"), true))
     })
 
-    for outsider in [bo, admin] { _ = shop.project(outsider, "Frame", ["miter"]) }
+    for outsider in [bo, admin] {
+      outsider.send(Server.photos.set(shop.project(outsider, "Frame", ["miter"]), picture()))
+      provides: List<Text> = [shop.id("miter")]
+      _ = outsider.send(Server.jigs.mark_built(sled, Seen.of(provides)))
+    }
   })
+}
+
+test "no request breaks a rule, or panics" (seed: request_search.Seed) with scenarios {
+  set_time_limit(10m)
+  request_search.run(play, seed, set_up_users)
 }
 
 // List what a lower role may use after `except`, so that a route that's added later is refused too.

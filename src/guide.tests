@@ -3,8 +3,8 @@ import test_tabs { BrowserTab, css }
 import server/scenarios { becomes_true }
 import ./account { joined }
 import ./main { play }
-import ./shop { Shop }
 import ./posts
+import ./shop { Shop }
 
 with scenarios, test_tabs
 

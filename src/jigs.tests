@@ -2,11 +2,11 @@ import calls { Edit }
 import test_tabs { css }
 import server/scenarios
 import ./account { joined }
+import ./bench
 import ./guide { verdict_in }
 import ./main { play }
-import ./shop { Shop }
 import ./posts
-import ./bench
+import ./shop { Shop }
 
 with scenarios
 

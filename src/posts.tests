@@ -1,7 +1,11 @@
+import tasks
 import test_tabs { BrowserTab, css }
-import server/scenarios { anonymous }
+import server/scenarios { TestClient, anonymous, kill, start, wait }
 import ./account { joined, signed_in }
+import ./board { Filter, Pages }
+import ./build_list
 import ./main { play }
+import ./operations { Wording }
 import ./shop { Shop }
 
 with scenarios
@@ -52,6 +56,49 @@ test "a post is refused, new or edited, if its operations make no sense" {
       expect ann.send(updating) fails e and e.message.starts_with(message)
       expect ann.send(Server.posts.add(kind, wrong)) fails e and e.message.starts_with(message)
     }
+  })
+}
+
+fn project_count(member: TestClient) -> Int {
+  member.send(Server.board.lanes(Filter {}, Pages {})).sum(lane => lane.total)
+}
+
+test "a post is saved once, even if the server crashes or its disk fails" {
+  play(() => {
+    (shop, ann) = (Shop(), joined("ann"))
+    same_call = ann.with_header("idempotency-key", "first-post")
+    adding = Server.posts.add(:project, shop.details("Shelf", ["rip"]))
+    _ = simulate(() => same_call.post_call(adding))
+    _ = same_call.send(adding)
+    expect project_count(ann) == 1
+  })
+}
+
+test "posts, ticks and plans are the same after a restart" {
+  play(() => {
+    (shop, ann) = (Shop(), joined("ann"))
+    sled = shop.jig(ann, "Sled", needs: ["rip"], provides: ["miter"])
+    ann.send(Server.build_list.set_wanted(shop.project(ann, "Frame", ["miter"]), true))
+    shop.tick(ann, ["rip"])
+    kill()
+    start([])
+    expect ann.send(Server.build_list.show()).guide.steps.map(step => step.id) == [sled]
+  })
+}
+
+test "when a post names an operation just as an editor removes it, exactly one succeeds" {
+  play(() => {
+    simulate(only: [], () => {
+      (shop, ann, admin) = (Shop(), joined("ann"), signed_in("admin"))
+      seen = Seen.of(Wording { name: "turn", category: :cutting })
+      statuses = tasks.map_index(2, i => match i {
+        0 => ann.post_call(Server.posts.add(:project, shop.details("Bowl", ["turn"]))).status()
+        else => admin.post_call(Server.operations.remove(shop.id("turn"), seen)).status()
+      })
+
+      expect statuses.sorted() == [200, 400]
+      expect ann.send(Server.operations.list()).size == 5 + project_count(ann)
+    })
   })
 }
 
@@ -132,5 +179,18 @@ test "a post may name 30 operations, and the form explains that 31 is too many" 
     tab.press_in("Operations it needs", "backspace")
     tab.click("Post it")
     expect tab.texts(css("h1")) == ["Harpsichord"]
+  })
+}
+
+test "a project is posted once, whatever the network does" with test_tabs {
+  play(() => {
+    (_, ann) = (Shop(), joined("ann"))
+    tab = ann.open_tab("/new/project")
+    tab.type("Title", "Shelf")
+    pick(tab, "Operations it needs", "rip")
+    tab.set_network(each(:lost_request(1), :lost_reply(1), :repeat(5s)))
+    tab.click("Post it")
+    wait(45s)
+    expect project_count(ann) == 1 and tab.texts(css("h1")) == ["Shelf"]
   })
 }
