@@ -88,8 +88,8 @@ test "posts, ticks and plans are the same after a restart" {
 
 test "when a post names an operation just as an editor removes it, exactly one succeeds" {
   play(() => {
+    (shop, ann, admin) = (Shop(), joined("ann"), signed_in("admin"))
     simulate(only: [], () => {
-      (shop, ann, admin) = (Shop(), joined("ann"), signed_in("admin"))
       seen = Seen.of(Wording { name: "turn", category: :cutting })
       statuses = tasks.map_index(2, i => match i {
         0 => ann.post_call(Server.posts.add(:project, shop.details("Bowl", ["turn"]))).status()

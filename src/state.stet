@@ -137,10 +137,12 @@ pub State is saved_state.Stored {
   fn invariants(before: State, after: State, edit checks: saved_state.Checks) {
     State { operations, posts, .. } = after
 
-    are_listed = posts.all_changes(before.posts, (_, _, new_post) => {
-      post = new_post else return true
-      post.needs.all(id => operations.has(id)) and post.provides.all(id => operations.has(id))
-    })
+    are_listed = posts.all_new_values(
+      before.posts,
+      post => (post.needs, post.provides),
+      ((needs, provides)) => needs.all(id => operations.has(id))
+        and provides.all(id => operations.has(id)),
+    )
 
     kept_listed = checks.keeps_rule("a post only names operations that are listed", are_listed)
     proved require kept_listed
