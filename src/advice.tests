@@ -14,17 +14,18 @@ test "the bench counts projects as they're ticked, and says what to get next"
     _ = shop.project(ann, "Box", ["crosscut"])
     _ = shop.project(ann, "Crate", ["crosscut", "rip"])
     _ = shop.project(ann, "Peg", ["bore"])
+    _ = shop.project(ann, "Top", ["turn"])
     _ = shop.project(ann, "Stool", ["bore", "turn"])
 
     tab = ann.open_tab("/bench")
-    expect tab.texts(css(".tallies strong")) == ["0", "0", "5"]
+    expect tab.texts(css(".tallies strong")) == ["0", "0", "6"]
     expect tab.texts(css(".tips strong")) == ["rip", "bore", "crosscut"]
     expect tab.texts(css(".tips span"))[..2]
       == ["Brings 3 projects within reach", "Brings 1 project within reach"]
 
     tab.click("rip")
-    expect tab.texts(css(".tallies strong")) == ["1", "2", "2"]
-    expect tab.texts(css(".tips strong")) == ["bore"]
+    expect tab.texts(css(".tallies strong")) == ["1", "2", "3"]
+    expect tab.texts(css(".tips strong")) == ["bore", "turn"]
     expect tab.texts(css(".tick:has(.badge) .name")) == ["crosscut"]
   })
 }

@@ -35,6 +35,7 @@ test "the board sorts projects and jigs by what the reader's bench can do" {
     expect tab.texts(css(".total")) == ["2", "1", "2"]
     expect tab.texts(css(".post-card ol li")) == ["Sled", "Miter sled"]
     expect tab.texts(css(".lacking li")) == ["turn", "turn", "bore"]
+    expect tab.texts(css(".post-card > small")) == ["by ann", "by ann", "by ann", "by ann", "by bo"]
     expect not tab.is_visible("Set up my bench")
 
     tab.click("Jigs")

@@ -39,12 +39,14 @@ test "a plan lists a shared jig once, and says where each operation comes from" 
   })
 }
 
-test "a plan says what's lacking, and which jig would help if it could be built" {
+test "a plan says what's lacking, and the three nearest jigs that would help" {
   play(() => {
     (shop, ann) = (Shop(), joined("ann"))
+    _ = shop.jig(ann, "Huge lathe", needs: ["bore", "miter", "spline"], provides: ["turn"])
     _ = shop.jig(ann, "Big lathe", needs: ["bore", "miter"], provides: ["turn"])
     _ = shop.jig(ann, "Drill lathe", needs: ["bore", "crosscut"], provides: ["turn"])
     _ = shop.jig(ann, "Sled", needs: ["rip"], provides: ["crosscut"])
+    _ = shop.jig(ann, "Pole lathe", needs: ["spline"], provides: ["turn"])
     chuck = shop.jig(ann, "Chuck", needs: ["turn"], provides: ["turn"])
     stool = shop.project(ann, "Stool", ["crosscut", "turn"])
     shop.tick(ann, ["rip"])
@@ -54,6 +56,7 @@ test "a plan says what's lacking, and which jig would help if it could be built"
     expect tab.texts(css(".needs li")) == ["rip your tools", "crosscut step 1", "turn lacking"]
     expect tab.texts(css(".detour")) == [
       "Drill lathe would give you this, but for that you lack: bore",
+      "Pole lathe would give you this, but for that you lack: spline",
       "Big lathe would give you this, but for that you lack: bore, miter",
     ]
 

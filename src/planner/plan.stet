@@ -79,6 +79,7 @@ fn steps_for(reach: Reach, goals: [Text], fallback: [Text], banned: [Text]) -> L
   trimmed(reach, fallback, goals)
 }
 
+// Picks out the needs that no series of jigs could cover.
 pub fn lacking(reach: Reach, needs: [Text]) -> List<Text> {
   claim every operation in result { is_beyond(reach, operation) }
 
