@@ -13,7 +13,6 @@ fieldset[name=code] { display: contents }
 
 :root { --font-heading: "Iowan Old Style", Charter, "Bitstream Charter", Georgia, serif }
 .account-name { max-width: 10rem; overflow: hidden; text-overflow: ellipsis }
-.short-form { max-width: 28rem }
 .post-form { width: 100%; max-width: 44rem; margin-inline: auto }
 .post-form textarea { min-height: 11rem }
 .beside-plan { display: grid; gap: 2rem; align-items: start }
