@@ -23,6 +23,11 @@ pub fn Shop.listing(editor: TestClient, names: [Text]) -> Shop {
   Shop { ids }
 }
 
+// Takes the operations that are on the list already.
+pub fn Shop.as_listed(member: TestClient) -> Shop {
+  Shop { ids: Map.of(member.send(Server.operations.list()), it => (Text(it.wording.name), it.id)) }
+}
+
 pub fn Shop.id(self, name: Str) -> Text { @ids.get(name) else panic("that isn't listed") }
 
 pub fn Shop.details(self, title: Str, needs: [Text], provides: [Text] = []) -> Details {

@@ -44,6 +44,19 @@ test "if the search gives up, the plan still has no jig that it could do without
   expect for_post(reach, "P").steps == ["Wider"] + goals
 }
 
+test "a jig is left out if the others could do without it in another order" {
+  goals: List<Text> = List.filled_by(30, i => "goal {i}")
+  var recipes = recipes_of([("Spare", "a", "b"), ("Last", "b", "c"), ("First", "a", "bd")])
+  for goal in goals {
+    recipes[goal] = Recipe { needs: ["c", "d"], provides: [goal] }
+  }
+
+  recipes["P"] = Recipe { needs: goals }
+
+  steps = for_post(Reach(Set.of(letters("a")), recipes), "P").steps
+  expect steps[..2] == ["First", "Last"] and steps[2..].sorted() == goals.sorted()
+}
+
 // ## Against a model
 // The model tries every subset of the other posts, with operations as bits.
 
