@@ -3,6 +3,7 @@ import ../../share/standing { Standing }
 import ./reach { Reach }
 import ./series { achieves, has_no_repeats, is_covered, is_in_order, works }
 import ./shortest
+import ./trim
 
 // `steps` has the ids of the jigs, in the order to build them. They cover all that's needed, apart
 // from the operations in `lacking`.
@@ -70,13 +71,17 @@ fn steps_for(reach: Reach, goals: [Text], fallback: [Text], banned: [Text]) -> L
   proved require achieves(reach.tools, reach.recipes, fallback, goals)
 
   if goals.all(goal => reach.tools.has(goal)) { return [] }
-  if shortest.search(reach, goals, banned) is some(found)
-      and not found.any(id => banned.has(id))
-      and works(reach.tools, reach.recipes, found, goals) {
+  network = reach.network
+  found = shortest.search(reach, goals, banned) else {
+    numbers = trim.trimmed(network, network.jigs_of(fallback), network.operations_of(goals))
+    numbers.map(number => network.jigs[number].id)
+  }
+
+  if not found.any(id => banned.has(id)) and works(reach.tools, reach.recipes, found, goals) {
     return found
   }
 
-  trimmed(reach, fallback, goals)
+  fallback
 }
 
 // Picks out the needs that no series of jigs could cover.
@@ -96,20 +101,4 @@ pub fn lacking(reach: Reach, needs: [Text]) -> List<Text> {
   }
 
   needs.filter(need => not reach.operations.has(need))
-}
-
-// Drops each step that a series can do without. It goes backward, since dropping a step can only
-// free those that come before it.
-fn trimmed(reach: Reach, start: [Text], goals: [Text]) -> List<Text> {
-  proved require achieves(reach.tools, reach.recipes, start, goals)
-  claim achieves(reach.tools, reach.recipes, result, goals)
-  claim every id in result { start.has(id) }
-
-  var steps: List<Text> = start
-  for _, id in reverse start {
-    shorter = steps.filter(step => step != id)
-    if works(reach.tools, reach.recipes, shorter, goals) { steps = shorter }
-  }
-
-  steps
 }

@@ -1,4 +1,5 @@
 // Everything that one member's tools can lead to, by building every jig that would help.
+import ./network { Network }
 import ./series { has_no_repeats, is_covered, is_in_order, Recipe, Recipes }
 
 pub type Reach {
@@ -6,7 +7,7 @@ pub type Reach {
   pub readonly recipes: Recipes,
   pub readonly order: List<Text>,  // the jigs that were built
   pub readonly operations: Set<Text>,
-  providers: Map<Text, List<Text>>,
+  pub readonly network: Network,
 }
   claim is_in_order(@tools, @recipes, @order) and has_no_repeats(@order)
   claim every operation: Text {
@@ -34,21 +35,8 @@ pub fn Reach.new(take tools: Set<Text>, take recipes: Recipes) -> Reach {
     order.push(id)
   }
 
-  providers = list_providers(recipes, operations)
-  Reach { tools, recipes, order, operations, providers }
-}
-
-// The jigs within reach that provide an operation, in the order of `recipes`.
-pub fn Reach.providers_of(self, operation: Str) -> List<Text> { @providers.get(operation) else [] }
-
-fn list_providers(recipes: Recipes, operations: Set<Text>) -> Map<Text, List<Text>> {
-  var providers = Map<Text, List<Text>>()
-  for id, jig in recipes {
-    if not jig.needs.all(need => operations.has(need)) { continue }
-    for operation in jig.provides { providers.get_or_insert(operation, []).push(id) }
-  }
-
-  providers
+  network = Network(tools, recipes, operations)
+  Reach { tools, recipes, order, operations, network }
 }
 
 fn next_jig(recipes: Recipes, operations: Set<Text>) -> (Text, Recipe)? {

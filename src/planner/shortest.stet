@@ -15,10 +15,12 @@ pub fn search(reach: Reach, goals: [Text], banned: [Text]) -> List<Text>? {
   first = Ending { steps: [], open: beyond_tools(reach, goals) }
   if first.open.is_empty() { return first.steps }
 
+  network = reach.network
   var seen = Set.of([first.open]), queue = Deque<Ending>(), tries = 0
   queue.push_back(first)
   while queue.pop_front() is some(ending) {
-    for id in ending.open.flat_map(operation => reach.providers_of(operation)) {
+    for number in network.operations_of(ending.open).flat_map(it => network.providers[it]) {
+      id = network.jigs[number].id
       tries += 1
       if tries > max_tries { return none }
       if banned.has(id) { continue }

@@ -1,0 +1,83 @@
+// The jigs that could help one bench, with numbers in place of ids, so that a search can be quick.
+// What the tools can do is left out. A set of operations or of jigs has a Bool for each number.
+import ./series { Recipes }
+
+pub data Jig { id: Text, needs: List<Size>, provides: List<Size> }
+
+pub type Network {
+  pub readonly jigs: List<Jig>,
+
+  // For each operation, the jigs that provide it and those that need it.
+  pub readonly providers: List<List<Size>>,
+  pub readonly users: List<List<Size>>,
+
+  operation_numbers: Map<Text, Size>,
+  jig_numbers: Map<Text, Size>,
+}
+
+pub fn Network.new(tools: Set<Text>, recipes: Recipes, within_reach: Set<Text>) -> Network {
+  var operation_numbers = Map<Text, Size>()
+  for operation in within_reach {
+    if not tools.has(operation) { operation_numbers[operation] = operation_numbers.size }
+  }
+
+  var jigs = List<Jig>(), jig_numbers = Map<Text, Size>()
+  for id, recipe in recipes {
+    provides = numbered(recipe.provides, operation_numbers)
+    if provides.is_empty() or not recipe.needs.all(need => within_reach.has(need)) { continue }
+    jig_numbers[id] = jigs.size
+    jigs.push(Jig { id, needs: numbered(recipe.needs, operation_numbers), provides })
+  }
+
+  providers = by_operation(jigs, operation_numbers.size, jig => jig.provides)
+  users = by_operation(jigs, operation_numbers.size, jig => jig.needs)
+  Network { jigs, providers, users, operation_numbers, jig_numbers }
+}
+
+fn numbered(ids: [Text], numbers: Map<Text, Size>) -> List<Size> {
+  ids.filter_map(id => numbers.get(id))
+}
+
+fn by_operation(jigs: [Jig], count: Size, named: fn(Jig) -> List<Size>) -> List<List<Size>> {
+  var lists = List.filled(count, List<Size>())
+  for number, jig in jigs {
+    for operation in named(jig) { lists[operation].push(number) }
+  }
+
+  lists
+}
+
+pub fn Network.operation_count(self) -> Size { @providers.size }
+pub fn Network.operations_of(self, ids: [Text]) -> List<Size> { numbered(ids, @operation_numbers) }
+pub fn Network.jigs_of(self, ids: [Text]) -> List<Size> { numbered(ids, @jig_numbers) }
+
+pub fn Network.no_operations(self) -> List<Bool> { List.filled(@operation_count(), false) }
+pub fn Network.no_jigs(self) -> List<Bool> { List.filled(@jigs.size, false) }
+
+pub fn Jig.can_be_built(self, covered: [Bool]) -> Bool { @needs.all(need => covered[need]) }
+pub fn Jig.adds_to(self, covered: [Bool]) -> Bool { @provides.any(it => not covered[it]) }
+
+// Builds whichever of the `first` jigs it can, and then those that they lead to, but only those
+// that are allowed and add something. Returns them in that order.
+pub fn Network.build(
+  self,
+  edit covered: [Bool],
+  first: [Size],
+  is_allowed: fn(Size) -> Bool,
+) -> List<Size> {
+  var built = List<Size>(), waiting: List<Size> = first, done = 0
+  while done < waiting.size {
+    number = waiting[done]
+    done += 1
+    jig = @jigs[number]
+    if not (is_allowed(number) and jig.can_be_built(covered) and jig.adds_to(covered)) { continue }
+
+    built.push(number)
+    for operation in jig.provides {
+      if not covered[operation] { waiting.extend(@users[operation]) }
+      covered[operation] = true
+    }
+  }
+
+  built
+}
