@@ -69,7 +69,7 @@ fn expect_fewest(planned: Plan, needs: [Text], benches: [(Int, Int)]) {
   (fullest, _) = benches.max_by(((bench, _)) => bench) else never
   goals = bits(needs) & fullest
   (_, fewest) = benches.first_where(((bench, _)) => (goals & ~bench) == 0) else never
-  expect planned.steps.size == fewest
+  expect planned.steps.size == fewest and planned.is_fewest
 }
 
 // The bench is large only to keep the model quick. The two tests after this have small ones.
@@ -96,7 +96,8 @@ test "14 jigs that give two operations each are found among 46 others" (seed: In
   }
 
   rng.shuffle(edit jigs)
-  expect plan_for_everything(order[..2], jigs, order).steps.size == 14
+  planned = plan_for_everything(order[..2], jigs, order)
+  expect planned.steps.size == 14 and planned.is_fewest
 }
 
 // Counting gives too low a figure here, and there are millions of ways to fall short of it.
@@ -113,7 +114,7 @@ test "groups of operations that only come in pairs take half their number, round
   }
 
   planned = plan_for_everything(["0"], jigs, operations(0, 1 + groups * size))
-  expect planned.steps.size == groups * size.ceil_div(2)
+  expect planned.steps.size == groups * size.ceil_div(2) and planned.is_fewest
 }
 
 fn plan_for_everything(tools: [Text], jigs: [Recipe], needs: [Text]) -> Plan {

@@ -2,12 +2,11 @@
 import ../../share/standing { Standing }
 import ./reach { Reach }
 import ./series { achieves, has_no_repeats, is_covered, is_in_order, works }
-import ./shortest
-import ./trim
+import ./shortest { Found }
 
 // `steps` has the ids of the jigs, in the order to build them. They cover all that's needed, apart
-// from the operations in `lacking`.
-pub data Plan { steps: List<Text>, lacking: List<Text> }
+// from the operations in `lacking`. Unless `is_fewest`, there may be a shorter series that does.
+pub data Plan { steps: List<Text>, lacking: List<Text>, is_fewest: Bool }
 
 // The promises that every plan keeps.
 spec fn is_sound(plan: Plan, reach: Reach, needs: [Text]) -> Bool {
@@ -55,7 +54,8 @@ pub fn for_post(reach: Reach, id: Text) -> Plan {
   earlier_jigs = reach.order[..reach.order.find(id) else reach.order.size]
   needs = reach.recipes[id].needs
   goals = needs.filter(need => reach.operations.has(need))
-  Plan { steps: steps_for(reach, goals, earlier_jigs, [id]), lacking: lacking(reach, needs) }
+  Found { steps, is_fewest } = steps_for(reach, goals, earlier_jigs, [id])
+  Plan { steps, lacking: lacking(reach, needs), is_fewest }
 }
 
 // Makes one plan for all that several projects need.
@@ -63,25 +63,22 @@ pub fn for_projects(reach: Reach, needs: [Text]) -> Plan {
   claim is_sound(result, reach, needs) and agrees_with(result, standing(reach, needs))
 
   goals = needs.filter(need => reach.operations.has(need))
-  Plan { steps: steps_for(reach, goals, reach.order, []), lacking: lacking(reach, needs) }
+  Found { steps, is_fewest } = steps_for(reach, goals, reach.order, [])
+  Plan { steps, lacking: lacking(reach, needs), is_fewest }
 }
 
-// Returns a shortest series without the `banned` jigs, or else what's needed of `fallback`.
-fn steps_for(reach: Reach, goals: [Text], fallback: [Text], banned: [Text]) -> List<Text> {
-  proved require achieves(reach.tools, reach.recipes, fallback, goals)
+// Looks for the shortest series, starting from one that's `known` to work.
+fn steps_for(reach: Reach, goals: [Text], known: [Text], banned: [Text]) -> Found {
+  proved require achieves(reach.tools, reach.recipes, known, goals)
 
-  if goals.all(goal => reach.tools.has(goal)) { return [] }
-  network = reach.network
-  found = shortest.search(reach, goals, banned) else {
-    numbers = trim.trimmed(network, network.jigs_of(fallback), network.operations_of(goals))
-    numbers.map(number => network.jigs[number].id)
-  }
-
-  if not found.any(id => banned.has(id)) and works(reach.tools, reach.recipes, found, goals) {
+  if goals.all(goal => reach.tools.has(goal)) { return Found { steps: [], is_fewest: true } }
+  found = shortest.search(reach.network, goals, known)
+  if not found.steps.any(id => banned.has(id))
+      and works(reach.tools, reach.recipes, found.steps, goals) {
     return found
   }
 
-  fallback
+  Found { steps: known, is_fewest: false }
 }
 
 // Picks out the needs that no series of jigs could cover.

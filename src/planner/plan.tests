@@ -33,14 +33,13 @@ test "one jig that does both jobs beats two, and a direct one beats a chain" {
   expect plan_of("a", [("X", "a", "b"), ("Y", "b", "c"), ("Z", "a", "c"), ("P", "c", "")]).0 == "Z"
 }
 
-test "if the search gives up, the plan still has no jig that it could do without" {
+test "a plan for many goals has no jig that it could do without" {
   goals: List<Text> = List.filled_by(20, i => "goal {i}")
   var recipes = recipes_of([("Idle", "a", "z"), ("Base", "a", "b"), ("Wider", "a", "bc")])
   for goal in goals { recipes[goal] = Recipe { needs: ["c"], provides: [goal] } }
   recipes["P"] = Recipe { needs: goals }
   reach = Reach(Set.of(letters("a")), recipes)
 
-  expect shortest.search(reach, goals, []) is none
   expect for_post(reach, "P").steps == ["Wider"] + goals
 }
 
