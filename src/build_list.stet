@@ -19,8 +19,7 @@ export query show(user: User, db: State) -> BuildList {
     Entry { id, title: post.title, summary: post.summary, standing }
   })
 
-  needs = Set.of(ids.flat_map(id => outlook.reach.recipes[id].needs)).keys()
-  planned = plan.for_projects(outlook.reach, needs)
+  (planned, needs) = (plan.for_projects(outlook.reach, ids), plan.needs_of(outlook.reach, ids))
   BuildList { entries, guide: guide.describe(db, user, outlook, planned, needs) }
 }
 

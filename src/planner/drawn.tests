@@ -80,8 +80,7 @@ test "a post and a list take the fewest jigs" (seed: Int) {
     expect_fewest(plan.for_post(reach, id), reach.recipes[id].needs, benches)
   }
 
-  needs = needs_of(reach, projects)
-  expect_fewest(plan.for_projects(reach, needs), needs, benches)
+  expect_fewest(plan.for_projects(reach, projects), needs_of(reach, projects), benches)
 }
 
 test "14 jigs that give two operations each are found among 46 others" (seed: Int) {
@@ -154,15 +153,21 @@ test "no plan has a jig to spare" (seed: Int) {
     expect_none_to_spare(reach, plan.for_post(reach, id), reach.recipes[id].needs)
   }
 
-  needs = needs_of(reach, projects)
-  expect_none_to_spare(reach, plan.for_projects(reach, needs), needs)
+  expect_none_to_spare(reach, plan.for_projects(reach, projects), needs_of(reach, projects))
+}
+
+fn expect_no_more_than_own_plans(reach: Reach) {
+  own = projects.map(id => plan.for_post(reach, id).steps)
+  for count in 1..=projects.size {
+    planned = plan.for_projects(reach, projects[..count])
+    expect planned.steps.size <= Set.of(own[..count].flat_map(steps => steps)).size
+  }
 }
 
 test "a list never takes more jigs than its projects' own plans have between them" (seed: Int) {
-  reach = draw_board(seed, 80, 300, 3)
-  own = projects.map(id => plan.for_post(reach, id).steps)
-  for count in 1..=projects.size {
-    planned = plan.for_projects(reach, needs_of(reach, projects[..count]))
-    expect planned.steps.size <= Set.of(own[..count].flat_map(steps => steps)).size
-  }
+  expect_no_more_than_own_plans(draw_board(seed, 80, 300, 3))
+}
+
+test "nor does it on a board where a search for the whole list would do worse" {
+  expect_no_more_than_own_plans(draw_board(442920502407, 80, 300, 3))
 }

@@ -58,22 +58,49 @@ pub fn for_post(reach: Reach, id: Text) -> Plan {
   Plan { steps, lacking: lacking(reach, needs), is_fewest }
 }
 
-// Makes one plan for all that several projects need.
-pub fn for_projects(reach: Reach, needs: [Text]) -> Plan {
-  claim is_sound(result, reach, needs) and agrees_with(result, standing(reach, needs))
+// All that several projects need.
+pub fn needs_of(reach: Reach, ids: [Text]) -> List<Text> {
+  Set.of(ids.flat_map(id => reach.recipes[id].needs)).keys()
+}
 
+// Makes one plan for several projects.
+pub fn for_projects(reach: Reach, ids: [Text]) -> Plan {
+  require ids.all(id => reach.recipes.has(id))
+  spec wanted = needs_of(reach, ids)
+  claim is_sound(result, reach, wanted) and agrees_with(result, standing(reach, wanted))
+
+  needs = needs_of(reach, ids)
   goals = needs.filter(need => reach.operations.has(need))
-  Found { steps, is_fewest } = steps_for(reach, goals, reach.order, [])
+  Found { steps, is_fewest } = steps_for(reach, goals, following_own_plans(reach, ids), [])
   Plan { steps, lacking: lacking(reach, needs), is_fewest }
 }
 
-// Looks for the shortest series, starting from one that's `known` to work.
+// What a member would build by following each project's own plan, and skipping whatever they no
+// longer need. Each plan that's made adds an operation, so a long list takes no more of them.
+fn following_own_plans(reach: Reach, ids: [Text]) -> List<Text> {
+  var steps = List<Text>(), covered = copy reach.tools
+  for id in ids {
+    needs = reach.recipes[id].needs
+    if needs.all(need => covered.has(need) or not reach.operations.has(need)) { continue }
+    for step in for_post(reach, id).steps {
+      provides = reach.recipes[step].provides
+      if provides.all(operation => covered.has(operation)) { continue }
+      steps.push(step)
+      covered.extend(provides)
+    }
+  }
+
+  steps
+}
+
+// Looks for the shortest series, and never returns a longer one than `known`.
 fn steps_for(reach: Reach, goals: [Text], known: [Text], banned: [Text]) -> Found {
   proved require achieves(reach.tools, reach.recipes, known, goals)
 
   if goals.all(goal => reach.tools.has(goal)) { return Found { steps: [], is_fewest: true } }
   found = shortest.search(reach.network, goals, known)
-  if not found.steps.any(id => banned.has(id))
+  if found.steps.size <= known.size
+      and not found.steps.any(id => banned.has(id))
       and works(reach.tools, reach.recipes, found.steps, goals) {
     return found
   }
