@@ -22,6 +22,7 @@ pub data Card {
   author: Text,
   photo: Text?,  // its version
   jigs: List<Text>,
+  is_fewest: Bool,
   lacking: List<Text>,
   provides: List<Text>,
 }
@@ -89,6 +90,7 @@ fn card(db: State, user: User, outlook: Outlook, id: Text) -> Card {
     author: account.name_of(db, post.author_id),
     photo: post.photo?.version,
     jigs: planned.steps.map(jig_id => access.post(db, user, jig_id).title),
+    is_fewest: planned.is_fewest,
     lacking: outlook.names(planned.lacking),
     provides: outlook.names(post.provides),
   }

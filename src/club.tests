@@ -3,7 +3,7 @@ import calls { Seen }
 import test_tabs { BrowserTab, css }
 import server/scenarios { TestClient }
 import ./account { joined, signed_in }
-import ./guide { steps_in, verdict_in }
+import ./guide { has_doubt, steps_in, verdict_in }
 import ./main { play }
 import ./posts
 import ./shop { Shop }
@@ -86,7 +86,7 @@ fn Club.open_project(self, title: Str, needs: [Text]) -> BrowserTab {
 
 // Returns a plan's jigs, sorted, and expects it to have no doubt that they're the fewest.
 fn fewest_in(tab: BrowserTab) -> List<Text> {
-  expect not tab.is_visible("There may be a shorter way.")
+  expect not has_doubt(tab)
   steps = steps_in(tab)
   steps[..steps.size - 1].sorted()
 }

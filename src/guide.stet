@@ -17,7 +17,15 @@ pub data Step { key id: Text, title: Text, author: Text, needs: List<Need>, prov
 pub data Detour { key id: Text, title: Text, lacking: List<Text> }
 
 pub data Gap { key id: Text, name: Text, usual_tools: Text, detours: List<Detour> }
-pub data Guide { standing: Standing, steps: List<Step>, needs: List<Need>, gaps: List<Gap> }
+
+// Unless `is_fewest`, there may be a series with fewer steps.
+pub data Guide {
+  standing: Standing,
+  steps: List<Step>,
+  is_fewest: Bool,
+  needs: List<Need>,
+  gaps: List<Gap>,
+}
 
 const max_detours = 3
 
@@ -43,6 +51,7 @@ pub fn describe(db: State, user: User, outlook: Outlook, planned: Plan, needs: [
   Guide {
     standing: plan.standing(outlook.reach, needs),
     steps,
+    is_fewest: planned.is_fewest,
     needs: trace_needs(outlook, needs, planned.steps),
     gaps: planned.lacking.map(id => gap(db, user, outlook, id)),
   }

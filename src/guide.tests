@@ -1,7 +1,7 @@
 import calls { Edit, Seen }
 import test_tabs { BrowserTab, css }
 import server/scenarios { becomes_true }
-import ./account { joined }
+import ./account { joined, signed_in }
 import ./main { play }
 import ./posts
 import ./shop { Shop }
@@ -10,6 +10,7 @@ with scenarios, test_tabs
 
 pub fn steps_in(tab: BrowserTab) -> List<Text> { tab.texts(css(".steps h3")) }
 pub fn verdict_in(tab: BrowserTab) -> Text { tab.texts(css(".verdict")).join("") }
+pub fn has_doubt(tab: BrowserTab) -> Bool { tab.is_visible("There may be a shorter way.") }
 
 test "a plan lists a shared jig once, and says where each operation comes from" {
   play(() => {
@@ -85,5 +86,38 @@ test "an open plan follows as a jig's author changes it and deletes it" {
     expect verdict_in(tab) == "You lack 1 operation"
     shop.tick(bo, ["miter"])
     expect becomes_true(15s, () => verdict_in(tab) == "You can build this now")
+  })
+}
+
+test "a plan that may not be the shortest says so, on its post, its card and a list" {
+  play(() => {
+    // Any two operations in a group of 15 come from one jig. So a group takes eight, but it takes
+    // a long search to be sure of that.
+    names: List<Text> = List.filled_by(30, i => "cut {i}")
+    (shop, ann) = (Shop.listing(signed_in("admin"), names + ["rip"]), joined("ann"))
+    for group in names.chunks(15) {
+      for i, first in group {
+        for second in group[..i] { _ = shop.jig(ann, "Sled", ["rip"], [first, second]) }
+      }
+    }
+
+    (chest, shelf) = (shop.project(ann, "Chest", names), shop.project(ann, "Shelf", names[..3]))
+    shop.tick(ann, ["rip"])
+
+    tab = ann.open_tab("/posts/{shelf}")
+    expect verdict_in(tab) == "You can build this after 2 jigs" and not has_doubt(tab)
+    tab.click("Add to my list")
+    tab.click("My list")
+    expect verdict_in(tab) == "You can build the whole list after 2 jigs" and not has_doubt(tab)
+
+    tab.visit("/posts/{chest}")
+    expect verdict_in(tab) == "You can build this after 16 jigs" and has_doubt(tab)
+    tab.click("Add to my list")
+    tab.click("My list")
+    expect verdict_in(tab) == "You can build the whole list after 16 jigs" and has_doubt(tab)
+
+    tab.click("Board")
+    expect tab.texts(css(".post-card h3, .post-card .doubt"))
+      == ["Shelf", "Chest", "There may be a shorter way."]
   })
 }

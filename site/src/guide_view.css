@@ -13,6 +13,7 @@ p { margin: 0; font-size: 0.9rem }
   background: color-mix(in srgb, var(--tone) 11%, transparent);
 }
 
+.doubt { padding: 1rem 1.25rem 0 }
 .steps { margin: 0; padding: 1.25rem; list-style: none }
 .steps > li { position: relative; margin: 0; padding: 0 0 1.25rem 2.6rem }
 .steps > li:last-child { padding-bottom: 0 }

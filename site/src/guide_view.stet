@@ -3,10 +3,14 @@ import icons { Icon }
 import ../../share/standing { Standing }
 import ../../src/guide { Gap, Guide, Need, Step }
 
+// What a plan says unless it's known to have the fewest jigs.
+pub const doubt = "There may be a shorter way."
+
 // `subject` is what the verdict calls the thing to build, and `goal` names the last step.
 pub view GuideView(guide: Guide, subject: Str, goal: Str) {
   <div class="card guide standing-{guide.standing.name}">
     <h2 class="verdict"><StandingIcon standing={guide.standing}/> {verdict(guide, subject)}</h2>
+    if not guide.is_fewest { <p class="doubt muted">{doubt}</p> }
     <ol class="steps">
       for i, step in guide.steps key step.id { <JigStep number={i + 1} step={step}/> }
       <li>

@@ -2,7 +2,7 @@
 import extra/data_table/pagination { Pagination }
 import ../../share/standing { Standing }
 import ../../src/board { Card, Lane }
-import ./guide_view { StandingIcon }
+import ./guide_view { StandingIcon, doubt }
 import ./photo { Photo }
 
 pub view LaneView(lane: Lane, on.turn: Int) {
@@ -54,6 +54,7 @@ view CardView(card: Card) {
         <ol>
           for i, title in card.jigs key i { <li>{title}</li> }
         </ol>
+        if not card.is_fewest { <small class="doubt muted">{doubt}</small> }
       </div>
     }
   </article>
