@@ -1,5 +1,5 @@
 #!/usr/bin/env python3
-"""Fills the built server with a large, tangled board, and checks its answers against our own."""
+"""Fills the built server with boards of 2,000 posts, and checks its answers and how long they take."""
 import json
 import os
 import random
@@ -9,7 +9,7 @@ import urllib.request
 import uuid
 from concurrent.futures import ThreadPoolExecutor
 
-OPERATIONS, JIGS, PROJECTS, TOOLS = 120, 500, 1500, 20
+POSTS = 2000
 URL = os.environ["URL"]
 ADMIN = {"email": "admin@example.com", "password": "a-password"}
 client = urllib.request.build_opener(
@@ -27,7 +27,8 @@ def call(name, **arguments):
 def timed(name, **arguments):
     began = time.monotonic()
     result = call(name, **arguments)
-    print(f"{name} took {(time.monotonic() - began) * 1000:.0f} ms")
+    seconds = time.monotonic() - began
+    assert seconds < 1, f"{name} took {seconds:.1f} s"
     return result
 
 
@@ -40,41 +41,65 @@ def sign_in_when_ready():
     raise SystemExit("the server didn't start")
 
 
-def fill_board(rng):
+def tangled_board(rng, operations):
+    """Returns the tools, and what each post needs and provides, for 120 operations."""
+    # No jig provides the last few operations, so that some projects stay out of reach.
+    jigs = [
+        (rng.sample(operations, rng.randint(1, 3)), rng.sample(operations[:-20], rng.randint(1, 2)))
+        for _ in range(500)
+    ]
+    projects = [(rng.sample(operations, rng.randint(1, 8)), []) for _ in range(POSTS - len(jigs))]
+    return operations[:20], jigs + projects
+
+
+def board_at_the_limit(rng, operations):
+    """The same for 30 operations and 60 jigs, which lead from two tools to all but the last."""
+    jigs = []
+    for n in range(60):
+        level = 2 + n % 27
+        needs = rng.sample(operations[:level], min(level, rng.randint(1, 4)))
+        jigs.append((needs, sorted({operations[level], rng.choice(operations[:-1])})))
+    projects = [(rng.sample(operations, rng.randint(1, 30)), []) for _ in range(POSTS - len(jigs))]
+    return operations[:2], jigs + projects
+
+
+def fill_board(operation_count, draw):
     """Returns the member's tools, and each post's details by its id."""
-    wordings = [{"name": f"Operation {n}", "category": "other"} for n in range(OPERATIONS)]
+    wordings = [{"name": f"Operation {n}", "category": "other"} for n in range(operation_count)]
     operations = [call("operations/add", wording=wording) for wording in wordings]
-    for operation in operations[:TOOLS]:
+    tools, recipes = draw(random.Random(1), operations)
+    for operation in tools:
         call("bench/set_tool", operation_id=operation, is_ticked=True)
 
-    # No jig provides the last few operations, so that some projects stay out of reach.
     posts = [
         {
             "title": f"Post {n}",
             "instructions": "Measure twice. " * 100,
-            "needs": rng.sample(operations, rng.randint(1, 3 if n < JIGS else 8)),
-            "provides": rng.sample(operations[:-20], rng.randint(1, 2)) if n < JIGS else [],
+            "needs": needs,
+            "provides": provides,
         }
-        for n in range(JIGS + PROJECTS)
+        for n, (needs, provides) in enumerate(recipes)
     ]
 
     def add(post):
         return call("posts/add", kind="jig" if post["provides"] else "project", details=post)
 
     with ThreadPoolExecutor(8) as pool:
-        return set(operations[:TOOLS]), dict(zip(pool.map(add, posts), posts))
+        return set(tools), dict(zip(pool.map(add, posts), posts))
 
 
 def within_reach(tools, posts):
-    covered = set(tools)
-    for _ in range(OPERATIONS):
-        for post in posts.values():
+    covered, size = set(tools), 0
+    while size < len(covered):
+        size = len(covered)
+        for post in posts:
             if covered.issuperset(post["needs"]):
                 covered.update(post["provides"])
     return covered
 
 
 def check_guide(guide, needs, tools, posts, reachable):
+    """Returns the ids of its jigs."""
     steps = [step["id"] for step in guide["steps"]]
     assert len(set(steps)) == len(steps)
     covered = set(tools)
@@ -83,36 +108,63 @@ def check_guide(guide, needs, tools, posts, reachable):
         covered.update(posts[step]["provides"])
     assert {gap["id"] for gap in guide["gaps"]} == needs - covered == needs - reachable
 
+    for spare in steps:
+        others = [posts[step] for step in steps if step != spare]
+        assert not within_reach(tools, others).issuperset(needs & reachable)
+    return steps
 
-def check_board(tools, posts):
-    reachable = within_reach(tools, posts)
+
+def check_board(tools, posts, is_within_limit):
+    reachable = within_reach(tools, posts.values())
     projects = {id: set(post["needs"]) for id, post in posts.items() if not post["provides"]}
     ready = sum(needs <= tools for needs in projects.values())
     buildable = sum(needs <= reachable for needs in projects.values())
-    totals = [ready, buildable - ready, PROJECTS - buildable]
+    totals = [ready, buildable - ready, len(projects) - buildable]
+
+    def plan_of(guide, needs):
+        assert guide["is_fewest"] or not is_within_limit
+        return check_guide(guide, needs, tools, posts, reachable)
+
+    def own_plan(id):
+        return plan_of(timed("guide/for_post", id=id), set(posts[id]["needs"]))
 
     lanes = timed("board/lanes", filter={"search": "post"}, pages={})
     assert [lane["total"] for lane in lanes] == totals and min(totals) > 0
     assert [tally["projects"] for tally in timed("advice/for_bench")["tallies"]] == totals
+    for card in lanes[1]["cards"]:
+        assert card["jigs"] == [posts[step]["title"] for step in own_plan(card["id"])]
 
     for id in list(posts)[::40]:
-        guide = call("guide/for_post", id=id)
-        check_guide(guide, set(posts[id]["needs"]), tools, posts, reachable)
-        assert id not in [step["id"] for step in guide["steps"]]
+        assert id not in own_plan(id)
 
-    wanted = list(projects)[:100]
-    for id in wanted:
+    # The list grows until it has every project, and is looked at on the way.
+    needs, own_jigs = set(), set()
+    for count, id in enumerate(projects, 1):
         call("build_list/set_wanted", id=id, is_wanted=True)
-    needs = set().union(*(projects[id] for id in wanted))
-    check_guide(timed("build_list/show")["guide"], needs, tools, posts, reachable)
+        needs |= projects[id]
+        if count <= 100:
+            own_jigs.update(own_plan(id))
+        if count <= 10 or count in (100, len(projects)):
+            steps = plan_of(timed("build_list/show")["guide"], needs)
+            assert count > 100 or len(steps) <= len(own_jigs)
 
 
-settings = {**os.environ, "ADMIN_EMAIL": ADMIN["email"], "ADMIN_PASSWORD": ADMIN["password"]}
-with open("server.log", "w") as log:
-    server = subprocess.Popen([os.environ["PROGRAM"]], env=settings, stdout=log, stderr=log)
-try:
-    sign_in_when_ready()
-    check_board(*fill_board(random.Random(1)))
-finally:
-    server.kill()
-    server.wait()
+def try_board(operation_count, draw, is_within_limit):
+    settings = {
+        **os.environ,
+        "ADMIN_EMAIL": ADMIN["email"],
+        "ADMIN_PASSWORD": ADMIN["password"],
+        "DATA": draw.__name__,
+    }
+    with open("server.log", "a") as log:
+        server = subprocess.Popen([os.environ["PROGRAM"]], env=settings, stdout=log, stderr=log)
+    try:
+        sign_in_when_ready()
+        check_board(*fill_board(operation_count, draw), is_within_limit)
+    finally:
+        server.kill()
+        server.wait()
+
+
+try_board(120, tangled_board, is_within_limit=False)
+try_board(30, board_at_the_limit, is_within_limit=True)
