@@ -52,14 +52,16 @@ pub fn for_post(reach: Reach, id: Text) -> Plan {
   claim not result.steps.has(id)
 
   earlier_jigs = reach.order[..reach.order.find(id) else reach.order.size]
-  needs = reach.recipes[id].needs
-  goals = needs.filter(need => reach.operations.has(need))
-  Found { steps, is_fewest } = steps_for(reach, goals, earlier_jigs, [id])
-  Plan { steps, lacking: lacking(reach, needs), is_fewest }
+  improving_on(earlier_jigs, reach, reach.recipes[id].needs, banned: [id])
 }
 
 // All that several projects need.
 pub fn needs_of(reach: Reach, ids: [Text]) -> List<Text> {
+  require ids.all(id => reach.recipes.has(id))
+  claim every need: Text {
+    result.has(need) == any id in ids { reach.recipes[id].needs.has(need) }
+  }
+
   Set.of(ids.flat_map(id => reach.recipes[id].needs)).keys()
 }
 
@@ -69,31 +71,125 @@ pub fn for_projects(reach: Reach, ids: [Text]) -> Plan {
   spec wanted = needs_of(reach, ids)
   claim is_sound(result, reach, wanted) and agrees_with(result, standing(reach, wanted))
 
-  needs = needs_of(reach, ids)
-  goals = needs.filter(need => reach.operations.has(need))
-  Found { steps, is_fewest } = steps_for(reach, goals, following_own_plans(reach, ids), [])
-  Plan { steps, lacking: lacking(reach, needs), is_fewest }
+  // It has no more jigs than the projects' own plans have between them.
+  claim every jigs: List<Text> {
+    if has_own_plans(jigs, reach, ids) { result.steps.size <= jigs.size }
+  }
+
+  own = following_own_plans(reach, ids)
+  prove every jigs: List<Text> {
+    if has_own_plans(jigs, reach, ids) { own.size <= jigs.size }
+  } by {
+    if has_own_plans(jigs, reach, ids) { pigeonhole(own, step => step, jigs) }
+  }
+
+  improving_on(own, reach, needs_of(reach, ids))
+}
+
+spec fn has_own_plans(jigs: [Text], reach: Reach, ids: [Text]) -> Bool {
+  every id in ids {
+    reach.recipes.has(id) and every step in for_post(reach, id).steps { jigs.has(step) }
+  }
 }
 
 // What a member would build by following each project's own plan, and skipping whatever they no
 // longer need. Each plan that's made adds an operation, so a long list takes no more of them.
 fn following_own_plans(reach: Reach, ids: [Text]) -> List<Text> {
+  require ids.all(id => reach.recipes.has(id))
+  claim is_in_order(reach.tools, reach.recipes, result) and has_no_repeats(result)
+  claim every id in ids {
+    every need in reach.recipes[id].needs {
+      if reach.operations.has(need) {
+        is_covered(need, reach.tools, reach.recipes, result, result.size)
+      }
+    }
+  }
+
+  claim every jigs: List<Text> {
+    if has_own_plans(jigs, reach, ids) {
+      every step in result { jigs.has(step) }
+    }
+  }
+
   var steps = List<Text>(), covered = copy reach.tools
-  for id in ids {
+  for done, id in ids {
+    invariant leads_to(reach, steps, covered)
+    invariant every earlier in ids[..done] {
+      every need in reach.recipes[earlier].needs {
+        covered.has(need) or not reach.operations.has(need)
+      }
+    }
+
+    invariant every jigs: List<Text> {
+      if has_own_plans(jigs, reach, ids) {
+        every step in steps { jigs.has(step) }
+      }
+    }
+
     needs = reach.recipes[id].needs
     if needs.all(need => covered.has(need) or not reach.operations.has(need)) { continue }
-    for step in for_post(reach, id).steps {
-      provides = reach.recipes[step].provides
-      if provides.all(operation => covered.has(operation)) { continue }
-      steps.push(step)
-      covered.extend(provides)
-    }
+    follow(reach, for_post(reach, id).steps, edit steps, edit covered)
   }
 
   steps
 }
 
-// Looks for the shortest series, and never returns a longer one than `known`.
+// Adds to `steps` those of another series that provide something new.
+fn follow(reach: Reach, other: [Text], edit steps: List<Text>, edit covered: Set<Text>) {
+  proved require is_in_order(reach.tools, reach.recipes, other)
+  proved require leads_to(reach, steps, covered)
+  claim leads_to(reach, steps, covered)
+  claim every step in steps { (old steps).has(step) or other.has(step) }
+  claim every operation: Text {
+    if (old covered).has(operation)
+        or is_covered(operation, reach.tools, reach.recipes, other, other.size) {
+      covered.has(operation)
+    }
+  }
+
+  for done, step in other {
+    invariant leads_to(reach, steps, covered)
+    invariant every operation: Text {
+      if (old covered).has(operation)
+          or is_covered(operation, reach.tools, reach.recipes, other, done) {
+        covered.has(operation)
+      }
+    }
+
+    provides = reach.recipes[step].provides
+    if provides.all(operation => covered.has(operation)) { continue }
+    steps.push(step)
+    covered.extend(provides)
+  }
+}
+
+spec fn leads_to(reach: Reach, steps: [Text], covered: Set<Text>) -> Bool {
+  is_in_order(reach.tools, reach.recipes, steps)
+    and has_no_repeats(steps)
+    and every operation: Text {
+      covered.has(operation) == is_covered(operation, reach.tools, reach.recipes, steps, steps.size)
+    }
+}
+
+// Makes a plan that's no longer than `known`, a series that covers all the needs within reach.
+fn improving_on(known: [Text], reach: Reach, needs: [Text], banned: [Text] = []) -> Plan {
+  proved require is_in_order(reach.tools, reach.recipes, known) and has_no_repeats(known)
+  proved require every need in needs {
+    if reach.operations.has(need) {
+      is_covered(need, reach.tools, reach.recipes, known, known.size)
+    }
+  }
+
+  claim is_sound(result, reach, needs) and agrees_with(result, standing(reach, needs))
+  claim result.steps.size <= known.size
+  claim every id in banned { known.has(id) or not result.steps.has(id) }
+
+  goals = needs.filter(need => reach.operations.has(need))
+  Found { steps, is_fewest } = steps_for(reach, goals, known, banned)
+  Plan { steps, lacking: lacking(reach, needs), is_fewest }
+}
+
+// Returns what the search finds, so long as it works and has no `banned` jig.
 fn steps_for(reach: Reach, goals: [Text], known: [Text], banned: [Text]) -> Found {
   proved require achieves(reach.tools, reach.recipes, known, goals)
 
