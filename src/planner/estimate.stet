@@ -1,16 +1,9 @@
 // How many more jigs a bench must take, at the least. The search skips whatever this rules out.
 //
-// Take any zone of operations that has a goal in it and nothing that's covered. The first jig to
-// provide one of them can't need any of them. The jigs like that are the zone's gate, and every
-// series has one of them. So gates that share no jig take one each.
+// The jigs that enter a zone (see position.stet) are its *gate*. Every series has one from each
+// gate, so gates that share no jig take one each.
 import ./network { Network }
-
-// Where a search has got to. No series that's short enough has a jig that `is_ruled_out`.
-pub data Position { covered: List<Bool>, is_ruled_out: List<Bool>, jigs_left: Size }
-
-pub fn Position.start(network: Network, jigs_left: Size) -> Position {
-  Position { covered: network.no_operations(), is_ruled_out: network.no_jigs(), jigs_left }
-}
+import ./position { Kit, Position, enters, is_fair, is_on, is_way, is_zone }
 
 // Work is counted and not timed, so that the same board always gives the same plan.
 pub data Effort { left: Int }
@@ -24,48 +17,100 @@ pub fn Effort.spend(edit self, work: Size) {
 // Each jig has two halves to pay its gates with, since one that provides two goals may be in the
 // gates of both. Any series takes at least the `halves` that were paid, and those that its own jigs
 // have `unspent`.
-pub data Estimate { halves: Int, unspent: List<Int> }
+pub data Estimate { halves: Int, unspent: List<Size> }
 
-// A goal waits for its turn to have a gate paid for. Narrow gates go first, as they use up fewer jigs.
-data Turn { is_late: Bool, width: Size, goal: Size }
+pub spec fn holds_for(least: Estimate, kit: Kit) -> Bool {
+  least.halves + kit.jigs.sum(jig => least.unspent.get(jig) else 0) <= 2 * kit.jigs.size
+}
 
-fn is_sooner(a: Turn, b: Turn) -> Bool { (a.is_late, a.width, a.goal) < (b.is_late, b.width, b.goal) }
+// A goal waits for its turn to have a gate paid for. Narrow gates go first, as they use up fewer
+// jigs, and `width` is how many were in its last one. A turn that `is_late` may take both halves.
+data Turn { is_late: Bool, width: Size, goal_index: Size }
+
+fn is_sooner(a: Turn, b: Turn) -> Bool {
+  (a.is_late, a.width, a.goal_index) < (b.is_late, b.width, b.goal_index)
+}
 
 // Pays for one gate after another, until the jigs that have nothing left would cover the goals.
 // With `halves_first`, each goal gets half a jig before any gets more.
 pub fn Estimate.new(
   network: Network,
   goals: [Size],
-  position: Position,
-  halves_first: Bool,
+  at: Position,
   edit effort: Effort,
+  halves_first: Bool = false,
 ) -> Estimate {
-  var turns = Heap<Turn>()
-  for goal in goals {
-    if position.covered[goal] { continue }
-    turns.push(Turn { is_late: not halves_first, width: network.providers[goal].size, goal }, is_sooner)
+  proved require is_fair(at, network, goals)
+  claim if succeeds {
+    every kit: Kit {
+      if is_way(kit, network, goals, at.covered, at.jigs_left) { holds_for(result, kit) }
+    }
   }
 
-  var halves = 0, unspent = List.filled(network.jigs.size, 2), reached = copy position.covered
-  while halves <= 2 * position.jigs_left and turns.pop(is_sooner) is some(turn) {
-    if reached[turn.goal] { continue }
-    zone = zone_around(network, turn.goal, reached, jig => unspent[jig] == 0)
-    jigs = gate(network, zone, position.is_ruled_out, edit effort)
-    if jigs.size > turn.width {
-      turns.push(Turn { ..turn, width: jigs.size }, is_sooner)
-      continue
+  var turns = Heap<Turn>()
+  for i, goal in goals {
+    if at.covered[goal] { continue }
+    width = network.providers[goal].size
+    turns.push(Turn { is_late: not halves_first, width, goal_index: i }, is_sooner)
+  }
+
+  var least = Estimate { halves: 0, unspent: List.filled(network.jigs.size, 2) }
+  var reached = copy at.covered
+  while least.halves <= 2 * at.jigs_left and turns.pop(is_sooner) is some(turn) {
+    invariant every it: Size {
+      if is_on(at.covered, it) { is_on(reached, it) }
     }
 
-    var price = if turn.is_late { 2 } else { 1 }
-    for jig in jigs { price = min(price, unspent[jig]) }
-    for jig in jigs { unspent[jig] -= price }
-    halves += price
+    invariant every kit: Kit {
+      if is_way(kit, network, goals, at.covered, at.jigs_left) { holds_for(least, kit) }
+    }
 
-    _ = network.build(edit reached, jigs, jig => unspent[jig] == 0)
-    turns.push(Turn { ..turn, is_late: true, width: jigs.size }, is_sooner)
+    goal = goals[turn.goal_index]
+    if reached[goal] { continue }
+    zone = zone_around(network, goal, reached, jig => least.unspent[jig] == 0)
+    jigs = gate(network, zone, at.is_ruled_out, edit effort)
+
+    // A gate that has grown wider waits again, in case another is now narrower.
+    is_due = jigs.size <= turn.width
+    if is_due {
+      prove is_zone(zone.operations, goals, at.covered)
+      least.pay(jigs, most: if turn.is_late { 2 } else { 1 })
+      _ = network.build(edit reached, jigs, jig => least.unspent[jig] == 0)
+    }
+
+    turns.push(Turn { ..turn, is_late: turn.is_late or is_due, width: jigs.size }, is_sooner)
   }
 
-  Estimate { halves, unspent }
+  least
+}
+
+// Has each jig of a gate pay as much as they all can.
+fn Estimate.pay(edit self, gate: [Size], most: Size = 2) {
+  claim every kit: Kit {
+    if holds_for(old self, kit) and any jig in kit.jigs { gate.has(jig) } { holds_for(self, kit) }
+  } by {
+    if kit.jigs.find_where(jig => gate.has(jig)) is some(i) {
+      (before, after) = (old @unspent, @unspent)
+      sum_le(kit.jigs.without(i), jig => after.get(jig) else 0, jig => before.get(jig) else 0)
+      sum_without(kit.jigs, i, jig => before.get(jig) else 0)
+      sum_without(kit.jigs, i, jig => after.get(jig) else 0)
+    }
+  }
+
+  var price = most
+  for jig in gate { price = min(price, @unspent[jig]) }
+  for done, jig in gate {
+    invariant @unspent.size == (old @unspent).size
+    invariant every other, left in @unspent {
+      left <= (old @unspent)[other] - if gate[..done].has(other) { price } else { 0 }
+    }
+
+    invariant every other in gate[..done] { other < @unspent.size }
+
+    @unspent[jig] -= price
+  }
+
+  @halves += price
 }
 
 pub fn Estimate.spent_jigs(self) -> List<Size> {
@@ -77,21 +122,34 @@ pub fn Estimate.spent_jigs(self) -> List<Size> {
   jigs
 }
 
-pub data Zone { operations: List<Size>, has: List<Bool> }
+// `has` says for each operation whether it's one of these.
+pub type Zone { pub readonly operations: List<Size>, has: List<Bool> }
+  claim every it: Size { is_on(@has, it) == @operations.has(it) }
+
+fn Zone.add(edit self, operation: Size) {
+  @operations.push(operation)
+  @has[operation] = true
+}
 
 // Grows a zone from a goal, until no jig that `is_unwanted` is in its gate. It does that by taking
 // in something that the jig needs, and that isn't `reached`.
-pub fn zone_around(network: Network, goal: Size, reached: [Bool], is_unwanted: fn(Size) -> Bool) -> Zone {
-  var zone = Zone { operations: [goal], has: network.no_operations() }, done = 0
-  zone.has[goal] = true
+pub fn zone_around(
+  network: Network,
+  goal: Size,
+  reached: [Bool],
+  is_unwanted: fn(Size) -> Bool,
+) -> Zone {
+  claim result.operations.has(goal)
+  claim every it in result.operations { it == goal or not is_on(reached, it) }
+
+  var zone = Zone { operations: [], has: network.no_operations() }, done = 0
+  zone.add(goal)
   while done < zone.operations.size {
     for jig in network.providers[zone.operations[done]] {
       needs = network.jigs[jig].needs
       if not is_unwanted(jig) or needs.any(need => zone.has[need]) { continue }
       rarest = needs.filter(need => not reached[need]).min_by(need => network.providers[need].size)
-      operation = rarest else continue
-      zone.operations.push(operation)
-      zone.has[operation] = true
+      zone.add(rarest else continue)
     }
 
     done += 1
@@ -100,10 +158,27 @@ pub fn zone_around(network: Network, goal: Size, reached: [Bool], is_unwanted: f
   zone
 }
 
-// The jigs that provide something in the zone, and need nothing in it.
+// Returns the jigs that enter a zone, apart from those that are ruled out.
 pub fn gate(network: Network, zone: Zone, is_ruled_out: [Bool], edit effort: Effort) -> List<Size> {
+  claim if succeeds {
+    every jig: Size {
+      if enters(network, jig, zone.operations) { is_on(is_ruled_out, jig) or result.has(jig) }
+    }
+  }
+
   var jigs = List<Size>(), is_seen: List<Bool> = is_ruled_out
-  for operation in zone.operations {
+  for done, operation in zone.operations {
+    invariant every jig: Size {
+      if enters(network, jig, zone.operations) and is_on(is_seen, jig) {
+        is_on(is_ruled_out, jig) or jigs.has(jig)
+      }
+    }
+
+    invariant every earlier in zone.operations[..done] {
+      earlier < network.providers.size
+        and every jig in network.providers[earlier] { is_on(is_seen, jig) }
+    }
+
     effort.spend(network.providers[operation].size)
     for jig in network.providers[operation] {
       if not is_seen[jig] and not network.jigs[jig].needs.any(need => zone.has[need]) {

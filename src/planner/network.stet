@@ -1,6 +1,9 @@
 // The jigs that could help one bench, with numbers in place of ids, so that a search can be quick.
 // What the tools can do is left out. A set of operations or of jigs has a Bool for each number.
-import ./series { Recipes }
+import ./position { Kit, enters, is_way, is_zone }
+import ./series { Recipe, Recipes, is_covered, is_in_order }
+
+part proofs/network
 
 pub data Jig { id: Text, needs: List<Size>, provides: List<Size> }
 
@@ -14,8 +17,43 @@ pub type Network {
   operation_numbers: Map<Text, Size>,
   jig_numbers: Map<Text, Size>,
 }
+  claim every number, jig in @jigs {
+    every it in jig.provides { it < @providers.size and @providers[it].has(number) }
+  }
+
+// Whether it has every jig that could be built and would add something, just as that was posted.
+pub spec fn Network.mirrors(
+  self,
+  tools: Set<Text>,
+  recipes: Recipes,
+  within_reach: Set<Text>,
+) -> Bool {
+  every operation, _ in @operation_numbers { not tools.has(operation) }
+    and every id, recipe in recipes {
+      is_listed(id, recipe, within_reach, @operation_numbers, @jigs, @jig_numbers)
+    }
+}
+
+spec fn is_listed(
+  id: Text,
+  recipe: Recipe,
+  within_reach: Set<Text>,
+  operation_numbers: Map<Text, Size>,
+  jigs: [Jig],
+  jig_numbers: Map<Text, Size>,
+) -> Bool {
+  if every need in recipe.needs { within_reach.has(need) }
+      and any it in recipe.provides { operation_numbers.has(it) } {
+    jig_numbers.get(id) is some(number)
+      and number < jigs.size
+      and jigs[number].needs == numbered(recipe.needs, operation_numbers)
+      and jigs[number].provides == numbered(recipe.provides, operation_numbers)
+  }
+}
 
 pub fn Network.new(tools: Set<Text>, recipes: Recipes, within_reach: Set<Text>) -> Network {
+  claim result.mirrors(tools, recipes, within_reach)
+
   var operation_numbers = Map<Text, Size>()
   for operation in within_reach {
     if not tools.has(operation) { operation_numbers[operation] = operation_numbers.size }
@@ -23,6 +61,11 @@ pub fn Network.new(tools: Set<Text>, recipes: Recipes, within_reach: Set<Text>) 
 
   var jigs = List<Jig>(), jig_numbers = Map<Text, Size>()
   for id, recipe in recipes {
+    invariant every other, posted in recipes {
+      _rest.has(other)
+        or is_listed(other, posted, within_reach, operation_numbers, jigs, jig_numbers)
+    }
+
     provides = numbered(recipe.provides, operation_numbers)
     if provides.is_empty() or not recipe.needs.all(need => within_reach.has(need)) { continue }
     jig_numbers[id] = jigs.size
@@ -35,6 +78,11 @@ pub fn Network.new(tools: Set<Text>, recipes: Recipes, within_reach: Set<Text>) 
 }
 
 fn numbered(ids: [Text], numbers: Map<Text, Size>) -> List<Size> {
+  claim result.size <= ids.size
+  claim every number: Size {
+    result.has(number) == any id in ids { numbers.get(id) == number }
+  }
+
   ids.filter_map(id => numbers.get(id))
 }
 
@@ -65,6 +113,8 @@ pub fn Network.build(
   first: [Size],
   is_allowed: fn(Size) -> Bool,
 ) -> List<Size> {
+  claim covered.size == (old covered).size and every i, was in old covered { covered[i] or not was }
+
   var built = List<Size>(), waiting: List<Size> = first, done = 0
   while done < waiting.size {
     number = waiting[done]

@@ -19,6 +19,28 @@ spec fn is_sound(plan: Plan, reach: Reach, needs: [Text]) -> Bool {
     and every operation in plan.lacking { needs.has(operation) and is_beyond(reach, operation) }
 }
 
+// If a plan says that it has the fewest jigs, no shorter series would cover what's within reach.
+spec fn is_honest(plan: Plan, reach: Reach, needs: [Text]) -> Bool {
+  if plan.is_fewest { takes_at_least(plan.steps.size, reach, needs) }
+}
+
+spec fn takes_at_least(count: Size, reach: Reach, needs: [Text]) -> Bool {
+  every steps: List<Text> {
+    if is_in_order(reach.tools, reach.recipes, steps) and covers(steps, reach, needs) {
+      count <= steps.size
+    }
+  }
+}
+
+// Whether a series covers all the needs that any series could.
+spec fn covers(steps: [Text], reach: Reach, needs: [Text]) -> Bool {
+  every need in needs {
+    if reach.operations.has(need) {
+      is_covered(need, reach.tools, reach.recipes, steps, steps.size)
+    }
+  }
+}
+
 // Whether no series of jigs at all would cover this operation.
 spec fn is_beyond(reach: Reach, operation: Text) -> Bool {
   every steps: List<Text> {
@@ -47,6 +69,7 @@ pub fn for_post(reach: Reach, id: Text) -> Plan {
   require reach.recipes.has(id)
   spec wanted = reach.recipes[id].needs
   claim is_sound(result, reach, wanted) and agrees_with(result, standing(reach, wanted))
+  claim is_honest(result, reach, wanted)
 
   // No jig helps build itself.
   claim not result.steps.has(id)
@@ -70,6 +93,7 @@ pub fn for_projects(reach: Reach, ids: [Text]) -> Plan {
   require ids.all(id => reach.recipes.has(id))
   spec wanted = needs_of(reach, ids)
   claim is_sound(result, reach, wanted) and agrees_with(result, standing(reach, wanted))
+  claim is_honest(result, reach, wanted)
 
   // It has no more jigs than the projects' own plans have between them.
   claim every jigs: List<Text> {
@@ -93,18 +117,11 @@ spec fn has_own_plans(jigs: [Text], reach: Reach, ids: [Text]) -> Bool {
 }
 
 // What a member would build by following each project's own plan, and skipping whatever they no
-// longer need. Each plan that's made adds an operation, so a long list takes no more of them.
+// longer need. However long the list is, this makes at most one plan for each operation.
 fn following_own_plans(reach: Reach, ids: [Text]) -> List<Text> {
   require ids.all(id => reach.recipes.has(id))
   claim is_in_order(reach.tools, reach.recipes, result) and has_no_repeats(result)
-  claim every id in ids {
-    every need in reach.recipes[id].needs {
-      if reach.operations.has(need) {
-        is_covered(need, reach.tools, reach.recipes, result, result.size)
-      }
-    }
-  }
-
+  claim every id in ids { covers(result, reach, reach.recipes[id].needs) }
   claim every jigs: List<Text> {
     if has_own_plans(jigs, reach, ids) {
       every step in result { jigs.has(step) }
@@ -163,6 +180,7 @@ fn follow(reach: Reach, other: [Text], edit steps: List<Text>, edit covered: Set
   }
 }
 
+// Whether the steps work, and `covered` has just what the bench can do after them.
 spec fn leads_to(reach: Reach, steps: [Text], covered: Set<Text>) -> Bool {
   is_in_order(reach.tools, reach.recipes, steps)
     and has_no_repeats(steps)
@@ -174,14 +192,9 @@ spec fn leads_to(reach: Reach, steps: [Text], covered: Set<Text>) -> Bool {
 // Makes a plan that's no longer than `known`, a series that covers all the needs within reach.
 fn improving_on(known: [Text], reach: Reach, needs: [Text], banned: [Text] = []) -> Plan {
   proved require is_in_order(reach.tools, reach.recipes, known) and has_no_repeats(known)
-  proved require every need in needs {
-    if reach.operations.has(need) {
-      is_covered(need, reach.tools, reach.recipes, known, known.size)
-    }
-  }
-
+  proved require covers(known, reach, needs)
   claim is_sound(result, reach, needs) and agrees_with(result, standing(reach, needs))
-  claim result.steps.size <= known.size
+  claim is_honest(result, reach, needs) and result.steps.size <= known.size
   claim every id in banned { known.has(id) or not result.steps.has(id) }
 
   goals = needs.filter(need => reach.operations.has(need))
@@ -192,16 +205,39 @@ fn improving_on(known: [Text], reach: Reach, needs: [Text], banned: [Text] = [])
 // Returns what the search finds, so long as it works and has no `banned` jig.
 fn steps_for(reach: Reach, goals: [Text], known: [Text], banned: [Text]) -> Found {
   proved require achieves(reach.tools, reach.recipes, known, goals)
+  proved require every goal in goals { reach.operations.has(goal) }
+  claim if result.is_fewest { takes_at_least(result.steps.size, reach, goals) }
 
   if goals.all(goal => reach.tools.has(goal)) { return Found { steps: [], is_fewest: true } }
   found = shortest.search(reach.network, goals, known)
   if found.steps.size <= known.size
       and not found.steps.any(id => banned.has(id))
       and works(reach.tools, reach.recipes, found.steps, goals) {
+    if found.is_fewest {
+      proof search_misses_nothing(found.steps.size, reach, goals)
+    }
+
     return found
   }
 
   Found { steps: known, is_fewest: false }
+}
+
+proof fn search_misses_nothing(count: Size, reach: Reach, goals: [Text]) {
+  require every goal in goals { reach.operations.has(goal) }
+  require shortest.is_least(count, reach.network, reach.network.operations_of(goals))
+  claim takes_at_least(count, reach, goals)
+
+  prove every steps: List<Text> {
+    if is_in_order(reach.tools, reach.recipes, steps) and covers(steps, reach, goals) {
+      count <= steps.size
+    }
+  } by {
+    if steps.size < count {
+      reach.misses_nothing(steps, steps.size)
+      reach.network.has_way(reach.tools, reach.recipes, reach.operations, steps, goals, count - 1)
+    }
+  }
 }
 
 // Picks out the needs that no series of jigs could cover.

@@ -1,7 +1,8 @@
 // Looks for the series with the fewest jigs. That's as hard as set cover, so on a large or tangled
 // board the search may give up, and settle for the best that it has found.
-import ./estimate { Effort, Estimate, GaveUp, Position }
+import ./estimate { Effort, Estimate, GaveUp, holds_for }
 import ./network { Network }
+import ./position { Kit, Position, is_dead_end, is_fair, is_on, is_way, is_zone }
 import ./trim { trimmed }
 
 // `steps` has the ids of the jigs. If `is_fewest` is false, there may be a shorter series.
@@ -9,36 +10,50 @@ pub data Found { steps: List<Text>, is_fewest: Bool }
 
 // Returns a series with no jig to spare, which is no longer than `known`, a series that works.
 pub fn search(network: Network, goal_ids: [Text], known: [Text]) -> Found {
+  claim if result.is_fewest {
+    is_least(result.steps.size, network, network.operations_of(goal_ids))
+  }
+
   goals = network.operations_of(goal_ids)
   var best = trimmed(network, network.jigs_of(known), goals), is_fewest = true
   shorten(network, goals, edit best) catch GaveUp(_) { is_fewest = false }
   Found { steps: best.map(jig => network.jigs[jig].id), is_fewest }
 }
 
-// Replaces `best` with one shorter series after another, until there's none.
+// Whether there's no way to the goals with fewer jigs than `count`.
+pub spec fn is_least(count: Size, network: Network, goals: [Size]) -> Bool {
+  count == 0 or is_dead_end(network, goals, network.no_operations(), count - 1)
+}
+
+// Replaces `best` with one shorter series after another, until there's none or it gives up.
 fn shorten(network: Network, goals: [Size], edit best: List<Size>) {
+  claim if succeeds { is_least(best.size, network, goals) }
+
   var run = Search { effort: allowance(network), too_few: Map() }
 
   // The jigs that an estimate uses up make a good series, which matters if the search gives up.
-  least = Estimate(network, goals, Position.start(network, best.size), true, edit run.effort)
+  start = Position.start(network, best.size)
+  least = Estimate(network, goals, start, edit run.effort, halves_first: true)
   guess = trimmed(network, least.spent_jigs(), goals)
   if guess.size < best.size { best = guess }
 
   while not best.is_empty() {
+    invariant run.remembers_truly(network, goals)
+
     shorter = run.finish(network, goals, Position.start(network, best.size - 1)) else return
     best = trimmed(network, shorter, goals)
   }
 }
 
-// This much takes about half a second. A step of work is one look at one jig.
+// A step of work is one look at one jig, and this many take from 0.1 to 0.6 seconds.
 const work_per_screen = 16_000_000
 
 // The board has two lanes of cards with jigs.
 const plans_per_board = 16
 
-// On a board within README.md's limit, the search never gives up. On any other, a plan gets its
-// share of a screen's work. A list may need a plan for each operation, and each of those has to be
-// the one that's on the project's own page.
+// On a board within README.md's limit, the search never gives up. On any other, a plan gets a share
+// of one screen's work. That's the same on every screen, since a list has to start from the very
+// plans that its projects' pages show, and it may need one of those for each operation.
 fn allowance(network: Network) -> Effort {
   is_within_limit = network.operation_count() <= 30
     and network.jigs.size <= 60
@@ -51,54 +66,155 @@ fn allowance(network: Network) -> Effort {
 // `too_few` has each set of covered operations that was a dead end, and how many jigs were left.
 type Search { effort: Effort, too_few: Map<List<Bool>, Size> }
 
-// Returns a series that covers the goals from this position with the jigs that are left, if any does.
-fn Search.finish(edit self, network: Network, goals: [Size], take position: Position) -> List<Size>? {
-  if goals.all(goal => position.covered[goal]) { return some([]) }
-  if position.jigs_left == 0 { return none }
-  if @too_few.get(position.covered) is some(count) and position.jigs_left <= count { return none }
-  @effort.spend(network.jigs.size)
+spec fn Search.remembers_truly(self, network: Network, goals: [Size]) -> Bool {
+  every covered, count in @too_few { is_dead_end(network, goals, covered, count) }
+}
 
-  for jig in next_jigs(network, goals, edit position, edit @effort) {
-    if position.is_ruled_out[jig] { continue }
-    var next = Position { ..position, jigs_left: position.jigs_left - 1 }
-    for operation in network.jigs[jig].provides { next.covered[operation] = true }
-    if @finish(network, goals, next) is some(rest) { return [jig] + rest }
-
-    // A jig that gives no more than that one did would do no better.
-    for operation in network.jigs[jig].provides {
-      for other in network.providers[operation] {
-        if not network.jigs[other].adds_to(next.covered) { position.is_ruled_out[other] = true }
-      }
-    }
+// Returns a series that covers the goals from a position, if the jigs that are left are enough.
+fn Search.finish(edit self, network: Network, goals: [Size], start: Position) -> List<Size>? {
+  proved require @remembers_truly(network, goals) and is_fair(start, network, goals)
+  claim if succeeds { @remembers_truly(network, goals) }
+  claim if succeeds and result is none {
+    is_dead_end(network, goals, start.covered, start.jigs_left)
   }
 
-  @too_few[position.covered] = position.jigs_left
+  decreases start.jigs_left
+
+  missing = goals.first_where(goal => not start.covered[goal]) else return some([])
+  prove is_zone([missing], goals, start.covered)
+  if start.jigs_left == 0 { return none }
+  if @too_few.get(start.covered) is some(count) and start.jigs_left <= count { return none }
+  @effort.spend(network.jigs.size)
+
+  var at = copy start
+  waste = rule_out_wasteful(network, goals, edit at, edit @effort) else {
+    @too_few[at.covered] = at.jigs_left
+    return none
+  }
+
+  choices = narrowest_gate(network, goals, at, edit @effort).sorted_by(jig => {
+    (waste[jig], -Int(network.jigs[jig].provides.count(it => not at.covered[it])))
+  })
+
+  for done, jig in choices {
+    invariant at.covered == start.covered and at.jigs_left == start.jigs_left
+    invariant @remembers_truly(network, goals) and is_fair(at, network, goals)
+    invariant every tried in choices[..done] { is_on(at.is_ruled_out, tried) }
+
+    if at.is_ruled_out[jig] { continue }
+    next = at.after(network.jigs[jig])
+    proof position.stays_fair(network, goals, at, jig, next)
+
+    // allow(deep-input): each level covers an operation and spends effort, so there are under 300.
+    if @finish(network, goals, next) is some(rest) { return [jig] + rest }
+    rule_out_no_better(network, goals, edit at, jig, next)
+  }
+
+  @too_few[at.covered] = at.jigs_left
   none
 }
 
-// Returns a few jigs that can be built now, of which any series that's short enough has one. The
-// likeliest come first. It also rules out those that would make a series too long.
-fn next_jigs(network: Network, goals: [Size], edit position: Position, edit effort: Effort) -> List<Size> {
+// A jig has led to a dead end, and so would any other that gives no more than it did.
+fn rule_out_no_better(
+  network: Network,
+  goals: [Size],
+  edit at: Position,
+  jig: Size,
+  dead_end: Position,
+) {
+  proved require is_fair(at, network, goals)
+  proved require jig < network.jigs.size
+    and position.leads_to(network.jigs[jig], at.covered, dead_end.covered)
+  proved require dead_end.jigs_left == at.jigs_left - 1
+  proved require is_dead_end(network, goals, dead_end.covered, dead_end.jigs_left)
+  claim is_fair(at, network, goals) and is_narrower(at, old at) and is_on(at.is_ruled_out, jig)
+
+  proof position.is_no_better(network, goals, at, dead_end, jig)
+  at.is_ruled_out[jig] = true
+  for other in network.jigs[jig].provides.flat_map(operation => network.providers[operation]) {
+    invariant is_fair(at, network, goals)
+      and is_narrower(at, old at)
+      and is_on(at.is_ruled_out, jig)
+
+    if network.jigs[other].adds_to(dead_end.covered) { continue }
+    proof position.is_no_better(network, goals, at, dead_end, other)
+    at.is_ruled_out[other] = true
+  }
+}
+
+// Whether it's the same position, with no fewer jigs ruled out.
+spec fn is_narrower(at: Position, before: Position) -> Bool {
+  at.covered == before.covered and at.jigs_left == before.jigs_left and every jig: Size {
+    if is_on(before.is_ruled_out, jig) { is_on(at.is_ruled_out, jig) }
+  }
+}
+
+// Rules out the jigs that would make a series too long, and returns how much each one would waste.
+// It returns none if any series would be too long.
+fn rule_out_wasteful(
+  network: Network,
+  goals: [Size],
+  edit at: Position,
+  edit effort: Effort,
+) -> List<Int>? {
+  proved require is_fair(at, network, goals)
+  claim if succeeds { is_fair(at, network, goals) and is_narrower(at, old at) }
+  claim if succeeds and result is none { is_dead_end(network, goals, at.covered, at.jigs_left) }
+
   var waste = List.filled(network.jigs.size, 0)
   for halves_first in [true, false] {
-    least = Estimate(network, goals, position, halves_first, edit effort)
-    slack = 2 * position.jigs_left - least.halves
-    if slack < 0 { return [] }
+    invariant is_fair(at, network, goals) and is_narrower(at, old at)
+
+    least = Estimate(network, goals, at, edit effort, halves_first: halves_first)
+    slack = 2 * at.jigs_left - least.halves
+    prove every kit: Kit {
+      if is_way(kit, network, goals, at.covered, at.jigs_left) {
+        slack >= 0 and every jig in kit.jigs { (least.unspent.get(jig) else 0) <= slack }
+      }
+    } by {
+      prove holds_for(least, kit)
+    }
+
+    if slack < 0 { return none }
     for jig, unspent in least.unspent {
+      invariant is_fair(at, network, goals) and is_narrower(at, old at)
+
       waste[jig] += unspent
-      if unspent > slack { position.is_ruled_out[jig] = true }
+      if unspent > slack { at.is_ruled_out[jig] = true }
     }
   }
 
+  waste
+}
+
+// Returns as few jigs as it can, which can all be built now, and of which any series has one.
+fn narrowest_gate(
+  network: Network,
+  goals: [Size],
+  at: Position,
+  edit effort: Effort,
+) -> List<Size> {
+  proved require is_fair(at, network, goals)
+  claim if succeeds { is_unavoidable(result, network, goals, at) }
+
   var narrowest: List<Size>? = none
   for goal in goals {
-    if position.covered[goal] { continue }
-    zone = estimate.zone_around(network, goal, position.covered, jig => not position.is_ruled_out[jig])
-    jigs = estimate.gate(network, zone, position.is_ruled_out, edit effort)
+    invariant if narrowest is some(jigs) { is_unavoidable(jigs, network, goals, at) }
+
+    if at.covered[goal] { continue }
+    zone = estimate.zone_around(network, goal, at.covered, jig => not at.is_ruled_out[jig])
+    jigs = estimate.gate(network, zone, at.is_ruled_out, edit effort)
+    prove is_zone(zone.operations, goals, at.covered)
     if narrowest is not some(other) or jigs.size < other.size { narrowest = jigs }
   }
 
-  (narrowest else never).sorted_by(jig => {
-    (waste[jig], -Int(network.jigs[jig].provides.count(it => not position.covered[it])))
-  })
+  narrowest else panic("a goal is still to be covered")
+}
+
+spec fn is_unavoidable(jigs: [Size], network: Network, goals: [Size], at: Position) -> Bool {
+  every kit: Kit {
+    if is_way(kit, network, goals, at.covered, at.jigs_left) {
+      any jig in kit.jigs { jigs.has(jig) }
+    }
+  }
 }

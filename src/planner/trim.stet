@@ -12,8 +12,8 @@ pub fn trimmed(network: Network, jigs: [Size], goals: [Size]) -> List<Size> {
   is_kept.fill(false)
   for number in start { is_kept[number] = true }
 
-  // Going backward, `is_needed` has the goals and what the jigs that have to stay need. That settles
-  // most jigs, which saves trying the whole series without them.
+  // Going backward, `is_needed` has the goals and what the jigs that have to stay need. That
+  // settles most jigs, which saves trying the whole series without them.
   for number in reverse start {
     is_kept[number] = false
     useful = network.jigs[number].provides.filter(operation => is_needed[operation])

@@ -1,0 +1,60 @@
+// Why a search of the numbered jigs speaks for every series of posts.
+part of network
+
+// Any series that covers the goals is a way to them, so a search that finds no way has missed none.
+pub proof fn Network.has_way(
+  self,
+  tools: Set<Text>,
+  recipes: Recipes,
+  within_reach: Set<Text>,
+  steps: [Text],
+  goals: [Text],
+  most: Size,
+) {
+  require @mirrors(tools, recipes, within_reach)
+  require is_in_order(tools, recipes, steps) and steps.size <= most
+  require every goal in goals { is_covered(goal, tools, recipes, steps, steps.size) }
+  require every operation: Text {
+    if is_covered(operation, tools, recipes, steps, steps.size) { within_reach.has(operation) }
+  }
+
+  claim is_way(Kit { jigs: @jigs_of(steps) }, self, @operations_of(goals), @no_operations(), most)
+
+  prove every zone: List<Size> {
+    if is_zone(zone, @operations_of(goals), @no_operations()) {
+      any jig in @jigs_of(steps) { enters(self, jig, zone) }
+    }
+  } by {
+    @stays_outside(tools, recipes, within_reach, steps, zone, steps.size)
+  }
+}
+
+// Until one of its jigs enters a zone, a series covers nothing in it.
+proof fn Network.stays_outside(
+  self,
+  tools: Set<Text>,
+  recipes: Recipes,
+  within_reach: Set<Text>,
+  steps: [Text],
+  zone: [Size],
+  count: Size,
+) {
+  require @mirrors(tools, recipes, within_reach)
+  require is_in_order(tools, recipes, steps) and count <= steps.size
+  require every operation: Text {
+    if is_covered(operation, tools, recipes, steps, steps.size) { within_reach.has(operation) }
+  }
+
+  claim any jig in @jigs_of(steps) { enters(self, jig, zone) }
+    or every operation, number in @operation_numbers {
+      if is_covered(operation, tools, recipes, steps, count) { not zone.has(number) }
+    }
+
+  if count > 0 {
+    @stays_outside(tools, recipes, within_reach, steps, zone, count - 1)
+    id = steps[count - 1]
+    prove every need in recipes[id].needs { within_reach.has(need) }
+    prove is_listed(id, recipes[id], within_reach, @operation_numbers, @jigs, @jig_numbers)
+    prove if @jig_numbers.get(id) is some(jig) { @jigs_of(steps).has(jig) }
+  }
+}
