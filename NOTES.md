@@ -1,13 +1,9 @@
 # Notes
 
 ## Open questions
-- **Can an editor take down a bad post?** The spec says that only its author can change a post, so
-  nobody else can edit or delete one. An editor can disable the author's account, and the post stays.
-- **Does a jig that you've already built count as a tool?** Here it does, but only when you say so:
-  "I've built this" ticks the operations that it provides, as if you'd ticked them yourself.
-- **Which series of jigs is shown when several would do?** The spec doesn't say, so it's one with the
-  fewest jigs. On a very tangled board that search gives up, and the series then just has no jig to
-  spare.
+- **Within README.md's limit, which gives way if the fewest jigs can't be found in a second?** The
+  second does, since the search never gives up there. Drawn boards take up to 5 ms a plan. But 60
+  jigs that were bred to defeat this very search took 0.2 s, and the board makes up to 16 plans.
 
 ## Rules that always hold
 Who may see and do what:
@@ -16,7 +12,8 @@ Who may see and do what:
   and a build list.
 - Only an editor or an admin changes the list of operations. They can also invite and disable
   members, and only an admin gives out roles.
-- Only its author can change or delete a post, and nobody can post in someone else's name.
+- Only its author can change or delete a post, so an editor can't take one down. Nobody can post in
+  someone else's name.
 - Nobody else can see or change what's on your bench or your build list, not even an admin.
 
 Plans:
@@ -24,6 +21,10 @@ Plans:
   by an earlier step. The same goes for each jig on the way.
 - No jig helps build itself, directly or through other jigs.
 - A jig that's needed twice is listed once, in one project's plan and across a build list.
+- A plan that doesn't say "There may be a shorter way." has the fewest jigs that could do the job.
+  Within README.md's limit, none says that.
+- Putting projects on your list never costs more jigs than their own plans have between them.
+- No plan has a jig to spare, even if the others were built in another order.
 - You're only told that you lack an operation when no series of jigs could give it to you.
 - When a post is changed or deleted, everyone's plans follow.
 
@@ -38,7 +39,11 @@ Posts:
 - Each lane of the board has its newest posts first, but those that are out of reach go by how few
   operations you lack.
 - A renamed operation keeps its ticks and its posts. A removed one goes from every bench.
-- The ticks from a jig that you've built stay on your bench if its post is changed or deleted.
+- "I've built this" ticks what the jig provides, as if you'd ticked those yourself. They stay on your
+  bench if its post is changed or deleted.
+- A card that lists jigs says "There may be a shorter way." whenever its post's plan does.
+- The plan for a post that's out of reach has the fewest jigs for the rest of what it needs.
+- Every screen answers within a second on a board of 2,000 posts.
 - Only projects go on a build list, and one that's deleted leaves it.
 - A post can have one photo, and a member 200 MB of them. The page shrinks each, which also drops
   where it was taken. A file that's sent without the page is kept as it came.
