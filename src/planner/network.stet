@@ -66,8 +66,9 @@ pub fn Network.new(tools: Set<Text>, recipes: Recipes, within_reach: Set<Text>) 
         or is_listed(other, posted, within_reach, operation_numbers, jigs, jig_numbers)
     }
 
+    if not recipe.needs.all(need => within_reach.has(need)) { continue }
     provides = numbered(recipe.provides, operation_numbers)
-    if provides.is_empty() or not recipe.needs.all(need => within_reach.has(need)) { continue }
+    if provides.is_empty() { continue }
     jig_numbers[id] = jigs.size
     jigs.push(Jig { id, needs: numbered(recipe.needs, operation_numbers), provides })
   }

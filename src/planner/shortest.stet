@@ -45,7 +45,7 @@ fn shorten(network: Network, goals: [Size], edit best: List<Size>) {
   }
 }
 
-// A step of work is one look at one jig, and this many take from 0.1 to 0.6 seconds.
+// A step of work is one look at one jig, and this many take from 0.1 to 0.7 seconds.
 const work_per_screen = 16_000_000
 
 // The board has two lanes of cards with jigs.
