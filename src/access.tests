@@ -1,16 +1,19 @@
 import calls { Seen }
 import server/access_test { Customer }
 import server/request_search
-import server/scenarios { anonymous }
+import server/scenarios { TestClient, anonymous, checkpoint }
 import server/two_worlds
-import ./account { joined, signed_in }
+import ./account { joined, mailed_code, signed_in }
 import ./bench
 import ./build_list
 import ./jigs
 import ./main { play }
-import ./people { invited }
+import ./people { id_of, invited }
 import ./photos { picture }
+import ./reset
 import ./shop { Shop }
+import ./starter_set
+import ./posts
 
 // This fails if a user can see or change what's another's, or use what's only for staff. It finds
 // each export by itself, and the list has what members are meant to share.
@@ -45,14 +48,18 @@ test "only editors can tell what a member's email address is" with scenarios {
       () => admin.post_call(Server.people.invite("Ann", "ann@example.com", :member)),
       () => admin.post_call(Server.people.invite("Ann", "amy@example.com", :member)),
     )
-    bo.send(Server.photos.set(Shop().project(bo, "Shelf", ["rip"]), picture()))
+    expect bo.send(Server.starter_set.load(false)) fails e and e.kind is :forbidden
+    shop = Shop()
+    use_a_jig(shop, bo, shop.jig(bo, "Sled", needs: ["rip"], provides: ["miter"]))
   })
 }
 
 test "nobody else can tell what's on a member's bench or list, not even an admin" with scenarios {
   set_time_limit(5m)
   two_worlds.run(play, worlds => {
-    (shop, ann, bo, admin) = (Shop(), joined("ann"), joined("bo"), signed_in("admin"))
+    (ann, bo, admin) = (joined("ann"), joined("bo"), signed_in("admin"))
+    admin.send(Server.starter_set.load(false))
+    shop = Shop()
     sled = shop.jig(ann, "Sled", needs: ["rip"], provides: ["miter"])
     bowl = shop.project(bo, "Bowl", ["turn"])
     _ = worlds.secretly(owner: ann, outsiders: [bo, admin, anonymous()], () => {
@@ -61,17 +68,35 @@ test "nobody else can tell what's on a member's bench or list, not even an admin
       ann.post_call(Server.bench.set_tool(shop.id("rip"), true))
     })
 
-    for outsider in [bo, admin] {
-      outsider.send(Server.photos.set(shop.project(outsider, "Frame", ["miter"]), picture()))
-      provides: List<Text> = [shop.id("miter")]
-      _ = outsider.send(Server.jigs.mark_built(sled, Seen.of(provides)))
-    }
+    for outsider in [bo, admin] { use_a_jig(shop, outsider, sled) }
+    _ = invited("cy")
   })
 }
 
+// These calls only work if several arguments agree, so a test can't make them up.
+fn use_a_jig(shop: Shop, member: TestClient, miter_jig: Text) {
+  member.send(Server.photos.set(shop.project(member, "Frame", ["miter"]), picture()))
+  provides: List<Text> = [shop.id("miter")]
+  _ = member.send(Server.jigs.mark_built(miter_jig, Seen.of(provides)))
+}
+
+// Between them, these two searches get every mutation to save. Each sends all of them, and `except`
+// has those that it leaves the other to get through.
 test "no request breaks a rule, or panics" (seed: request_search.Seed) with scenarios {
   set_time_limit(10m)
-  request_search.run(play, seed, set_up_users)
+  for_an_admin: [Str] = ["POST /_calls/people/withdraw", "POST /_calls/starter_set/load"]
+  request_search.run(play, seed, set_up_users, except: for_an_admin)
+}
+
+// The starter set only loads while there are no operations, so this one begins with no posts.
+test "nor does an admin's request, on a new board" (seed: request_search.Seed) with scenarios {
+  set_time_limit(10m)
+  about_posts: [Str] = [
+    "POST /_calls/posts/add", "POST /_calls/posts/update", "POST /_calls/posts/delete",
+    "POST /_calls/photos/set", "POST /_calls/photos/remove", "POST /_calls/jigs/mark_built",
+  ]
+
+  request_search.run(play, seed, set_up_admin, except: about_posts, requests: 200)
 }
 
 // List what a lower role may use after `except`, so that a route that's added later is refused too.
@@ -91,7 +116,12 @@ fn set_up_users(name: Str) -> Customer {
   sled = shop.jig(user, "Sled by {name}", needs: ["rip-{name}"], provides: ["bore-{name}"])
   user.send(Server.build_list.set_wanted(shop.project(user, "Box by {name}", ["rip-{name}"]), true))
   user.send(Server.photos.set(sled, picture()))
+  user.send(Server.photos.remove(sled, Seen.of(user.send(Server.posts.show(sled)).photo)))
+  user.send(Server.photos.set(sled, picture()))
+  provides: List<Text> = user.send(Server.posts.show(sled)).details.provides
+  _ = user.send(Server.jigs.mark_built(sled, Seen.of(provides)))
   shop.tick(user, ["rip-{name}"])
+  manage_people(admin, name)
   Customer {
     people: [user],
     staff: [copy admin, copy editor],  // They may see every user's data.
@@ -102,4 +132,25 @@ fn set_up_users(name: Str) -> Customer {
     refused: [(signed_out, "/_calls/account/my_name"), (editor, only_for_admins)],
     leavers: [(leaver, admin.new_call(Server.people.set_disabled(leaver_id, true)))],
   }
+}
+
+fn set_up_admin(name: Str) -> Customer {
+  admin = signed_in("admin")
+  manage_people(admin, name)
+  Customer { people: [admin] }
+}
+
+// Gives a role and withdraws an invitation. It leaves another open, with a code that has been sent
+// but not used up, so that there's one to withdraw or accept.
+fn manage_people(admin: TestClient, name: Str) {
+  (_, helper_id) = invited("helper-{name}")
+  admin.send(Server.people.set_role(helper_id, :editor))
+  since = checkpoint()
+  for guest in ["gone", "awaited"] {
+    admin.send(Server.people.invite("{guest}-{name}", "{guest}-{name}@example.com", :member))
+  }
+
+  admin.send(Server.people.withdraw(id_of(admin, "gone-{name}")))
+  code = mailed_code("awaited-{name}", since)
+  expect anonymous().send(Server.reset.set_password(code, "short")) fails e and e.kind is :invalid
 }
