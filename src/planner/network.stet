@@ -1,6 +1,6 @@
 // The jigs that could help one bench, with numbers in place of ids, so that a search can be quick.
 // What the tools can do is left out. A set of operations or of jigs has a Bool for each number.
-import ./position { Kit, enters, is_way, is_zone }
+import ./position { Kit, enters, is_on, is_way, is_zone }
 import ./series { Recipe, Recipes, is_covered, is_in_order }
 
 part proofs/network
@@ -19,6 +19,11 @@ pub type Network {
 }
   claim every number, jig in @jigs {
     every it in jig.provides { it < @providers.size and @providers[it].has(number) }
+  }
+  claim every number, jig in @jigs {
+    every it in jig.needs {
+      it < @providers.size and it < @users.size and @users[it].has(number)
+    }
   }
 
 // Whether it has every jig that could be built and would add something, just as that was posted.
@@ -88,6 +93,10 @@ fn numbered(ids: [Text], numbers: Map<Text, Size>) -> List<Size> {
 }
 
 fn by_operation(jigs: [Jig], count: Size, named: fn(Jig) -> List<Size>) -> List<List<Size>> {
+  claim result.size == count and every number, jig in jigs {
+    every it in named(jig) { it < count and result[it].has(number) }
+  }
+
   var lists = List.filled(count, List<Size>())
   for number, jig in jigs {
     for operation in named(jig) { lists[operation].push(number) }
@@ -106,6 +115,33 @@ pub fn Network.no_jigs(self) -> List<Bool> { List.filled(@jigs.size, false) }
 pub fn Jig.can_be_built(self, covered: [Bool]) -> Bool { @needs.all(need => covered[need]) }
 pub fn Jig.adds_to(self, covered: [Bool]) -> Bool { @provides.any(it => not covered[it]) }
 
+// Whether one of the first `count` jigs of a series provides an operation.
+pub spec fn Network.gives(self, series: [Size], count: Int, operation: Size) -> Bool {
+  any i in 0..min(count, series.size) {
+    series[i] < @jigs.size and @jigs[series[i]].provides.has(operation)
+  }
+}
+
+// Whether the jigs can be built as they're listed, once each, if some operations are `covered`.
+pub spec fn Network.can_follow(self, covered: [Bool], series: [Size]) -> Bool {
+  series.all_distinct(jig => jig) and every i, jig in series {
+    jig < @jigs.size
+      and every need in @jigs[jig].needs { is_on(covered, need) or @gives(series, i, need) }
+  }
+}
+
+pub spec fn Network.achieves(self, series: [Size], goals: [Size]) -> Bool {
+  @can_follow(@no_operations(), series)
+    and every goal in goals { @gives(series, series.size, goal) }
+}
+
+// Whether a jig could be built, and would add something.
+pub spec fn Network.is_due(self, jig: Size, covered: [Bool]) -> Bool {
+  jig < @jigs.size
+    and every need in @jigs[jig].needs { is_on(covered, need) }
+    and any it in @jigs[jig].provides { not is_on(covered, it) }
+}
+
 // Builds whichever of the `first` jigs it can, and then those that they lead to, but only those
 // that are allowed and add something. Returns them in that order.
 pub fn Network.build(
@@ -115,16 +151,44 @@ pub fn Network.build(
   is_allowed: fn(Size) -> Bool,
 ) -> List<Size> {
   claim covered.size == (old covered).size and every i, was in old covered { covered[i] or not was }
+  claim @can_follow(old covered, result) and every number in result { is_allowed(number) }
+  claim every it: Size {
+    is_on(covered, it) == (is_on(old covered, it) or @gives(result, result.size, it))
+  }
+
+  claim every number in first { not (is_allowed(number) and @is_due(number, covered)) }
 
   var built = List<Size>(), waiting: List<Size> = first, done = 0
   while done < waiting.size {
+    invariant 0 <= done <= waiting.size
+    invariant @can_follow(old covered, built) and every number in built { is_allowed(number) }
+    invariant every it: Size {
+      is_on(covered, it) == (is_on(old covered, it) or @gives(built, built.size, it))
+    }
+
+    invariant every number in first {
+      if is_allowed(number) and @is_due(number, covered) { waiting[done..].has(number) }
+    }
+
     number = waiting[done]
     done += 1
     jig = @jigs[number]
     if not (is_allowed(number) and jig.can_be_built(covered) and jig.adds_to(covered)) { continue }
 
     built.push(number)
-    for operation in jig.provides {
+    spec before = covered
+    for at, operation in jig.provides {
+      invariant 0 <= done <= waiting.size
+      invariant every it: Size {
+        is_on(covered, it) == (is_on(before, it) or jig.provides[..at].has(it))
+      }
+
+      invariant every other in first {
+        if other != number and is_allowed(other) and @is_due(other, covered) {
+          waiting[done..].has(other)
+        }
+      }
+
       if not covered[operation] { waiting.extend(@users[operation]) }
       covered[operation] = true
     }

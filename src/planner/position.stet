@@ -50,7 +50,11 @@ pub spec data Kit { jigs: List<Size> }
 
 // Whether a kit has few enough jigs, and one that enters each zone.
 pub spec fn is_way(kit: Kit, network: Network, goals: [Size], covered: [Bool], most: Size) -> Bool {
-  kit.jigs.size <= most and every zone: List<Size> {
+  kit.jigs.size <= most and enters_each_zone(kit, network, goals, covered)
+}
+
+pub spec fn enters_each_zone(kit: Kit, network: Network, goals: [Size], covered: [Bool]) -> Bool {
+  every zone: List<Size> {
     if is_zone(zone, goals, covered) {
       any jig in kit.jigs { enters(network, jig, zone) }
     }

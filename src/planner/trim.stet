@@ -1,27 +1,82 @@
 // Takes the spare jigs out of a series.
 import ./network { Network }
+import ./position { Kit, enters, enters_each_zone, is_on, is_zone }
+
+part proofs/trim
+
+// Whether it takes all of these jigs to cover the goals, in whatever order they're built.
+pub spec fn takes_all(jigs: [Size], network: Network, goals: [Size]) -> Bool {
+  every kit: Kit {
+    if enters_each_zone(kit, network, goals, network.no_operations())
+        and every jig in kit.jigs { jigs.has(jig) } {
+      every jig in jigs { kit.jigs.has(jig) }
+    }
+  }
+}
 
 // Returns enough of `jigs` to cover the goals, in an order that works. None of those could be left
 // out, even if the rest were built in another order.
 pub fn trimmed(network: Network, jigs: [Size], goals: [Size]) -> List<Size> {
+  claim network.achieves(result, goals) and takes_all(result, network, goals)
+  claim result.size <= jigs.size by { pigeonhole(result, jig => jig, jigs) }
+
   var is_kept = network.no_jigs(), is_needed = network.no_operations()
-  for number in jigs { is_kept[number] = true }
-  for goal in goals { is_needed[goal] = true }
+  for done, number in jigs {
+    invariant every it: Size { is_on(is_kept, it) == jigs[..done].has(it) }
+
+    is_kept[number] = true
+  }
+
+  for done, goal in goals {
+    invariant every it: Size {
+      if is_on(is_needed, it) { goals.has(it) }
+    }
+
+    is_needed[goal] = true
+  }
 
   start = in_order(network, jigs, is_kept, goals) else panic("these jigs cover the goals")
   is_kept.fill(false)
   for number in start { is_kept[number] = true }
 
+  prove every goal in goals { takes_operation(goal, network, goals, is_kept) } by {
+    takes_each_goal(goal, network, goals, is_kept)
+  }
+
   // Going backward, `is_needed` has the goals and what the jigs that have to stay need. That
   // settles most jigs, which saves trying the whole series without them.
-  for number in reverse start {
+  for at, number in reverse start {
+    invariant every it in start[..at] { is_on(is_kept, it) }
+    invariant every it in start[at..] {
+      if is_on(is_kept, it) { takes_jig(it, network, goals, is_kept) }
+    }
+
+    invariant every it: Size {
+      if is_on(is_needed, it) { takes_operation(it, network, goals, is_kept) }
+    }
+
+    spec with_it = is_kept
     is_kept[number] = false
+    proof stays_taken(network, goals, with_it, is_kept)
     useful = network.jigs[number].provides.filter(operation => is_needed[operation])
     if useful.is_empty() { continue }
 
     has_stand_ins = useful.all(it => network.providers[it].any(other => is_kept[other]))
     if has_stand_ins and in_order(network, start, is_kept, goals) is not none { continue }
+    prove is_hopeless(network, goals, is_kept) by {
+      if useful.first_where(it => not network.providers[it].any(other => is_on(is_kept, other)))
+          is some(it) {
+        has_no_stand_in(it, network, goals, is_kept)
+      }
+    }
+
     is_kept[number] = true
+    prove every need in network.jigs[number].needs {
+      takes_operation(need, network, goals, is_kept)
+    } by {
+      takes_each_need(number, need, network, goals, is_kept)
+    }
+
     for need in network.jigs[number].needs { is_needed[need] = true }
   }
 
@@ -30,7 +85,19 @@ pub fn trimmed(network: Network, jigs: [Size], goals: [Size]) -> List<Size> {
 
 // Returns none if the jigs that are kept don't cover the goals in any order.
 fn in_order(network: Network, jigs: [Size], is_kept: [Bool], goals: [Size]) -> List<Size>? {
+  proved require every jig: Size {
+    if is_on(is_kept, jig) { jigs.has(jig) }
+  }
+
+  claim if result is some(order) {
+    network.achieves(order, goals) and every jig in order { is_on(is_kept, jig) }
+  } else {
+    is_hopeless(network, goals, is_kept)
+  }
+
   var covered = network.no_operations()
   order = network.build(edit covered, jigs, number => is_kept[number])
-  if goals.all(goal => covered[goal]) { order } else { none }
+  if goals.all(goal => covered[goal]) { return order }
+  proof is_stuck(network, goals, is_kept, covered)
+  none
 }
