@@ -1,7 +1,7 @@
 // The jigs that could help one bench, with numbers in place of ids, so that a search can be quick.
 // What the tools can do is left out. A set of operations or of jigs has a Bool for each number.
 import ./position { Kit, enters, is_on, is_way, is_zone }
-import ./series { Recipe, Recipes, is_covered, is_in_order }
+import ./series { Recipe, Recipes, has_no_repeats, is_covered, is_in_order }
 
 part proofs/network
 
@@ -39,6 +39,41 @@ pub spec fn Network.mirrors(
     }
 }
 
+// Whether it has nothing else: each number stands for one operation that jigs could add, or one
+// post.
+pub spec fn Network.adds_nothing(
+  self,
+  tools: Set<Text>,
+  recipes: Recipes,
+  within_reach: Set<Text>,
+) -> Bool {
+  are_numbered(@operation_numbers, tools, within_reach) and every number, jig in @jigs {
+    is_posted(jig, recipes, within_reach, @operation_numbers) and @jig_numbers.get(jig.id) == number
+  }
+}
+
+spec fn are_numbered(numbers: Map<Text, Size>, tools: Set<Text>, within_reach: Set<Text>) -> Bool {
+  every it: Text {
+    numbers.has(it) == (within_reach.has(it) and not tools.has(it))
+  }
+    and every a, first in numbers {
+      every b, second in numbers { a == b or first != second }
+    }
+}
+
+spec fn is_posted(
+  jig: Jig,
+  recipes: Recipes,
+  within_reach: Set<Text>,
+  operation_numbers: Map<Text, Size>,
+) -> Bool {
+  recipes.get(jig.id) is some(recipe)
+    and every need in recipe.needs { within_reach.has(need) }
+    and jig.needs == numbered(recipe.needs, operation_numbers)
+    and jig.provides == numbered(recipe.provides, operation_numbers)
+    and not jig.provides.is_empty()
+}
+
 spec fn is_listed(
   id: Text,
   recipe: Recipe,
@@ -58,9 +93,20 @@ spec fn is_listed(
 
 pub fn Network.new(tools: Set<Text>, recipes: Recipes, within_reach: Set<Text>) -> Network {
   claim result.mirrors(tools, recipes, within_reach)
+  claim result.adds_nothing(tools, recipes, within_reach)
 
   var operation_numbers = Map<Text, Size>()
   for operation in within_reach {
+    invariant every it: Text {
+      operation_numbers.has(it)
+        == (within_reach.has(it) and not _rest.has(it) and not tools.has(it))
+    }
+
+    invariant every _, number in operation_numbers { number < operation_numbers.size }
+    invariant every a, first in operation_numbers {
+      every b, second in operation_numbers { a == b or first != second }
+    }
+
     if not tools.has(operation) { operation_numbers[operation] = operation_numbers.size }
   }
 
@@ -69,6 +115,12 @@ pub fn Network.new(tools: Set<Text>, recipes: Recipes, within_reach: Set<Text>) 
     invariant every other, posted in recipes {
       _rest.has(other)
         or is_listed(other, posted, within_reach, operation_numbers, jigs, jig_numbers)
+    }
+
+    invariant every number, jig in jigs {
+      is_posted(jig, recipes, within_reach, operation_numbers)
+        and jig_numbers.get(jig.id) == number
+        and not _rest.has(jig.id)
     }
 
     if not recipe.needs.all(need => within_reach.has(need)) { continue }
@@ -108,6 +160,13 @@ fn by_operation(jigs: [Jig], count: Size, named: fn(Jig) -> List<Size>) -> List<
 pub fn Network.operation_count(self) -> Size { @providers.size }
 pub fn Network.operations_of(self, ids: [Text]) -> List<Size> { numbered(ids, @operation_numbers) }
 pub fn Network.jigs_of(self, ids: [Text]) -> List<Size> { numbered(ids, @jig_numbers) }
+
+pub fn Network.ids_of(self, series: [Size]) -> List<Text> {
+  claim result.size == series.size
+    and every i, jig in series { jig < @jigs.size and result[i] == @jigs[jig].id }
+
+  series.map(jig => @jigs[jig].id)
+}
 
 pub fn Network.no_operations(self) -> List<Bool> { List.filled(@operation_count(), false) }
 pub fn Network.no_jigs(self) -> List<Bool> { List.filled(@jigs.size, false) }

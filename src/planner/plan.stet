@@ -1,8 +1,11 @@
 // Which jigs a member should build for a post, and which operations they'd still lack.
 import ../../share/standing { Standing }
 import ./reach { Reach }
-import ./series { achieves, has_no_repeats, is_covered, is_in_order, works }
-import ./shortest { Found }
+import ./series { achieves, has_no_repeats, is_covered, is_in_order }
+import ./shortest
+import ./trim { is_trim }
+
+part proofs/plan
 
 // `steps` has the ids of the jigs, in the order to build them. They cover all that's needed, apart
 // from the operations in `lacking`. Unless `is_fewest`, there may be a shorter series that does.
@@ -22,6 +25,17 @@ spec fn is_sound(plan: Plan, reach: Reach, needs: [Text]) -> Bool {
 // If a plan says that it has the fewest jigs, no shorter series would cover what's within reach.
 spec fn is_honest(plan: Plan, reach: Reach, needs: [Text]) -> Bool {
   if plan.is_fewest { takes_at_least(plan.steps.size, reach, needs) }
+}
+
+// No jig of a plan could be left out, even if the others were built in another order.
+spec fn has_none_to_spare(planned: [Text], reach: Reach, needs: [Text]) -> Bool {
+  every steps: List<Text> {
+    if is_in_order(reach.tools, reach.recipes, steps)
+        and covers(steps, reach, needs)
+        and every step in steps { planned.has(step) } {
+      every step in planned { steps.has(step) }
+    }
+  }
 }
 
 spec fn takes_at_least(count: Size, reach: Reach, needs: [Text]) -> Bool {
@@ -69,13 +83,15 @@ pub fn for_post(reach: Reach, id: Text) -> Plan {
   require reach.recipes.has(id)
   spec wanted = reach.recipes[id].needs
   claim is_sound(result, reach, wanted) and agrees_with(result, standing(reach, wanted))
-  claim is_honest(result, reach, wanted)
+  claim is_honest(result, reach, wanted) and has_none_to_spare(result.steps, reach, wanted)
 
   // No jig helps build itself.
   claim not result.steps.has(id)
 
   earlier_jigs = reach.order[..reach.order.find(id) else reach.order.size]
-  improving_on(earlier_jigs, reach, reach.recipes[id].needs, banned: [id])
+  planned = improving_on(earlier_jigs, reach, reach.recipes[id].needs)
+  proof would_be_spare(id, planned.steps, reach)
+  planned
 }
 
 // All that several projects need.
@@ -93,7 +109,7 @@ pub fn for_projects(reach: Reach, ids: [Text]) -> Plan {
   require ids.all(id => reach.recipes.has(id))
   spec wanted = needs_of(reach, ids)
   claim is_sound(result, reach, wanted) and agrees_with(result, standing(reach, wanted))
-  claim is_honest(result, reach, wanted)
+  claim is_honest(result, reach, wanted) and has_none_to_spare(result.steps, reach, wanted)
 
   // It has no more jigs than the projects' own plans have between them.
   claim every jigs: List<Text> {
@@ -190,54 +206,40 @@ spec fn leads_to(reach: Reach, steps: [Text], covered: Set<Text>) -> Bool {
 }
 
 // Makes a plan that's no longer than `known`, a series that covers all the needs within reach.
-fn improving_on(known: [Text], reach: Reach, needs: [Text], banned: [Text] = []) -> Plan {
+fn improving_on(known: [Text], reach: Reach, needs: [Text]) -> Plan {
   proved require is_in_order(reach.tools, reach.recipes, known) and has_no_repeats(known)
   proved require covers(known, reach, needs)
   claim is_sound(result, reach, needs) and agrees_with(result, standing(reach, needs))
-  claim is_honest(result, reach, needs) and result.steps.size <= known.size
-  claim every id in banned { known.has(id) or not result.steps.has(id) }
+  claim is_honest(result, reach, needs) and has_none_to_spare(result.steps, reach, needs)
+  claim result.steps.size <= known.size
 
   goals = needs.filter(need => reach.operations.has(need))
-  Found { steps, is_fewest } = steps_for(reach, goals, known, banned)
+  (steps, is_fewest) = steps_for(reach, goals, known)
   Plan { steps, lacking: lacking(reach, needs), is_fewest }
 }
 
-// Returns what the search finds, so long as it works and has no `banned` jig.
-fn steps_for(reach: Reach, goals: [Text], known: [Text], banned: [Text]) -> Found {
+// Returns what the search finds, and whether that's known to be the fewest.
+fn steps_for(reach: Reach, goals: [Text], known: [Text]) -> (List<Text>, Bool) {
   proved require achieves(reach.tools, reach.recipes, known, goals)
   proved require every goal in goals { reach.operations.has(goal) }
-  claim if result.is_fewest { takes_at_least(result.steps.size, reach, goals) }
+  claim achieves(reach.tools, reach.recipes, result.0, goals) and result.0.size <= known.size
+  claim has_none_to_spare(result.0, reach, goals)
+  claim result.0.is_empty() == every goal in goals { reach.tools.has(goal) }
+  claim if result.1 { takes_at_least(result.0.size, reach, goals) }
 
-  if goals.all(goal => reach.tools.has(goal)) { return Found { steps: [], is_fewest: true } }
-  found = shortest.search(reach.network, goals, known)
-  if found.steps.size <= known.size
-      and not found.steps.any(id => banned.has(id))
-      and works(reach.tools, reach.recipes, found.steps, goals) {
-    if found.is_fewest {
-      proof search_misses_nothing(found.steps.size, reach, goals)
-    }
-
-    return found
+  if goals.all(goal => reach.tools.has(goal)) { return ([], true) }
+  network = reach.network
+  found = shortest.search(network, network.operations_of(goals), network.jigs_of(known))
+  steps = network.ids_of(found.jigs)
+  proof network.works_as_posted(
+    reach.tools, reach.recipes, reach.operations, found.jigs, steps, goals,
+  )
+  proof search_spares_nothing(found.jigs, steps, reach, goals)
+  if found.is_fewest {
+    proof search_misses_nothing(steps.size, reach, goals)
   }
 
-  Found { steps: known, is_fewest: false }
-}
-
-proof fn search_misses_nothing(count: Size, reach: Reach, goals: [Text]) {
-  require every goal in goals { reach.operations.has(goal) }
-  require shortest.is_least(count, reach.network, reach.network.operations_of(goals))
-  claim takes_at_least(count, reach, goals)
-
-  prove every steps: List<Text> {
-    if is_in_order(reach.tools, reach.recipes, steps) and covers(steps, reach, goals) {
-      count <= steps.size
-    }
-  } by {
-    if steps.size < count {
-      reach.misses_nothing(steps, steps.size)
-      reach.network.has_way(reach.tools, reach.recipes, reach.operations, steps, goals, count - 1)
-    }
-  }
+  (steps, found.is_fewest)
 }
 
 // Picks out the needs that no series of jigs could cover.

@@ -16,6 +16,7 @@ pub type Reach {
   // No jig that could be built would add anything.
   claim every _, jig in @recipes { not is_worth_building(jig, @operations) }
   claim @network.mirrors(@tools, @recipes, @operations)
+  claim @network.adds_nothing(@tools, @recipes, @operations)
 
 fn is_worth_building(jig: Recipe, operations: Set<Text>) -> Bool {
   jig.provides.any(it => not operations.has(it)) and jig.needs.all(it => operations.has(it))

@@ -1,4 +1,4 @@
-import ./series { works }
+import ./series { achieves }
 
 // Each jig is its id, what it needs and what it provides, with a letter for each operation.
 pub fn recipes_of(jigs: [(Str, Str, Str)]) -> Recipes {
@@ -28,6 +28,7 @@ test "no jig helps build itself, directly or through others" {
 
 test "a series only works in order, with no repeats, and if it reaches the goal" {
   (tools, recipes) = (Set.of(letters("a")), recipes_of([("X", "a", "b"), ("Y", "b", "c")]))
-  expect works(tools, recipes, letters("XY"), letters("ac"))
-  expect not works(tools, recipes, letters(each("YX", "X", "XXY", "XYZ", "")), letters("ac"))
+  claim achieves(tools, recipes, letters("XY"), letters("ac"))
+  steps = letters(each("YX", "X", "XXY", "XYZ", ""))
+  claim not achieves(tools, recipes, steps, letters("ac"))
 }

@@ -39,21 +39,3 @@ pub spec fn achieves(tools: Set<Text>, recipes: Recipes, steps: [Text], goals: [
     and has_no_repeats(steps)
     and every goal in goals { is_covered(goal, tools, recipes, steps, steps.size) }
 }
-
-// Tries a series out, step by step. A search can propose any series, since this decides.
-pub fn works(tools: Set<Text>, recipes: Recipes, steps: [Text], goals: [Text]) -> Bool {
-  claim result == achieves(tools, recipes, steps, goals)
-
-  var covered = copy tools
-  for done, id in steps {
-    invariant every operation: Text {
-      covered.has(operation) == is_covered(operation, tools, recipes, steps, done)
-    }
-
-    jig = recipes.get(id) else return false
-    if steps[..done].has(id) or not jig.needs.all(need => covered.has(need)) { return false }
-    covered.extend(jig.provides)
-  }
-
-  goals.all(goal => covered.has(goal))
-}

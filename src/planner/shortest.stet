@@ -3,21 +3,19 @@
 import ./estimate { Effort, Estimate, GaveUp, holds_for }
 import ./network { Network }
 import ./position { Kit, Position, is_dead_end, is_fair, is_on, is_way, is_zone }
-import ./trim { trimmed }
+import ./trim { is_trim, trimmed }
 
-// `steps` has the ids of the jigs. If `is_fewest` is false, there may be a shorter series.
-pub data Found { steps: List<Text>, is_fewest: Bool }
+// If `is_fewest` is false, there may be a shorter series.
+pub data Found { jigs: List<Size>, is_fewest: Bool }
 
 // Returns a series with no jig to spare, which is no longer than `known`, a series that works.
-pub fn search(network: Network, goal_ids: [Text], known: [Text]) -> Found {
-  claim if result.is_fewest {
-    is_least(result.steps.size, network, network.operations_of(goal_ids))
-  }
+pub fn search(network: Network, goals: [Size], known: [Size]) -> Found {
+  claim is_trim(result.jigs, network, goals) and result.jigs.size <= known.size
+  claim if result.is_fewest { is_least(result.jigs.size, network, goals) }
 
-  goals = network.operations_of(goal_ids)
-  var best = trimmed(network, network.jigs_of(known), goals), is_fewest = true
+  var best = trimmed(network, known, goals), is_fewest = true
   shorten(network, goals, edit best) catch GaveUp(_) { is_fewest = false }
-  Found { steps: best.map(jig => network.jigs[jig].id), is_fewest }
+  Found { jigs: best, is_fewest }
 }
 
 // Whether there's no way to the goals with fewer jigs than `count`.
@@ -27,6 +25,8 @@ pub spec fn is_least(count: Size, network: Network, goals: [Size]) -> Bool {
 
 // Replaces `best` with one shorter series after another, until there's none or it gives up.
 fn shorten(network: Network, goals: [Size], edit best: List<Size>) {
+  proved require is_trim(best, network, goals)
+  claim is_trim(best, network, goals) and best.size <= (old best).size
   claim if succeeds { is_least(best.size, network, goals) }
 
   var run = Search { effort: allowance(network), too_few: Map() }
@@ -39,6 +39,7 @@ fn shorten(network: Network, goals: [Size], edit best: List<Size>) {
 
   while not best.is_empty() {
     invariant run.remembers_truly(network, goals)
+    invariant is_trim(best, network, goals) and best.size <= (old best).size
 
     shorter = run.finish(network, goals, Position.start(network, best.size - 1)) else return
     best = trimmed(network, shorter, goals)
@@ -74,6 +75,7 @@ spec fn Search.remembers_truly(self, network: Network, goals: [Size]) -> Bool {
 fn Search.finish(edit self, network: Network, goals: [Size], start: Position) -> List<Size>? {
   proved require @remembers_truly(network, goals) and is_fair(start, network, goals)
   claim if succeeds { @remembers_truly(network, goals) }
+  claim if succeeds and result is some(jigs) { jigs.size <= start.jigs_left }
   claim if succeeds and result is none {
     is_dead_end(network, goals, start.covered, start.jigs_left)
   }

@@ -4,9 +4,9 @@ import ./position { Kit, enters, enters_each_zone, is_on, is_zone }
 
 part proofs/trim
 
-// Whether it takes all of these jigs to cover the goals, in whatever order they're built.
-pub spec fn takes_all(jigs: [Size], network: Network, goals: [Size]) -> Bool {
-  every kit: Kit {
+// Whether a series covers the goals, and it takes all of its jigs to do that, in whatever order.
+pub spec fn is_trim(jigs: [Size], network: Network, goals: [Size]) -> Bool {
+  network.achieves(jigs, goals) and every kit: Kit {
     if enters_each_zone(kit, network, goals, network.no_operations())
         and every jig in kit.jigs { jigs.has(jig) } {
       every jig in jigs { kit.jigs.has(jig) }
@@ -17,7 +17,7 @@ pub spec fn takes_all(jigs: [Size], network: Network, goals: [Size]) -> Bool {
 // Returns enough of `jigs` to cover the goals, in an order that works. None of those could be left
 // out, even if the rest were built in another order.
 pub fn trimmed(network: Network, jigs: [Size], goals: [Size]) -> List<Size> {
-  claim network.achieves(result, goals) and takes_all(result, network, goals)
+  claim is_trim(result, network, goals)
   claim result.size <= jigs.size by { pigeonhole(result, jig => jig, jigs) }
 
   var is_kept = network.no_jigs(), is_needed = network.no_operations()

@@ -58,3 +58,46 @@ proof fn Network.stays_outside(
     prove if @jig_numbers.get(id) is some(jig) { @jigs_of(steps).has(jig) }
   }
 }
+
+// A series that works with numbers works with the posts that they stand for.
+pub proof fn Network.works_as_posted(
+  self,
+  tools: Set<Text>,
+  recipes: Recipes,
+  within_reach: Set<Text>,
+  jigs: [Size],
+  steps: [Text],
+  goals: [Text],
+) {
+  require @adds_nothing(tools, recipes, within_reach)
+  require every goal in goals { within_reach.has(goal) }
+  require @achieves(jigs, @operations_of(goals))
+  require steps.size == jigs.size and every i, jig in jigs { steps[i] == @jigs[jig].id }
+  claim series.achieves(tools, recipes, steps, goals)
+
+  prove every count in 0..=jigs.size {
+    every operation, number in @operation_numbers {
+      if @gives(jigs, count, number) { is_covered(operation, tools, recipes, steps, count) }
+    }
+  }
+
+  prove has_no_repeats(steps)
+  prove is_in_order(tools, recipes, steps)
+}
+
+// A series that has only some jigs' posts has just the numbers of those that it has.
+pub proof fn Network.numbers_agree(
+  self,
+  tools: Set<Text>,
+  recipes: Recipes,
+  within_reach: Set<Text>,
+  jigs: [Size],
+  steps: [Text],
+  other: [Text],
+) {
+  require @adds_nothing(tools, recipes, within_reach)
+  require steps.size == jigs.size
+    and every i, jig in jigs { jig < @jigs.size and steps[i] == @jigs[jig].id }
+  require every step in other { steps.has(step) }
+  claim every jig in @jigs_of(other) { jigs.has(jig) and other.has(@jigs[jig].id) }
+}
