@@ -6,12 +6,13 @@ import ./network { Network }
 import ./position { Kit, Position, enters, is_fair, is_on, is_way, is_zone }
 
 // Work is counted and not timed, so that the same board always gives the same plan.
-pub data Effort { left: Int }
+pub type Effort = unlimited | left(Int)
 pub data GaveUp {}
 
 pub fn Effort.spend(edit self, work: Size) {
-  if work > @left { fail GaveUp {} }
-  @left -= work
+  :left(allowed) = self else return
+  if work > allowed { fail GaveUp {} }
+  self = :left(allowed - work)
 }
 
 // Each jig has two halves to pay its gates with, since one that provides two goals may be in the
@@ -41,6 +42,7 @@ pub fn Estimate.new(
   halves_first: Bool = false,
 ) -> Estimate {
   proved require is_fair(at, network, goals)
+  claim if old effort is :unlimited { succeeds and effort is :unlimited }
   claim if succeeds {
     every kit: Kit {
       if is_way(kit, network, goals, at.covered, at.jigs_left) { holds_for(result, kit) }
@@ -160,6 +162,7 @@ pub fn zone_around(
 
 // Returns the jigs that enter a zone, apart from those that are ruled out.
 pub fn gate(network: Network, zone: Zone, is_ruled_out: [Bool], edit effort: Effort) -> List<Size> {
+  claim if old effort is :unlimited { succeeds and effort is :unlimited }
   claim if succeeds {
     every jig: Size {
       if enters(network, jig, zone.operations) { is_on(is_ruled_out, jig) or result.has(jig) }

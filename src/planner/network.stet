@@ -47,9 +47,12 @@ pub spec fn Network.adds_nothing(
   recipes: Recipes,
   within_reach: Set<Text>,
 ) -> Bool {
-  are_numbered(@operation_numbers, tools, within_reach) and every number, jig in @jigs {
-    is_posted(jig, recipes, within_reach, @operation_numbers) and @jig_numbers.get(jig.id) == number
-  }
+  are_numbered(@operation_numbers, tools, within_reach)
+    and @providers.size == @operation_numbers.size
+    and every number, jig in @jigs {
+      is_posted(jig, recipes, within_reach, @operation_numbers)
+        and @jig_numbers.get(jig.id) == number
+    }
 }
 
 spec fn are_numbered(numbers: Map<Text, Size>, tools: Set<Text>, within_reach: Set<Text>) -> Bool {
@@ -136,7 +139,7 @@ pub fn Network.new(tools: Set<Text>, recipes: Recipes, within_reach: Set<Text>) 
 }
 
 fn numbered(ids: [Text], numbers: Map<Text, Size>) -> List<Size> {
-  claim result.size <= ids.size
+  claim result.size == ids.count(id => numbers.has(id))
   claim every number: Size {
     result.has(number) == any id in ids { numbers.get(id) == number }
   }

@@ -12,6 +12,7 @@ pub data Found { jigs: List<Size>, is_fewest: Bool }
 pub fn search(network: Network, goals: [Size], known: [Size]) -> Found {
   claim is_trim(result.jigs, network, goals) and result.jigs.size <= known.size
   claim if result.is_fewest { is_least(result.jigs.size, network, goals) }
+  claim if is_small(network) { result.is_fewest }
 
   var best = trimmed(network, known, goals), is_fewest = true
   shorten(network, goals, edit best) catch GaveUp(_) { is_fewest = false }
@@ -28,6 +29,7 @@ fn shorten(network: Network, goals: [Size], edit best: List<Size>) {
   proved require is_trim(best, network, goals)
   claim is_trim(best, network, goals) and best.size <= (old best).size
   claim if succeeds { is_least(best.size, network, goals) }
+  claim if allowance(network) is :unlimited { succeeds }
 
   var run = Search { effort: allowance(network), too_few: Map() }
 
@@ -56,12 +58,14 @@ const plans_per_board = 16
 // of one screen's work. That's the same on every screen, since a list has to start from the very
 // plans that its projects' pages show, and it may need one of those for each operation.
 fn allowance(network: Network) -> Effort {
-  is_within_limit = network.operation_count() <= 30
+  if is_small(network) { return :unlimited }
+  :left(work_per_screen / max(plans_per_board, network.operation_count()))
+}
+
+pub fn is_small(network: Network) -> Bool {
+  network.operation_count() <= 30
     and network.jigs.size <= 60
     and network.jigs.all(jig => jig.needs.size <= 4 and jig.provides.size <= 2)
-
-  if is_within_limit { return Effort { left: Int.max_value() } }
-  Effort { left: work_per_screen / max(plans_per_board, network.operation_count()) }
 }
 
 // `too_few` has each set of covered operations that was a dead end, and how many jigs were left.
@@ -74,6 +78,7 @@ spec fn Search.remembers_truly(self, network: Network, goals: [Size]) -> Bool {
 // Returns a series that covers the goals from a position, if the jigs that are left are enough.
 fn Search.finish(edit self, network: Network, goals: [Size], start: Position) -> List<Size>? {
   proved require @remembers_truly(network, goals) and is_fair(start, network, goals)
+  claim if old @effort is :unlimited { succeeds and @effort is :unlimited }
   claim if succeeds { @remembers_truly(network, goals) }
   claim if succeeds and result is some(jigs) { jigs.size <= start.jigs_left }
   claim if succeeds and result is none {
@@ -160,6 +165,7 @@ fn rule_out_wasteful(
   edit effort: Effort,
 ) -> List<Int>? {
   proved require is_fair(at, network, goals)
+  claim if old effort is :unlimited { succeeds and effort is :unlimited }
   claim if succeeds { is_fair(at, network, goals) and is_narrower(at, old at) }
   claim if succeeds and result is none { is_dead_end(network, goals, at.covered, at.jigs_left) }
 
@@ -197,6 +203,7 @@ fn narrowest_gate(
   edit effort: Effort,
 ) -> List<Size> {
   proved require is_fair(at, network, goals)
+  claim if old effort is :unlimited { succeeds and effort is :unlimited }
   claim if succeeds { is_unavoidable(result, network, goals, at) }
 
   var narrowest: List<Size>? = none

@@ -101,3 +101,42 @@ pub proof fn Network.numbers_agree(
   require every step in other { steps.has(step) }
   claim every jig in @jigs_of(other) { jigs.has(jig) and other.has(@jigs[jig].id) }
 }
+
+// It has no more operations than jigs could add, and no more jigs than there are posts for.
+pub proof fn Network.is_no_larger(
+  self,
+  tools: Set<Text>,
+  recipes: Recipes,
+  within_reach: Set<Text>,
+  operations: [Text],
+  ids: [Text],
+) {
+  require @adds_nothing(tools, recipes, within_reach)
+  require every it in within_reach { tools.has(it) or operations.has(it) }
+  require every jig in @jigs { ids.has(jig.id) }
+  claim @operation_count() <= operations.size and @jigs.size <= ids.size
+
+  pigeonhole(@operation_numbers.keys(), it => it, operations)
+  pigeonhole(@jigs, jig => jig.id, ids)
+}
+
+// A jig's needs and gifts are its post's, without those that the tools cover.
+pub proof fn Network.is_no_wider(
+  self,
+  tools: Set<Text>,
+  recipes: Recipes,
+  within_reach: Set<Text>,
+  jig: Jig,
+  counts: fn(Text) -> Bool,
+) {
+  require @adds_nothing(tools, recipes, within_reach) and @jigs.has(jig)
+  require every it: Text { counts(it) == (within_reach.has(it) and not tools.has(it)) }
+  claim recipes.get(jig.id) is some(recipe)
+    and recipe.needs.all(it => within_reach.has(it))
+    and recipe.provides.any(counts)
+    and jig.needs.size == recipe.needs.count(counts)
+    and jig.provides.size == recipe.provides.count(counts)
+
+  count_same(recipes[jig.id].needs, counts, it => @operation_numbers.has(it))
+  count_same(recipes[jig.id].provides, counts, it => @operation_numbers.has(it))
+}
