@@ -10,7 +10,19 @@ import ./state { Operation, State }
 
 pub type Outlook { pub readonly reach: Reach, operations: Map<Text, Operation> }
 
+// Whether it has this member's own ticks, and every post and operation as it's saved now.
+pub spec fn Outlook.is_of(self, db: State, member_id: Text) -> Bool {
+  identical(@reach.tools, access.bench_of(db, member_id).tools)
+    and every id: Text {
+      @reach.recipes.get(id)
+        == db.posts.row(id).map(post => Recipe { needs: post.needs, provides: post.provides })
+    }
+    and every id: Text { @operations.get(id) == db.operations.row(id) }
+}
+
 pub fn Outlook.new(db: State, user: User) -> Outlook {
+  claim result.is_of(db, user.id)
+
   var recipes = Map<Text, Recipe>()
   for row in access.posts(db, user) {
     post = row.value()
