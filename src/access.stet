@@ -5,23 +5,41 @@ import server/backend { User }
 import server/private_rows { Private }
 import server/store
 import ./roles { Role }
-import ./state { Bench, Operation, Post, State }
+import ./state { Bench, Operation, OperationIndexes, Post, PostIndexes, State, UserName }
+
+pub type Posts = store.Table<Text, Post, store.InMemory, PostIndexes>
 
 pub fn is_editor(user: User) -> Bool { user.role >= Role.editor.rank() }
 
 // Every member may read the list of operations. The exports that change it take `Staff`.
 pub fn operations(db: State, _user: User) -> Map<Text, Operation> { db.operations.all().to_map() }
 
-// Every member may read every post. These come oldest first.
-pub fn posts(db: State, _user: User) -> store.Iter<Text, Post, store.InMemory> {
-  from db
-  claim not result.has_started
+// Every member may read every post.
+pub fn post(db: State, _user: User, id: Str) -> Post { post_in(db.posts, id) }
 
-  db.posts.all()
+pub fn post_in(posts: Posts, id: Str) -> Post {
+  posts.get(id) else fail calls.not_found("That post has been deleted, or never existed.")
 }
 
-pub fn post(db: State, _user: User, id: Str) -> Post {
-  db.posts.get(id) else fail calls.not_found("That post has been deleted, or never existed.")
+// All that one member may see. Code that's given this and not the State can't show another's bench.
+pub type Visible {
+  pub readonly reader_id: Text,
+  pub readonly bench: Bench,
+  pub readonly names: read store.Table<Text, UserName>,
+  pub readonly operations: read store.Table<Text, Operation, store.InMemory, OperationIndexes>,
+  pub readonly posts: read Posts,
+}
+
+pub fn visible(db: State, user: User) -> Visible {
+  from db
+
+  Visible {
+    reader_id: user.id,
+    bench: own_bench(db, user),
+    names: db.names,
+    operations: db.operations,
+    posts: db.posts,
+  }
 }
 
 // The page asks this too, so it offers only what the server would allow.

@@ -15,8 +15,9 @@ pub data Advice { tallies: List<Tally>, tips: List<Tip>, by_jig: List<Text> }
 
 const max_tips = 3
 
-export query for_bench(user: User, db: State) -> Advice {
-  outlook = Outlook(db, user)
+export query for_bench(user: User, db: State) -> Advice { advice_for(Outlook(db, user)) }
+
+fn advice_for(outlook: Outlook) -> Advice {
   projects = outlook.reach.recipes.keys().filter(id => outlook.is_project(id))
   Advice {
     tallies: Standing.all.map(standing => {

@@ -3,8 +3,6 @@ import text_search
 import server/backend { User }
 import ../share/kind { Kind }
 import ../share/standing { Standing }
-import ./access
-import ./account
 import ./outlook { Outlook }
 import ./planner/plan
 import ./state { Post, State }
@@ -39,8 +37,11 @@ const page_size = 8
 const max_search_bytes = 200
 
 export query lanes(user: User, db: State, filter: Filter, pages: Pages) -> List<Lane> {
-  outlook = Outlook(db, user)
-  found = matching_ids(db, user, outlook, filter)
+  lanes_of(Outlook(db, user), filter, pages)
+}
+
+fn lanes_of(outlook: Outlook, filter: Filter, pages: Pages) -> List<Lane> {
+  found = matching_ids(outlook, filter)
   Standing.all.map(standing => {
     ids = outlook.with_standing(found, standing)
     page_count = max(1, ids.size.ceil_div(page_size))
@@ -48,7 +49,7 @@ export query lanes(user: User, db: State, filter: Filter, pages: Pages) -> List<
     // A page may have gone since the reader asked for it.
     page = pages.of_lane(standing).clamp(1, page_count)
     shown = ids[(page - 1) * page_size..min(page * page_size, ids.size)]
-    cards = shown.map(id => card(db, user, outlook, id))
+    cards = shown.map(id => card(outlook, id))
     Lane { standing, total: ids.size, page, page_count, cards }
   })
 }
@@ -62,34 +63,38 @@ fn Pages.of_lane(self, standing: Standing) -> Int {
 }
 
 // These come newest first.
-fn matching_ids(db: State, user: User, outlook: Outlook, filter: Filter) -> List<Text> {
+fn matching_ids(outlook: Outlook, filter: Filter) -> List<Text> {
   words = text_search.fold(filter.search.first_bytes(max_search_bytes)).words().list()
   var ids = List<Text>()
-  for row in access.posts(db, user) {
+  for row in outlook.visible.posts.all() {
     post = row.value()
-    if post.kind != filter.kind or (filter.only_mine and post.author_id != user.id) { continue }
-    if words.is_empty() or has_words(db, outlook, post, words) { ids.push(row.key()) }
+    if post.kind != filter.kind
+        or (filter.only_mine and post.author_id != outlook.visible.reader_id) {
+      continue
+    }
+
+    if words.is_empty() or has_words(outlook, post, words) { ids.push(row.key()) }
   }
 
   ids.reversed()
 }
 
-fn has_words(db: State, outlook: Outlook, post: Post, words: [Str]) -> Bool {
+fn has_words(outlook: Outlook, post: Post, words: [Str]) -> Bool {
   operations = outlook.names(post.needs + post.provides).join(" ")
-  author = account.name_of(db, post.author_id)
+  author = outlook.author(post)
   text = text_search.fold("{post.title} {post.summary} {author} {operations}")
   words.all(word => text.contains(word))
 }
 
-fn card(db: State, user: User, outlook: Outlook, id: Text) -> Card {
-  (post, planned) = (access.post(db, user, id), plan.for_post(outlook.reach, id))
+fn card(outlook: Outlook, id: Text) -> Card {
+  (post, planned) = (outlook.post(id), plan.for_post(outlook.reach, id))
   Card {
     id,
     title: post.title,
     summary: post.summary,
-    author: account.name_of(db, post.author_id),
+    author: outlook.author(post),
     photo: post.photo?.version,
-    jigs: planned.steps.map(jig_id => access.post(db, user, jig_id).title),
+    jigs: planned.steps.map(jig_id => outlook.post(jig_id).title),
     is_fewest: planned.is_fewest,
     lacking: outlook.names(planned.lacking),
     provides: outlook.names(post.provides),

@@ -2,7 +2,6 @@
 import server/backend { User }
 import ../share/standing { Standing }
 import ./access
-import ./account
 import ./outlook { Outlook }
 import ./planner/plan { Plan }
 import ./state { State }
@@ -32,17 +31,17 @@ const max_detours = 3
 export query for_post(user: User, db: State, id: Text) -> Guide {
   needs = access.post(db, user, id).needs
   outlook = Outlook(db, user)
-  describe(db, user, outlook, plan.for_post(outlook.reach, id), needs)
+  describe(outlook, plan.for_post(outlook.reach, id), needs)
 }
 
-pub fn describe(db: State, user: User, outlook: Outlook, planned: Plan, needs: [Text]) -> Guide {
+pub fn describe(outlook: Outlook, planned: Plan, needs: [Text]) -> Guide {
   var steps = List<Step>()
   for done, id in planned.steps {
-    jig = access.post(db, user, id)
+    jig = outlook.post(id)
     steps.push(Step {
       id,
       title: jig.title,
-      author: account.name_of(db, jig.author_id),
+      author: outlook.author(jig),
       needs: trace_needs(outlook, jig.needs, planned.steps[..done]),
       provides: outlook.names(jig.provides),
     })
@@ -53,7 +52,7 @@ pub fn describe(db: State, user: User, outlook: Outlook, planned: Plan, needs: [
     steps,
     is_fewest: planned.is_fewest,
     needs: trace_needs(outlook, needs, planned.steps),
-    gaps: planned.lacking.map(id => gap(db, user, outlook, id)),
+    gaps: planned.lacking.map(id => gap(outlook, id)),
   }
 }
 
@@ -71,13 +70,13 @@ fn source(outlook: Outlook, operation: Text, earlier: [Text]) -> Source {
   :step((position else return :lacking) + 1)
 }
 
-fn gap(db: State, user: User, outlook: Outlook, operation_id: Text) -> Gap {
+fn gap(outlook: Outlook, operation_id: Text) -> Gap {
   var detours = List<Detour>()
   for id, jig in outlook.reach.recipes {
     // A jig that needs this very operation is no way around it.
     if not jig.provides.has(operation_id) or jig.needs.has(operation_id) { continue }
     lacking = outlook.names(plan.lacking(outlook.reach, jig.needs))
-    detours.push(Detour { id, title: access.post(db, user, id).title, lacking })
+    detours.push(Detour { id, title: outlook.post(id).title, lacking })
   }
 
   detours.sort_by(detour => detour.lacking.size)

@@ -14,9 +14,11 @@ pub data Benefits { gifts: List<Gift>, needed_by: List<Link>, needed_by_count: S
 const max_links = 6
 
 export query benefits(user: User, db: State, id: Text) -> Benefits {
-  provides = access.post(db, user, id).provides
-  outlook = Outlook(db, user)
-  gifts = provides.map(it => {
+  benefits_of(Outlook(db, user), id)
+}
+
+fn benefits_of(outlook: Outlook, id: Text) -> Benefits {
+  gifts = outlook.post(id).provides.map(it => {
     Gift { id: it, name: outlook.operation(it).name, is_ticked: outlook.reach.tools.has(it) }
   })
 
@@ -26,7 +28,7 @@ export query benefits(user: User, db: State, id: Text) -> Benefits {
   })
 
   newest = ids[..min(ids.size, max_links)]
-  needed_by = newest.map(it => Link { id: it, title: access.post(db, user, it).title })
+  needed_by = newest.map(it => Link { id: it, title: outlook.post(it).title })
   Benefits { gifts, needed_by, needed_by_count: ids.size }
 }
 

@@ -2,39 +2,56 @@
 // out afresh, which is how everyone's plans follow a change to a post.
 import server/backend { User }
 import ../share/standing { Standing }
-import ./access
+import ./access { Posts, Visible }
 import ./planner/plan
 import ./planner/reach { Reach }
-import ./planner/series { Recipe }
-import ./state { Operation, State }
+import ./planner/series { Recipe, Recipes }
+import ./state { Operation, Post, State }
 
-pub type Outlook { pub readonly reach: Reach, operations: Map<Text, Operation> }
+pub type Outlook { pub readonly visible: Visible, pub readonly reach: Reach }
+  // The planner has the reader's ticks, and the recipe of every post that there is.
+  claim identical(@reach.tools, @visible.bench.tools)
+  claim every id: Text {
+    @reach.recipes.get(id) == @visible.posts.row(id).map(recipe_of)
+  }
 
-// Whether it has this member's own ticks, and every post and operation as it's saved now.
-pub spec fn Outlook.is_of(self, db: State, member_id: Text) -> Bool {
-  identical(@reach.tools, access.bench_of(db, member_id).tools)
-    and every id: Text {
-      @reach.recipes.get(id)
-        == db.posts.row(id).map(post => Recipe { needs: post.needs, provides: post.provides })
-    }
-    and every id: Text { @operations.get(id) == db.operations.row(id) }
+fn recipe_of(post: Post) -> Recipe {
+  claim result.needs == post.needs and result.provides == post.provides
+
+  Recipe { needs: post.needs, provides: post.provides }
 }
 
 pub fn Outlook.new(db: State, user: User) -> Outlook {
+  from db
   claim result.is_of(db, user.id)
 
-  var recipes = Map<Text, Recipe>()
-  for row in access.posts(db, user) {
-    post = row.value()
-    recipes[row.key()] = Recipe { needs: post.needs, provides: post.provides }
-  }
-
-  reach = Reach(access.own_bench(db, user).tools, recipes)
-  Outlook { reach, operations: access.operations(db, user) }
+  visible = access.visible(db, user)
+  Outlook { reach: Reach(visible.bench.tools, recipes_of(visible.posts)), visible }
 }
 
+// Whether it has this member's own bench, and everything else as it's saved now.
+pub spec fn Outlook.is_of(self, db: State, member_id: Text) -> Bool {
+  @visible.reader_id == member_id
+    and identical(@visible.bench, access.bench_of(db, member_id))
+    and identical(@visible.names, db.names)
+    and identical(@visible.operations, db.operations)
+    and identical(@visible.posts, db.posts)
+}
+
+// These come oldest first.
+fn recipes_of(posts: Posts) -> Recipes {
+  claim every id: Text { result.get(id) == posts.row(id).map(recipe_of) }
+
+  var recipes = Recipes()
+  for row in posts.all() { recipes[row.key()] = recipe_of(row.value()) }
+  recipes
+}
+
+pub fn Outlook.post(self, id: Str) -> Post { access.post_in(@visible.posts, id) }
+pub fn Outlook.author(self, post: Post) -> Text { @visible.names.get(post.author_id) else "" }
+
 pub fn Outlook.operation(self, id: Str) -> Operation {
-  @operations.get(id) else panic("a post only names operations that are listed")
+  @visible.operations.get(id) else panic("a post only names operations that are listed")
 }
 
 pub fn Outlook.names(self, ids: [Text]) -> List<Text> { ids.map(id => @operation(id).name) }
