@@ -2,7 +2,7 @@
 // test the user themselves.
 import calls
 import server/backend { User }
-import server/private_rows { Private }
+import server/private_rows
 import server/store
 import ./roles { Role }
 import ./state { Bench, Operation, OperationIndexes, Post, PostIndexes, State, UserName }
@@ -53,23 +53,16 @@ pub fn post_to_change(db: State, user: User, id: Str) -> Post {
   saved
 }
 
-// What a member has saved. A new member's bench is empty.
-pub spec fn bench_of(db: State, member_id: Text) -> Bench {
-  stored = db.benches.row(member_id) else return Bench {}
-  stored.read(private_rows.read_as(member_id)) else Bench {}
-}
-
 // This is the only way to look inside a bench (see main.stet). A new member's is empty.
 pub fn own_bench(db: State, user: User) -> Bench {
-  claim if db.benches.row(user.id)?.owner != user.id { identical(result, Bench {}) }
-  claim identical(result, bench_of(db, user.id))
+  claim identical(result, db.bench_of(user.id))
 
-  stored = db.benches.get(user.id) else return Bench {}
+  stored = db.own_bench_row(user) else return Bench {}
   stored.read(private_rows.read_as(user.id)) else Bench {}
 }
 
 pub fn change_own_bench(edit db: State, user: User, change: fn(edit Bench)) {
   var bench = own_bench(db, user)
   change(edit bench)
-  db.benches.put(user.id, Private(user.id, bench))
+  db.save_own_bench(user, bench)
 }

@@ -13,11 +13,25 @@ import server/http
 import server/private_rows
 import server/saved_state
 import ./access
+import ./advice
+import ./bench
+import ./board
+import ./build_list
+import ./guide
+import ./jigs
 import ./people
+import ./privacy
 import ./routes
 import ./state { database }
 
 claim never uses private_rows.read_as except [access.own_bench]
+
+// No other route or job can tell anything about a bench or a build list, even the caller's own. If
+// you add an export here, add it to privacy.stet too, which proves that these give nothing away.
+claim never uses state.State.own_bench_row except [
+  advice.for_bench, bench.set_tool, bench.tools, board.lanes, build_list.has, build_list.set_wanted,
+  build_list.show, guide.for_post, jigs.benefits, jigs.mark_built,
+]
 
 fn main() {
   system.private_file_modes()  // so that this machine's other users can't read what it saves

@@ -32,7 +32,7 @@ pub fn Outlook.new(db: State, user: User) -> Outlook {
 // Whether it has this member's own bench, and everything else as it's saved now.
 pub spec fn Outlook.is_of(self, db: State, member_id: Text) -> Bool {
   @visible.reader_id == member_id
-    and identical(@visible.bench, access.bench_of(db, member_id))
+    and identical(@visible.bench, db.bench_of(member_id))
     and identical(@visible.names, db.names)
     and identical(@visible.operations, db.operations)
     and identical(@visible.posts, db.posts)

@@ -2,6 +2,7 @@
 // synced to a log on disk before the reply is sent.
 import unicode
 import server/attachments
+import server/backend { User }
 import server/backend_uploads { SavedFile }
 import server/members
 import server/private_rows { Private }
@@ -74,8 +75,9 @@ pub type State {
   pub operations: store.Table<Text, Operation, store.InMemory, OperationIndexes> = store.Table(),
   pub posts: store.Table<Text, Post, store.InMemory, PostIndexes> = store.Table(),
 
-  // By user id. These are private, since a list of someone's tools would interest a thief.
-  pub benches: store.Table<Text, Private<Bench>> = store.Table(),
+  // By user id. These are private, since a list of someone's tools would interest a thief. Other
+  // modules can only get at the caller's own row.
+  benches: store.Table<Text, Private<Bench>> = store.Table(),
 }
 
 pub State is store.Tables
@@ -83,6 +85,27 @@ pub State is store.Tables
 // How many posts need or provide an operation.
 pub fn State.uses_of(self, operation_id: Str) -> Int {
   @posts.count_by(it => it.operation, operation_id)
+}
+
+pub fn State.own_bench_row(self, user: User) -> Private<Bench>? { @benches.get(user.id) }
+
+pub fn State.save_own_bench(edit self, user: User, take bench: Bench) {
+  @benches.put(user.id, Private(user.id, bench))
+}
+
+// What a member has saved. A new member's bench is empty.
+pub spec fn State.bench_of(self, member_id: Text) -> Bench {
+  stored = @benches.row(member_id) else return Bench {}
+  stored.read(private_rows.read_as(member_id)) else Bench {}
+}
+
+// Whether two states differ in nothing but benches and build lists.
+pub spec fn State.has_same_board(self, other: State) -> Bool {
+  identical(State { ..self, benches: other.benches }, other)
+}
+
+pub spec fn State.has_same_bench(self, other: State, member_id: Text) -> Bool {
+  identical(@benches.row(member_id), other.benches.row(member_id))
 }
 
 pub const database = saved_state.Database<State>.new()
