@@ -1,10 +1,12 @@
 // A plan in the words that a reader sees: each step, and where each operation comes from.
 import server/backend { User }
 import ../share/standing { Standing }
-import ./access
 import ./outlook { Outlook }
-import ./planner/plan { Plan }
+import ./planner/plan { Plan, agrees_with }
+import ./planner/series { is_covered }
 import ./state { State }
+
+part proofs/guide
 
 // Steps are numbered from 1.
 pub type Source = tools | step(Int) | lacking
@@ -28,15 +30,93 @@ pub data Guide {
 
 const max_detours = 3
 
+// Whether a guide says just what a plan does, in the words of the posts and operations as they are.
+pub spec fn Guide.shows(self, planned: Plan, needs: [Text], outlook: Outlook) -> Bool {
+  @is_fewest == planned.is_fewest
+    and agrees_with(planned, @standing)
+    and @steps.size == planned.steps.size
+    and every i, step in @steps { step.shows(planned.steps[i], planned.steps[..i], outlook) }
+    and are_traced(@needs, needs, planned.steps, outlook)
+    and @gaps.map(gap => gap.id) == planned.lacking
+    and outlook.are_names(@gaps.map(gap => gap.name), planned.lacking)
+}
+
+spec fn Step.shows(self, id: Text, earlier: [Text], outlook: Outlook) -> Bool {
+  @id == id
+    and outlook.visible.posts.row(id) is some(jig)
+    and @title == jig.title
+    and outlook.are_names(@provides, jig.provides)
+    and are_traced(@needs, jig.needs, earlier, outlook)
+}
+
+// Whether each need is listed, with where it really comes from.
+spec fn are_traced(shown: [Need], needs: [Text], earlier: [Text], outlook: Outlook) -> Bool {
+  shown.size == needs.size and every i, need in shown {
+    need.id == needs[i]
+      and outlook.visible.operations.row(need.id)?.name == need.name
+      and comes_from(need.id, need.source, earlier, outlook)
+  }
+}
+
+spec fn comes_from(operation: Text, source: Source, earlier: [Text], outlook: Outlook) -> Bool {
+  is_ticked = outlook.visible.bench.tools.has(operation)
+  match source {
+    :tools => is_ticked
+    :step(number) => not is_ticked
+      and 1 <= number <= earlier.size
+      and gives(earlier[number - 1], operation, outlook)
+    :lacking => not is_ticked and every id in earlier { not gives(id, operation, outlook) }
+  }
+}
+
+spec fn gives(id: Text, operation: Text, outlook: Outlook) -> Bool {
+  outlook.visible.posts.row(id) is some(jig) and jig.provides.has(operation)
+}
+
+// Whoever follows a guide never gets stuck unwarned, and never builds a jig twice. Unlike `shows`,
+// this doesn't take the planner's word for anything.
+pub spec fn Guide.can_be_followed(self) -> Bool {
+  every step in @steps {
+    every need in step.needs { need.source is not :lacking }
+  }
+    and every need in @needs {
+      (need.source is :lacking) == any gap in @gaps { gap.id == need.id }
+    }
+    and (@standing is :out_of_reach) == (any need in @needs { need.source is :lacking })
+    and (@standing is :ready) == (every need in @needs { need.source is :tools })
+    and @steps.all_distinct(step => step.id)
+}
+
 export query for_post(user: User, db: State, id: Text) -> Guide {
-  needs = access.post(db, user, id).needs
+  spec seen = Outlook(db, user)
+  claim succeeds == (db.posts.row(id) is not none)
+  claim if succeeds and db.posts.row(id) is some(post) {
+    result.shows(plan.for_post(seen.reach, id), post.needs, seen)
+  }
+
+  claim if succeeds {
+    result.can_be_followed() and every step in result.steps { step.id != id }
+  }
+
   outlook = Outlook(db, user)
+  needs = outlook.post(id).needs
   describe(outlook, plan.for_post(outlook.reach, id), needs)
 }
 
 pub fn describe(outlook: Outlook, planned: Plan, needs: [Text]) -> Guide {
+  proved require plan.is_sound(planned, outlook.reach, needs)
+  proved require agrees_with(planned, plan.standing(outlook.reach, needs))
+  claim succeeds and result.shows(planned, needs, outlook)
+  claim succeeds and result.standing == plan.standing(outlook.reach, needs)
+  claim if succeeds { result.can_be_followed() } by {
+    if succeeds { follows_from_plan(result, planned, needs, outlook) }
+  }
+
   var steps = List<Step>()
   for done, id in planned.steps {
+    invariant steps.size == done
+      and every i, step in steps { step.shows(planned.steps[i], planned.steps[..i], outlook) }
+
     jig = outlook.post(id)
     steps.push(Step {
       id,
@@ -57,6 +137,8 @@ pub fn describe(outlook: Outlook, planned: Plan, needs: [Text]) -> Guide {
 }
 
 fn trace_needs(outlook: Outlook, needs: [Text], earlier: [Text]) -> List<Need> {
+  claim are_traced(result, needs, earlier, outlook)
+
   needs.map(id => Need {
     id,
     name: outlook.operation(id).name,
@@ -65,12 +147,18 @@ fn trace_needs(outlook: Outlook, needs: [Text], earlier: [Text]) -> List<Need> {
 }
 
 fn source(outlook: Outlook, operation: Text, earlier: [Text]) -> Source {
+  claim comes_from(operation, result, earlier, outlook)
+
   if outlook.reach.tools.has(operation) { return :tools }
   position = earlier.find_where(id => outlook.reach.recipes[id].provides.has(operation))
   :step((position else return :lacking) + 1)
 }
 
 fn gap(outlook: Outlook, operation_id: Text) -> Gap {
+  claim succeeds
+    and result.id == operation_id
+    and outlook.visible.operations.row(operation_id)?.name == result.name
+
   var detours = List<Detour>()
   for id, jig in outlook.reach.recipes {
     // A jig that needs this very operation is no way around it.

@@ -54,7 +54,16 @@ pub fn Outlook.operation(self, id: Str) -> Operation {
   @visible.operations.get(id) else panic("a post only names operations that are listed")
 }
 
-pub fn Outlook.names(self, ids: [Text]) -> List<Text> { ids.map(id => @operation(id).name) }
+pub fn Outlook.names(self, ids: [Text]) -> List<Text> {
+  claim @are_names(result, ids)
+
+  ids.map(id => @operation(id).name)
+}
+
+// Whether these are what the operations are called now.
+pub spec fn Outlook.are_names(self, names: [Text], ids: [Text]) -> Bool {
+  names.size == ids.size and every i, id in ids { @visible.operations.row(id)?.name == names[i] }
+}
 
 pub fn Outlook.is_project(self, id: Str) -> Bool { @reach.recipes[id].provides.is_empty() }
 

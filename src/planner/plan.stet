@@ -13,7 +13,7 @@ part proofs/plan
 pub data Plan { steps: List<Text>, lacking: List<Text>, is_fewest: Bool }
 
 // The promises that every plan keeps.
-spec fn is_sound(plan: Plan, reach: Reach, needs: [Text]) -> Bool {
+pub spec fn is_sound(plan: Plan, reach: Reach, needs: [Text]) -> Bool {
   is_in_order(reach.tools, reach.recipes, plan.steps)
     and has_no_repeats(plan.steps)
     and every need in needs {
@@ -64,7 +64,7 @@ spec fn is_beyond(reach: Reach, operation: Text) -> Bool {
   }
 }
 
-spec fn agrees_with(plan: Plan, expected: Standing) -> Bool {
+pub spec fn agrees_with(plan: Plan, expected: Standing) -> Bool {
   match expected {
     :ready => plan.lacking.is_empty() and plan.steps.is_empty()
     :after_jigs => plan.lacking.is_empty() and not plan.steps.is_empty()
