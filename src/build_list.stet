@@ -11,11 +11,32 @@ import ./state { State }
 pub data Entry { key id: Text, title: Text, summary: Text, standing: Standing }
 pub data BuildList { entries: List<Entry>, guide: Guide }
 
+// Whether it has these projects, each with its own standing, and says what their one plan does.
+spec fn BuildList.is_true(self, ids: [Text], outlook: Outlook) -> Bool {
+  @entries.size == ids.size
+    and every i, entry in @entries {
+      entry.id == ids[i]
+        and outlook.visible.posts.row(entry.id)?.title == entry.title
+        and outlook.stands(entry.id, entry.standing)
+    }
+    and @guide.shows(
+      plan.for_projects(outlook.reach, ids),
+      plan.needs_of(outlook.reach, ids),
+      outlook,
+    )
+}
+
 export query show(user: User, db: State) -> BuildList {
+  spec ids = db.bench_of(user.id).wanted.filter(id => db.posts.has(id))
+  claim succeeds and result.is_true(ids, Outlook(db, user)) and result.guide.can_be_followed()
+
   list_of(Outlook(db, user), wanted(access.visible(db, user)))
 }
 
 fn list_of(outlook: Outlook, ids: [Text]) -> BuildList {
+  proved require every id in ids { outlook.reach.recipes.has(id) }
+  claim succeeds and result.is_true(ids, outlook) and result.guide.can_be_followed()
+
   entries = ids.map(id => {
     post = outlook.post(id)
     standing = plan.standing(outlook.reach, post.needs)

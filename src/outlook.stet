@@ -67,9 +67,15 @@ pub spec fn Outlook.are_names(self, names: [Text], ids: [Text]) -> Bool {
 
 pub fn Outlook.is_project(self, id: Str) -> Bool { @reach.recipes[id].provides.is_empty() }
 
+pub fn Outlook.stands(self, id: Text, standing: Standing) -> Bool {
+  @reach.recipes.get(id) is some(recipe) and plan.standing(@reach, recipe.needs) == standing
+}
+
 // Picks out the posts that have a standing. Those that lack the fewest operations come first.
 pub fn Outlook.with_standing(self, ids: [Text], standing: Standing) -> List<Text> {
+  claim is_permutation(result, ids.filter(id => @stands(id, standing)))
+
   ids
-    .filter(id => plan.standing(@reach, @reach.recipes[id].needs) == standing)
+    .filter(id => @stands(id, standing))
     .sorted_by(id => plan.lacking(@reach, @reach.recipes[id].needs).size)
 }
