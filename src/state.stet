@@ -149,6 +149,13 @@ pub State is saved_state.Stored {
     kept_authors = tx.keeps_rule("nobody can post in someone else's name", is_author)
     proved require kept_authors
 
+    same_kind = posts.all_changes(before.posts, (_, old_post, new_post) => {
+      old_post is none or new_post is none or old_post?.kind == new_post?.kind
+    })
+
+    kept_kinds = tx.keeps_rule("a post stays a project or a jig", same_kind)
+    proved require kept_kinds
+
     only_own_bench = benches.all_changes(before.benches, (member_id, _, bench) => {
       member_id == tx.user_id and (bench is none or bench?.owner == member_id)
     })

@@ -64,6 +64,12 @@ test "nobody can post in someone else's name" {
   expect not is_allowed("ann", it => it.posts.put("sled", jig_by("bo")))
 }
 
+test "a post stays a project or a jig" {
+  project = Post { ..jig_by("ann"), kind: :project, provides: [] }
+  expect is_allowed("ann", it => it.posts.put("new", project))
+  expect not is_allowed("ann", it => it.posts.put("sled", project))
+}
+
 test "a post only names operations that are listed" {
   expect not is_allowed("bo", it => it.posts.put("new", jig_by("bo", need: "weld")))
   expect not is_allowed("bo", it => it.posts.put("new", jig_by("bo", gift: "weld")))
