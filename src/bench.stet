@@ -10,6 +10,15 @@ export query tools(user: User, db: State) -> List<Text> {
 
 // This takes the new value and isn't a toggle, since the member's screen may be out of date.
 export mutation set_tool(user: User, edit db: State, operation_id: Text, is_ticked: Bool) {
+  spec before = (old db).bench_of(user.id)
+  claim succeeds == (not is_ticked or db.operations.row(operation_id) is not none)
+  claim if succeeds {
+    after = db.bench_of(user.id)
+    after.wanted == before.wanted and every id: Text {
+      after.tools.has(id) == if id == operation_id { is_ticked } else { before.tools.has(id) }
+    }
+  }
+
   if is_ticked and not db.operations.has(operation_id) {
     fail calls.not_found("That operation has been removed.")
   }

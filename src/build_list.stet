@@ -1,6 +1,7 @@
 // The projects that a member means to build, with one plan for them all.
 import calls
 import server/backend { User }
+import ../share/kind { Kind }
 import ../share/standing { Standing }
 import ./access { Visible }
 import ./guide { Guide }
@@ -52,6 +53,17 @@ export query has(user: User, db: State, id: Text) -> Bool {
 }
 
 export mutation set_wanted(user: User, edit db: State, id: Text, is_wanted: Bool) {
+  spec before = (old db).bench_of(user.id)
+  claim succeeds == (not is_wanted or db.posts.row(id)?.kind == Kind.project)
+  claim if succeeds {
+    after = db.bench_of(user.id)
+    identical(after.tools, before.tools) and every other: Text {
+      if db.posts.has(other) {
+        after.wanted.has(other) == if other == id { is_wanted } else { before.wanted.has(other) }
+      }
+    }
+  }
+
   if is_wanted and access.post(db, user, id).kind is :jig {
     fail calls.invalid("Only a project goes on your list. Its plan has the jigs that it needs.")
   }

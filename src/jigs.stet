@@ -40,6 +40,15 @@ export mutation mark_built(
   id: Text,
   seen: Seen<List<Text>>,
 ) -> List<Text> {
+  spec before = (old db).bench_of(user.id)
+  claim if succeeds {
+    after = db.bench_of(user.id)
+    db.posts.row(id) is some(jig) and after.wanted == before.wanted and every it: Text {
+      after.tools.has(it) == (before.tools.has(it) or jig.provides.has(it))
+        and result.has(it) == (after.tools.has(it) and not before.tools.has(it))
+    }
+  }
+
   provides: List<Text> = access.post(db, user, id).provides
   seen.check_unchanged(provides)
   tools = access.own_bench(db, user).tools
