@@ -3,7 +3,6 @@ import server/backend { User }
 import ../share/standing { Standing }
 import ./outlook { Outlook }
 import ./planner/plan { Plan, agrees_with }
-import ./planner/series { is_covered }
 import ./state { State }
 
 part proofs/guide
