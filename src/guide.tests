@@ -24,6 +24,7 @@ test "a plan lists a shared jig once, and says where each operation comes from" 
     tab = bo.open_tab("/posts/{frame}")
     expect verdict_in(tab) == "You can build this after 3 jigs"
     expect steps_in(tab) == ["Sled", "Miter sled", "Cradle", "Frame"]
+    expect tab.texts(css(".steps .marker:not(.last)")) == ["1", "2", "3"]
     expect tab.is_visible("A jig by ann, which gives you: crosscut")
     expect tab.texts(css(".needs li")) == [
       "rip your tools",
