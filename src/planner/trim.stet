@@ -27,7 +27,7 @@ pub fn trimmed(network: Network, jigs: [Size], goals: [Size]) -> List<Size> {
     is_kept[number] = true
   }
 
-  for done, goal in goals {
+  for goal in goals {
     invariant every it: Size {
       if is_on(is_needed, it) { goals.has(it) }
     }
