@@ -16,31 +16,50 @@ Open http://127.0.0.1:8081, sign in as that admin, and load the starter set of o
 `stet prove` checks the proofs, and `stet test --scripts` runs the tests. They need Node 22.15 or later, Chromium and Python 3.
 
 ## What's proved
+Each proof is about calls that end without a panic. Those about the server assume that Stet's store and sign-in work as they say.
+
 For the planner, with any tools and any posts:
 - All that each step of a plan needs is covered by the tools or an earlier step. So is all that the project needs, apart from what the plan says is lacking.
 - No jig is listed twice, and none is in its own plan.
-- If a plan is marked as having the fewest jigs, no shorter series would cover as much of what's needed.
+- No plan has a jig to spare, even if the others were built in another order.
+- If a plan is marked as having the fewest jigs, no shorter series would cover as much of what's needed. Every plan within the limit above has that mark.
 - A list's plan has no more jigs than its projects' own plans have between them, counting each once.
 - An operation is only called lacking if no series of jigs at all would cover it.
 - A post stands as "Build it now" exactly when the tools cover it, and as "Out of reach" exactly when its plan lacks something.
 
-For every mutation on the server, assuming that Stet's store works as it says:
-- Only its author changes or deletes a post, and nobody posts in another's name.
+For what the server sends to the page:
+- The planner is given the reader's own ticks and every post, as they're saved at that moment.
+- A post's plan and the build list have the planner's steps in its order, what it says is lacking, and its mark for the fewest jigs. They give every operation that's needed, and say truly whether it comes from the tools, from which earlier step, or from nowhere. Titles and operations' names are the current ones.
+- A card has the same jigs, lacking operations and mark as its post's plan, and is in the right lane. With no search or "Only my posts", each project or jig is counted in its lane.
+- The build list has just the projects that its reader put there and that still exist.
+- None of these is refused, apart from the plan of a post that doesn't exist.
+
+For benches and build lists:
+- No query's or mutation's reply or refusal depends on another's, even for an admin, and nothing from one is saved where others can see it. That's proved for the ten exports that read a bench, and the compiler checks that nothing else can. It doesn't cover timing: an open page refreshes after any save, so others could tell that somebody saved something.
+- A tick, a change to the list and "I've built this" each change just what they say. A listed operation can always be ticked, and any project can be put on a list, but no jig.
+
+For every mutation:
+- Only its author changes or deletes a post, and nobody posts in another's name. A post stays a project or a jig.
 - Only an editor or an admin changes the list of operations, and only its owner changes a bench or a build list.
 - A post can only be given operations that are listed, and one that a post names can't be removed.
 
+## What's checked as it runs
+- That a series which the search proposes covers what's needed. The planner builds each one before it takes out the spare jigs, and again after. If one fell short, the request would fail, and no plan would be shown.
+- At each save: that no two operations have the same name, that a post needs an operation and provides one just if it's a jig, and that only an editor sets someone else's name.
+
 ## What's only tested
-- That the planner is given the reader's own ticks and the current posts, and that the screens show its answers, say "There may be a shorter way." unless a plan has that mark, and follow other people's changes. Nothing about the page is proved.
-- That the planner always finishes, that every plan within the limit is marked as having the fewest jigs, and that one without the mark has no jig to spare. These are tried on drawn boards.
+- The page, about which nothing is proved: that it draws what it's sent, says "There may be a shorter way." unless a plan has the mark, and follows other people's changes.
+- That the planner always finishes, and never panics. That's tried on drawn boards.
+- The order of a lane and which cards are on each page, authors' names, the jigs that are suggested for a lacking operation, and the posts that a jig is needed for.
 - That the advice on what to get next is right, which is compared with a slower model.
 - That the server answers within a second. test/large_board.py times it, and checks its plans, on two boards of 2,000 posts. Within the limit nothing caps the search's time, and NOTES.md has the slowest that's known.
-- That nobody can tell what's on another's bench or list. The compiler checks that only one function can look inside one, and a test compares what others are sent with and without it.
-- That allowed changes succeed, including after crashes, lost replies and races, and all of search, photos and accounts.
+- That a visitor sees nothing, that only an admin gives out roles, and that only editors see email addresses. src/access.tests tries those on every route, and sends generated requests until each mutation has saved.
+- That allowed changes to posts and operations are saved as they were sent, including after crashes, lost replies and races, and all of search, photos and accounts.
 
 ## Finding your way
-- src/state.stet has the saved data and its rules, and src/access.stet says who may see and do what.
-- src/planner/ works out the plans. Start with series.stet, which says what it means for one to work, and plan.stet, which has the promises. shortest.stet is the search, and position.stet explains why it misses nothing.
-- The other files in src/ export what the screens in site/src/ call, and the .tests files are beside them.
+- src/state.stet has the saved data and its rules, src/access.stet says who may see and do what, and src/privacy.stet proves that benches stay private.
+- src/planner/ works out the plans. Start with series.stet, which says what it means for one to work, and plan.stet, which has the promises. shortest.stet is the search, position.stet explains why it misses nothing, and limit.stet states the limit.
+- The other files in src/ export what the screens in site/src/ call, and the .tests files are beside them. The proofs/ folders under src/ have the lemmas.
 
 The page uses Stet's look, data table, pagination, MultiSelect, dialogs, menus, toasts and uploads. It leaves out tabs, since the three lanes are meant to be seen together and Projects or Jigs is one filter among several. It leaves out tree_view too, since a tree would repeat a jig that two steps need.
 
