@@ -30,12 +30,12 @@ For the planner, with any tools and any posts:
 For what the server sends to the page:
 - The planner is given the reader's own ticks and every post, as they're saved at that moment.
 - A post's plan and the build list have the planner's steps in its order, what it says is lacking, and its mark for the fewest jigs. They give every operation that's needed, and say truly whether it comes from the tools, from which earlier step, or from nowhere. Titles and operations' names are the current ones.
-- A card has the same jigs, lacking operations and mark as its post's plan, and is in the right lane. With no search or "Only my posts", each project or jig is counted in its lane.
+- A card has the same jigs, lacking operations and mark as its post's plan, and is in the right lane. With no search or "Only my posts", each project or jig is counted once, in its lane.
 - The build list has just the projects that its reader put there and that still exist.
 - None of these is refused, apart from the plan of a post that doesn't exist.
 
 For benches and build lists:
-- No query's or mutation's reply or refusal depends on another's, even for an admin, and nothing from one is saved where others can see it. That's proved for the ten exports that read a bench, and the compiler checks that nothing else can. It doesn't cover timing: an open page refreshes after any save, so others could tell that somebody saved something.
+- No query's or mutation's reply or refusal depends on another's, even for an admin, and nothing from one is saved where others can see it. That's proved for the ten exports that read a bench. Only src/state.stet can reach the table, and the compiler checks that no other route asks it for a row. It doesn't cover timing: an open page refreshes after any save, so others could tell that somebody saved something.
 - A tick, a change to the list and "I've built this" each change just what they say. A listed operation can always be ticked, and any project can be put on a list, but no jig.
 
 For every mutation:

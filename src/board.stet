@@ -104,6 +104,7 @@ fn Pages.of_lane(self, standing: Standing) -> Int {
 // These come newest first.
 fn matching_ids(outlook: Outlook, filter: Filter) -> List<Text> {
   claim every id in result { outlook.visible.posts.row(id)?.kind == filter.kind }
+  claim result.all_distinct(id => id)
   claim if filter.search.is_empty() and not filter.only_mine {
     every id: Text {
       result.has(id) == (outlook.visible.posts.row(id)?.kind == filter.kind)
@@ -114,6 +115,7 @@ fn matching_ids(outlook: Outlook, filter: Filter) -> List<Text> {
   prove if filter.search.is_empty() { words.is_empty() }
   var ids = List<Text>()
   for row in outlook.visible.posts.all() {
+    invariant ids.all_distinct(id => id) and every id in ids { _rest.rows_left().get(id) is none }
     invariant if words.is_empty() and not filter.only_mine {
       every id: Text {
         if outlook.visible.posts.row(id)?.kind == filter.kind {
