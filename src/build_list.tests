@@ -1,6 +1,6 @@
 import calls { Seen }
 import test_tabs { css }
-import server/scenarios { becomes_true }
+import server/scenarios { becomes_true, checkpoint }
 import ./account { joined }
 import ./guide { steps_in, verdict_in }
 import ./main { play }
@@ -52,5 +52,14 @@ test "a list takes a project once, and never a jig or a post that has gone" {
     expect ann.send(Server.build_list.set_wanted(sled, true)) fails e and e.kind is :invalid
     expect ann.send(Server.build_list.set_wanted("x", true)) fails e and e.kind is :not_found
     expect ann.send(Server.build_list.show()).entries.map(entry => entry.id) == [box]
+  })
+}
+
+test "the server's log doesn't say which project a member has put on their list" {
+  play(() => {
+    (shop, ann, bo) = (Shop(), joined("ann"), joined("bo"))
+    (box, since) = (shop.project(ann, "Box", ["rip"]), checkpoint())
+    bo.send(Server.build_list.set_wanted(box, true))
+    expect not since.was_logged(box)
   })
 }

@@ -1,6 +1,6 @@
 import calls { Edit }
 import test_tabs { css }
-import server/scenarios
+import server/scenarios { checkpoint }
 import ./account { joined }
 import ./bench
 import ./guide { verdict_in }
@@ -55,5 +55,15 @@ test "a builder gets only the operations that they saw, and keeps them if the po
     _ = bo.send(Server.jigs.mark_built(sled, Seen.of(fresh)))
     ann.send(Server.posts.delete(sled, Seen.of(changed)))
     expect bo.send(Server.bench.tools()) == fresh and ann.send(Server.bench.tools()).is_empty()
+  })
+}
+
+test "the server's log doesn't say which jig a member has built" {
+  play(() => {
+    (shop, ann, bo) = (Shop(), joined("ann"), joined("bo"))
+    (sled, since) = (shop.jig(ann, "Sled", needs: ["rip"], provides: ["miter"]), checkpoint())
+    provides: List<Text> = [shop.id("miter")]
+    _ = bo.send(Server.jigs.mark_built(sled, Seen.of(provides)))
+    expect not since.was_logged(sled)
   })
 }
