@@ -27,7 +27,8 @@ test "each route keeps users apart" with scenarios {
     :shared("/_calls/board/lanes"),
     :shared("/_calls/posts/show"),
     :shared("/photos/:id"),
-    :shared_input("/_calls/build_list/*", "id"),
+    :shared_input("/_calls/build_list/has", "id"),
+    :shared_input("/_calls/build_list/set_wanted", "project_id"),
     :shared("/_calls/jigs/*"),
     :shared("/_calls/guide/for_post"),
     :shared_input("/_calls/bench/set_tool", "operation_id"),

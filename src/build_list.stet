@@ -52,25 +52,27 @@ export query has(user: User, db: State, id: Text) -> Bool {
   wanted(access.visible(db, user)).has(id)
 }
 
-export mutation set_wanted(user: User, edit db: State, id: Text, is_wanted: Bool) {
+// A parameter called `id` would be logged (see routes.stet).
+export mutation set_wanted(user: User, edit db: State, project_id: Text, is_wanted: Bool) {
   spec before = (old db).bench_of(user.id)
-  claim succeeds == (not is_wanted or db.posts.row(id)?.kind == Kind.project)
+  claim succeeds == (not is_wanted or db.posts.row(project_id)?.kind == Kind.project)
   claim if succeeds {
     after = db.bench_of(user.id)
     identical(after.tools, before.tools) and every other: Text {
       if db.posts.has(other) {
-        after.wanted.has(other) == if other == id { is_wanted } else { before.wanted.has(other) }
+        after.wanted.has(other)
+          == if other == project_id { is_wanted } else { before.wanted.has(other) }
       }
     }
   }
 
-  if is_wanted and access.post(db, user, id).kind is :jig {
+  if is_wanted and access.post(db, user, project_id).kind is :jig {
     fail calls.invalid("Only a project goes on your list. Its plan has the jigs that it needs.")
   }
 
   var ids = wanted(access.visible(db, user))
-  if is_wanted == ids.has(id) { return }
-  if is_wanted { ids.push(id) } else { ids.retain(other => other != id) }
+  if is_wanted == ids.has(project_id) { return }
+  if is_wanted { ids.push(project_id) } else { ids.retain(other => other != project_id) }
   access.change_own_bench(edit db, user, bench => { bench.wanted = ids })
 }
 

@@ -37,19 +37,19 @@ fn benefits_of(outlook: Outlook, id: Text) -> Benefits {
 export mutation mark_built(
   user: User,
   edit db: State,
-  id: Text,
+  jig_id: Text,  // A parameter called `id` would be logged (see routes.stet).
   seen: Seen<List<Text>>,
 ) -> List<Text> {
   spec before = (old db).bench_of(user.id)
   claim if succeeds {
     after = db.bench_of(user.id)
-    db.posts.row(id) is some(jig) and after.wanted == before.wanted and every it: Text {
+    db.posts.row(jig_id) is some(jig) and after.wanted == before.wanted and every it: Text {
       after.tools.has(it) == (before.tools.has(it) or jig.provides.has(it))
         and result.has(it) == (after.tools.has(it) and not before.tools.has(it))
     }
   }
 
-  provides: List<Text> = access.post(db, user, id).provides
+  provides: List<Text> = access.post(db, user, jig_id).provides
   seen.check_unchanged(provides)
   tools = access.own_bench(db, user).tools
   access.change_own_bench(edit db, user, bench => bench.tools.extend(provides))

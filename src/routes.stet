@@ -20,7 +20,9 @@ import ./state { database }
 
 pub fn config() -> http.Config {
   http.Config {
-    logged_params: ["id"],  // The log shows each mutation's id, so it mustn't be a secret.
+    // The log shows who called each mutation, and its argument of this name. So one that changes a
+    // bench or a build list has to call its argument something else, as privacy.tests checks.
+    logged_params: ["id"],
   }
 }
 

@@ -140,7 +140,7 @@ def check_board(tools, posts, is_within_limit):
     # The list grows until it has every project, and is looked at on the way.
     needs, own_jigs = set(), set()
     for count, id in enumerate(projects, 1):
-        call("build_list/set_wanted", id=id, is_wanted=True)
+        call("build_list/set_wanted", project_id=id, is_wanted=True)
         needs |= projects[id]
         if count <= 100:
             own_jigs.update(own_plan(id))
