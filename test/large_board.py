@@ -8,6 +8,7 @@ import time
 import urllib.request
 import uuid
 from concurrent.futures import ThreadPoolExecutor
+from contextlib import contextmanager
 
 POSTS = 2000
 URL = os.environ["URL"]
@@ -61,6 +62,14 @@ def board_at_the_limit(rng, operations):
         jigs.append((needs, sorted({operations[level], rng.choice(operations[:-1])})))
     projects = [(rng.sample(operations, rng.randint(1, 30)), []) for _ in range(POSTS - len(jigs))]
     return operations[:2], jigs + projects
+
+
+def ring_board(rng, operations):
+    """Any one operation leads to all the rest, by jigs that were posted after many wide ones."""
+    ring = [([a], [b]) for a, b in zip(operations, operations[1:] + operations[:1])]
+    projects = [(rng.sample(operations, rng.randint(1, 8)), []) for _ in range(100)]
+    wide = [rng.sample(operations, 30) for _ in range(POSTS - len(ring) - len(projects))]
+    return [], [(both, both) for both in wide] + ring + projects
 
 
 def fill_board(operation_count, draw):
@@ -149,22 +158,30 @@ def check_board(tools, posts, is_within_limit):
             assert count > 100 or len(steps) <= len(own_jigs)
 
 
-def try_board(operation_count, draw, is_within_limit):
+@contextmanager
+def new_server(folder):
     settings = {
         **os.environ,
         "ADMIN_EMAIL": ADMIN["email"],
         "ADMIN_PASSWORD": ADMIN["password"],
-        "DATA": draw.__name__,
+        "DATA": folder,
     }
     with open("server.log", "a") as log:
         server = subprocess.Popen([os.environ["PROGRAM"]], env=settings, stdout=log, stderr=log)
     try:
         sign_in_when_ready()
-        check_board(*fill_board(operation_count, draw), is_within_limit)
+        yield
     finally:
         server.kill()
         server.wait()
 
 
-try_board(120, tangled_board, is_within_limit=False)
-try_board(30, board_at_the_limit, is_within_limit=True)
+with new_server("tangled"):
+    check_board(*fill_board(120, tangled_board), is_within_limit=False)
+
+with new_server("at_the_limit"):
+    check_board(*fill_board(30, board_at_the_limit), is_within_limit=True)
+
+with new_server("ring"):
+    fill_board(120, ring_board)
+    assert [tip["projects"] for tip in timed("advice/for_bench")["tips"]] == [100, 100, 100]
