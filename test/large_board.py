@@ -72,6 +72,21 @@ def ring_board(rng, operations):
     return [], [(both, both) for both in wide] + ring + projects
 
 
+def sparse_board(rng, operations):
+    """Most posts are jigs that need one operation, so most operations lead a long way."""
+    jigs = [
+        (rng.sample(operations, 1), rng.sample(operations, rng.randint(1, 2))) for _ in range(1500)
+    ]
+    projects = [(rng.sample(operations, rng.randint(1, 8)), []) for _ in range(POSTS - len(jigs))]
+    return [], jigs + projects
+
+
+def wide_board(rng, operations):
+    """Each post names as many operations as it may."""
+    jigs = [(rng.sample(operations, 30), rng.sample(operations, 30)) for _ in range(POSTS - 100)]
+    return [], jigs + [(rng.sample(operations, 30), []) for _ in range(100)]
+
+
 def fill_board(operation_count, draw):
     """Returns the member's tools, and each post's details by its id."""
     wordings = [{"name": f"Operation {n}", "category": "other"} for n in range(operation_count)]
@@ -158,6 +173,28 @@ def check_board(tools, posts, is_within_limit):
             assert count > 100 or len(steps) <= len(own_jigs)
 
 
+def time_every_screen(posts):
+    """Goes from an empty bench to a full one, since each screen is slowest for a different one."""
+    jig = next(id for id, post in posts.items() if post["provides"])
+    projects = [id for id, post in posts.items() if not post["provides"]][:10]
+    for id in projects:
+        call("build_list/set_wanted", project_id=id, is_wanted=True)
+    for id in call("bench/tools"):
+        call("bench/set_tool", operation_id=id, is_ticked=False)
+
+    operations = [operation["id"] for operation in timed("operations/list")]
+    random.Random(1).shuffle(operations)
+    for count, id in enumerate(operations):
+        if count in (0, 1, 2, 5, 20, len(operations) // 2, len(operations) - 1):
+            timed("advice/for_bench")
+            for kind in ("project", "jig"):
+                timed("board/lanes", filter={"kind": kind, "search": "post"}, pages={})
+            timed("guide/for_post", id=projects[0])
+            timed("jigs/benefits", id=jig)
+            timed("build_list/show")
+        call("bench/set_tool", operation_id=id, is_ticked=True)
+
+
 @contextmanager
 def new_server(folder):
     settings = {
@@ -177,11 +214,22 @@ def new_server(folder):
 
 
 with new_server("tangled"):
-    check_board(*fill_board(120, tangled_board), is_within_limit=False)
+    tools, posts = fill_board(120, tangled_board)
+    check_board(tools, posts, is_within_limit=False)
+    time_every_screen(posts)
 
 with new_server("at_the_limit"):
-    check_board(*fill_board(30, board_at_the_limit), is_within_limit=True)
+    tools, posts = fill_board(30, board_at_the_limit)
+    check_board(tools, posts, is_within_limit=True)
+    time_every_screen(posts)
+
+with new_server("sparse"):
+    time_every_screen(fill_board(500, sparse_board)[1])
+
+with new_server("wide"):
+    time_every_screen(fill_board(120, wide_board)[1])
 
 with new_server("ring"):
-    fill_board(120, ring_board)
+    _, posts = fill_board(120, ring_board)
     assert [tip["projects"] for tip in timed("advice/for_bench")["tips"]] == [100, 100, 100]
+    time_every_screen(posts)
