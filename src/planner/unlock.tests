@@ -1,4 +1,5 @@
 import ./plan
+import ./series { Recipe, Recipes }
 
 type Few = Int where 0 <= it < 6
 
