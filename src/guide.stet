@@ -158,16 +158,23 @@ fn gap(outlook: Outlook, operation_id: Text) -> Gap {
     and result.id == operation_id
     and outlook.visible.operations.row(operation_id)?.name == result.name
 
-  var detours = List<Detour>()
+  // Each has a jig's id, and how many operations the reader lacks for it.
+  var ways = List<(Text, Size)>()
   for id, jig in outlook.reach.recipes {
+    invariant every way in ways { outlook.reach.recipes.has(way.0) }
+
     // A jig that needs this very operation is no way around it.
     if not jig.provides.has(operation_id) or jig.needs.has(operation_id) { continue }
-    lacking = outlook.names(plan.lacking(outlook.reach, jig.needs))
-    detours.push(Detour { id, title: outlook.post(id).title, lacking })
+    ways.push((id, jig.needs.count(need => not outlook.reach.operations.has(need))))
   }
 
-  detours.sort_by(detour => detour.lacking.size)
-  detours.truncate(max_detours)
+  ways.sort_by(((_, lacking_count)) => lacking_count)
+  ways.truncate(max_detours)
+  detours = ways.map(((id, _)) => {
+    jig = outlook.post(id)
+    Detour { id, title: jig.title, lacking: outlook.names(plan.lacking(outlook.reach, jig.needs)) }
+  })
+
   operation = outlook.operation(operation_id)
   Gap { id: operation_id, name: operation.name, usual_tools: operation.usual_tools, detours }
 }
