@@ -57,11 +57,24 @@ pub data Post {
   photo: Photo? = none,
 } where not needs.is_empty() and provides.is_empty() == (kind is :project)
 
+spec fn Post.names(self, operation_id: Text) -> Bool {
+  @needs.has(operation_id) or @provides.has(operation_id)
+}
+
 pub data PostIndexes { operation: store.Index<Text> }
 
 pub PostIndexes is store.Indexes<Text, Post> {
   fn add_keys(edit self, _id: Text, post: Post) {
-    for id in Set.of(post.needs + post.provides) { @operation.add(id) }
+    claim every id: Text {
+      if post.names(id) { @operation.has(id) }
+    }
+
+    ids = Set.of(post.needs + post.provides).keys()
+    for done, id in ids {
+      invariant every earlier in ids[..done] { @operation.has(earlier) }
+
+      @operation.add(id)
+    }
   }
 }
 
@@ -84,6 +97,13 @@ pub State is store.Tables
 
 // How many posts need or provide an operation.
 pub fn State.uses_of(self, operation_id: Str) -> Int {
+  // The rule that keeps an operation in use on the list relies on this.
+  claim if result == 0 {
+    every id: Text {
+      if @posts.row(id) is some(post) { not post.names(operation_id) }
+    }
+  }
+
   @posts.count_by(it => it.operation, operation_id)
 }
 
