@@ -87,7 +87,7 @@ def wide_board(rng, operations):
     return [], jigs + [(rng.sample(operations, 30), []) for _ in range(100)]
 
 
-def fill_board(operation_count, draw):
+def fill_board(operation_count, draw, writers=8):
     """Returns the member's tools, and each post's details by its id."""
     wordings = [{"name": f"Operation {n}", "category": "other"} for n in range(operation_count)]
     operations = [call("operations/add", wording=wording) for wording in wordings]
@@ -108,7 +108,7 @@ def fill_board(operation_count, draw):
     def add(post):
         return call("posts/add", kind="jig" if post["provides"] else "project", details=post)
 
-    with ThreadPoolExecutor(8) as pool:
+    with ThreadPoolExecutor(writers) as pool:
         return set(tools), dict(zip(pool.map(add, posts), posts))
 
 
@@ -213,23 +213,28 @@ def new_server(folder):
         server.wait()
 
 
-with new_server("tangled"):
-    tools, posts = fill_board(120, tangled_board)
-    check_board(tools, posts, is_within_limit=False)
-    time_every_screen(posts)
+def main():
+    with new_server("tangled"):
+        tools, posts = fill_board(120, tangled_board)
+        check_board(tools, posts, is_within_limit=False)
+        time_every_screen(posts)
 
-with new_server("at_the_limit"):
-    tools, posts = fill_board(30, board_at_the_limit)
-    check_board(tools, posts, is_within_limit=True)
-    time_every_screen(posts)
+    with new_server("at_the_limit"):
+        tools, posts = fill_board(30, board_at_the_limit)
+        check_board(tools, posts, is_within_limit=True)
+        time_every_screen(posts)
 
-with new_server("sparse"):
-    time_every_screen(fill_board(500, sparse_board)[1])
+    with new_server("sparse"):
+        time_every_screen(fill_board(500, sparse_board)[1])
 
-with new_server("wide"):
-    time_every_screen(fill_board(120, wide_board)[1])
+    with new_server("wide"):
+        time_every_screen(fill_board(120, wide_board)[1])
 
-with new_server("ring"):
-    _, posts = fill_board(120, ring_board)
-    assert [tip["projects"] for tip in timed("advice/for_bench")["tips"]] == [100, 100, 100]
-    time_every_screen(posts)
+    with new_server("ring"):
+        _, posts = fill_board(120, ring_board)
+        assert [tip["projects"] for tip in timed("advice/for_bench")["tips"]] == [100, 100, 100]
+        time_every_screen(posts)
+
+
+if __name__ == "__main__":
+    main()
