@@ -3,7 +3,17 @@
 ## Open questions
 - **Within README.md's limit, which gives way if the fewest jigs can't be found in a second?** The
   second does, since the search never gives up there. Drawn boards take up to 5 ms a plan. But 60
-  jigs that were bred to defeat this very search took 0.2 s, and the board makes up to 16 plans.
+  jigs that were bred to defeat this very search take 2 s a plan, and 17 s for a board screen with
+  eight such projects (slow/bred_board.py). Bred for the starter set's 22 operations, they take
+  0.15 s a plan. A member could post those on a board with no other useful jigs, and one more
+  useful jig ends it, by taking the board past the limit. The alternative is to cap the work here
+  too, so that such a plan says "There may be a shorter way."
+- **May two members have the same name?** They may, and a post shows only the name. So a newcomer
+  can join as "Admin", or as a trusted author, and readers can't tell their jigs apart. The
+  alternative is to refuse a name that's taken, which a second John Smith would have to work around.
+- **Should a member's posts be limited, or hidden once they're disabled?** Neither is done. Anyone
+  can join and send thousands of posts in seconds, and those stay on the board and in everyone's
+  plans for good, since only their author can delete them.
 
 ## Rules that always hold
 Who may see and do what:
@@ -12,9 +22,10 @@ Who may see and do what:
   and a build list.
 - Only an editor or an admin changes the list of operations. They can also invite and disable
   members, and only an admin gives out roles.
-- Only its author can change or delete a post, so an editor can't take one down. Nobody can post in
-  someone else's name.
-- Nobody else can see or change what's on your bench or your build list, not even an admin.
+- Only its author can change or delete a post, so an editor can't take one down. Nobody can post
+  from someone else's account.
+- Nobody else can see or change what's on your bench or your build list, not even an admin. The
+  server's log says who saved a change to one, but not what it was about.
 
 Plans:
 - A project is only called buildable when each operation that it needs is covered by your tools or
@@ -43,7 +54,8 @@ Posts:
   bench if its post is changed or deleted.
 - A card that lists jigs says "There may be a shorter way." whenever its post's plan does.
 - The plan for a post that's out of reach has the fewest jigs for the rest of what it needs.
-- Every screen answers within a second on a board of 2,000 posts.
+- Every screen answers within a second on a board of 2,000 posts, whatever is on the bench. The
+  first open question has the exception.
 - Only projects go on a build list, and one that's deleted leaves it.
 - A post can have one photo, and a member 200 MB of them. The page shrinks each, which also drops
   where it was taken. A file that's sent without the page is kept as it came.

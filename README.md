@@ -39,7 +39,7 @@ For benches and build lists:
 - A tick, a change to the list and "I've built this" each change just what they say. A listed operation can always be ticked, and any project can be put on a list, but no jig.
 
 For every mutation:
-- Only its author changes or deletes a post, and nobody posts in another's name. A post stays a project or a jig.
+- Only its author changes or deletes a post, and nobody posts from another's account, though two accounts can have the same name. A post stays a project or a jig.
 - Only an editor or an admin changes the list of operations, and only its owner changes a bench or a build list.
 - A post can only be given operations that are listed, and one that a post names can't be removed.
 
@@ -52,7 +52,8 @@ For every mutation:
 - That the planner always finishes, and never panics. That's tried on drawn boards.
 - The order of a lane and which cards are on each page, authors' names, the jigs that are suggested for a lacking operation, and the posts that a jig is needed for.
 - That the advice on what to get next is right, which is compared with a slower model.
-- That the server answers within a second. test/large_board.py times it, and checks its plans, on two boards of 2,000 posts. Within the limit nothing caps the search's time, and NOTES.md has the slowest that's known.
+- That the server answers within a second. test/large_board.py times five boards of 2,000 posts, with benches from empty to full, and checks the plans on two. Within the limit nothing caps the search's time, and NOTES.md has a board that was made to take far longer.
+- That the server's log doesn't say what's on a bench or a build list. src/privacy.tests tries each export that reads one.
 - That a visitor sees nothing, that only an admin gives out roles, and that only editors see email addresses. src/access.tests tries those on every route, and sends generated requests until each mutation has saved.
 - That allowed changes to posts and operations are saved as they were sent, including after crashes, lost replies and races, and all of search, photos and accounts.
 
