@@ -15,7 +15,7 @@ pub fn posts_by_operation(reach: Reach) -> Map<Text, List<Text>> {
 
   var unlocked = Map<Text, List<Text>>()
   for operation in needed {
-    [number] = network.operations_of([operation]) else continue
+    [number] = network.operations_of([operation]) else continue  // It's already within reach.
     var gained = network.no_operations()
     gained[number] = true
     _ = network.build(edit gained, network.users[number], _ => true)
