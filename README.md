@@ -5,6 +5,8 @@ A workshop board for hobbyists. Tick the operations that your tools can do, and 
 ## The limit on finding the fewest jigs
 A plan has the fewest jigs on any board of up to 30 operations and 60 jigs, where a jig needs up to four operations and provides one or two. That goes for any bench, and any number of projects. Operations that you've ticked or can't reach don't count toward the limit, and nor do jigs that you couldn't build or that would give you nothing.
 
+Within that limit, the fewest jigs come before an answer in a second. Only a board that was made to defeat the search has been slow.
+
 On a larger or more tangled board, the search gets a fixed amount of work, which is often still enough. If it isn't, the plan is the shortest that was found, has no jig to spare, and says "There may be a shorter way."
 
 ## Starting it
@@ -52,7 +54,7 @@ For every mutation:
 - That the planner always finishes, and never panics. That's tried on drawn boards.
 - The order of a lane and which cards are on each page, authors' names, the jigs that are suggested for a lacking operation, and the posts that a jig is needed for.
 - That the advice on what to get next is right, which is compared with a slower model.
-- That the server answers within a second. test/large_board.py times five boards of 2,000 posts, with benches from empty to full, and checks the plans on two. Within the limit nothing caps the search's time, and NOTES.md has a board that was made to take far longer.
+- That the server answers within a second. test/large_board.py times five boards of 2,000 posts, with benches from empty to full, and checks the plans on two. Within the limit nothing caps the search's time, and slow/bred_board.py has a board that was made to take far longer.
 - That the server's log doesn't say what's on a bench or a build list. src/privacy.tests tries each export that reads one.
 - That a visitor sees nothing, that only an admin gives out roles, and that only editors see email addresses. src/access.tests tries those on every route, and sends generated requests until each mutation has saved.
 - That allowed changes to posts and operations are saved as they were sent, including after crashes, lost replies and races, and all of search, photos and accounts.

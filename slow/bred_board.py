@@ -1,8 +1,8 @@
 #!/usr/bin/env python3
-"""Shows NOTES.md's first open question: a board within README.md's limit that takes many seconds.
+"""Shows a board within README.md's limit that takes many seconds.
 
 Its jigs were bred by keeping each random change that gave the search more work. After `stet build`,
-run this from the project's top. It only prints the times, since the question isn't settled.
+run this from the project's top. It only prints the times, since the fewest jigs come before speed.
 """
 import os
 import sys
