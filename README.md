@@ -9,6 +9,9 @@ Within that limit, the fewest jigs come before an answer in a second. Only a boa
 
 On a larger or more tangled board, the search gets a fixed amount of work, which is often still enough. If it isn't, the plan is the shortest that was found, has no jig to spare, and says "There may be a shorter way."
 
+## Names
+A name that someone has is refused, to a newcomer and in an invitation. Two names are the same if they differ only in capitals, in how an accented letter was typed, or in the white space at the ends or between words. Names that merely look alike are allowed, such as "Maya" and "Máya", or one with a Cyrillic "а" or an invisible character. Members who shared a name before this rule still do.
+
 ## Starting it
 
     ADMIN_EMAIL=you@example.com ADMIN_PASSWORD=a-long-password stet run --watch
@@ -41,13 +44,13 @@ For benches and build lists:
 - A tick, a change to the list and "I've built this" each change just what they say. A listed operation can always be ticked, and any project can be put on a list, but no jig.
 
 For every mutation:
-- Only its author changes or deletes a post, and nobody posts from another's account, though two accounts can have the same name. A post stays a project or a jig.
+- Only its author changes or deletes a post, and nobody posts from another's account. A post stays a project or a jig.
 - Only an editor or an admin changes the list of operations, and only its owner changes a bench or a build list.
 - A post can only be given operations that are listed, and one that a post names can't be removed.
 
 ## What's checked as it runs
 - That a series which the search proposes covers what's needed. The planner builds each one before it takes out the spare jigs, and again after. If one fell short, the request would fail, and no plan would be shown.
-- At each save: that no two operations have the same name, that a post needs an operation and provides one just if it's a jig, and that only an editor sets someone else's name.
+- At each save: that no two operations have the same name, that a post needs an operation and provides one just if it's a jig, that only an editor sets someone else's name, and that nobody is given a name that someone else has.
 
 ## What's only tested
 - The page, about which nothing is proved: that it draws what it's sent, says "There may be a shorter way." unless a plan has the mark, and follows other people's changes.
@@ -73,5 +76,5 @@ For a hosting service, run `stet release --verify --target x86_64-linux-gnu` and
 - HOST=0.0.0.0 serves other machines, and PORT is 8080 by default. HOSTS lists the names that people call it by, separated by commas, such as notes.example.com or a router's nas.lan or nas.fritz.box. The server refuses any other, apart from an address or a local name such as localhost.
 - STET_BEHIND_PROXY=https says that a proxy in front of it handles TLS. With no proxy, as on a local network, set it to `none`. Passwords and cookies then travel unencrypted.
 - DATA is the folder that it saves in, which has to be on a disk that lasts. After the first start, set DATA_THERE=1, so that it won't start empty if that disk is missing. Back it up with `out/backup --from FOLDER --to NEW_FOLDER`, and never with cp.
-- ADMIN_EMAIL and ADMIN_PASSWORD add an admin. Use an address that's yours, since its mail can reset the password. If no admin can sign in, a new address adds another.
+- ADMIN_EMAIL and ADMIN_PASSWORD add an admin. Use an address that's yours, since its mail can reset the password. If no admin can sign in, a new address adds another. They're called "Admin", or if that's taken, "Admin 2" or the first number after it that's free.
 - SMTP is the mail relay's HOST:PORT, and SMTP_LOGIN is user:password@HOST if it needs a login. MAIL_FROM is the sender's address, and SITE_URL is where a mail's links lead.

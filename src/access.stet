@@ -5,7 +5,7 @@ import server/backend { User }
 import server/private_rows
 import server/store
 import ./roles { Role }
-import ./state { Bench, Operation, OperationIndexes, Post, PostIndexes, State, UserName }
+import ./state { Bench, Names, Operation, OperationIndexes, Post, PostIndexes, State }
 
 pub type Posts = store.Table<Text, Post, store.InMemory, PostIndexes>
 
@@ -25,7 +25,7 @@ pub fn post_in(posts: Posts, id: Str) -> Post {
 pub type Visible {
   pub readonly reader_id: Text,
   pub readonly bench: Bench,
-  pub readonly names: read store.Table<Text, UserName>,
+  pub readonly names: read Names,
   pub readonly operations: read store.Table<Text, Operation, store.InMemory, OperationIndexes>,
   pub readonly posts: read Posts,
 }

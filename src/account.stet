@@ -1,5 +1,6 @@
 // Joining, signing in, and a user's own account.
 import calls
+import error
 import server/backend { Password, Session, User }
 import ../share/joining { anyone_may_join }
 import ./access
@@ -10,6 +11,16 @@ import ./state { database, State }
 pub type UserName = state.UserName
 
 pub fn name_of(db: State, user_id: Str) -> Text { db.names.get(user_id) else "" }
+
+// Call this in the change that adds the person, so that of two who ask at once, only one gets it.
+pub fn give_name(edit db: State, member_id: Str, name: UserName) {
+  if db.people_called(name) > 0 and not db.is_called(member_id, name) {
+    refusal = error.bad_request("Someone here already has that name. Add an initial or a town.")
+    fail error.with_field(refusal, "name")
+  }
+
+  db.names.put(member_id, name)
+}
 
 export query my_name(user: User, db: State) -> Text { name_of(db, user.id) }
 
@@ -32,7 +43,7 @@ export mutation join(
   if not anyone_may_join { fail calls.forbidden("You need an invitation to join.") }
   account_mail.check_can_send()
   backend.sign_up_with_code(edit session, email, password, code, database, (draft, user) => {
-    draft.state.names.insert(user.id, name)
+    give_name(edit draft.state, user.id, name)
   })
 }
 

@@ -16,6 +16,19 @@ import ./roles { Role }
 pub type UserName = Text
   where not it.is_blank() and it.char_count() <= 100, "Enter a name of up to 100 characters."
 
+// Two people's names are the same if they have the same key. It leaves out capitals, how an
+// accented letter was typed, and all that white space does apart from separating words.
+pub fn user_name_key(name: Str) -> Text { unicode.words(unicode.name_key(name)).join(" ") }
+
+pub data NameIndexes { name: store.Index<Text> }
+
+pub NameIndexes is store.Indexes<Text, UserName> {
+  // This isn't unique, since members who shared a name before that was refused still do.
+  fn add_keys(edit self, _member_id: Text, name: UserName) { @name.add(user_name_key(name)) }
+}
+
+pub type Names = store.Table<Text, UserName, store.InMemory, NameIndexes>
+
 pub type OperationName = Text
   where not it.is_blank() and it.char_count() <= 60, "Enter a name of up to 60 characters."
 
@@ -84,7 +97,7 @@ pub data Bench { tools: Set<Text> = Set(), wanted: List<Text> = [] }
 
 pub type State {
   // By user id. Show these to others, and not email addresses.
-  pub names: store.Table<Text, UserName> = store.Table(),
+  pub names: Names = store.Table(),
   pub operations: store.Table<Text, Operation, store.InMemory, OperationIndexes> = store.Table(),
   pub posts: store.Table<Text, Post, store.InMemory, PostIndexes> = store.Table(),
 
@@ -94,6 +107,15 @@ pub type State {
 }
 
 pub State is store.Tables
+
+// How many people have a name, including those who are disabled or only invited.
+pub fn State.people_called(self, name: Str) -> Int {
+  @names.count_by(it => it.name, user_name_key(name))
+}
+
+pub fn State.is_called(self, member_id: Str, name: Str) -> Bool {
+  @names.get(member_id) is some(theirs) and user_name_key(theirs) == user_name_key(name)
+}
 
 // How many posts need or provide an operation.
 pub fn State.uses_of(self, operation_id: Str) -> Int {
@@ -156,6 +178,13 @@ pub State is saved_state.Stored {
 
     only_own_name = names.all_changes(before.names, (member_id, _, _) => member_id == tx.user_id)
     tx.guard_rule("only an editor can set someone else's name", only_own_name or is_editor)
+
+    are_unshared = names.all_changes(before.names, (member_id, _, given) => {
+      name = given else return true
+      before.is_called(member_id, name) or after.people_called(name) == 1
+    })
+
+    tx.guard_rule("nobody is given a name that someone else has", are_unshared)
 
     only_editors = operations.all_changes(before.operations, (_, _, _) => is_editor)
     kept_list = tx.keeps_rule("only an editor changes the list of operations", only_editors)

@@ -9,6 +9,8 @@ fn operation(name: OperationName) -> Operation {
 
 fn sample_state() -> State {
   var sample = State {}
+  sample.names.insert("cy", "Cy")
+  for id in ["maya", "other maya"] { sample.names.insert(id, "Maya") }
   for name in ["rip", "bore", "carve"] { sample.operations.insert(name, operation(name)) }
   sample.posts.insert("sled", jig_by("ann"))
   sample.benches.insert("ann", Private("ann", Bench { tools: Set.of([Text("rip")]) }))
@@ -41,6 +43,12 @@ test "only an editor can set someone else's name" {
   expect is_allowed("ann", current => current.names.put("ann", "Ann"))
   expect not is_allowed("bo", current => current.names.put("ann", "Ann"))
   expect is_allowed("bo", editor, current => current.names.put("ann", "Ann"))
+}
+
+test "nobody is given a name that someone else has, but those who share one keep it" {
+  expect not is_allowed("bo", editor, it => it.names.put(each("bo", "cy"), each("Maya", " MAYA")))
+  expect not is_allowed("bo", editor, it => for id in ["ann", "bo"] { it.names.put(id, "Lee") })
+  expect is_allowed("maya", it => it.names.put("maya", each("MAYA", "Maya K")))
 }
 
 test "only an editor changes the list of operations" {
