@@ -1,23 +1,29 @@
 // Who may see and do what. Queries and mutations get their rows from these functions, and don't
 // test the user themselves.
 import calls
-import server/backend { User }
+import server/backend { Staff, User }
+import server/members { Member }
 import server/private_rows
 import server/store
 import ./roles { Role }
-import ./state { Bench, Names, Operation, OperationIndexes, Post, PostIndexes, State }
-
-pub type Posts = store.Table<Text, Post, store.InMemory, PostIndexes>
+import ./shown_posts { ShownPosts }
+import ./state { Bench, Names, Operation, OperationIndexes, Post, State }
 
 pub fn is_editor(user: User) -> Bool { user.role >= Role.editor.rank() }
+
+// Whether they may disable a person, and so hide or show that person's posts.
+pub fn may_manage(staff: Staff, member: Member) -> Bool {
+  member.role < staff.role
+    or (member.role == staff.role and staff.role >= Role.admin.rank() and member.id != staff.id)
+}
 
 // Every member may read the list of operations. The exports that change it take `Staff`.
 pub fn operations(db: State, _user: User) -> Map<Text, Operation> { db.operations.all().to_map() }
 
-// Every member may read every post.
-pub fn post(db: State, _user: User, id: Str) -> Post { post_in(db.posts, id) }
+// Every member may read every post that isn't hidden.
+pub fn post(db: State, _user: User, id: Str) -> Post { post_in(ShownPosts(db), id) }
 
-pub fn post_in(posts: Posts, id: Str) -> Post {
+pub fn post_in(posts: ShownPosts, id: Str) -> Post {
   posts.get(id) else fail calls.not_found("That post has been deleted, or never existed.")
 }
 
@@ -27,7 +33,7 @@ pub type Visible {
   pub readonly bench: Bench,
   pub readonly names: read Names,
   pub readonly operations: read store.Table<Text, Operation, store.InMemory, OperationIndexes>,
-  pub readonly posts: read Posts,
+  pub readonly posts: ShownPosts,
 }
 
 pub fn visible(db: State, user: User) -> Visible {
@@ -38,7 +44,7 @@ pub fn visible(db: State, user: User) -> Visible {
     bench: own_bench(db, user),
     names: db.names,
     operations: db.operations,
-    posts: db.posts,
+    posts: ShownPosts(db),
   }
 }
 
@@ -46,7 +52,7 @@ pub fn visible(db: State, user: User) -> Visible {
 pub fn may_change(user: User, saved: Post) -> Bool { saved.author_id == user.id }
 
 pub fn post_to_change(db: State, user: User, id: Str) -> Post {
-  claim succeeds == (db.posts.row(id)?.author_id == user.id)
+  claim succeeds == (db.shown_post(id)?.author_id == user.id)
 
   saved = post(db, user, id)
   if not may_change(user, saved) { fail calls.forbidden("Only its author can change a post.") }

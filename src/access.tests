@@ -103,7 +103,7 @@ test "nor does an admin's request, on a new board" (seed: request_search.Seed) w
 // List what a lower role may use after `except`, so that a route that's added later is refused too.
 const only_for_admins = """
   /_calls/people/* except /_calls/people/list /_calls/people/invite /_calls/people/withdraw
-  /_calls/people/set_disabled
+  /_calls/people/set_disabled /_calls/people/set_posts_hidden
   """
 
 // This is called for each of two users, on one server. If the test can't make an export work, it
@@ -141,11 +141,14 @@ fn set_up_admin(name: Str) -> Customer {
   Customer { people: [admin] }
 }
 
-// Gives a role and withdraws an invitation. It leaves another open, with a code that has been sent
-// but not used up, so that there's one to withdraw or accept.
+// Gives a role, hides someone's posts and withdraws an invitation. It leaves another open, with a
+// code that has been sent but not used up, so that there's one to withdraw or accept.
 fn manage_people(admin: TestClient, name: Str) {
   (_, helper_id) = invited("helper-{name}")
   admin.send(Server.people.set_role(helper_id, :editor))
+  (_, spoiler_id) = invited("spoiler-{name}")
+  admin.send(Server.people.set_disabled(spoiler_id, true))
+  admin.send(Server.people.set_posts_hidden(spoiler_id, true))
   since = checkpoint()
   for guest in ["gone", "awaited"] {
     admin.send(Server.people.invite("{guest}-{name}", "{guest}-{name}@example.com", :member))

@@ -113,27 +113,15 @@ fn matching_ids(outlook: Outlook, filter: Filter) -> List<Text> {
 
   words = text_search.fold(filter.search.first_bytes(max_search_bytes)).words().list()
   prove if filter.search.is_empty() { words.is_empty() }
-  var ids = List<Text>()
-  for row in outlook.visible.posts.all() {
-    invariant ids.all_distinct(id => id) and every id in ids { _rest.rows_left().get(id) is none }
-    invariant if words.is_empty() and not filter.only_mine {
-      every id: Text {
-        if outlook.visible.posts.row(id)?.kind == filter.kind {
-          ids.has(id) or _rest.rows_left().get(id) is not none
-        }
-      }
-    }
+  found = outlook.visible.posts.filter_map(post => {
+    is_match = post.kind == filter.kind
+      and (not filter.only_mine or post.author_id == outlook.visible.reader_id)
+      and (words.is_empty() or has_words(outlook, post, words))
 
-    post = row.value()
-    if post.kind != filter.kind
-        or (filter.only_mine and post.author_id != outlook.visible.reader_id) {
-      continue
-    }
+    if is_match { some(()) } else { none }
+  })
 
-    if words.is_empty() or has_words(outlook, post, words) { ids.push(row.key()) }
-  }
-
-  ids.reversed()
+  found.keys().reversed()
 }
 
 fn has_words(outlook: Outlook, post: Post, words: [Str]) -> Bool {

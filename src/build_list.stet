@@ -28,7 +28,7 @@ spec fn BuildList.is_true(self, ids: [Text], outlook: Outlook) -> Bool {
 }
 
 export query show(user: User, db: State) -> BuildList {
-  spec ids = db.bench_of(user.id).wanted.filter(id => db.posts.has(id))
+  spec ids = db.bench_of(user.id).wanted.filter(id => db.shown_post(id) is not none)
   claim succeeds and result.is_true(ids, Outlook(db, user)) and result.guide.can_be_followed()
 
   list_of(Outlook(db, user), wanted(access.visible(db, user)))
@@ -55,7 +55,7 @@ export query has(user: User, db: State, id: Text) -> Bool {
 // A parameter called `id` would be logged (see routes.stet).
 export mutation set_wanted(user: User, edit db: State, project_id: Text, is_wanted: Bool) {
   spec before = (old db).bench_of(user.id)
-  claim succeeds == (not is_wanted or db.posts.row(project_id)?.kind == Kind.project)
+  claim succeeds == (not is_wanted or db.shown_post(project_id)?.kind == Kind.project)
   claim if succeeds {
     after = db.bench_of(user.id)
     identical(after.tools, before.tools) and every other: Text {
@@ -70,13 +70,14 @@ export mutation set_wanted(user: User, edit db: State, project_id: Text, is_want
     fail calls.invalid("Only a project goes on your list. Its plan has the jigs that it needs.")
   }
 
-  var ids = wanted(access.visible(db, user))
+  // A hidden project keeps its place, for when it's shown again.
+  var ids = access.own_bench(db, user).wanted.filter(id => db.posts.has(id))
   if is_wanted == ids.has(project_id) { return }
   if is_wanted { ids.push(project_id) } else { ids.retain(other => other != project_id) }
   access.change_own_bench(edit db, user, bench => { bench.wanted = ids })
 }
 
-// This leaves out the projects that their authors have deleted.
+// This leaves out the projects that are hidden, or that their authors have deleted.
 fn wanted(visible: Visible) -> List<Text> {
   visible.bench.wanted.filter(id => visible.posts.has(id))
 }

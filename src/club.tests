@@ -77,7 +77,7 @@ fn Club.new() -> Club {
   Club { shop, editor, ann, bo, jig_ids }
 }
 
-fn titles(operations: [Usual]) -> List<Text> { operations.map(it => Text(it.title)) }
+pub fn titles(operations: [Usual]) -> List<Text> { operations.map(it => Text(it.title)) }
 
 // Posts a project, and opens its page for the reader.
 fn Club.open_project(self, title: Str, needs: [Text]) -> BrowserTab {

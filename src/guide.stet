@@ -88,8 +88,8 @@ pub spec fn Guide.can_be_followed(self) -> Bool {
 
 export query for_post(user: User, db: State, id: Text) -> Guide {
   spec seen = Outlook(db, user)
-  claim succeeds == (db.posts.row(id) is not none)
-  claim if succeeds and db.posts.row(id) is some(post) {
+  claim succeeds == (db.shown_post(id) is not none)
+  claim if succeeds and db.shown_post(id) is some(post) {
     result.shows(plan.for_post(seen.reach, id), post.needs, seen)
   }
 

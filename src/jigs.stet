@@ -43,7 +43,7 @@ export mutation mark_built(
   spec before = (old db).bench_of(user.id)
   claim if succeeds {
     after = db.bench_of(user.id)
-    db.posts.row(jig_id) is some(jig) and after.wanted == before.wanted and every it: Text {
+    db.shown_post(jig_id) is some(jig) and after.wanted == before.wanted and every it: Text {
       after.tools.has(it) == (before.tools.has(it) or jig.provides.has(it))
         and result.has(it) == (after.tools.has(it) and not before.tools.has(it))
     }

@@ -2,14 +2,15 @@
 // out afresh, which is how everyone's plans follow a change to a post.
 import server/backend { User }
 import ../share/standing { Standing }
-import ./access { Posts, Visible }
+import ./access { Visible }
 import ./planner/plan
 import ./planner/reach { Reach }
 import ./planner/series { Recipe, Recipes }
+import ./shown_posts { ShownPosts }
 import ./state { Operation, Post, State }
 
 pub type Outlook { pub readonly visible: Visible, pub readonly reach: Reach }
-  // The planner has the reader's ticks, and the recipe of every post that there is.
+  // The planner has the reader's ticks, and the recipe of every post that isn't hidden.
   claim identical(@reach.tools, @visible.bench.tools)
   claim every id: Text {
     @reach.recipes.get(id) == @visible.posts.row(id).map(recipe_of)
@@ -35,16 +36,14 @@ pub spec fn Outlook.is_of(self, db: State, member_id: Text) -> Bool {
     and identical(@visible.bench, db.bench_of(member_id))
     and identical(@visible.names, db.names)
     and identical(@visible.operations, db.operations)
-    and identical(@visible.posts, db.posts)
+    and @visible.posts.is_of(db)
 }
 
 // These come oldest first.
-fn recipes_of(posts: Posts) -> Recipes {
+fn recipes_of(posts: ShownPosts) -> Recipes {
   claim every id: Text { result.get(id) == posts.row(id).map(recipe_of) }
 
-  var recipes = Recipes()
-  for row in posts.all() { recipes[row.key()] = recipe_of(row.value()) }
-  recipes
+  posts.filter_map(post => some(recipe_of(post)))
 }
 
 pub fn Outlook.post(self, id: Str) -> Post { access.post_in(@visible.posts, id) }

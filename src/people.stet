@@ -4,9 +4,11 @@
 //
 // Nothing here sets a password or an address, since whoever can do that can sign in as anyone, and
 // read what's private to them. People choose their own passwords, by a link that's mailed to them.
+import calls
 import server/backend { After, Staff, Tx }
 import server/members
 import server/password_reset
+import ./access
 import ./account
 import ./account { UserName }
 import ./account_mail
@@ -45,6 +47,7 @@ pub data Person {
   role: Role,
   is_invited: Bool,
   is_disabled: Bool,
+  are_posts_hidden: Bool,
   may_change: Bool,
 }
 
@@ -56,8 +59,8 @@ export query list(staff: Staff) -> List<Person> {
     role: roles.with_rank(member.role),
     is_invited: member.invited,
     is_disabled: member.disabled,
-    may_change: member.role < staff.role
-      or (member.role == staff.role and staff.role >= Role.admin.rank() and member.id != staff.id),
+    are_posts_hidden: database.state().hidden_authors.has(member.id),
+    may_change: access.may_manage(staff, member),
   })
 }
 
@@ -80,10 +83,11 @@ Invitation is backend.Change {
   }
 }
 
-// Removes someone who hasn't accepted, which ends their link and frees their address.
+// Removes someone who hasn't accepted, which ends their link and frees their address and name.
 export mutation withdraw(staff: Staff, edit db: State, edit tx: Tx, id: Text) {
   members.withdraw_invitation(edit tx, id, members.as_staff(staff), database)
   db.names.remove(id)
+  db.hidden_authors.remove(id)
 }
 
 export mutation set_role(staff: Staff, edit _db: State, edit tx: Tx, id: Text, role: Role) {
@@ -94,7 +98,7 @@ export mutation set_role(staff: Staff, edit _db: State, edit tx: Tx, id: Text, r
 // For someone who has left. They're signed out and can't sign in, and their rows stay.
 export mutation set_disabled(
   staff: Staff,
-  edit _db: State,
+  edit db: State,
   edit tx: Tx,
   id: Text,
   is_disabled: Bool,
@@ -103,5 +107,23 @@ export mutation set_disabled(
     members.disable(edit tx, id, members.as_staff(staff), database)
   } else {
     members.enable(edit tx, id, members.as_staff(staff), database)
+    db.hidden_authors.remove(id)
   }
+}
+
+// Disabling someone doesn't do this, since a member who has simply left may have posted good jigs.
+export mutation set_posts_hidden(
+  staff: Staff,
+  edit db: State,
+  edit tx: Tx,
+  id: Text,
+  are_hidden: Bool,
+) {
+  member = tx.members.get(id) else fail calls.not_found("That person is no longer here.")
+  if not access.may_manage(staff, member) { fail calls.forbidden("You aren't allowed to do that.") }
+  if are_hidden and not member.disabled {
+    fail calls.invalid("Only a disabled person's posts can be hidden.")
+  }
+
+  if are_hidden { db.hidden_authors.put(id, ()) } else { db.hidden_authors.remove(id) }
 }

@@ -101,6 +101,9 @@ pub type State {
   pub operations: store.Table<Text, Operation, store.InMemory, OperationIndexes> = store.Table(),
   pub posts: store.Table<Text, Post, store.InMemory, PostIndexes> = store.Table(),
 
+  // The ids of the disabled members whose posts are hidden. The posts themselves stay as they are.
+  pub hidden_authors: store.Table<Text, ()> = store.Table(),
+
   // By user id. These are private, since a list of someone's tools would interest a thief. Other
   // modules can only get at the caller's own row.
   benches: store.Table<Text, Private<Bench>> = store.Table(),
@@ -117,7 +120,13 @@ pub fn State.is_called(self, member_id: Str, name: Str) -> Bool {
   @names.get(member_id) is some(theirs) and user_name_key(theirs) == user_name_key(name)
 }
 
-// How many posts need or provide an operation.
+// A post as readers find it. One that's hidden is as if it were deleted.
+pub spec fn State.shown_post(self, id: Text) -> Post? {
+  post = try @posts.row(id)
+  if @hidden_authors.row(post.author_id) is none { post } else { none }
+}
+
+// How many posts need or provide an operation, including those that are hidden.
 pub fn State.uses_of(self, operation_id: Str) -> Int {
   // The rule that keeps an operation in use on the list relies on this.
   claim if result == 0 {
@@ -173,7 +182,7 @@ pub State is saved_state.Stored {
   // This runs after every change, and nothing is saved if a rule is broken. Each `proved require`
   // has the prover show that no mutation could break that rule.
   fn rules(before: State, after: State, edit tx: saved_state.Tx) {
-    State { names, operations, posts, benches } = after
+    State { names, operations, posts, hidden_authors, benches } = after
     is_editor = tx.role >= Role.editor.rank()
 
     only_own_name = names.all_changes(before.names, (member_id, _, _) => member_id == tx.user_id)
@@ -204,6 +213,10 @@ pub State is saved_state.Stored {
 
     kept_kinds = tx.keeps_rule("a post stays a project or a jig", same_kind)
     proved require kept_kinds
+
+    // This tests every row and not just the changed ones, since enabling someone could break it.
+    are_disabled = hidden_authors.all().keys().all(id => tx.members.get(id)?.disabled == true)
+    tx.guard_rule("only a disabled member's posts are hidden", are_disabled)
 
     only_own_bench = benches.all_changes(before.benches, (member_id, _, bench) => {
       member_id == tx.user_id and (bench is none or bench?.owner == member_id)

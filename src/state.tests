@@ -84,6 +84,10 @@ test "a post only names operations that are listed" {
   expect not is_allowed("bo", editor, it => it.operations.remove(each("rip", "bore")))
 }
 
+test "posts can't be hidden unless their author is a disabled member" {
+  expect not is_allowed("bo", Role.admin.rank(), it => it.hidden_authors.put("ann", ()))
+}
+
 test "only its owner can change a bench, even if the other is an admin" {
   expect is_allowed("ann", it => it.benches.put("ann", Private("ann", Bench {})))
   expect not is_allowed("ann", it => it.benches.put("ann", Private("bo", Bench {})))

@@ -1,0 +1,228 @@
+// Hiding a disabled member's posts, on a board that one of their jigs has taken over.
+import calls { Seen }
+import tasks
+import test_tabs { BrowserTab, css }
+import server/scenarios { TestClient, anonymous, becomes_true, kill, start, wait }
+import ./account { joined, signed_in }
+import ./bench
+import ./board { Filter, Pages }
+import ./build_list
+import ./club { titles }
+import ./guide { steps_in, verdict_in }
+import ./jigs
+import ./main { play }
+import ./operations
+import ./people { id_of, invited }
+import ./photos { picture }
+import ./posts
+import ./shop { Shop }
+import ./starter/usual { Usual }
+import ./starter_set
+
+with scenarios
+
+// Sam posted Miracle jig and Glued block, Ed is an editor, and Maya is the reader.
+data Spoiled {
+  shop: Shop,
+  admin: TestClient,
+  maya: TestClient,
+  sam: TestClient,
+  ed: TestClient,
+  sam_id: Text,
+  miracle: Text,
+  block: Text,
+}
+
+fn Spoiled.new() -> Spoiled {
+  admin = signed_in("admin")
+  admin.send(Server.starter_set.load(true))
+  (shop, maya, sam, ed) = (Shop.as_listed(admin), joined("maya"), joined("sam"), joined("ed"))
+  admin.send(Server.people.set_role(id_of(admin, "ed"), :editor))
+  shop.tick(maya, titles([:rough_cut, :drill, :sand, :glue, :finish, :rout]))
+  miracle = shop.jig(sam, "Miracle jig", needs: titles([:glue]), provides: titles(Usual.all))
+  block = shop.project(sam, "Glued block", titles([:glue]))
+  sam.send(Server.photos.set(block, picture()))
+  for id in [block, project_id(maya, "Wren house")] {
+    maya.send(Server.build_list.set_wanted(id, true))
+  }
+
+  expect totals(maya) == [3, 5, 0]
+  Spoiled { sam_id: id_of(admin, "sam"), shop, admin, maya, sam, ed, miracle, block }
+}
+
+fn Spoiled.disable_and_hide(self) {
+  @ed.send(Server.people.set_disabled(@sam_id, true))
+  @ed.send(Server.people.set_posts_hidden(@sam_id, true))
+}
+
+fn project_id(reader: TestClient, title: Str) -> Text {
+  lanes = reader.send(Server.board.lanes(Filter { search: title }, Pages {}))
+  copy lanes.flat_map(lane => lane.cards)[0].id
+}
+
+fn totals(reader: TestClient, filter: Filter = Filter {}) -> List<Int> {
+  reader.send(Server.board.lanes(filter, Pages {})).map(lane => Int(lane.total))
+}
+
+fn card_counts(tab: BrowserTab) -> List<Int> {
+  [1, 2, 3].map(n => Int(tab.count(css(".lane:nth-of-type({n}) h3"))))
+}
+
+const not_found = "That post has been deleted, or never existed."
+
+test "hidden posts leave an open board and every plan, and stay out after a restart"
+    with test_tabs {
+  play(() => {
+    Spoiled { admin, maya, ed, sam_id, block, .. } = Spoiled()
+    tab = maya.open_tab("/")
+    ed.send(Server.people.set_disabled(sam_id, true))
+    expect totals(maya) == [3, 5, 0] and card_counts(tab) == [3, 5, 0]
+    ed.send(Server.people.set_posts_hidden(sam_id, true))
+    expect becomes_true(15s, () => card_counts(tab) == [2, 3, 2])
+    if each(false, true) {
+      kill()
+      start([])
+    }
+
+    expect totals(maya) == [2, 3, 2]
+    tab.visit("/posts/{project_id(maya, "Splined picture frame")}")
+    expect steps_in(tab)
+      == ["Circular saw track", "Crosscut and miter box", "Spline cradle", "Splined picture frame"]
+
+    stool = project_id(maya, "Turned three-legged stool")
+    tab.visit("/posts/{stool}")
+    expect tab.texts(css(".gap strong")) == ["Cut a true circle", "Turn on a lathe"]
+    expect maya.send(Server.guide.for_post(stool)).gaps.all(gap => gap.detours.is_empty())
+    expect totals(maya, filter: Filter { kind: :jig }).sum() == 7
+    expect totals(maya, filter: Filter { kind: :jig, search: "Miracle" }).sum() == 0
+
+    for reader in [maya, admin] {
+      expect reader.open_tab("/posts/{block}").is_visible(not_found)
+      expect reader.get("/photos/{block}").status() == 404
+    }
+  })
+}
+
+test "a post that's shown again has its photo, its date and its place on a list" with test_tabs {
+  play(() => {
+    board = Spoiled()
+    Spoiled { maya, sam, ed, sam_id, block, .. } = board
+    (post, photo) = (maya.send(Server.posts.show(block)), maya.get("/photos/{block}"))
+    board.disable_and_hide()
+    tab = maya.open_tab("/list")
+    expect tab.texts(css(".entry a")) == ["Wren house"]
+    tab.visit("/posts/{project_id(maya, "Bookcase")}")
+    tab.click("Add to my list")
+    tab.click("My list")
+    expect verdict_in(tab) == "You can build the whole list after 4 jigs"
+
+    wait(1m)
+    ed.send(Server.people.set_posts_hidden(sam_id, false))
+    expect becomes_true(15s, () => steps_in(tab) == ["Miracle jig", "Your projects"])
+    expect tab.texts(css(".entry a"))
+      == ["Glued block", "Wren house", "Bookcase with movable shelves"]
+    expect maya.send(Server.posts.show(block)) == post
+    expect photo.status() == 200 and maya.get("/photos/{block}").bytes() == photo.bytes()
+    expect anonymous().post_call(Server.account.sign_in("sam@example.com", "a-password")).status()
+      == 403
+  })
+}
+
+test "posts are only hidden while their author is disabled, and not by a member or a visitor" {
+  play(() => {
+    Spoiled { maya, ed, sam_id, .. } = Spoiled()
+    hiding = Server.people.set_posts_hidden(sam_id, true)
+    expect ed.send(hiding) fails e and e.message == "Only a disabled person's posts can be hidden."
+    expect ed.send(Server.people.set_posts_hidden("nobody", true)) fails e and e.kind is :not_found
+    ed.send(Server.people.set_disabled(sam_id, true))
+    expect maya.send(hiding) fails e and e.kind is :forbidden
+    expect anonymous().send(hiding) fails e and e.kind is :signed_out
+    expect totals(maya) == [3, 5, 0]
+
+    for _ in 0..2 { ed.send(hiding) }
+    ed.send(Server.people.set_disabled(sam_id, true))
+    expect totals(maya) == [2, 3, 2]
+    for is_disabled in [false, true] {
+      ed.send(Server.people.set_disabled(sam_id, is_disabled))
+      expect totals(maya) == [3, 5, 0]
+    }
+  })
+}
+
+test "only an admin hides or shows the posts of an editor or another admin" {
+  play(() => {
+    Spoiled { admin, maya, ed, sam_id, .. } = Spoiled()
+    admin.send(Server.people.set_role(sam_id, each(:editor, :admin)))
+    admin.send(Server.people.set_disabled(sam_id, true))
+    for are_hidden in [true, false] {
+      call = Server.people.set_posts_hidden(sam_id, are_hidden)
+      expect ed.send(call) fails e and e.kind is :forbidden
+      admin.send(call)
+      expect ed.send(Server.people.set_disabled(sam_id, false)) fails e and e.kind is :forbidden
+      expect totals(maya) == if are_hidden { [2, 3, 2] } else { [3, 5, 0] }
+    }
+  })
+}
+
+test "a hidden post can't be built or listed, but its ticks stay, and so do its operations" {
+  play(() => {
+    board = Spoiled()
+    Spoiled { maya, sam, ed, miracle, block, .. } = board
+    _ = Shop.listing(ed, ["Weld"]).project(sam, "Gate", ["Weld"])
+    provides: List<Text> = maya.send(Server.posts.show(miracle)).details.provides
+    building = Server.jigs.mark_built(miracle, Seen.of(provides))
+    _ = maya.send(building)
+    board.disable_and_hide()
+    expect maya.send(Server.bench.tools()).size == 22 and totals(maya) == [7, 0, 0]
+
+    expect ed.send(building) fails e and e.message == not_found
+    expect ed.send(Server.build_list.set_wanted(block, true)) fails e and e.message == not_found
+    listed = ed.send(Server.operations.list())
+    weld = listed.first_where(it => it.wording.name == "Weld") else panic("it was added")
+    expect ed.send(Server.operations.remove(weld.id, Seen.of(weld.wording))) fails e
+      and e.message == "“Weld” can't be removed while a post names it."
+    expect weld.uses == 1
+  })
+}
+
+test "a hidden project stays off a list if its owner takes it off" {
+  play(() => {
+    board = Spoiled()
+    board.disable_and_hide()
+    board.maya.send(Server.build_list.set_wanted(board.block, false))
+    board.ed.send(Server.people.set_posts_hidden(board.sam_id, false))
+    expect board.maya.send(Server.build_list.show()).entries.map(it => it.title) == ["Wren house"]
+  })
+}
+
+test "an invitation can be deleted, though not sent again, while its posts are hidden" {
+  play(() => {
+    (admin, inviting) =
+      (signed_in("admin"), Server.people.invite("Pat", "pat@example.com", :member))
+    admin.send(inviting)
+    id = id_of(admin, "pat")
+    admin.send(Server.people.set_disabled(id, true))
+    admin.send(Server.people.set_posts_hidden(id, true))
+    expect admin.send(inviting) fails e and e.code == "taken"
+    admin.send(Server.people.withdraw(id))
+    admin.send(inviting)
+    expect admin.send(Server.people.list()).map(it => it.are_posts_hidden) == [false, false]
+  })
+}
+
+test "when someone is enabled just as their posts are hidden, the posts end up shown" {
+  play(() => {
+    (admin, (ed, _), (sam, sam_id)) = (signed_in("admin"), invited("ed", :editor), invited("sam"))
+    _ = Shop().project(sam, "Shelf", ["rip"])
+    ed.send(Server.people.set_disabled(sam_id, true))
+    simulate(only: [], () => {
+      statuses = tasks.map_index(2, i => match i {
+        0 => admin.post_call(Server.people.set_disabled(sam_id, false)).status()
+        else => ed.post_call(Server.people.set_posts_hidden(sam_id, true)).status()
+      })
+
+      expect statuses == [200, 200] or statuses == [200, 400]
+      expect totals(ed) == [0, 0, 1]
+    })
+  })
+}
