@@ -5,9 +5,12 @@ A workshop board for hobbyists. Tick the operations that your tools can do, and 
 ## The limit on finding the fewest jigs
 A plan has the fewest jigs on any board of up to 30 operations and 60 jigs, where a jig needs up to four operations and provides one or two. That goes for any bench, and any number of projects. Operations that you've ticked or can't reach don't count toward the limit, and nor do jigs that you couldn't build or that would give you nothing.
 
-Within that limit, the fewest jigs come before an answer in a second. Only a board that was made to defeat the search has been slow.
+Within that limit, the fewest jigs come before an answer in a second. Only a board that was made to defeat the search has been slow, and an editor can hide the posts of a member who made one.
 
 On a larger or more tangled board, the search gets a fixed amount of work, which is often still enough. If it isn't, the plan is the shortest that was found, has no jig to spare, and says "There may be a shorter way."
+
+## Hiding someone's posts
+If a member's posts spoil the board, disable them under People, and then press "Hide their posts". To every reader it's then as if those posts were deleted, except that they still count as using their operations. Nothing is lost: "Show their posts", or enabling the member, brings each back as it was, with its place on each build list.
 
 ## Names
 A name that someone has is refused, to a newcomer and in an invitation. Two names are the same if they differ only in capitals, in how an accented letter was typed, or in the white space at the ends or between words. Names that merely look alike are allowed, such as "Maya" and "Máya", or one with a Cyrillic "а" or an invisible character. Members who shared a name before this rule still do.

@@ -226,3 +226,44 @@ test "when someone is enabled just as their posts are hidden, the posts end up s
     })
   })
 }
+
+// ## Through the page
+
+fn row_of(tab: BrowserTab, number: Int) -> List<Text> {
+  tab.texts(css(".list li:nth-child({number}) small, .list li:nth-child({number}) button"))
+}
+
+test "a disabled person's row hides and shows their posts, and says when they're hidden"
+    with test_tabs {
+  play(() => {
+    Spoiled { admin, maya, ed, .. } = Spoiled()
+    tab = ed.open_tab("/people")
+    expect row_of(tab, 3) == ["member", "Disable"]
+    tab.click("Disable sam@example.com")
+    expect row_of(tab, 3) == ["member", "Hide their posts", "Enable"]
+    tab.click("Hide their posts: sam@example.com")
+    expect row_of(tab, 3) == ["member, posts hidden", "Show their posts", "Enable"]
+    expect row_of(tab, 2) == ["member", "Disable"] and totals(maya) == [2, 3, 2]
+    tab.click("Show their posts: sam@example.com")
+    expect row_of(tab, 3) == ["member", "Hide their posts", "Enable"] and totals(maya) == [3, 5, 0]
+
+    office = admin.open_tab("/people")
+    office.click("Make sam@example.com editor")
+    office.click("Hide their posts: sam@example.com")
+    expect becomes_true(15s, () => row_of(tab, 3) == ["editor, posts hidden"])
+    office.click("Enable sam@example.com")
+    expect becomes_true(15s, () => row_of(tab, 3) == ["editor"])
+  })
+}
+
+test "a post's open page goes when it's hidden, and comes back when it's shown" with test_tabs {
+  play(() => {
+    board = Spoiled()
+    tab = board.maya.open_tab("/posts/{board.block}")
+    board.disable_and_hide()
+    expect becomes_true(15s, () => tab.is_visible(not_found))
+    expect not tab.screen().contains("Glued block")
+    board.ed.send(Server.people.set_posts_hidden(board.sam_id, false))
+    expect becomes_true(15s, () => tab.texts(css("h1")) == ["Glued block"])
+  })
+}

@@ -45,6 +45,7 @@ view PersonRow(person: Person, is_admin: Bool) {
       <small>
         {person.role.name}
         if person.is_invited { ", invited" }
+        if person.are_posts_hidden { ", posts hidden" }
       </small>
     </div>
     if person.may_change {
@@ -54,6 +55,15 @@ view PersonRow(person: Person, is_admin: Bool) {
           on.click={await Server.people.set_role(person.id, role)}
         >
           "Make {role.name}"
+        </button>
+      }
+      if person.is_disabled {
+        label = if person.are_posts_hidden { "Show their posts" } else { "Hide their posts" }
+        <button
+          aria-label="{label}: {person.email}"
+          on.click={await Server.people.set_posts_hidden(person.id, not person.are_posts_hidden)}
+        >
+          {label}
         </button>
       }
       verb = if person.is_disabled { "Enable" } else { "Disable" }
