@@ -2,8 +2,10 @@
 import calls { Seen }
 import tasks
 import test_tabs { BrowserTab, css }
-import server/scenarios { TestClient, anonymous, becomes_true, kill, start, wait }
+import server/scenarios { Reply, TestClient, anonymous, becomes_true, kill, start, wait }
+import ../share/kind { Kind }
 import ./account { joined, signed_in }
+import ./advice
 import ./bench
 import ./board { Filter, Pages }
 import ./build_list
@@ -224,6 +226,78 @@ test "when someone is enabled just as their posts are hidden, the posts end up s
       expect statuses == [200, 200] or statuses == [200, 400]
       expect totals(ed) == [0, 0, 1]
     })
+  })
+}
+
+// ## On drawn boards
+
+type Skill = bore | crosscut | miter | rip
+
+// It's a jig if it provides something. A project goes on the reader's list.
+data Drawn { is_sams: Bool, need: Skill, gift: Skill? }
+type DrawnBoard = List<Drawn> where 4 <= it.size <= 10
+
+// All that a reader is told about these posts, including each refusal.
+fn replies(reader: TestClient, ids: [Text]) -> List<Text> {
+  var all: List<Reply> = [
+    reader.post_call(Server.advice.for_bench()),
+    reader.post_call(Server.bench.tools()),
+    reader.post_call(Server.build_list.show()),
+  ]
+
+  for kind in Kind.all {
+    for search in ["", "sam"] {
+      all.push(reader.post_call(Server.board.lanes(Filter { kind, search }, Pages {})))
+    }
+  }
+
+  for id in ids {
+    all.extend([
+      reader.post_call(Server.posts.show(id)),
+      reader.post_call(Server.posts.to_edit(id)),
+      reader.post_call(Server.guide.for_post(id)),
+      reader.post_call(Server.jigs.benefits(id)),
+      reader.post_call(Server.build_list.has(id)),
+    ])
+  }
+
+  all.map(reply => "{reply.status()} {reply.body}")
+}
+
+test "a hidden post is just as if it were deleted, and once shown, as if it never was" (
+  board: DrawnBoard,
+  tool: Skill,
+) {
+  set_time_limit(2m)
+  play(() => {
+    (shop, admin, ann, (sam, sam_id)) = (Shop(), signed_in("admin"), joined("ann"), invited("sam"))
+    shop.tick(admin, [Text(tool.name)])
+    var ids = List<Text>()
+    for i, post in board {
+      (author, needs) = (if post.is_sams { sam } else { ann }, [Text(post.need.name)])
+      if post.gift is some(gift) {
+        ids.push(shop.jig(author, "Jig {i}", needs, [Text(gift.name)]))
+      } else {
+        ids.push(shop.project(author, "Project {i}", needs))
+        admin.send(Server.build_list.set_wanted(ids[i], true))
+      }
+    }
+
+    at_first = replies(admin, ids)
+    admin.send(Server.people.set_disabled(sam_id, true))
+    admin.send(Server.people.set_posts_hidden(sam_id, true))
+    while_hidden = replies(admin, ids)
+    admin.send(Server.people.set_posts_hidden(sam_id, false))
+    expect replies(admin, ids) == at_first
+
+    admin.send(Server.people.set_disabled(sam_id, false))
+    sam_again = signed_in("sam")
+    for i, id in ids {
+      if not board[i].is_sams { continue }
+      sam_again.send(Server.posts.delete(id, Seen.of(admin.send(Server.posts.show(id)).details)))
+    }
+
+    expect replies(admin, ids) == while_hidden
   })
 }
 
