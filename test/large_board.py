@@ -3,6 +3,7 @@
 import json
 import os
 import random
+import re
 import subprocess
 import time
 import urllib.request
@@ -18,7 +19,7 @@ client = urllib.request.build_opener(
 )
 
 
-def call(name, **arguments):
+def call(name, /, **arguments):
     headers = {"content-type": "application/json", "idempotency-key": str(uuid.uuid4())}
     request = urllib.request.Request(f"{URL}/_calls/{name}", json.dumps(arguments).encode(), headers)
     with client.open(request, timeout=30) as reply:
@@ -40,6 +41,19 @@ def sign_in_when_ready():
         except OSError:
             time.sleep(0.1)
     raise SystemExit("the server didn't start")
+
+
+def join(name, email):
+    """Leaves the client signed in as the new member. The server prints their code in its log."""
+    details = {"name": name, "email": email, "password": "a-password"}
+    call("account/join", **details)
+    for _ in range(200):
+        with open("server.log") as log:
+            mail = re.search(f'to "{email}": "Your code to join"\n.* (\\S+)\n', log.read())
+        if mail:
+            return call("account/join", **details, code=mail[1])
+        time.sleep(0.1)
+    raise SystemExit("no code was mailed")
 
 
 def tangled_board(rng, operations):
@@ -202,6 +216,7 @@ def new_server(folder):
         "ADMIN_EMAIL": ADMIN["email"],
         "ADMIN_PASSWORD": ADMIN["password"],
         "DATA": folder,
+        "SMTP": "log",
     }
     with open("server.log", "a") as log:
         server = subprocess.Popen([os.environ["PROGRAM"]], env=settings, stdout=log, stderr=log)
