@@ -36,6 +36,10 @@ pub fn ShownPosts.has(self, id: Str) -> Bool { @saved.read(id, post => @shows(po
 
 // What `pick` makes of each post that it doesn't leave out, by the post's id and oldest first.
 pub fn ShownPosts.filter_map<T: Copy + Owned>(self, pick: pure fn(Post) -> T?) -> Map<Text, T> {
+  claim every id: Text {
+    identical(result.get(id), if @row(id) is some(post) { pick(post) } else { none })
+  }
+
   var picked = Map<Text, T>()
   for row in @saved.all() {
     post = row.value()
