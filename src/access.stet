@@ -21,7 +21,11 @@ pub fn may_manage(staff: Staff, member: Member) -> Bool {
 pub fn operations(db: State, _user: User) -> Map<Text, Operation> { db.operations.all().to_map() }
 
 // Every member may read every post that isn't hidden.
-pub fn post(db: State, _user: User, id: Str) -> Post { post_in(ShownPosts(db), id) }
+pub fn post(db: State, _user: User, id: Str) -> Post {
+  claim succeeds == (db.posts.has(id) and not db.is_hidden(id))
+
+  post_in(ShownPosts(db), id)
+}
 
 pub fn post_in(posts: ShownPosts, id: Str) -> Post {
   posts.get(id) else fail calls.not_found("That post has been deleted, or never existed.")

@@ -68,6 +68,11 @@ spec fn are_true(shown: [Lane], found: [Text], outlook: Outlook) -> Bool {
 export query lanes(user: User, db: State, filter: Filter, pages: Pages) -> List<Lane> {
   spec seen = Outlook(db, user)
   claim succeeds and are_true(result, matching_ids(seen, filter), seen)
+  claim if succeeds {
+    every lane in result {
+      every card in lane.cards { not db.is_hidden(card.id) }
+    }
+  }
 
   lanes_of(Outlook(db, user), filter, pages)
 }

@@ -30,6 +30,10 @@ spec fn BuildList.is_true(self, ids: [Text], outlook: Outlook) -> Bool {
 export query show(user: User, db: State) -> BuildList {
   spec ids = db.bench_of(user.id).wanted.filter(id => db.shown_post(id) is not none)
   claim succeeds and result.is_true(ids, Outlook(db, user)) and result.guide.can_be_followed()
+  claim if succeeds {
+    result.guide.has_nothing_hidden(db)
+      and every entry in result.entries { not db.is_hidden(entry.id) }
+  }
 
   list_of(Outlook(db, user), wanted(access.visible(db, user)))
 }

@@ -38,6 +38,11 @@ pub spec fn Guide.shows(self, planned: Plan, needs: [Text], outlook: Outlook) ->
     and are_traced(@needs, needs, planned.steps, outlook)
     and @gaps.map(gap => gap.id) == planned.lacking
     and outlook.are_names(@gaps.map(gap => gap.name), planned.lacking)
+    and every gap in @gaps { gap.has_true_detours(outlook) }
+}
+
+spec fn Gap.has_true_detours(self, outlook: Outlook) -> Bool {
+  every detour in @detours { outlook.visible.posts.row(detour.id)?.title == detour.title }
 }
 
 spec fn Step.shows(self, id: Text, earlier: [Text], outlook: Outlook) -> Bool {
@@ -86,6 +91,12 @@ pub spec fn Guide.can_be_followed(self) -> Bool {
     and @steps.all_distinct(step => step.id)
 }
 
+pub spec fn Guide.has_nothing_hidden(self, db: State) -> Bool {
+  every step in @steps { not db.is_hidden(step.id) } and every gap in @gaps {
+    every detour in gap.detours { not db.is_hidden(detour.id) }
+  }
+}
+
 export query for_post(user: User, db: State, id: Text) -> Guide {
   spec seen = Outlook(db, user)
   claim succeeds == (db.shown_post(id) is not none)
@@ -96,6 +107,8 @@ export query for_post(user: User, db: State, id: Text) -> Guide {
   claim if succeeds {
     result.can_be_followed() and every step in result.steps { step.id != id }
   }
+
+  claim if succeeds { result.has_nothing_hidden(db) }
 
   outlook = Outlook(db, user)
   needs = outlook.post(id).needs
@@ -157,6 +170,7 @@ fn gap(outlook: Outlook, operation_id: Text) -> Gap {
   claim succeeds
     and result.id == operation_id
     and outlook.visible.operations.row(operation_id)?.name == result.name
+    and result.has_true_detours(outlook)
 
   // Each has a jig's id, and how many operations the reader lacks for it.
   var ways = List<(Text, Size)>()

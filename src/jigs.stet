@@ -14,6 +14,10 @@ pub data Benefits { gifts: List<Gift>, needed_by: List<Link>, needed_by_count: S
 const max_links = 6
 
 export query benefits(user: User, db: State, id: Text) -> Benefits {
+  claim if succeeds {
+    not db.is_hidden(id) and every link in result.needed_by { not db.is_hidden(link.id) }
+  }
+
   benefits_of(Outlook(db, user), id)
 }
 

@@ -103,6 +103,11 @@ export mutation set_disabled(
   id: Text,
   is_disabled: Bool,
 ) {
+  claim db.differs_only_in_hiding(old db, id)
+  claim if succeeds {
+    db.hidden_authors.has(id) == (is_disabled and (old db).hidden_authors.has(id))
+  }
+
   if is_disabled {
     members.disable(edit tx, id, members.as_staff(staff), database)
   } else {
@@ -119,6 +124,14 @@ export mutation set_posts_hidden(
   id: Text,
   are_hidden: Bool,
 ) {
+  spec person = (old tx).members.get(id)
+  claim succeeds
+    == (person is some(them)
+      and access.may_manage(staff, them)
+      and (them.disabled or not are_hidden))
+  claim if succeeds { db.hidden_authors.has(id) == are_hidden }
+  claim db.differs_only_in_hiding(old db, id)
+
   member = tx.members.get(id) else fail calls.not_found("That person is no longer here.")
   if not access.may_manage(staff, member) { fail calls.forbidden("You aren't allowed to do that.") }
   if are_hidden and not member.disabled {

@@ -31,6 +31,8 @@ fn Details.new(saved: state.Post) -> Details {
 }
 
 export query show(user: User, db: State, id: Text) -> Post {
+  claim succeeds == (db.posts.has(id) and not db.is_hidden(id))
+
   shown(db, user, id, access.post(db, user, id))
 }
 

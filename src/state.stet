@@ -126,6 +126,17 @@ pub spec fn State.shown_post(self, id: Text) -> Post? {
   if @hidden_authors.row(post.author_id) is none { post } else { none }
 }
 
+// Claims about what must never be shown use this, so that they don't rest on `shown_post`.
+pub spec fn State.is_hidden(self, post_id: Text) -> Bool {
+  @posts.row(post_id) is some(post) and @hidden_authors.has(post.author_id)
+}
+
+// Whether two states differ in nothing but whether one member's posts are hidden.
+pub spec fn State.differs_only_in_hiding(self, other: State, member_id: Text) -> Bool {
+  identical(State { ..self, hidden_authors: other.hidden_authors }, other)
+    and @hidden_authors.differs_only_at(other.hidden_authors, member_id)
+}
+
 // How many posts need or provide an operation, including those that are hidden.
 pub fn State.uses_of(self, operation_id: Str) -> Int {
   // The rule that keeps an operation in use on the list relies on this.
@@ -193,7 +204,8 @@ pub State is saved_state.Stored {
       before.is_called(member_id, name) or after.people_called(name) == 1
     })
 
-    tx.guard_rule("nobody is given a name that someone else has", are_unshared)
+    kept_names = tx.keeps_rule("nobody is given a name that someone else has", are_unshared)
+    proved require kept_names
 
     only_editors = operations.all_changes(before.operations, (_, _, _) => is_editor)
     kept_list = tx.keeps_rule("only an editor changes the list of operations", only_editors)
