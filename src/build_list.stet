@@ -70,6 +70,15 @@ export mutation set_wanted(user: User, edit db: State, project_id: Text, is_want
     }
   }
 
+  // The other projects keep their order, even those that are hidden.
+  spec kept = before.wanted.filter(id => (old db).posts.has(id))
+  claim if succeeds and is_wanted != kept.has(project_id) {
+    db.bench_of(user.id).wanted
+      == if is_wanted { kept + [project_id] } else { kept.filter(id => id != project_id) }
+  } else {
+    db.bench_of(user.id).wanted == before.wanted
+  }
+
   if is_wanted and access.post(db, user, project_id).kind is :jig {
     fail calls.invalid("Only a project goes on your list. Its plan has the jigs that it needs.")
   }
