@@ -1,6 +1,6 @@
 # Projects Your Bench Can Build
 
-A workshop board for hobbyists. Tick the operations that your tools can do, and it sorts every project into those that you can build now, those that you can build after a series of other members' jigs, and the rest, with what you lack for each. Your build list gets one plan for all of its projects, and your bench says which operation is worth getting next. NOTES.md has the rules and the open questions.
+A workshop board for hobbyists. Tick the operations that your tools can do, and it sorts every project into those that you can build now, those that you can build after a series of other members' jigs, and the rest, with what you lack for each. Your build list gets one plan for all of its projects, and your bench says which operation is worth getting next. NOTES.md has the rules.
 
 ## The limit on finding the fewest jigs
 A plan has the fewest jigs on any board of up to 30 operations and 60 jigs, where a jig needs up to four operations and provides one or two. That goes for any bench, and any number of projects. Operations that you've ticked or can't reach don't count toward the limit, and nor do jigs that you couldn't build or that would give you nothing.
@@ -36,31 +36,39 @@ For the planner, with any tools and any posts:
 - A post stands as "Build it now" exactly when the tools cover it, and as "Out of reach" exactly when its plan lacks something.
 
 For what the server sends to the page:
-- The planner is given the reader's own ticks and every post, as they're saved at that moment.
+- The planner is given the reader's own ticks and just the posts that aren't hidden, as they're saved at that moment.
 - A post's plan and the build list have the planner's steps in its order, what it says is lacking, and its mark for the fewest jigs. They give every operation that's needed, and say truly whether it comes from the tools, from which earlier step, or from nowhere. Titles and operations' names are the current ones.
-- A card has the same jigs, lacking operations and mark as its post's plan, and is in the right lane. With no search or "Only my posts", each project or jig is counted once, in its lane.
-- The build list has just the projects that its reader put there and that still exist.
-- None of these is refused, apart from the plan of a post that doesn't exist.
+- A card has the same jigs, lacking operations and mark as its post's plan, and is in the right lane. With no search or "Only my posts", each project or jig that isn't hidden is counted once, in its lane.
+- The build list has just the projects that its reader put there and that aren't deleted or hidden.
+- None of these is refused, apart from the plan of a post that doesn't exist or is hidden.
+- A hidden post is never a card, a step, a suggested jig, a project on a list or one of the posts that a jig is needed for. Its own page is refused, and so is "I've built this".
 
 For benches and build lists:
 - No query's or mutation's reply or refusal depends on another's, even for an admin, and nothing from one is saved where others can see it. That's proved for the ten exports that read a bench. Only src/state.stet can reach the table, and the compiler checks that no other route asks it for a row. It doesn't cover timing: an open page refreshes after any save, so others could tell that somebody saved something.
-- A tick, a change to the list and "I've built this" each change just what they say. A listed operation can always be ticked, and any project can be put on a list, but no jig.
+- A tick, a change to the list and "I've built this" each change just what they say, so a list's other projects keep their order, even hidden ones. A listed operation can always be ticked. A project can be put on a list just if it isn't hidden, and no jig can.
+
+For hiding:
+- Hiding, showing, disabling and enabling change no post, bench, build list or name, nor whether anyone else's posts are hidden.
+- Hiding is refused unless the person is disabled. Enabling them shows their posts, and disabling hides none.
 
 For every mutation:
 - Only its author changes or deletes a post, and nobody posts from another's account. A post stays a project or a jig.
 - Only an editor or an admin changes the list of operations, and only its owner changes a bench or a build list.
-- A post can only be given operations that are listed, and one that a post names can't be removed.
+- A post can only be given operations that are listed, and one that a post names can't be removed, even if that post is hidden.
+- Nobody is given a name that someone else has. Which names count as the same is only tested.
 
 ## What's checked as it runs
 - That a series which the search proposes covers what's needed. The planner builds each one before it takes out the spare jigs, and again after. If one fell short, the request would fail, and no plan would be shown.
-- At each save: that no two operations have the same name, that a post needs an operation and provides one just if it's a jig, that only an editor sets someone else's name, and that nobody is given a name that someone else has.
+- At each save: that no two operations have the same name, that a post needs an operation and provides one just if it's a jig, that only an editor sets someone else's name, and that everyone whose posts are hidden is a disabled member.
 
 ## What's only tested
 - The page, about which nothing is proved: that it draws what it's sent, says "There may be a shorter way." unless a plan has the mark, and follows other people's changes.
 - That the planner always finishes, and never panics. That's tried on drawn boards.
-- The order of a lane and which cards are on each page, authors' names, the jigs that are suggested for a lacking operation, and the posts that a jig is needed for.
+- The order of a lane and which cards are on each page, authors' names, which jigs are suggested for a lacking operation, and which posts a jig is needed for.
+- That a hidden post's photo isn't found, and that those who may hide or show someone's posts are those who may disable them. On drawn boards, src/hiding.tests compares what a reader is sent, advice included, with what they're sent once the same posts are deleted.
+- That data from before names were checked still opens, with its shared names (test/old_data.py).
 - That the advice on what to get next is right, which is compared with a slower model.
-- That the server answers within a second. test/large_board.py times five boards of 2,000 posts, with benches from empty to full, and checks the plans on two. Within the limit nothing caps the search's time, and slow/bred_board.py has a board that was made to take far longer.
+- That the server answers within a second. test/large_board.py times five boards of 2,000 posts, with benches from empty to full, and checks the plans on two. One also has 5,000 hidden jigs. Within the limit nothing caps the search's time, and slow/bred_board.py has a board that was made to take far longer.
 - That the server's log doesn't say what's on a bench or a build list. src/privacy.tests tries each export that reads one.
 - That a visitor sees nothing, that only an admin gives out roles, and that only editors see email addresses. src/access.tests tries those on every route, and sends generated requests until each mutation has saved.
 - That allowed changes to posts and operations are saved as they were sent, including after crashes, lost replies and races, and all of search, photos and accounts.
