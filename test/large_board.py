@@ -126,24 +126,6 @@ def fill_board(operation_count, draw, writers=8):
         return set(tools), dict(zip(pool.map(add, posts), posts))
 
 
-def flood_and_hide(count):
-    """A stranger posts jigs that provide every operation, and the admin hides them."""
-    join("Stranger", "stranger@example.com")
-    operations = [operation["id"] for operation in call("operations/list")]
-    jig = {"title": "Post", "instructions": "x" * 10_000, "provides": operations}
-
-    def add(n):
-        call("posts/add", kind="jig", details={**jig, "needs": [operations[n % len(operations)]]})
-
-    with ThreadPoolExecutor(8) as pool:
-        list(pool.map(add, range(count)))
-
-    call("account/sign_in", **ADMIN)
-    stranger = call("people/list")[-1]["id"]
-    call("people/set_disabled", id=stranger, is_disabled=True)
-    timed("people/set_posts_hidden", id=stranger, are_hidden=True)
-
-
 def within_reach(tools, posts):
     covered, size = set(tools), 0
     while size < len(covered):
@@ -254,7 +236,6 @@ def main():
 
     with new_server("at_the_limit"):
         tools, posts = fill_board(30, board_at_the_limit)
-        flood_and_hide(5000)  # Hidden jigs don't count toward the limit.
         check_board(tools, posts, is_within_limit=True)
         time_every_screen(posts)
 

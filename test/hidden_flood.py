@@ -1,0 +1,35 @@
+#!/usr/bin/env python3
+"""Checks that 5,000 hidden jigs take a board of 2,000 posts past neither the limit nor a second."""
+import sys
+from concurrent.futures import ThreadPoolExecutor
+
+sys.dont_write_bytecode = True
+from large_board import (
+    ADMIN, board_at_the_limit, call, check_board, fill_board, join, new_server, time_every_screen,
+    timed,
+)
+
+
+def flood_and_hide(count):
+    """A stranger posts jigs that provide every operation, and the admin hides them."""
+    join("Stranger", "stranger@example.com")
+    operations = [operation["id"] for operation in call("operations/list")]
+    jig = {"title": "Post", "instructions": "x" * 10_000, "provides": operations}
+
+    def add(n):
+        call("posts/add", kind="jig", details={**jig, "needs": [operations[n % len(operations)]]})
+
+    with ThreadPoolExecutor(8) as pool:
+        list(pool.map(add, range(count)))
+
+    call("account/sign_in", **ADMIN)
+    stranger = call("people/list")[-1]["id"]
+    call("people/set_disabled", id=stranger, is_disabled=True)
+    timed("people/set_posts_hidden", id=stranger, are_hidden=True)
+
+
+with new_server("flooded"):
+    tools, posts = fill_board(30, board_at_the_limit)
+    flood_and_hide(5000)
+    check_board(tools, posts, is_within_limit=True)
+    time_every_screen(posts)
