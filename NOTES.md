@@ -10,20 +10,32 @@ Who may see and do what:
 - Only its author can change or delete a post, and nobody can hide a single one. Nobody can post
   from someone else's account.
 - Nobody is given a name that someone else has, even when two ask at once.
-- Nobody else can see or change what's on your bench or your build list, not even an admin. The
+- Nobody else can see or change what's on your bench or your build list, not even an admin. That
+  includes the jigs that you've built or turned down, which change nothing for anyone else. The
   server's log says who saved a change to one, but not what it was about.
 
 Hidden posts:
 - Only a disabled member's posts are ever hidden, so enabling them shows their posts again.
 - Only someone who may disable a person can hide or show their posts.
 - No reader is shown a hidden post, or a plan that relies on one. To everyone, editors and admins
-  too, it's as if it were deleted.
+  too, it's as if it were deleted. A jig that you've built from it is yours, and stays.
 - Hiding and showing change no post, bench or build list.
 
-Plans, which are made from the posts that aren't hidden:
+Benches:
+- What your bench can do is just your ticks and the jigs that you've built.
+- Building a jig never takes anything away, and taking one off never loses what a tick or another
+  jig gives.
+- A jig that you've built keeps its title and operations if its post is changed, deleted or hidden.
+- Building and turning down are independent, so a built jig counts until you take it off. Both are
+  refused for a project and for a hidden or deleted post, and doing either twice changes nothing.
+
+Plans, which are made from the posts that aren't hidden. Here "your tools" includes the jigs that
+you've built, and "jigs" leaves out those that you've turned down:
+- No plan of yours has a jig that you've turned down as a step.
 - A project is only called buildable when each operation that it needs is covered by your tools or
   by an earlier step. The same goes for each jig on the way.
-- No jig helps build itself, directly or through other jigs.
+- No jig helps build itself, directly or through other jigs. One that you've already built is a
+  tool, even for building it again.
 - A jig that's needed twice is listed once, in one project's plan and across a build list.
 - A plan that doesn't say "There may be a shorter way." has the fewest jigs that could do the job.
   Within README.md's limit, none says that.
@@ -44,13 +56,32 @@ Posts:
   needs, and 30 that it provides.
 - Each lane of the board has its newest posts first, but those that are out of reach go by how few
   operations you lack.
-- A renamed operation keeps its ticks and its posts. A removed one goes from every bench.
-- "I've built this" ticks what the jig provides, as if you'd ticked those yourself. They stay on your
-  bench if its post is changed or deleted.
+- A renamed operation keeps its ticks and its posts. A removed one goes from every bench, and from
+  every built jig, which never stops its removal. A built jig that's left with none stays listed.
+- "I've built this" ticks nothing, and works whatever your tools. It puts the jig under "My jigs",
+  earliest first, with the title and operations that it has then. That links to the post only while
+  you can see it. Ticks that this button made in earlier releases stay ticks.
+- A plan says that an operation comes from "your tools" if it's ticked, and otherwise names your
+  earliest jig that provides it. My bench names that jig beside the operation, ticked or not.
+- A jig can be built again once its post provides something that yours doesn't. Your one entry keeps
+  its place and its operations, and gains the new ones and the current title. A new title alone
+  isn't enough.
+- Undo puts a built jig's entry back as it was. It's refused if you've built that jig again since,
+  and does nothing if you've taken it off.
+- "Take it off my bench" removes that jig alone, even if its post has gone, and has no Undo.
+- The board asks you to start with your tools until a tick or a built jig gives you an operation.
+- A jig that you've turned down is left out of your plans, lanes, counts, build list, suggested jigs
+  and advice, and of what another jig's page says that you'd use it for. It keeps its own card, page
+  and plan, and is still counted in its lane of jigs.
+- It stays turned down when its post is changed, or hidden and shown again. My bench lists those
+  that aren't hidden or deleted, earliest first.
+- If you lack an operation only because of jigs that you turned down, the plan names some that would
+  together be enough, with none to spare. They may not be the fewest, and each operation has its own.
 - A card that lists jigs says "There may be a shorter way." whenever its post's plan does.
 - The plan for a post that's out of reach has the fewest jigs for the rest of what it needs.
-- Every screen answers within a second on a board of 2,000 posts, whatever is on the bench, unless
-  its jigs were made to defeat the search for the fewest.
+- Every screen answers within a second on a board of 2,000 posts, whatever is on the bench and with
+  hundreds of jigs built or turned down, unless its jigs were made to defeat the search for the
+  fewest.
 - Only projects go on a build list, and one that's deleted leaves it. A hidden one comes back in its
   place, unless the list's owner took it off meanwhile, from a page that still showed it.
 - There's no limit on how many posts a member makes. Disabling them hides none.
