@@ -27,6 +27,13 @@ pub fn post(db: State, _user: User, id: Str) -> Post {
   post_in(ShownPosts(db), id)
 }
 
+// The post that a member says they've built, or turns down.
+pub fn jig(db: State, user: User, id: Str) -> Post {
+  saved = post(db, user, id)
+  if saved.kind is :project { fail calls.invalid("That's a project, and not a jig.") }
+  saved
+}
+
 pub fn post_in(posts: ShownPosts, id: Str) -> Post {
   posts.get(id) else fail calls.not_found("That post has been deleted, or never existed.")
 }

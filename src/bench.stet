@@ -2,7 +2,7 @@
 import calls
 import server/backend { User }
 import ./access
-import ./state { State }
+import ./state { Bench, State }
 
 export query tools(user: User, db: State) -> List<Text> {
   access.own_bench(db, user).tools.keys().filter(id => db.operations.has(id))
@@ -14,7 +14,7 @@ export mutation set_tool(user: User, edit db: State, operation_id: Text, is_tick
   claim succeeds == (not is_ticked or db.operations.row(operation_id) is not none)
   claim if succeeds {
     after = db.bench_of(user.id)
-    after.wanted == before.wanted and every id: Text {
+    identical(after, Bench { ..before, tools: after.tools }) and every id: Text {
       after.tools.has(id) == if id == operation_id { is_ticked } else { before.tools.has(id) }
     }
   }

@@ -7,7 +7,7 @@ import ./access { Visible }
 import ./guide { Guide }
 import ./outlook { Outlook }
 import ./planner/plan
-import ./state { State }
+import ./state { Bench, State }
 
 pub data Entry { key id: Text, title: Text, summary: Text, standing: Standing }
 pub data BuildList { entries: List<Entry>, guide: Guide }
@@ -62,7 +62,7 @@ export mutation set_wanted(user: User, edit db: State, project_id: Text, is_want
   claim succeeds == (not is_wanted or db.shown_post(project_id)?.kind == Kind.project)
   claim if succeeds {
     after = db.bench_of(user.id)
-    identical(after.tools, before.tools) and every other: Text {
+    identical(after, Bench { ..before, wanted: after.wanted }) and every other: Text {
       if db.posts.has(other) {
         after.wanted.has(other)
           == if other == project_id { is_wanted } else { before.wanted.has(other) }

@@ -8,7 +8,7 @@ import ./state { State }
 part proofs/guide
 
 // Steps are numbered from 1.
-pub type Source = tools | step(Int) | lacking
+pub type Source = tools | built(title: Text) | step(Int) | lacking
 
 pub data Need { key id: Text, name: Text, source: Source }
 pub data Step { key id: Text, title: Text, author: Text, needs: List<Need>, provides: List<Text> }
@@ -63,13 +63,15 @@ spec fn are_traced(shown: [Need], needs: [Text], earlier: [Text], outlook: Outlo
 }
 
 spec fn comes_from(operation: Text, source: Source, earlier: [Text], outlook: Outlook) -> Bool {
-  is_ticked = outlook.visible.bench.tools.has(operation)
+  bench = outlook.visible.bench
   match source {
-    :tools => is_ticked
-    :step(number) => not is_ticked
+    :tools => bench.tools.has(operation)
+    :built(title) => not bench.tools.has(operation) and bench.is_earliest_for(operation, title)
+    :step(number) => not bench.can_do(operation)
       and 1 <= number <= earlier.size
       and gives(earlier[number - 1], operation, outlook)
-    :lacking => not is_ticked and every id in earlier { not gives(id, operation, outlook) }
+    :lacking => not bench.can_do(operation)
+      and every id in earlier { not gives(id, operation, outlook) }
   }
 }
 
@@ -87,7 +89,7 @@ pub spec fn Guide.can_be_followed(self) -> Bool {
       (need.source is :lacking) == any gap in @gaps { gap.id == need.id }
     }
     and (@standing is :out_of_reach) == (any need in @needs { need.source is :lacking })
-    and (@standing is :ready) == (every need in @needs { need.source is :tools })
+    and (@standing is :ready) == (every need in @needs { need.source is :tools | :built(_) })
     and @steps.all_distinct(step => step.id)
 }
 
@@ -161,7 +163,8 @@ fn trace_needs(outlook: Outlook, needs: [Text], earlier: [Text]) -> List<Need> {
 fn source(outlook: Outlook, operation: Text, earlier: [Text]) -> Source {
   claim comes_from(operation, result, earlier, outlook)
 
-  if outlook.reach.tools.has(operation) { return :tools }
+  if outlook.visible.bench.tools.has(operation) { return :tools }
+  if outlook.visible.bench.jig_for(operation) is some(title) { return :built(title) }
   position = earlier.find_where(id => outlook.reach.recipes[id].provides.has(operation))
   :step((position else return :lacking) + 1)
 }

@@ -166,7 +166,7 @@ test "only an admin hides or shows the posts of an editor or another admin" {
   })
 }
 
-test "a hidden post can't be built or listed, but its ticks stay, and so do its operations" {
+test "a hidden post can't be built or listed, but a jig built from it and its operations stay" {
   play(() => {
     board = Spoiled()
     Spoiled { maya, sam, ed, miracle, block, .. } = board
@@ -175,7 +175,7 @@ test "a hidden post can't be built or listed, but its ticks stay, and so do its 
     building = Server.jigs.mark_built(miracle, Seen.of(provides))
     _ = maya.send(building)
     board.disable_and_hide()
-    expect maya.send(Server.bench.tools()).size == 22 and totals(maya) == [7, 0, 0]
+    expect maya.send(Server.bench.tools()).size == 6 and totals(maya) == [7, 0, 0]
 
     expect ed.send(building) fails e and e.message == not_found
     expect ed.send(Server.build_list.set_wanted(block, true)) fails e and e.message == not_found

@@ -3,13 +3,18 @@ import calls { Seen }
 import server/backend { User }
 import ./access
 import ./outlook { Outlook }
-import ./state { State }
+import ./state { Bench, BuiltJig, State, Title }
 
-pub data Gift { key id: Text, name: Text, is_ticked: Bool }
+pub data Gift { key id: Text, name: Text, is_on_bench: Bool }
 pub data Link { key id: Text, title: Text }
 
 // `needed_by` has the newest posts that need something which the jig would add to this bench.
-pub data Benefits { gifts: List<Gift>, needed_by: List<Link>, needed_by_count: Size }
+pub data Benefits {
+  gifts: List<Gift>,
+  needed_by: List<Link>,
+  needed_by_count: Size,
+  can_mark_built: Bool,
+}
 
 const max_links = 6
 
@@ -22,40 +27,118 @@ export query benefits(user: User, db: State, id: Text) -> Benefits {
 }
 
 fn benefits_of(outlook: Outlook, id: Text) -> Benefits {
-  gifts = outlook.post(id).provides.map(it => {
-    Gift { id: it, name: outlook.operation(it).name, is_ticked: outlook.reach.tools.has(it) }
+  provides = outlook.post(id).provides
+  gifts = provides.map(it => {
+    Gift { id: it, name: outlook.operation(it).name, is_on_bench: outlook.reach.tools.has(it) }
   })
 
   ids = outlook.reach.recipes.keys().reversed().filter(other => {
     needs = outlook.reach.recipes[other].needs
-    other != id and gifts.any(gift => not gift.is_ticked and needs.has(gift.id))
+    other != id and gifts.any(gift => not gift.is_on_bench and needs.has(gift.id))
   })
 
   newest = ids[..min(ids.size, max_links)]
   needed_by = newest.map(it => Link { id: it, title: outlook.post(it).title })
-  Benefits { gifts, needed_by, needed_by_count: ids.size }
+  can_mark_built = not outlook.visible.bench.has_built(id, provides)
+  Benefits { gifts, needed_by, needed_by_count: ids.size, can_mark_built }
 }
 
-// Ticks what the jig provides, and returns the ticks that are new, for an Undo. They stay if the
-// post later changes or goes, since the jig that was built doesn't.
+// What "I've built this" did to a jig's entry. The page sends it back for an Undo.
+pub data Receipt { before: Entry?, after: Entry }
+pub data Entry { title: Title, provides: List<Text> }
+
+fn Entry.new(jig: BuiltJig) -> Entry { Entry { title: jig.title, provides: jig.provides.keys() } }
+
+// Whether two benches differ in nothing but one built jig, and have the others in the same order.
+spec fn differ_only_in(a: Bench, b: Bench, jig_id: Text) -> Bool {
+  identical(a, Bench { ..b, built: a.built })
+    and every id: Text { id == jig_id or identical(a.built.get(id), b.built.get(id)) }
+    and a.built.keys().filter(id => id != jig_id) == b.built.keys().filter(id => id != jig_id)
+}
+
+// Returns none if the member's jig already has all that the post provides.
 export mutation mark_built(
   user: User,
   edit db: State,
   jig_id: Text,  // A parameter called `id` would be logged (see routes.stet).
   seen: Seen<List<Text>>,
-) -> List<Text> {
+) -> Receipt? {
   spec before = (old db).bench_of(user.id)
+  claim succeeds
+    == (db.shown_post(jig_id) is some(it) and it.kind is :jig and it.provides == seen.value)
   claim if succeeds {
     after = db.bench_of(user.id)
-    db.shown_post(jig_id) is some(jig) and after.wanted == before.wanted and every it: Text {
-      after.tools.has(it) == (before.tools.has(it) or jig.provides.has(it))
-        and result.has(it) == (after.tools.has(it) and not before.tools.has(it))
+    differ_only_in(after, before, jig_id)
+      and after.built.keys()
+        == if before.built.has(jig_id) {
+          before.built.keys()
+        } else {
+          before.built.keys() + [jig_id]
+        }
+      and after.built.get(jig_id) is some(built)
+      and every it: Text {
+        built.provides.has(it)
+          == (seen.value.has(it) or before.built.get(jig_id)?.provides.has(it) == true)
+      }
+  }
+
+  claim if before.has_built(jig_id, seen.value) {
+    identical(db, old db)
+  } else if succeeds {
+    db.bench_of(user.id).built.get(jig_id)?.title == db.shown_post(jig_id)?.title
+  }
+
+  // Building never takes anything away.
+  claim every it: Text {
+    if before.can_do(it) { db.bench_of(user.id).can_do(it) }
+  }
+
+  post = access.jig(db, user, jig_id)
+  seen.check_unchanged(post.provides)
+  own = access.own_bench(db, user)
+  if own.has_built(jig_id, post.provides) { return none }
+
+  earlier = own.built.get(jig_id)
+  var jig = BuiltJig { title: post.title, provides: earlier?.provides else Set() }
+  jig.provides.extend(post.provides)
+  access.change_own_bench(edit db, user, bench => { bench.built[jig_id] = jig })
+  Receipt { before: earlier.map(it => Entry(it)), after: Entry(jig) }
+}
+
+export mutation undo_built(user: User, edit db: State, jig_id: Text, receipt: Receipt) {
+  spec before = (old db).bench_of(user.id)
+  claim differ_only_in(db.bench_of(user.id), before, jig_id)
+
+  // A receipt comes from the browser, so it mustn't add anything.
+  claim every it: Text {
+    if db.bench_of(user.id).can_do(it) { before.can_do(it) }
+  }
+
+  own = access.own_bench(db, user)
+  jig = own.built.get(jig_id) else return
+  if Entry(jig) != receipt.after {
+    fail calls.invalid("That can't be undone, since your jig has changed again.")
+  }
+
+  earlier = receipt.before else return take_off(user, edit db, jig_id)
+  provides = jig.provides.filter(id => earlier.provides.has(id))
+  access.change_own_bench(edit db, user, bench => {
+    bench.built[jig_id] = BuiltJig { title: earlier.title, provides }
+  })
+}
+
+export mutation take_off(user: User, edit db: State, jig_id: Text) {
+  spec before = (old db).bench_of(user.id)
+  claim succeeds and not db.bench_of(user.id).built.has(jig_id)
+  claim differ_only_in(db.bench_of(user.id), before, jig_id)
+
+  // Nothing is lost that a tick or another jig gives.
+  claim every it: Text {
+    if before.tools.has(it)
+        or any id, jig in before.built { id != jig_id and jig.provides.has(it) } {
+      db.bench_of(user.id).can_do(it)
     }
   }
 
-  provides: List<Text> = access.post(db, user, jig_id).provides
-  seen.check_unchanged(provides)
-  tools = access.own_bench(db, user).tools
-  access.change_own_bench(edit db, user, bench => bench.tools.extend(provides))
-  provides.filter(operation => not tools.has(operation))
+  access.change_own_bench(edit db, user, bench => bench.built.retain((id, _) => id != jig_id))
 }

@@ -1,9 +1,9 @@
 import calls { Edit }
 import test_tabs { css }
-import server/scenarios { checkpoint }
+import server/scenarios { TestClient, checkpoint }
 import ./account { joined }
 import ./bench
-import ./guide { verdict_in }
+import ./guide { Source, verdict_in }
 import ./main { play }
 import ./posts
 import ./shop { Shop }
@@ -22,7 +22,8 @@ test "a jig that's been built adds to the bench, and Undo takes back only that" 
     expect tab.texts(css(".gifts li")) == ["crosscut on your bench", "miter"]
     expect tab.texts(css(".needed-by")) == ["You'd use that for Frame."]
     tab.click("I've built this")
-    expect tab.is_visible("1 operation added to your bench.")
+    expect tab.is_visible("“Sled” is on your bench.") and ann.send(Server.bench.tools()).size == 2
+    expect tab.texts(css(".gifts li")) == ["crosscut on your bench", "miter on your bench"]
     expect not tab.is_visible("I've built this")
     expect verdict_in(ann.open_tab("/posts/{frame}", browser: "phone")) == "You can build this now"
 
@@ -54,7 +55,53 @@ test "a builder gets only the operations that they saw, and keeps them if the po
       and e.code == "changed_elsewhere"
     _ = bo.send(Server.jigs.mark_built(sled, Seen.of(fresh)))
     ann.send(Server.posts.delete(sled, Seen.of(changed)))
-    expect bo.send(Server.bench.tools()) == fresh and ann.send(Server.bench.tools()).is_empty()
+    stool = shop.project(ann, "Stool", ["miter", "turn"])
+    expect sources(bo, stool) == [:lacking, :built("Sled")]
+    expect sources(ann, stool) == [:lacking, :lacking]
+  })
+}
+
+fn sources(reader: TestClient, id: Text) -> List<Source> {
+  reader.send(Server.guide.for_post(id)).needs.map(need => need.source)
+}
+
+// Says "I've built this" of a post as it is now.
+pub fn build(member: TestClient, id: Text) -> Receipt? {
+  provides: List<Text> = member.send(Server.posts.show(id)).details.provides
+  member.send(Server.jigs.mark_built(id, Seen.of(provides)))
+}
+
+pub fn rewrite(author: TestClient, id: Text, details: posts.Details) {
+  saved = author.send(Server.posts.show(id)).details
+  _ = author.send(Server.posts.update(id, Edit.of(saved, details)))
+}
+
+test "a built jig counts as a tool, even for building it again, and a new title isn't enough" {
+  play(() => {
+    (shop, ann) = (Shop(), joined("ann"))
+    chuck = shop.jig(ann, "Chuck", needs: ["turn"], provides: ["turn"])
+    expect sources(ann, chuck) == [:lacking] and build(ann, chuck) is not none
+    expect ann.send(Server.guide.for_post(chuck)).standing is :ready
+    rewrite(ann, chuck, shop.details("Better chuck", ["turn"], ["turn"]))
+    expect build(ann, chuck) is none and sources(ann, chuck) == [:built("Chuck")]
+  })
+}
+
+test "a late Undo neither takes back a newer build, nor brings back a jig that was taken off" {
+  play(() => {
+    (shop, ann) = (Shop(), joined("ann"))
+    sled = shop.jig(ann, "Sled", needs: ["rip"], provides: ["miter"])
+    stool = shop.project(ann, "Stool", ["miter", "turn"])
+    first = build(ann, sled) else panic("it's new")
+    rewrite(ann, sled, shop.details("Lathe", ["rip"], ["turn"]))
+    second = build(ann, sled) else panic("it provides more")
+    expect ann.send(Server.jigs.undo_built(sled, first)) fails e
+      and e.message == "That can't be undone, since your jig has changed again."
+    expect sources(ann, stool) == [:built("Lathe"), :built("Lathe")]
+
+    ann.send(Server.jigs.take_off(sled))
+    ann.send(Server.jigs.undo_built(sled, second))
+    expect sources(ann, stool) == [:lacking, :lacking]
   })
 }
 

@@ -10,8 +10,9 @@ import ./shown_posts { ShownPosts }
 import ./state { Operation, Post, State }
 
 pub type Outlook { pub readonly visible: Visible, pub readonly reach: Reach }
-  // The planner has the reader's ticks, and the recipe of every post that isn't hidden.
-  claim identical(@reach.tools, @visible.bench.tools)
+  // The planner's tools are the reader's ticks and built jigs.
+  claim every id: Text { @reach.tools.has(id) == @visible.bench.can_do(id) }
+  // It has the recipe of every post that isn't hidden.
   claim every id: Text {
     @reach.recipes.get(id) == @visible.posts.row(id).map(recipe_of)
   }
@@ -27,7 +28,7 @@ pub fn Outlook.new(db: State, user: User) -> Outlook {
   claim result.is_of(db, user.id)
 
   visible = access.visible(db, user)
-  Outlook { reach: Reach(visible.bench.tools, recipes_of(visible.posts)), visible }
+  Outlook { reach: Reach(visible.bench.operations(), recipes_of(visible.posts)), visible }
 }
 
 // Whether it has this member's own bench, and everything else as it's saved now.

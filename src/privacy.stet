@@ -8,7 +8,7 @@ import ./bench
 import ./board { Filter, Pages }
 import ./build_list
 import ./guide
-import ./jigs
+import ./jigs { Receipt }
 import ./state { State }
 
 pub type Query =
@@ -24,6 +24,8 @@ pub type Mutation =
   | set_tool(id: Text, is_ticked: Bool)
   | set_wanted(id: Text, is_wanted: Bool)
   | mark_built(id: Text, seen: Seen<List<Text>>)
+  | undo_built(id: Text, receipt: Receipt)
+  | take_off(id: Text)
 
 // A refusal could give something away too, so those are compared as replies are.
 type Outcome<T, E> = replied(T) | refused(E)
@@ -80,12 +82,14 @@ pub fn no_mutation_shows(edit db: State, user: User, mutation: Mutation, other: 
   _ = send(edit db, user, mutation)
 }
 
-fn send(edit db: State, user: User, mutation: Mutation) -> List<Text> {
+fn send(edit db: State, user: User, mutation: Mutation) -> Receipt? {
   match mutation {
     :set_tool(id, is_ticked) => bench.set_tool(user, edit db, id, is_ticked)
     :set_wanted(id, is_wanted) => build_list.set_wanted(user, edit db, id, is_wanted)
     :mark_built(id, seen) => return jigs.mark_built(user, edit db, id, seen)
+    :undo_built(id, receipt) => jigs.undo_built(user, edit db, id, receipt)
+    :take_off(id) => jigs.take_off(user, edit db, id)
   }
 
-  []
+  none
 }

@@ -14,6 +14,7 @@ test "nothing that's on a bench or a list reaches the log, or leaves the server"
     sled = shop.jig(ann, "Sled", needs: ["rip"], provides: ["miter"])
     frame = shop.project(ann, "Frame", ["miter"])
     provides: List<Text> = [miter]
+    receipt = Receipt { before: none, after: jigs.Entry { title: "Sled", provides } }
 
     // These matches have each export that reads a bench, so a new one has to be added here too.
     // The drawn ids are replaced by ones that exist.
@@ -23,6 +24,8 @@ test "nothing that's on a bench or a list reaches the log, or leaves the server"
         :set_tool(_, is_ticked) => bo.send(Server.bench.set_tool(rip, is_ticked))
         :set_wanted(_, is_wanted) => bo.send(Server.build_list.set_wanted(frame, is_wanted))
         :mark_built(_, _) => _ = bo.send(Server.jigs.mark_built(sled, Seen.of(provides)))
+        :undo_built(_, _) => bo.send(Server.jigs.undo_built(sled, receipt))
+        :take_off(_) => bo.send(Server.jigs.take_off(sled))
       }
     }
 

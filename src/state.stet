@@ -91,9 +91,54 @@ pub PostIndexes is store.Indexes<Text, Post> {
   }
 }
 
-// The ids of the operations that a member has ticked, and of the projects on their build list. Only
-// they can change these, so either may still have one that has since been removed.
-pub data Bench { tools: Set<Text> = Set(), wanted: List<Text> = [] }
+// A jig as a member built it, which doesn't follow its post.
+pub data BuiltJig { title: Title, provides: Set<Text> }
+
+// Only its owner can change a bench, so it may still have the id of an operation or a post that has
+// since been removed.
+pub data Bench {
+  tools: Set<Text> = Set(),  // the operations that are ticked
+  wanted: List<Text> = [],  // the projects on the build list
+  built: Map<Text, BuiltJig> = Map(),  // by the post's id, earliest first
+}
+
+pub spec fn Bench.can_do(self, operation_id: Text) -> Bool {
+  @tools.has(operation_id) or any _, jig in @built { jig.provides.has(operation_id) }
+}
+
+// All that it can do with no more jigs.
+pub fn Bench.operations(self) -> Set<Text> {
+  claim every id: Text { result.has(id) == @can_do(id) }
+
+  var all = copy @tools
+  for _, jig in @built { all.add_all(jig.provides) }
+  all
+}
+
+// The title of the earliest built jig that provides an operation.
+pub fn Bench.jig_for(self, operation_id: Text) -> Text? {
+  claim (result is none) == every _, jig in @built { not jig.provides.has(operation_id) }
+  claim if result is some(title) { @is_earliest_for(operation_id, title) }
+
+  for _, jig in @built {
+    if jig.provides.has(operation_id) { return jig.title }
+  }
+
+  none
+}
+
+pub spec fn Bench.is_earliest_for(self, operation_id: Text, title: Text) -> Bool {
+  any i in 0..@built.size {
+    @built.value_at(i).title == title
+      and @built.value_at(i).provides.has(operation_id)
+      and every earlier in 0..i { not @built.value_at(earlier).provides.has(operation_id) }
+  }
+}
+
+// Whether it has this jig already, with all of these operations.
+pub fn Bench.has_built(self, jig_id: Text, provides: [Text]) -> Bool {
+  @built.get(jig_id) is some(jig) and provides.all(id => jig.provides.has(id))
+}
 
 pub type State {
   // By user id. Show these to others, and not email addresses.

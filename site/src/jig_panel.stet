@@ -1,12 +1,8 @@
 // What a jig gives the reader, and the button for when they've built it.
-import calls
-import icons { Icon }
-import widgets/toasts
-import ../../src/bench
 import ../../src/jigs { Benefits }
+import ./jig_buttons { BuiltButton }
 
 pub view JigPanel(id: Text, benefits: Benefits) {
-  live decision = calls.deciding_on(benefits.gifts.map(gift => gift.id))
   live more = benefits.needed_by_count - benefits.needed_by.size
 
   <div class="card stack">
@@ -15,7 +11,7 @@ pub view JigPanel(id: Text, benefits: Benefits) {
       for gift in benefits.gifts {
         <li>
           <span>"{gift.name} "</span>
-          if gift.is_ticked { <span class="badge success">"on your bench"</span> }
+          if gift.is_on_bench { <span class="badge success">"on your bench"</span> }
         </li>
       }
     </ul>
@@ -30,23 +26,8 @@ pub view JigPanel(id: Text, benefits: Benefits) {
         "."
       </p>
     }
-    if benefits.gifts.any(gift => not gift.is_ticked) {
-      <button
-        class="primary"
-        on.click={offer_undo(await Server.jigs.mark_built(id, @decision.seen))}
-      >
-        <Icon name={icons.hammer}/>
-        "I've built this"
-      </button>
+    if benefits.can_mark_built {
+      <BuiltButton class="primary" jig_id={id} provides={benefits.gifts.map(gift => gift.id)}/>
     }
   </div>
-}
-
-action offer_undo(ticked: List<Text>) {
-  overlap if running
-
-  news = "{ticked.size.with_noun("operation", "operations")} added to your bench."
-  if await toasts.show_with_button(news, "Undo", kind: :success) {
-    for id in ticked { await Server.bench.set_tool(id, false) }
-  }
 }
