@@ -21,6 +21,9 @@ fieldset[name=code] { display: contents }
   .beside-plan { grid-template-columns: minmax(0, 1fr) minmax(0, 28rem); gap: 3rem }
 }
 
+/* A badge with a jig's title, which can be long. */
+.jig-name { max-width: 50%; height: auto; white-space: normal; overflow-wrap: anywhere }
+
 .picker { display: grid; gap: 0.35rem }
 
 /* Each standing has one color, wherever it's shown. */

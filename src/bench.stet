@@ -1,11 +1,49 @@
-// A member's own bench: the operations that their tools can do.
+// A member's own bench: the operations that their tools can do, and the jigs that they've built.
 import calls
 import server/backend { User }
-import ./access
+import ./access { Visible }
 import ./state { Bench, State }
 
 export query tools(user: User, db: State) -> List<Text> {
   access.own_bench(db, user).tools.keys().filter(id => db.operations.has(id))
+}
+
+// Whether no tick and no built jig gives it anything.
+export query is_bare(user: User, db: State) -> Bool {
+  not access.own_bench(db, user).operations().any(id => db.operations.has(id))
+}
+
+// `provides` has the names of operations, and `has_post` is false if that's hidden or deleted.
+pub data MyJig { key id: Text, title: Text, provides: List<Text>, has_post: Bool }
+
+// The earliest built jig that provides an operation.
+pub data Giver { key operation_id: Text, title: Text }
+
+pub data Jigs { built: List<MyJig>, givers: List<Giver> }
+
+export query jigs(user: User, db: State) -> Jigs {
+  spec own = db.bench_of(user.id)
+  claim succeeds and result.built.map(jig => jig.id) == own.built.keys()
+  claim succeeds and every jig in result.built {
+    own.built.get(jig.id)?.title == jig.title
+      and jig.has_post == (db.posts.has(jig.id) and not db.is_hidden(jig.id))
+  }
+
+  jigs_of(access.visible(db, user))
+}
+
+fn jigs_of(visible: Visible) -> Jigs {
+  built = visible.bench.built.keys().map(id => {
+    jig = visible.bench.built[id]
+    provides = jig.provides.filter_map(it => visible.operations.read(it, found => Text(found.name)))
+    MyJig { id, title: jig.title, provides, has_post: visible.posts.has(id) }
+  })
+
+  givers = visible.operations.all().keys().filter_map(operation_id => {
+    Giver { operation_id, title: try visible.bench.jig_for(operation_id) }
+  })
+
+  Jigs { built, givers }
 }
 
 // This takes the new value and isn't a toggle, since the member's screen may be out of date.

@@ -14,6 +14,8 @@ import ./state { State }
 pub type Query =
   | advice
   | tools
+  | is_bare
+  | jigs
   | lanes(Filter, Pages)
   | build_list
   | is_wanted(id: Text)
@@ -46,6 +48,8 @@ pub fn no_query_tells(a: State, b: State, user: User, query: Query) -> ProofOnly
   match query {
     :advice => agree(a, b, db => advice.for_bench(user, db))
     :tools => agree(a, b, db => bench.tools(user, db))
+    :is_bare => agree(a, b, db => bench.is_bare(user, db))
+    :jigs => agree(a, b, db => bench.jigs(user, db))
     :lanes(filter, pages) => agree(a, b, db => board.lanes(user, db, filter, pages))
     :build_list => agree(a, b, db => build_list.show(user, db))
     :is_wanted(id) => agree(a, b, db => build_list.has(user, db, id))

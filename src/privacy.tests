@@ -33,6 +33,8 @@ test "nothing that's on a bench or a list reaches the log, or leaves the server"
       match query {
         :advice => _ = bo.send(Server.advice.for_bench())
         :tools => _ = bo.send(Server.bench.tools())
+        :is_bare => _ = bo.send(Server.bench.is_bare())
+        :jigs => _ = bo.send(Server.bench.jigs())
         :lanes(_, pages) => _ = bo.send(Server.board.lanes(Filter {}, pages))
         :build_list => _ = bo.send(Server.build_list.show())
         :is_wanted(_) => _ = bo.send(Server.build_list.has(frame))

@@ -1,8 +1,8 @@
-.bench { display: grid; gap: 1rem; align-items: start }
+.bench { display: grid; grid-template-columns: minmax(0, 1fr); gap: 1rem; align-items: start }
 
 @media (min-width: 52rem) {
   .bench { grid-template-columns: minmax(0, 1fr) 18rem }
-  aside { position: sticky; top: calc(var(--look-bars) + 1rem) }
+  aside { grid-area: 1 / 2 / 3; position: sticky; top: calc(var(--look-bars) + 1rem) }
 }
 
 .racks { columns: 19rem; column-gap: 1rem }

@@ -1,15 +1,17 @@
-// Where a member ticks the operations that their tools can do.
+// Where a member ticks the operations that their tools can do, and looks after their jigs.
 import icons { Icon }
 import ../../share/category { Category }
 import ../../src/advice
-import ../../src/bench
+import ../../src/bench { Giver }
 import ../../src/operations { Operation }
 import ./advice_view { AdviceView }
 import ./layout { Shell }
+import ./my_jigs { MyJigs }
 
 view BenchScreen() at "/bench" in Shell {
   live listed = await Server.operations.list()
   live tools = await Server.bench.tools()
+  live jigs = await Server.bench.jigs()
   live outlook = await Server.advice.for_bench()
 
   <title>"My bench"</title>
@@ -21,14 +23,15 @@ view BenchScreen() at "/bench" in Shell {
     <span class="badge" id="ticked">"{@tools.size} of {@listed.size} ticked"</span>
   </header>
   <div class="bench">
-    <Racks listed={@listed} tools={@tools} by_jig={@outlook.by_jig}/>
+    <Racks listed={@listed} tools={@tools} givers={@jigs.givers} by_jig={@outlook.by_jig}/>
     <aside class="stack" aria-label="How far your bench goes">
       <AdviceView advice={@outlook}/>
     </aside>
+    <div class="stack"><MyJigs built={@jigs.built}/></div>
   </div>
 }
 
-view Racks(listed: List<Operation>, tools: List<Text>, by_jig: List<Text>) {
+view Racks(listed: List<Operation>, tools: List<Text>, givers: List<Giver>, by_jig: List<Text>) {
   if listed.is_empty() {
     <p class="empty">"There's nothing to tick until an editor lists some operations."</p>
     return
@@ -40,7 +43,7 @@ view Racks(listed: List<Operation>, tools: List<Text>, by_jig: List<Text>) {
       <section class="card rack" aria-label={category.title}>
         <h2><Icon name={icon_for(category)}/> {category.title}</h2>
         for it in members {
-          <Tick operation={it} is_saved={tools.has(it.id)} is_by_jig={by_jig.has(it.id)}/>
+          <Tick operation={it} is_saved={tools.has(it.id)} built_jig={givers.first_where(giver => giver.operation_id == it.id)?.title} is_by_jig={by_jig.has(it.id)}/>
         }
       </section>
     }
@@ -48,7 +51,7 @@ view Racks(listed: List<Operation>, tools: List<Text>, by_jig: List<Text>) {
 }
 
 // The box shows what's being saved until the server replies, and goes back if that's refused.
-view Tick(operation: Operation, is_saved: Bool, is_by_jig: Bool) {
+view Tick(operation: Operation, is_saved: Bool, built_jig: Text?, is_by_jig: Bool) {
   live is_ticked = Server.bench.set_tool.pending_for(operation.id)?.is_ticked else is_saved
 
   <label class="tick">
@@ -62,6 +65,7 @@ view Tick(operation: Operation, is_saved: Bool, is_by_jig: Bool) {
       <span class="name">{operation.wording.name}</span>
       <small>{operation.wording.usual_tools}</small>
     </span>
+    if built_jig is some(title) { <span class="badge success jig-name">"your {title}"</span> }
     if is_by_jig { <span class="badge warning">"a jig can do it"</span> }
   </label>
 }

@@ -20,7 +20,7 @@ view BoardScreen(
     Filter { kind: @kind, search: @search, only_mine: @only_mine },
     Pages { ready: @ready, after_jigs: @after_jigs, out_of_reach: @out_of_reach },
   )
-  live tools = await Server.bench.tools()
+  live is_bench_bare = await Server.bench.is_bare()
   live is_new_board = await Server.starter_set.is_offered()
   live is_filtered = @only_mine or not @search.is_blank()
 
@@ -37,7 +37,7 @@ view BoardScreen(
     <a class="button" href="/new/jig">"Post a jig"</a>
     <a class="button primary" href="/new/project"><Icon name={icons.plus}/> "Post a project"</a>
   </header>
-  if @tools.is_empty() { <EmptyBench/> }
+  if @is_bench_bare { <EmptyBench/> }
   <div class="row filters">
     <div class="segmented">
       for choice in Kind.all {

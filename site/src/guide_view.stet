@@ -60,7 +60,7 @@ view Needs(needs: List<Need>) {
         <span>"{need.name} "</span>
         match need.source {
           :tools => <span class="badge success">"your tools"</span>
-          :built(title) => <span class="badge success">"your {title}"</span>
+          :built(title) => <span class="badge success jig-name">"your {title}"</span>
           :step(number) => <span class="badge warning">"step {number}"</span>
           :lacking => <span class="badge danger">"lacking"</span>
         }
