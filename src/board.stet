@@ -23,6 +23,7 @@ pub data Card {
   is_fewest: Bool,
   lacking: List<Text>,
   provides: List<Text>,
+  is_built: Bool,
 }
 
 pub data Lane {
@@ -41,6 +42,7 @@ spec fn Card.is_true(self, standing: Standing, outlook: Outlook) -> Bool {
   outlook.visible.posts.row(@id) is some(post)
     and @title == post.title
     and outlook.are_names(@provides, post.provides)
+    and @is_built == outlook.visible.bench.built.has(@id)
     and standing == plan.standing(outlook.reach, post.needs)
     and @shows(plan.for_post(outlook.reach, @id), outlook)
 }
@@ -154,5 +156,6 @@ fn card(outlook: Outlook, id: Text) -> Card {
     is_fewest: planned.is_fewest,
     lacking: outlook.names(planned.lacking),
     provides: outlook.names(post.provides),
+    is_built: outlook.visible.bench.built.has(id),
   }
 }

@@ -11,7 +11,15 @@ part proofs/guide
 pub type Source = tools | built(title: Text) | step(Int) | lacking
 
 pub data Need { key id: Text, name: Text, source: Source }
-pub data Step { key id: Text, title: Text, author: Text, needs: List<Need>, provides: List<Text> }
+
+pub data Step {
+  key id: Text,
+  title: Text,
+  author: Text,
+  needs: List<Need>,
+  provides: List<Text>,  // the operations' names
+  provided_ids: List<Text>,
+}
 
 // A jig that would provide a lacking operation, if the reader didn't lack something for it too.
 pub data Detour { key id: Text, title: Text, lacking: List<Text> }
@@ -50,6 +58,7 @@ spec fn Step.shows(self, id: Text, earlier: [Text], outlook: Outlook) -> Bool {
     and outlook.visible.posts.row(id) is some(jig)
     and @title == jig.title
     and outlook.are_names(@provides, jig.provides)
+    and @provided_ids == jig.provides
     and are_traced(@needs, jig.needs, earlier, outlook)
 }
 
@@ -138,6 +147,7 @@ pub fn describe(outlook: Outlook, planned: Plan, needs: [Text]) -> Guide {
       author: outlook.author(jig),
       needs: trace_needs(outlook, jig.needs, planned.steps[..done]),
       provides: outlook.names(jig.provides),
+      provided_ids: jig.provides,
     })
   }
 

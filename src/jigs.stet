@@ -13,6 +13,7 @@ pub data Benefits {
   gifts: List<Gift>,
   needed_by: List<Link>,
   needed_by_count: Size,
+  is_built: Bool,
   can_mark_built: Bool,
 }
 
@@ -39,8 +40,14 @@ fn benefits_of(outlook: Outlook, id: Text) -> Benefits {
 
   newest = ids[..min(ids.size, max_links)]
   needed_by = newest.map(it => Link { id: it, title: outlook.post(it).title })
-  can_mark_built = not outlook.visible.bench.has_built(id, provides)
-  Benefits { gifts, needed_by, needed_by_count: ids.size, can_mark_built }
+  bench = outlook.visible.bench
+  Benefits {
+    gifts,
+    needed_by,
+    needed_by_count: ids.size,
+    is_built: bench.built.has(id),
+    can_mark_built: not bench.has_built(id, provides),
+  }
 }
 
 // What "I've built this" did to a jig's entry. The page sends it back for an Undo.

@@ -52,5 +52,6 @@ p { margin: 0; font-size: 0.9rem }
 }
 
 .needs .badge { flex: none }
+.choices { --gap: 0.5rem; margin-top: 0.4rem }
 .gaps { display: grid; gap: 0.75rem; padding: 1.25rem; border-top: 1px solid var(--border) }
 .gap { display: grid; gap: 0.15rem }

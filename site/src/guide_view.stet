@@ -2,6 +2,7 @@
 import icons { Icon }
 import ../../share/standing { Standing }
 import ../../src/guide { Gap, Guide, Need, Step }
+import ./jig_buttons { BuiltButton }
 
 // What a plan says unless it's known to have the fewest jigs.
 pub const doubt = "There may be a shorter way."
@@ -50,6 +51,14 @@ view JigStep(number: Int, step: Step) {
     <h3><a href="/posts/{step.id}">{step.title}</a></h3>
     <p class="muted">"A jig by {step.author}, which gives you: {step.provides.join(", ")}"</p>
     <Needs needs={step.needs}/>
+    <div class="row choices">
+      <BuiltButton
+        class="small"
+        aria-label="I've built this: {step.title}"
+        jig_id={step.id}
+        provides={step.provided_ids}
+      />
+    </div>
   </li>
 }
 

@@ -1,8 +1,14 @@
-// What a member can say about a jig, wherever it's shown.
+// What a member has said about a jig, and the buttons to say it, wherever it's shown.
 import calls
 import icons { Icon }
 import widgets/toasts
 import ../../src/jigs { Receipt }
+
+pub view JigMarks(is_built: Bool) {
+  if is_built {
+    <div class="row marks"><span class="badge success">"Built"</span></div>
+  }
+}
 
 // `provides` has the ids of the operations that the reader was shown.
 pub view BuiltButton(jig_id: Text, provides: List<Text>, ...button) {

@@ -3,6 +3,7 @@ import extra/data_table/pagination { Pagination }
 import ../../share/standing { Standing }
 import ../../src/board { Card, Lane }
 import ./guide_view { StandingIcon, doubt }
+import ./jig_buttons { JigMarks }
 import ./photo { Photo }
 
 pub view LaneView(lane: Lane, on.turn: Int) {
@@ -41,6 +42,7 @@ view CardView(card: Card) {
       <Photo class="cover" post_id={card.id} version={version} alt=""/>
     }
     <h3><a href="/posts/{card.id}">{card.title}</a></h3>
+    <JigMarks is_built={card.is_built}/>
     if not card.summary.is_blank() { <p>{card.summary}</p> }
     <small class="muted">"by {card.author}"</small>
     if not card.provides.is_empty() {

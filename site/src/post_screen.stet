@@ -11,6 +11,7 @@ import ../../src/jigs
 import ../../src/posts { Post }
 import ./build_list_screen { WantButton }
 import ./guide_view { GuideView }
+import ./jig_buttons { JigMarks }
 import ./jig_panel { JigPanel }
 import ./layout { Shell }
 import ./photo { Photo, PhotoEditor }
@@ -31,6 +32,7 @@ view PostScreen(id: Text) at "/posts/{id}" in Shell {
         <RelativeTime at={@post.posted} is_past={true}/>
       </p>
     </hgroup>
+    <JigMarks is_built={@benefits.is_built}/>
     if @post.may_change { <AuthorButtons post={@post}/> }
     if @post.kind is :project { <WantButton id={id} is_wanted={@is_wanted}/> }
   </header>

@@ -1,0 +1,169 @@
+// Building jigs, on the starter set's board with one more jig.
+import calls { Edit, Seen }
+import test_tabs { BrowserTab, css }
+import server/scenarios { TestClient, becomes_true }
+import ../share/kind { Kind }
+import ./account { joined, signed_in }
+import ./bench
+import ./board { Filter, Pages }
+import ./club { titles }
+import ./guide { steps_in, verdict_in }
+import ./jigs { build, rewrite }
+import ./main { play }
+import ./operations { Wording }
+import ./people { id_of }
+import ./posts
+import ./shop { Shop }
+import ./starter_set
+
+with scenarios, test_tabs
+
+// Sam posted Pegboard template, Ed is an editor, and Maya is the reader.
+pub data Workshop {
+  shop: Shop,
+  admin: TestClient,
+  maya: TestClient,
+  sam: TestClient,
+  ed: TestClient,
+}
+
+pub const bookcase = "Bookcase with movable shelves"
+pub const frame = "Splined picture frame"
+pub const stool = "Turned three-legged stool"
+pub const track = "Circular saw track"
+pub const miter_box = "Crosscut and miter box"
+pub const pegboard = "Pegboard template"
+
+pub fn Workshop.new() -> Workshop {
+  admin = signed_in("admin")
+  admin.send(Server.starter_set.load(true))
+  (shop, maya, sam, ed) = (Shop.as_listed(admin), joined("maya"), joined("sam"), joined("ed"))
+  admin.send(Server.people.set_role(id_of(admin, "ed"), :editor))
+  for member in [maya, sam] {
+    shop.tick(member, titles([:rough_cut, :drill, :sand, :glue, :finish, :rout]))
+  }
+
+  _ = shop.jig(sam, pegboard, needs: titles([:rough_cut, :drill]), provides: titles([:drill_rows]))
+  workshop = Workshop { shop, admin, maya, sam, ed }
+  expect workshop.lanes() == [2, 3, 2] and workshop.steps(bookcase) == [track, miter_box, pegboard]
+  workshop
+}
+
+pub fn Workshop.id(self, title: Str) -> Text {
+  cards = Kind.all
+    .flat_map(kind => @ed.send(Server.board.lanes(Filter { kind, search: title }, Pages {})))
+    .flat_map(lane => lane.cards)
+
+  cards.first_where(card => card.title == title)?.id else panic("that isn't on the board")
+}
+
+// How many projects are in each of Maya's lanes.
+pub fn Workshop.lanes(self) -> List<Int> {
+  @maya.send(Server.board.lanes(Filter {}, Pages {})).map(lane => Int(lane.total))
+}
+
+// The jigs in Maya's plan for a post. They're sorted, since any order that works will do.
+pub fn Workshop.steps(self, title: Str) -> List<Text> {
+  @maya.send(Server.guide.for_post(@id(title))).steps.map(step => step.title).sorted()
+}
+
+// Each gets its own browser, since the simulated one can't have several tabs follow changes.
+pub fn Workshop.open(self, title: Str) -> BrowserTab {
+  @maya.open_tab("/posts/{@id(title)}", browser: title)
+}
+
+// Where a plan says that the post itself gets an operation from.
+pub fn source_in(tab: BrowserTab, operation: Str) -> Text {
+  needs = tab.texts(css(".steps > li:last-child .needs li"))
+  needs.filter_map(need => need.strip_prefix("{operation} ").map(it => Text(it))).join("")
+}
+
+// Each title under My jigs, and then what it gives.
+pub fn my_jigs_in(tab: BrowserTab) -> List<Text> { tab.texts(css("#my-jigs :is(strong, small)")) }
+
+pub fn eventually(condition: fn() -> Bool) -> Bool { becomes_true(15s, condition) }
+
+test "an operation comes from a tick, or else from the earliest jig that gives it" {
+  play(() => {
+    board = Workshop()
+    _ = board.shop.jig(board.sam, "Bench hook", titles([:rough_cut, :glue]), titles([:crosscut]))
+    for title in ["Bench hook", miter_box] {
+      page = board.open(title)
+      expect not page.is_visible("Built")
+      page.click("I've built this")
+      expect page.is_visible("Built")
+    }
+
+    (plan, bench) = (board.open(bookcase), board.maya.open_tab("/bench"))
+    expect verdict_in(plan) == "You can build this after 2 jigs"
+    expect source_in(plan, "Crosscut square") == "your Bench hook"
+
+    bench.click("Crosscut square")
+    expect eventually(() => source_in(plan, "Crosscut square") == "your tools")
+    bench.click("Take it off my bench: Bench hook")
+    expect bench.is_checked("Crosscut square")
+    bench.click("Crosscut square")
+    expect eventually(() => source_in(plan, "Crosscut square") == "your {miter_box}")
+    bench.click("Take it off my bench: {miter_box}")
+    expect eventually(() => verdict_in(plan) == "You can build this after 3 jigs")
+  })
+}
+
+test "only a built jig's card says Built, and only to its builder" {
+  play(() => {
+    board = Workshop()
+    _ = build(board.maya, board.id(track))
+    marked = css(".post-card:has(.marks) :is(h3, .badge)")
+    expect board.maya.open_tab("/?kind=jig").texts(marked) == [track, "Built"]
+    expect board.sam.open_tab("/?kind=jig").count(marked) == 0
+  })
+}
+
+test "a built jig stays as it was built, until it's built again, and outlasts its post" {
+  play(() => {
+    board = Workshop()
+    Workshop { shop, maya, sam, .. } = board
+    id = board.id(pegboard)
+    for jig in [id, board.id("Spline cradle")] { _ = build(maya, jig) }
+    cradle: List<Text> = ["Spline cradle", "Gives you: Slot corners for splines"]
+    at_first: List<Text> = [pegboard, "Gives you: Drill evenly spaced holes"]
+    with_both: List<Text> = ["Peg strip", "Gives you: Drill evenly spaced holes, Drill dead square"]
+
+    strip = shop.details("Peg strip", titles([:rough_cut, :drill]), titles([:drill_square]))
+    rewrite(sam, id, strip)
+    (bench, plan) = (maya.open_tab("/bench"), board.open(stool))
+    expect my_jigs_in(bench) == at_first + cradle and board.steps(bookcase).size == 2
+    expect steps_in(plan) == ["Peg strip", stool]
+
+    plan.click("I've built this: Peg strip")
+    expect steps_in(plan) == [stool] and eventually(() => my_jigs_in(bench) == with_both + cradle)
+    plan.click("Undo")
+    expect eventually(() => my_jigs_in(bench) == at_first + cradle)
+
+    plan.click("I've built this: Peg strip")
+    sam.send(Server.posts.delete(id, Seen.of(strip)))
+    expect eventually(() => bench.texts(css("#my-jigs a")) == ["Spline cradle"])
+    expect my_jigs_in(bench) == with_both + cradle and board.steps(bookcase).size == 2
+    bench.click("Take it off my bench: Peg strip")
+    expect my_jigs_in(bench) == cradle
+  })
+}
+
+test "a built jig follows an operation's new name, and doesn't stop one being removed" {
+  play(() => {
+    Workshop { maya, sam, ed, .. } = Workshop()
+    _ = Shop.listing(ed, ["Weld"])
+    shop = Shop.as_listed(ed)
+    details = shop.details("Torch", titles([:glue]), ["Weld", "Saw a curve"])
+    torch = sam.send(Server.posts.add(:jig, details))
+    _ = build(maya, torch)
+    sam.send(Server.posts.delete(torch, Seen.of(details)))
+
+    wordings = Map.of(ed.send(Server.operations.list()), it => (it.id, it.wording))
+    (curve, weld) = (shop.id("Saw a curve"), shop.id("Weld"))
+    renamed = Wording { ..wordings[curve], name: "Cut curves" }
+    _ = ed.send(Server.operations.reword(curve, Edit.of(wordings[curve], renamed)))
+    ed.send(Server.operations.remove(weld, Seen.of(wordings[weld])))
+    expect my_jigs_in(maya.open_tab("/bench")) == ["Torch", "Gives you: Cut curves"]
+  })
+}
