@@ -1,7 +1,9 @@
-// A member's own bench: the operations that their tools can do, and the jigs that they've built.
+// A member's own bench: the operations that their tools can do, and the jigs that they've built or
+// turned down.
 import calls
 import server/backend { User }
 import ./access { Visible }
+import ./outlook { Link }
 import ./state { Bench, State }
 
 export query tools(user: User, db: State) -> List<Text> {
@@ -19,7 +21,7 @@ pub data MyJig { key id: Text, title: Text, provides: List<Text>, has_post: Bool
 // The earliest built jig that provides an operation.
 pub data Giver { key operation_id: Text, title: Text }
 
-pub data Jigs { built: List<MyJig>, givers: List<Giver> }
+pub data Jigs { built: List<MyJig>, givers: List<Giver>, turned_down: List<Link> }
 
 export query jigs(user: User, db: State) -> Jigs {
   spec own = db.bench_of(user.id)
@@ -27,6 +29,11 @@ export query jigs(user: User, db: State) -> Jigs {
   claim succeeds and every jig in result.built {
     own.built.get(jig.id)?.title == jig.title
       and jig.has_post == (db.posts.has(jig.id) and not db.is_hidden(jig.id))
+  }
+
+  claim succeeds and every id: Text {
+    (any link in result.turned_down { link.id == id })
+      == (own.turned_down.has(id) and db.posts.has(id) and not db.is_hidden(id))
   }
 
   jigs_of(access.visible(db, user))
@@ -43,7 +50,10 @@ fn jigs_of(visible: Visible) -> Jigs {
     Giver { operation_id, title: try visible.bench.jig_for(operation_id) }
   })
 
-  Jigs { built, givers }
+  turned_down = visible.bench.turned_down.keys()
+    .filter_map(id => { Link { id, title: try visible.posts.title(id) } })
+
+  Jigs { built, givers, turned_down }
 }
 
 // This takes the new value and isn't a toggle, since the member's screen may be out of date.

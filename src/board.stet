@@ -24,6 +24,7 @@ pub data Card {
   lacking: List<Text>,
   provides: List<Text>,
   is_built: Bool,
+  is_turned_down: Bool,
 }
 
 pub data Lane {
@@ -43,6 +44,7 @@ spec fn Card.is_true(self, standing: Standing, outlook: Outlook) -> Bool {
     and @title == post.title
     and outlook.are_names(@provides, post.provides)
     and @is_built == outlook.visible.bench.built.has(@id)
+    and @is_turned_down == outlook.is_turned_down(@id)
     and standing == plan.standing(outlook.reach, post.needs)
     and @shows(plan.for_post(outlook.reach, @id), outlook)
 }
@@ -51,7 +53,9 @@ spec fn Card.shows(self, planned: Plan, outlook: Outlook) -> Bool {
   @is_fewest == planned.is_fewest
     and outlook.are_names(@lacking, planned.lacking)
     and @jigs.size == planned.steps.size
-    and every i, id in planned.steps { outlook.visible.posts.row(id)?.title == @jigs[i] }
+    and every i, id in planned.steps {
+      outlook.visible.posts.row(id)?.title == @jigs[i] and not outlook.is_turned_down(id)
+    }
 }
 
 // Whether a lane counts each of the posts that stands there, and has a full page of true cards.
@@ -120,7 +124,7 @@ fn matching_ids(outlook: Outlook, filter: Filter) -> List<Text> {
 
   words = text_search.fold(filter.search.first_bytes(max_search_bytes)).words().list()
   prove if filter.search.is_empty() { words.is_empty() }
-  found = outlook.visible.posts.filter_map(post => {
+  found = outlook.visible.posts.filter_map((_, post) => {
     is_match = post.kind == filter.kind
       and (not filter.only_mine or post.author_id == outlook.visible.reader_id)
       and (words.is_empty() or has_words(outlook, post, words))
@@ -157,5 +161,6 @@ fn card(outlook: Outlook, id: Text) -> Card {
     lacking: outlook.names(planned.lacking),
     provides: outlook.names(post.provides),
     is_built: outlook.visible.bench.built.has(id),
+    is_turned_down: outlook.is_turned_down(id),
   }
 }

@@ -3,7 +3,7 @@ import server/backend { User }
 import ../share/standing { Standing }
 import ./outlook { Outlook }
 import ./planner/plan { Plan, agrees_with }
-import ./state { State }
+import ./state { Bench, State }
 
 part proofs/guide
 
@@ -50,11 +50,15 @@ pub spec fn Guide.shows(self, planned: Plan, needs: [Text], outlook: Outlook) ->
 }
 
 spec fn Gap.has_true_detours(self, outlook: Outlook) -> Bool {
-  every detour in @detours { outlook.visible.posts.row(detour.id)?.title == detour.title }
+  every detour in @detours {
+    outlook.visible.posts.row(detour.id)?.title == detour.title
+      and not outlook.is_turned_down(detour.id)
+  }
 }
 
 spec fn Step.shows(self, id: Text, earlier: [Text], outlook: Outlook) -> Bool {
   @id == id
+    and not outlook.is_turned_down(id)
     and outlook.visible.posts.row(id) is some(jig)
     and @title == jig.title
     and outlook.are_names(@provides, jig.provides)
@@ -108,6 +112,12 @@ pub spec fn Guide.has_nothing_hidden(self, db: State) -> Bool {
   }
 }
 
+pub spec fn Guide.has_nothing_turned_down(self, bench: Bench) -> Bool {
+  every step in @steps { not bench.turned_down.has(step.id) } and every gap in @gaps {
+    every detour in gap.detours { not bench.turned_down.has(detour.id) }
+  }
+}
+
 export query for_post(user: User, db: State, id: Text) -> Guide {
   spec seen = Outlook(db, user)
   claim succeeds == (db.shown_post(id) is not none)
@@ -120,6 +130,7 @@ export query for_post(user: User, db: State, id: Text) -> Guide {
   }
 
   claim if succeeds { result.has_nothing_hidden(db) }
+  claim if succeeds { result.has_nothing_turned_down(db.bench_of(user.id)) }
 
   outlook = Outlook(db, user)
   needs = outlook.post(id).needs
@@ -188,7 +199,9 @@ fn gap(outlook: Outlook, operation_id: Text) -> Gap {
   // Each has a jig's id, and how many operations the reader lacks for it.
   var ways = List<(Text, Size)>()
   for id, jig in outlook.reach.recipes {
-    invariant every way in ways { outlook.reach.recipes.has(way.0) }
+    invariant every way in ways {
+      outlook.reach.recipes.has(way.0) and not outlook.is_turned_down(way.0)
+    }
 
     // A jig that needs this very operation is no way around it.
     if not jig.provides.has(operation_id) or jig.needs.has(operation_id) { continue }

@@ -1,12 +1,12 @@
-// What a jig would do for the reader, and putting it on their bench once they've built it.
+// What a jig would do for the reader, and their saying that they've built it or that they won't.
 import calls { Seen }
 import server/backend { User }
+import ../share/kind { Kind }
 import ./access
-import ./outlook { Outlook }
+import ./outlook { Link, Outlook }
 import ./state { Bench, BuiltJig, State, Title }
 
 pub data Gift { key id: Text, name: Text, is_on_bench: Bool }
-pub data Link { key id: Text, title: Text }
 
 // `needed_by` has the newest posts that need something which the jig would add to this bench.
 pub data Benefits {
@@ -15,6 +15,7 @@ pub data Benefits {
   needed_by_count: Size,
   is_built: Bool,
   can_mark_built: Bool,
+  is_turned_down: Bool,
 }
 
 const max_links = 6
@@ -35,7 +36,9 @@ fn benefits_of(outlook: Outlook, id: Text) -> Benefits {
 
   ids = outlook.reach.recipes.keys().reversed().filter(other => {
     needs = outlook.reach.recipes[other].needs
-    other != id and gifts.any(gift => not gift.is_on_bench and needs.has(gift.id))
+    other != id
+      and not outlook.is_turned_down(other)
+      and gifts.any(gift => not gift.is_on_bench and needs.has(gift.id))
   })
 
   newest = ids[..min(ids.size, max_links)]
@@ -47,6 +50,7 @@ fn benefits_of(outlook: Outlook, id: Text) -> Benefits {
     needed_by_count: ids.size,
     is_built: bench.built.has(id),
     can_mark_built: not bench.has_built(id, provides),
+    is_turned_down: outlook.is_turned_down(id),
   }
 }
 
@@ -148,4 +152,26 @@ export mutation take_off(user: User, edit db: State, jig_id: Text) {
   }
 
   access.change_own_bench(edit db, user, bench => bench.built.retain((id, _) => id != jig_id))
+}
+
+// A jig can be brought back even if it's hidden or deleted, since the screen may be out of date.
+export mutation set_turned_down(user: User, edit db: State, jig_id: Text, is_turned_down: Bool) {
+  spec before = (old db).bench_of(user.id)
+  claim succeeds == (not is_turned_down or db.shown_post(jig_id)?.kind == Kind.jig)
+  claim if succeeds {
+    after = db.bench_of(user.id)
+    identical(after, Bench { ..before, turned_down: after.turned_down }) and every id: Text {
+      after.turned_down.has(id)
+        == if id == jig_id { is_turned_down } else { before.turned_down.has(id) }
+    }
+  }
+
+  if is_turned_down { _ = access.jig(db, user, jig_id) }
+  access.change_own_bench(edit db, user, bench => {
+    if is_turned_down {
+      bench.turned_down.add(jig_id)
+    } else {
+      bench.turned_down.retain(id => id != jig_id)
+    }
+  })
 }

@@ -29,8 +29,21 @@ claim never uses private_rows.read_as except [access.own_bench]
 // No other route or job can tell anything about a bench or a build list, even the caller's own. If
 // you add an export here, add it to privacy.stet too, which proves that these give nothing away.
 claim never uses state.State.own_bench_row except [
-  advice.for_bench, bench.is_bare, bench.jigs, bench.set_tool, bench.tools, board.lanes, build_list.has, build_list.set_wanted,
-  build_list.show, guide.for_post, jigs.benefits, jigs.mark_built, jigs.take_off, jigs.undo_built,
+  advice.for_bench,
+  bench.is_bare,
+  bench.jigs,
+  bench.set_tool,
+  bench.tools,
+  board.lanes,
+  build_list.has,
+  build_list.set_wanted,
+  build_list.show,
+  guide.for_post,
+  jigs.benefits,
+  jigs.mark_built,
+  jigs.set_turned_down,
+  jigs.take_off,
+  jigs.undo_built,
 ]
 
 fn main() {

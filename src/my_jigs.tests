@@ -4,7 +4,6 @@ import test_tabs { BrowserTab, css }
 import server/scenarios { TestClient, becomes_true }
 import ../share/kind { Kind }
 import ./account { joined, signed_in }
-import ./bench
 import ./board { Filter, Pages }
 import ./club { titles }
 import ./guide { steps_in, verdict_in }

@@ -9,18 +9,24 @@ import ./planner/series { Recipe, Recipes }
 import ./shown_posts { ShownPosts }
 import ./state { Operation, Post, State }
 
+// A post that the reader can open.
+pub data Link { key id: Text, title: Text }
+
 pub type Outlook { pub readonly visible: Visible, pub readonly reach: Reach }
   // The planner's tools are the reader's ticks and built jigs.
   claim every id: Text { @reach.tools.has(id) == @visible.bench.can_do(id) }
   // It has the recipe of every post that isn't hidden.
   claim every id: Text {
-    @reach.recipes.get(id) == @visible.posts.row(id).map(recipe_of)
+    @reach.recipes.get(id)
+      == @visible.posts.row(id).map(post => recipe_of(post, @visible.bench.turned_down.has(id)))
   }
 
-fn recipe_of(post: Post) -> Recipe {
-  claim result.needs == post.needs and result.provides == post.provides
+// A jig that's turned down provides nothing, so it has a plan of its own but is in no other.
+fn recipe_of(post: Post, is_turned_down: Bool) -> Recipe {
+  claim result.needs == post.needs
+  claim if is_turned_down { result.provides.is_empty() } else { result.provides == post.provides }
 
-  Recipe { needs: post.needs, provides: post.provides }
+  Recipe { needs: post.needs, provides: if is_turned_down { [] } else { post.provides } }
 }
 
 pub fn Outlook.new(db: State, user: User) -> Outlook {
@@ -28,7 +34,10 @@ pub fn Outlook.new(db: State, user: User) -> Outlook {
   claim result.is_of(db, user.id)
 
   visible = access.visible(db, user)
-  Outlook { reach: Reach(visible.bench.operations(), recipes_of(visible.posts)), visible }
+  Outlook {
+    reach: Reach(visible.bench.operations(), recipes_of(visible.posts, visible.bench.turned_down)),
+    visible,
+  }
 }
 
 // Whether it has this member's own bench, and everything else as it's saved now.
@@ -41,10 +50,12 @@ pub spec fn Outlook.is_of(self, db: State, member_id: Text) -> Bool {
 }
 
 // These come oldest first.
-fn recipes_of(posts: ShownPosts) -> Recipes {
-  claim every id: Text { result.get(id) == posts.row(id).map(recipe_of) }
+fn recipes_of(posts: ShownPosts, turned_down: Set<Text>) -> Recipes {
+  claim every id: Text {
+    result.get(id) == posts.row(id).map(post => recipe_of(post, turned_down.has(id)))
+  }
 
-  posts.filter_map(post => some(recipe_of(post)))
+  posts.filter_map((id, post) => some(recipe_of(post, turned_down.has(id))))
 }
 
 pub fn Outlook.post(self, id: Str) -> Post { access.post_in(@visible.posts, id) }
@@ -65,7 +76,11 @@ pub spec fn Outlook.are_names(self, names: [Text], ids: [Text]) -> Bool {
   names.size == ids.size and every i, id in ids { @visible.operations.row(id)?.name == names[i] }
 }
 
-pub fn Outlook.is_project(self, id: Str) -> Bool { @reach.recipes[id].provides.is_empty() }
+pub fn Outlook.is_turned_down(self, id: Str) -> Bool { @visible.bench.turned_down.has(id) }
+
+pub fn Outlook.is_project(self, id: Str) -> Bool {
+  @reach.recipes[id].provides.is_empty() and not @is_turned_down(id)
+}
 
 pub fn Outlook.stands(self, id: Text, standing: Standing) -> Bool {
   @reach.recipes.get(id) is some(recipe) and plan.standing(@reach, recipe.needs) == standing

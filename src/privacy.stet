@@ -28,6 +28,7 @@ pub type Mutation =
   | mark_built(id: Text, seen: Seen<List<Text>>)
   | undo_built(id: Text, receipt: Receipt)
   | take_off(id: Text)
+  | set_turned_down(id: Text, is_turned_down: Bool)
 
 // A refusal could give something away too, so those are compared as replies are.
 type Outcome<T, E> = replied(T) | refused(E)
@@ -93,6 +94,7 @@ fn send(edit db: State, user: User, mutation: Mutation) -> Receipt? {
     :mark_built(id, seen) => return jigs.mark_built(user, edit db, id, seen)
     :undo_built(id, receipt) => jigs.undo_built(user, edit db, id, receipt)
     :take_off(id) => jigs.take_off(user, edit db, id)
+    :set_turned_down(id, is_turned_down) => jigs.set_turned_down(user, edit db, id, is_turned_down)
   }
 
   none

@@ -26,6 +26,7 @@ test "nothing that's on a bench or a list reaches the log, or leaves the server"
         :mark_built(_, _) => _ = bo.send(Server.jigs.mark_built(sled, Seen.of(provides)))
         :undo_built(_, _) => bo.send(Server.jigs.undo_built(sled, receipt))
         :take_off(_) => bo.send(Server.jigs.take_off(sled))
+        :set_turned_down(_, is_down) => bo.send(Server.jigs.set_turned_down(sled, is_down))
       }
     }
 

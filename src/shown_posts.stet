@@ -34,16 +34,25 @@ pub fn ShownPosts.get(self, id: Str) -> Post? {
 
 pub fn ShownPosts.has(self, id: Str) -> Bool { @saved.read(id, post => @shows(post)) == true }
 
+pub fn ShownPosts.title(self, id: Str) -> Text? {
+  claim result == @row(id)?.title
+
+  try @saved.read(id, post => if @shows(post) { some(Text(post.title)) } else { none })
+}
+
 // What `pick` makes of each post that it doesn't leave out, by the post's id and oldest first.
-pub fn ShownPosts.filter_map<T: Copy + Owned>(self, pick: pure fn(Post) -> T?) -> Map<Text, T> {
+pub fn ShownPosts.filter_map<T: Copy + Owned>(
+  self,
+  pick: pure fn(Text, Post) -> T?,
+) -> Map<Text, T> {
   claim every id: Text {
-    identical(result.get(id), if @row(id) is some(post) { pick(post) } else { none })
+    identical(result.get(id), if @row(id) is some(post) { pick(id, post) } else { none })
   }
 
   var picked = Map<Text, T>()
   for row in @saved.all() {
     post = row.value()
-    if @shows(post) and pick(post) is some(value) { picked[row.key()] = value }
+    if @shows(post) and pick(row.key(), post) is some(value) { picked[row.key()] = value }
   }
 
   picked

@@ -97,9 +97,10 @@ pub data BuiltJig { title: Title, provides: Set<Text> }
 // Only its owner can change a bench, so it may still have the id of an operation or a post that has
 // since been removed.
 pub data Bench {
-  tools: Set<Text> = Set(),  // the operations that are ticked
-  wanted: List<Text> = [],  // the projects on the build list
+  tools: Set<Text> = Set(),            // the operations that are ticked
+  wanted: List<Text> = [],             // the projects on the build list
   built: Map<Text, BuiltJig> = Map(),  // by the post's id, earliest first
+  turned_down: Set<Text> = Set(),      // the jigs that no plan may use, earliest first
 }
 
 pub spec fn Bench.can_do(self, operation_id: Text) -> Bool {

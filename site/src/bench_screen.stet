@@ -6,7 +6,7 @@ import ../../src/bench { Giver }
 import ../../src/operations { Operation }
 import ./advice_view { AdviceView }
 import ./layout { Shell }
-import ./my_jigs { MyJigs }
+import ./my_jigs { MyJigs, TurnedDownJigs }
 
 view BenchScreen() at "/bench" in Shell {
   live listed = await Server.operations.list()
@@ -27,7 +27,10 @@ view BenchScreen() at "/bench" in Shell {
     <aside class="stack" aria-label="How far your bench goes">
       <AdviceView advice={@outlook}/>
     </aside>
-    <div class="stack"><MyJigs built={@jigs.built}/></div>
+    <div class="stack">
+      <MyJigs built={@jigs.built}/>
+      <TurnedDownJigs links={@jigs.turned_down}/>
+    </div>
   </div>
 }
 
@@ -43,7 +46,12 @@ view Racks(listed: List<Operation>, tools: List<Text>, givers: List<Giver>, by_j
       <section class="card rack" aria-label={category.title}>
         <h2><Icon name={icon_for(category)}/> {category.title}</h2>
         for it in members {
-          <Tick operation={it} is_saved={tools.has(it.id)} built_jig={givers.first_where(giver => giver.operation_id == it.id)?.title} is_by_jig={by_jig.has(it.id)}/>
+          <Tick
+            operation={it}
+            is_saved={tools.has(it.id)}
+            built_jig={givers.first_where(giver => giver.operation_id == it.id)?.title}
+            is_by_jig={by_jig.has(it.id)}
+          />
         }
       </section>
     }

@@ -2,7 +2,7 @@
 import icons { Icon }
 import ../../share/standing { Standing }
 import ../../src/guide { Gap, Guide, Need, Step }
-import ./jig_buttons { BuiltButton }
+import ./jig_buttons { BuiltButton, TurnDownButton }
 
 // What a plan says unless it's known to have the fewest jigs.
 pub const doubt = "There may be a shorter way."
@@ -57,6 +57,12 @@ view JigStep(number: Int, step: Step) {
         aria-label="I've built this: {step.title}"
         jig_id={step.id}
         provides={step.provided_ids}
+      />
+      <TurnDownButton
+        class="small ghost"
+        aria-label="Not this one: {step.title}"
+        jig_id={step.id}
+        title={step.title}
       />
     </div>
   </li>

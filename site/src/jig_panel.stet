@@ -1,8 +1,8 @@
-// What a jig gives the reader, and the button for when they've built it.
+// What a jig gives the reader, and the buttons to say that they've built it or won't.
 import ../../src/jigs { Benefits }
-import ./jig_buttons { BuiltButton }
+import ./jig_buttons { BuiltButton, TurnDownButton, UseButton }
 
-pub view JigPanel(id: Text, benefits: Benefits) {
+pub view JigPanel(id: Text, title: Text, benefits: Benefits) {
   live more = benefits.needed_by_count - benefits.needed_by.size
 
   <div class="card stack">
@@ -28,6 +28,11 @@ pub view JigPanel(id: Text, benefits: Benefits) {
     }
     if benefits.can_mark_built {
       <BuiltButton class="primary" jig_id={id} provides={benefits.gifts.map(gift => gift.id)}/>
+    }
+    if benefits.is_turned_down {
+      <UseButton jig_id={id}/>
+    } else {
+      <TurnDownButton jig_id={id} title={title}/>
     }
   </div>
 }

@@ -42,7 +42,7 @@ view CardView(card: Card) {
       <Photo class="cover" post_id={card.id} version={version} alt=""/>
     }
     <h3><a href="/posts/{card.id}">{card.title}</a></h3>
-    <JigMarks is_built={card.is_built}/>
+    <JigMarks is_built={card.is_built} is_turned_down={card.is_turned_down}/>
     if not card.summary.is_blank() { <p>{card.summary}</p> }
     <small class="muted">"by {card.author}"</small>
     if not card.provides.is_empty() {

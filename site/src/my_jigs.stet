@@ -1,6 +1,8 @@
-// The jigs that a member has built, as their bench lists them.
+// The jigs that a member has built or turned down, as their bench lists them.
 import ../../src/bench { MyJig }
 import ../../src/jigs
+import ../../src/outlook { Link }
+import ./jig_buttons { UseButton }
 
 pub view MyJigs(built: List<MyJig>) {
   <section class="card stack" id="my-jigs" aria-label="My jigs">
@@ -37,4 +39,19 @@ view BuiltRow(jig: MyJig) {
       "Take it off my bench"
     </button>
   </li>
+}
+
+pub view TurnedDownJigs(links: List<Link>) {
+  if links.is_empty() { return }
+  <section class="card stack" id="turned-down" aria-label="Jigs I've turned down">
+    <h2>"Jigs I've turned down"</h2>
+    <ul class="list">
+      for link in links {
+        <li>
+          <div><strong><a href="/posts/{link.id}">{link.title}</a></strong></div>
+          <UseButton class="small" aria-label="Use it after all: {link.title}" jig_id={link.id}/>
+        </li>
+      }
+    </ul>
+  </section>
 }

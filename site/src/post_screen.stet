@@ -32,7 +32,7 @@ view PostScreen(id: Text) at "/posts/{id}" in Shell {
         <RelativeTime at={@post.posted} is_past={true}/>
       </p>
     </hgroup>
-    <JigMarks is_built={@benefits.is_built}/>
+    <JigMarks is_built={@benefits.is_built} is_turned_down={@benefits.is_turned_down}/>
     if @post.may_change { <AuthorButtons post={@post}/> }
     if @post.kind is :project { <WantButton id={id} is_wanted={@is_wanted}/> }
   </header>
@@ -40,7 +40,9 @@ view PostScreen(id: Text) at "/posts/{id}" in Shell {
   <div class="beside-plan">
     <aside class="stack" aria-label="Your plan">
       <GuideView guide={@plan} subject="this" goal={@details.title}/>
-      if @post.kind is :jig { <JigPanel id={id} benefits={@benefits}/> }
+      if @post.kind is :jig {
+        <JigPanel id={id} title={@details.title} benefits={@benefits}/>
+      }
     </aside>
     <article class="stack">
       if @post.photo is some(version) {

@@ -16,11 +16,19 @@ pub data Plan { steps: List<Text>, lacking: List<Text>, is_fewest: Bool }
 pub spec fn is_sound(plan: Plan, reach: Reach, needs: [Text]) -> Bool {
   is_in_order(reach.tools, reach.recipes, plan.steps)
     and has_no_repeats(plan.steps)
+    and are_jigs(plan.steps, reach)
     and every need in needs {
       plan.lacking.has(need)
         or is_covered(need, reach.tools, reach.recipes, plan.steps, plan.steps.size)
     }
     and every operation in plan.lacking { needs.has(operation) and is_beyond(reach, operation) }
+}
+
+// A post that provides nothing is never a step.
+spec fn are_jigs(steps: [Text], reach: Reach) -> Bool {
+  every step in steps {
+    reach.recipes.get(step) is some(jig) and not jig.provides.is_empty()
+  }
 }
 
 // If a plan says that it has the fewest jigs, no shorter series would cover what's within reach.
@@ -227,7 +235,7 @@ fn steps_for(reach: Reach, goals: [Text], known: [Text]) -> (List<Text>, Bool) {
   proved require achieves(reach.tools, reach.recipes, known, goals)
   proved require every goal in goals { reach.operations.has(goal) }
   claim achieves(reach.tools, reach.recipes, result.0, goals) and result.0.size <= known.size
-  claim has_none_to_spare(result.0, reach, goals)
+  claim has_none_to_spare(result.0, reach, goals) and are_jigs(result.0, reach)
   claim result.0.is_empty() == every goal in goals { reach.tools.has(goal) }
   claim if is_within_limit(reach) { result.1 }
   claim if result.1 { takes_at_least(result.0.size, reach, goals) }

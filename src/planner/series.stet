@@ -1,6 +1,6 @@
 // What it means for a series of jigs to work. The planner's claims are written in these terms.
 
-// A post as the planner sees it. A project is one that provides nothing.
+// A post as the planner sees it. A project provides nothing, and nor does a jig that's turned down.
 pub data Recipe { needs: List<Text>, provides: List<Text> = [] }
 
 // Every post's recipe, by its id. A series is a list of those ids.
