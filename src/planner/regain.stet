@@ -1,0 +1,84 @@
+// Which of the jigs that a member turned down would give them an operation that they lack.
+import ./network { Network }
+import ./reach { Reach }
+import ./series { Recipes }
+
+// `turned_down` has those jigs as they were posted. For each lacking operation that they would lead
+// to, this returns some of them that are enough, if any other jig may be used too. None of those
+// could be left out, though they may not be the fewest.
+pub fn jigs_by_operation(
+  reach: Reach,
+  turned_down: Recipes,
+  lacking: [Text],
+) -> Map<Text, List<Text>> {
+  claim every _, ids in result {
+    every id in ids { turned_down.has(id) }
+  }
+
+  var recipes = copy reach.recipes
+  for id, recipe in turned_down { recipes[id] = recipe }
+  needed = Set.of(recipes.values().flat_map(recipe => recipe.needs))
+  network = Network(reach.operations, recipes, needed)
+  ladder = Ladder(network, network.jigs.map(jig => not turned_down.has(jig.id)))
+
+  var found = Map<Text, List<Text>>()
+  for operation in lacking {
+    [goal] = network.operations_of([operation]) else panic("a post needs it, and it's beyond reach")
+    jigs = ladder.enough_for(goal, network) else continue
+    found[operation] = network.ids_of(jigs)
+  }
+
+  found
+}
+
+// What's gained by bringing back one jig after another, and building all the allowed ones that each
+// leads to. `rungs[n]` has what's covered with the first n of `jigs`. Every operation shares this,
+// since a long build list can lack hundreds.
+type Ladder { is_allowed: List<Bool>, jigs: List<Size>, rungs: List<List<Bool>> }
+
+fn Ladder.new(network: Network, take is_allowed: List<Bool>) -> Ladder {
+  // Starting from those that are within reach puts the nearest jigs first, so fewer are named.
+  nearest = List
+    .filled_by(network.jigs.size, it => Size(it))
+    .filter(it => network.jigs[it].needs.is_empty())
+  var everything = network.no_operations()
+  order = network.build(edit everything, nearest, _ => true)
+
+  var covered = network.no_operations(), jigs = List<Size>(), rungs: List<List<Bool>> = [covered]
+  for jig in order {
+    if is_allowed[jig] or not network.jigs[jig].adds_to(covered) { continue }
+    _ = network.build(edit covered, [jig], it => it == jig or is_allowed[it])
+    jigs.push(jig)
+    rungs.push(covered)
+  }
+
+  Ladder { is_allowed, jigs, rungs }
+}
+
+// Returns the jigs in the order to build them, or none if all of them together aren't enough.
+fn Ladder.enough_for(self, goal: Size, network: Network) -> List<Size>? {
+  // The chosen jigs reach the goal from this rung, and from none below it. So the jig that leads up
+  // to it is needed, even with all of those before it.
+  var rung = try @rungs.find_where(covered => covered[goal])
+  var chosen = List<Size>(), is_usable = copy @is_allowed
+  while rung > 0 {
+    rung -= 1
+    chosen.push(@jigs[rung])
+    is_usable[@jigs[rung]] = true
+
+    // In a chain, each jig needs the one before it, which one try shows.
+    if rung > 0 and reaches(goal, @rungs[rung - 1], chosen, is_usable, network) {
+      rung = @rungs[..rung - 1].partition_point(
+        from => not reaches(goal, from, chosen, is_usable, network)
+      )
+    }
+  }
+
+  chosen.reversed()
+}
+
+fn reaches(goal: Size, start: [Bool], first: [Size], is_usable: [Bool], network: Network) -> Bool {
+  var covered: List<Bool> = start
+  _ = network.build(edit covered, first, jig => is_usable[jig])
+  covered[goal]
+}
