@@ -35,7 +35,7 @@ export query show(user: User, db: State) -> BuildList {
       and every entry in result.entries { not db.is_hidden(entry.id) }
   }
 
-  claim if succeeds { result.guide.has_nothing_turned_down(db.bench_of(user.id)) }
+  claim if succeeds { result.guide.uses_nothing_turned_down(db.bench_of(user.id)) }
 
   list_of(Outlook(db, user), wanted(access.visible(db, user)))
 }

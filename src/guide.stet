@@ -1,8 +1,9 @@
 // A plan in the words that a reader sees: each step, and where each operation comes from.
 import server/backend { User }
 import ../share/standing { Standing }
-import ./outlook { Outlook }
+import ./outlook { Link, Outlook }
 import ./planner/plan { Plan, agrees_with }
+import ./planner/regain
 import ./state { Bench, State }
 
 part proofs/guide
@@ -24,7 +25,14 @@ pub data Step {
 // A jig that would provide a lacking operation, if the reader didn't lack something for it too.
 pub data Detour { key id: Text, title: Text, lacking: List<Text> }
 
-pub data Gap { key id: Text, name: Text, usual_tools: Text, detours: List<Detour> }
+// `turned_down` has jigs that the reader turned down, and that would together give the operation.
+pub data Gap {
+  key id: Text,
+  name: Text,
+  usual_tools: Text,
+  detours: List<Detour>,
+  turned_down: List<Link>,
+}
 
 // Unless `is_fewest`, there may be a series with fewer steps.
 pub data Guide {
@@ -46,13 +54,21 @@ pub spec fn Guide.shows(self, planned: Plan, needs: [Text], outlook: Outlook) ->
     and are_traced(@needs, needs, planned.steps, outlook)
     and @gaps.map(gap => gap.id) == planned.lacking
     and outlook.are_names(@gaps.map(gap => gap.name), planned.lacking)
-    and every gap in @gaps { gap.has_true_detours(outlook) }
+    and every gap in @gaps {
+      gap.has_true_detours(outlook) and gap.has_true_links(outlook)
+    }
 }
 
 spec fn Gap.has_true_detours(self, outlook: Outlook) -> Bool {
   every detour in @detours {
     outlook.visible.posts.row(detour.id)?.title == detour.title
       and not outlook.is_turned_down(detour.id)
+  }
+}
+
+spec fn Gap.has_true_links(self, outlook: Outlook) -> Bool {
+  every link in @turned_down {
+    outlook.visible.posts.row(link.id)?.title == link.title and outlook.is_turned_down(link.id)
   }
 }
 
@@ -109,10 +125,11 @@ pub spec fn Guide.can_be_followed(self) -> Bool {
 pub spec fn Guide.has_nothing_hidden(self, db: State) -> Bool {
   every step in @steps { not db.is_hidden(step.id) } and every gap in @gaps {
     every detour in gap.detours { not db.is_hidden(detour.id) }
+      and every link in gap.turned_down { not db.is_hidden(link.id) }
   }
 }
 
-pub spec fn Guide.has_nothing_turned_down(self, bench: Bench) -> Bool {
+pub spec fn Guide.uses_nothing_turned_down(self, bench: Bench) -> Bool {
   every step in @steps { not bench.turned_down.has(step.id) } and every gap in @gaps {
     every detour in gap.detours { not bench.turned_down.has(detour.id) }
   }
@@ -130,7 +147,7 @@ export query for_post(user: User, db: State, id: Text) -> Guide {
   }
 
   claim if succeeds { result.has_nothing_hidden(db) }
-  claim if succeeds { result.has_nothing_turned_down(db.bench_of(user.id)) }
+  claim if succeeds { result.uses_nothing_turned_down(db.bench_of(user.id)) }
 
   outlook = Outlook(db, user)
   needs = outlook.post(id).needs
@@ -162,12 +179,13 @@ pub fn describe(outlook: Outlook, planned: Plan, needs: [Text]) -> Guide {
     })
   }
 
+  ways_back = turned_down_for(outlook, planned.lacking)
   Guide {
     standing: plan.standing(outlook.reach, needs),
     steps,
     is_fewest: planned.is_fewest,
     needs: trace_needs(outlook, needs, planned.steps),
-    gaps: planned.lacking.map(id => gap(outlook, id)),
+    gaps: planned.lacking.map(id => gap(outlook, id, ways_back.get(id) else [])),
   }
 }
 
@@ -190,11 +208,22 @@ fn source(outlook: Outlook, operation: Text, earlier: [Text]) -> Source {
   :step((position else return :lacking) + 1)
 }
 
-fn gap(outlook: Outlook, operation_id: Text) -> Gap {
+fn turned_down_for(outlook: Outlook, lacking: [Text]) -> Map<Text, List<Text>> {
+  claim every _, ids in result {
+    every id in ids { outlook.is_turned_down(id) }
+  }
+
+  if lacking.is_empty() or outlook.visible.bench.turned_down.is_empty() { return Map() }
+  regain.jigs_by_operation(outlook.reach, outlook.turned_down_jigs(), lacking)
+}
+
+fn gap(outlook: Outlook, operation_id: Text, turned_down: [Text]) -> Gap {
+  proved require every id in turned_down { outlook.is_turned_down(id) }
   claim succeeds
     and result.id == operation_id
     and outlook.visible.operations.row(operation_id)?.name == result.name
     and result.has_true_detours(outlook)
+    and result.has_true_links(outlook)
 
   // Each has a jig's id, and how many operations the reader lacks for it.
   var ways = List<(Text, Size)>()
@@ -216,5 +245,11 @@ fn gap(outlook: Outlook, operation_id: Text) -> Gap {
   })
 
   operation = outlook.operation(operation_id)
-  Gap { id: operation_id, name: operation.name, usual_tools: operation.usual_tools, detours }
+  Gap {
+    id: operation_id,
+    name: operation.name,
+    usual_tools: operation.usual_tools,
+    detours,
+    turned_down: turned_down.map(id => outlook.link(id)),
+  }
 }

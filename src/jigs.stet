@@ -42,7 +42,7 @@ fn benefits_of(outlook: Outlook, id: Text) -> Benefits {
   })
 
   newest = ids[..min(ids.size, max_links)]
-  needed_by = newest.map(it => Link { id: it, title: outlook.post(it).title })
+  needed_by = newest.map(it => outlook.link(it))
   bench = outlook.visible.bench
   Benefits {
     gifts,

@@ -78,6 +78,23 @@ pub spec fn Outlook.are_names(self, names: [Text], ids: [Text]) -> Bool {
 
 pub fn Outlook.is_turned_down(self, id: Str) -> Bool { @visible.bench.turned_down.has(id) }
 
+// The jigs that the reader has turned down, as they were posted.
+pub fn Outlook.turned_down_jigs(self) -> Recipes {
+  claim every id, _ in result { @is_turned_down(id) and @reach.recipes.has(id) }
+
+  @visible.posts.filter_map((id, post) => if @is_turned_down(id) {
+    some(recipe_of(post, false))
+  } else {
+    none
+  })
+}
+
+pub fn Outlook.link(self, id: Text) -> Link {
+  claim result.id == id and @visible.posts.row(id)?.title == result.title
+
+  Link { id, title: @visible.posts.title(id) else panic("only a post that's shown is linked to") }
+}
+
 pub fn Outlook.is_project(self, id: Str) -> Bool {
   @reach.recipes[id].provides.is_empty() and not @is_turned_down(id)
 }

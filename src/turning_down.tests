@@ -2,13 +2,18 @@
 import calls { Seen }
 import test_tabs { BrowserTab, css }
 import server/scenarios { anonymous, kill, start }
+import ./advice
 import ./build_list
 import ./club { titles }
 import ./guide { steps_in, verdict_in }
 import ./jigs { build, rewrite }
 import ./main { play }
-import ./my_jigs { Workshop, bookcase, eventually, frame, miter_box, pegboard, track }
+import ./my_jigs {
+  Workshop, bookcase, eventually, frame, miter_box, my_jigs_in, pegboard, source_in, stool, track,
+}
+import ./people { id_of }
 import ./posts
+import ./starter/usual { Usual }
 
 with scenarios, test_tabs
 
@@ -85,7 +90,7 @@ test "a jig that's turned down is neither suggested, nor given as a use for anot
   play(() => {
     board = Workshop()
     _ = board.shop.jig(board.sam, "Lathe", titles([:mortise, :drill_rows]), titles([:turn]))
-    (plan, page) = (board.open("Turned three-legged stool"), board.open(pegboard))
+    (plan, page) = (board.open(stool), board.open(pegboard))
     expect plan.texts(css(".detour a")) == ["Lathe"]
     expect page.texts(css(".needed-by a")) == ["Lathe", bookcase]
     board.turn_down("Lathe")
@@ -125,5 +130,122 @@ test "nobody builds or turns down a project or a deleted post, and a visitor doe
     expect maya.send(building) fails e and e.kind is :not_found
     expect maya.send(turning_down) fails e and e.kind is :not_found
     expect turned_down_in(maya.open_tab("/bench")) == []
+  })
+}
+
+// ## What's lacking only because of them
+
+const way_back = "You could get this with jigs that you turned down:"
+
+// Each operation that's lacking, and after it any jigs that are named as turned down.
+fn gaps_in(tab: BrowserTab) -> List<Text> { tab.texts(css(".gap strong, .way-back a")) }
+
+fn Workshop.tips(self) -> List<Text> {
+  @maya.send(Server.advice.for_bench()).tips.map(tip => "{tip.name}: {tip.projects}")
+}
+
+test "of two jigs that would each do, a plan names one" {
+  play(() => {
+    board = Workshop()
+    for title in [pegboard, "Shelf pin template"] { board.turn_down(title) }
+    tab = board.open(bookcase)
+    expect board.lanes() == [2, 2, 3] and steps_in(tab) == [track, miter_box, bookcase]
+    expect gaps_in(tab) == ["Drill evenly spaced holes", "Shelf pin template"]
+    expect tab.texts(css(".way-back, .detour")) == ["{way_back} Shelf pin template"]
+    expect board.tips() == ["Drill evenly spaced holes: 1"]
+  })
+}
+
+test "each lacking operation names just the jigs that it would take" {
+  play(() => {
+    board = Workshop()
+    for title in [track, "Router dado guide"] { board.turn_down(title) }
+    expect board.lanes() == [2, 0, 5] and board.tips() == ["Rip a straight edge: 3"]
+    tab = board.open("Box-jointed tool tote")
+    expect verdict_in(tab) == "You lack 4 operations"
+    expect gaps_in(tab) == [
+      "Crosscut square", track,
+      "Cut box joints",
+      "Cut dadoes and grooves", track, "Router dado guide",
+      "Saw a curve",
+    ]
+
+    expect tab.texts(css(".way-back"))
+      == ["{way_back} {track}", "{way_back} {track}, Router dado guide"]
+  })
+}
+
+test "a built jig counts until it's taken off, even if it's turned down" {
+  play(() => {
+    board = Workshop()
+    (plan, page) = (board.open(frame), board.open(track))
+    for title in [track, miter_box] { plan.click("I've built this: {title}") }
+    bench = board.maya.open_tab("/bench")
+    expect bench.texts(css("#ticked")) == ["6 of 22 ticked"]
+    expect bench.texts(css("#my-jigs a")) == [track, miter_box]
+    expect steps_in(plan) == ["Spline cradle", frame]
+    expect source_in(plan, "Rip a straight edge") == "your {track}"
+
+    with_track = board.maya.send(Server.guide.for_post(board.id(frame)))
+    page.click("Not this one")
+    expect page.texts(css(".marks .badge")) == ["Built", "Turned down"]
+    expect board.maya.send(Server.guide.for_post(board.id(frame))) == with_track
+
+    bench.click("Take it off my bench: {track}")
+    expect bench.texts(css("#my-jigs a")) == [miter_box]
+    expect eventually(() => gaps_in(plan) == ["Rip a straight edge", track])
+    expect steps_in(plan) == ["Spline cradle", frame]
+    bench.click("Use it after all: {track}")
+    expect eventually(() => steps_in(plan).sorted() == [track, "Spline cradle", frame])
+  })
+}
+
+// ## Hidden posts
+
+fn Workshop.post_miracle(self) -> Text {
+  id = @shop.jig(@sam, "Miracle jig", needs: titles([:glue]), provides: titles(Usual.all))
+  expect @lanes() == [2, 5, 0]
+  id
+}
+
+fn Workshop.set_sams_hidden(self, are_hidden: Bool) {
+  id = id_of(@admin, "sam")
+  @ed.send(Server.people.set_disabled(id, true))
+  @ed.send(Server.people.set_posts_hidden(id, are_hidden))
+}
+
+test "a hidden jig is neither listed nor named, and is still turned down once it's shown" {
+  play(() => {
+    board = Workshop()
+    miracle = board.post_miracle()
+    board.turn_down("Miracle jig")
+    (plan, bench) = (board.open(stool), board.maya.open_tab("/bench"))
+    named: List<Text> = ["Cut a true circle", "Miracle jig", "Turn on a lathe", "Miracle jig"]
+    expect board.lanes() == [2, 3, 2] and gaps_in(plan) == named
+
+    provides: List<Text> = board.ed.send(Server.posts.show(miracle)).details.provides
+    board.set_sams_hidden(true)
+    expect eventually(() => not (plan.screen() + bench.screen()).contains("Miracle jig"))
+    expect board.ed.send(Server.jigs.set_turned_down(miracle, true)) fails e
+      and e.kind is :not_found
+    expect board.ed.send(Server.jigs.mark_built(miracle, Seen.of(provides))) fails e
+      and e.kind is :not_found
+
+    board.set_sams_hidden(false)
+    expect eventually(() => gaps_in(plan) == named and turned_down_in(bench) == ["Miracle jig"])
+    expect board.lanes() == [2, 3, 2]
+  })
+}
+
+test "a jig that was built before it was hidden counts, with no link, until it's taken off" {
+  play(() => {
+    board = Workshop()
+    _ = build(board.maya, board.post_miracle())
+    board.set_sams_hidden(true)
+    tab = board.maya.open_tab("/bench")
+    expect board.lanes() == [7, 0, 0]
+    expect my_jigs_in(tab)[0] == "Miracle jig" and tab.count(css("#my-jigs a")) == 0
+    tab.click("Take it off my bench: Miracle jig")
+    expect board.lanes() == [2, 3, 2]
   })
 }

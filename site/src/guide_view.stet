@@ -88,6 +88,15 @@ view GapView(gap: Gap) {
   <div class="gap">
     <strong>{gap.name}</strong>
     if not gap.usual_tools.is_blank() { <p class="muted">"Usual tools: {gap.usual_tools}"</p> }
+    if not gap.turned_down.is_empty() {
+      <p class="way-back">
+        "You could get this with jigs that you turned down: "
+        for i, link in gap.turned_down key link.id {
+          if i > 0 { ", " }
+          <a href="/posts/{link.id}">{link.title}</a>
+        }
+      </p>
+    }
     for detour in gap.detours {
       <p class="detour">
         <a href="/posts/{detour.id}">{detour.title}</a>
