@@ -6,7 +6,7 @@ import server/two_worlds
 import ./account { joined, mailed_code, signed_in }
 import ./bench
 import ./build_list
-import ./jigs
+import ./jigs { build }
 import ./main { play }
 import ./people { id_of, invited }
 import ./photos { picture }
@@ -63,9 +63,12 @@ test "nobody else can tell what's on a member's bench or list, not even an admin
     shop = Shop()
     sled = shop.jig(ann, "Sled", needs: ["rip"], provides: ["miter"])
     bowl = shop.project(bo, "Bowl", ["turn"])
+    lathe = shop.jig(bo, "Lathe", needs: ["rip"], provides: ["turn"])
     _ = worlds.secretly(owner: ann, outsiders: [bo, admin, anonymous()], () => {
       shop.tick(ann, ["turn"])
       ann.send(Server.build_list.set_wanted(bowl, true))
+      _ = build(ann, lathe)
+      ann.send(Server.jigs.set_turned_down(sled, true))
       ann.post_call(Server.bench.set_tool(shop.id("rip"), true))
     })
 
@@ -77,8 +80,14 @@ test "nobody else can tell what's on a member's bench or list, not even an admin
 // These calls only work if several arguments agree, so a test can't make them up.
 fn use_a_jig(shop: Shop, member: TestClient, miter_jig: Text) {
   member.send(Server.photos.set(shop.project(member, "Frame", ["miter"]), picture()))
-  provides: List<Text> = [shop.id("miter")]
-  _ = member.send(Server.jigs.mark_built(miter_jig, Seen.of(provides)))
+  build_and_undo(member, miter_jig)
+}
+
+// Takes a jig back in each way, and leaves it built.
+fn build_and_undo(member: TestClient, jig: Text) {
+  member.send(Server.jigs.take_off(jig))
+  member.send(Server.jigs.undo_built(jig, build(member, jig) else panic("it was taken off")))
+  _ = build(member, jig)
 }
 
 // Between them, these two searches get every mutation to save. Each sends all of them, and `except`
@@ -95,6 +104,7 @@ test "nor does an admin's request, on a new board" (seed: request_search.Seed) w
   about_posts: [Str] = [
     "POST /_calls/posts/add", "POST /_calls/posts/update", "POST /_calls/posts/delete",
     "POST /_calls/photos/set", "POST /_calls/photos/remove", "POST /_calls/jigs/mark_built",
+    "POST /_calls/jigs/undo_built",
   ]
 
   request_search.run(play, seed, set_up_admin, except: about_posts, requests: 200)
@@ -119,8 +129,8 @@ fn set_up_users(name: Str) -> Customer {
   user.send(Server.photos.set(sled, picture()))
   user.send(Server.photos.remove(sled, Seen.of(user.send(Server.posts.show(sled)).photo)))
   user.send(Server.photos.set(sled, picture()))
-  provides: List<Text> = user.send(Server.posts.show(sled)).details.provides
-  _ = user.send(Server.jigs.mark_built(sled, Seen.of(provides)))
+  build_and_undo(user, sled)
+  user.send(Server.jigs.set_turned_down(sled, true))
   shop.tick(user, ["rip-{name}"])
   manage_people(admin, name)
   Customer {

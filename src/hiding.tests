@@ -11,7 +11,7 @@ import ./board { Filter, Pages }
 import ./build_list
 import ./club { titles }
 import ./guide { steps_in, verdict_in }
-import ./jigs
+import ./jigs { build }
 import ./main { play }
 import ./operations
 import ./people { id_of, invited }
@@ -234,14 +234,17 @@ test "when someone is enabled just as their posts are hidden, the posts end up s
 type Skill = bore | crosscut | miter | rip
 
 // It's a jig if it provides something. A project goes on the reader's list.
-data Drawn { is_sams: Bool, need: Skill, gift: Skill? }
+data Drawn { is_sams: Bool, need: Skill, gift: Skill?, choice: Choice }
+type Choice = leave | build | turn_down
 type DrawnBoard = List<Drawn> where 4 <= it.size <= 10
 
 // All that a reader is told about these posts, including each refusal.
-fn replies(reader: TestClient, ids: [Text]) -> List<Text> {
+pub fn replies(reader: TestClient, ids: [Text]) -> List<Text> {
   var all: List<Reply> = [
     reader.post_call(Server.advice.for_bench()),
     reader.post_call(Server.bench.tools()),
+    reader.post_call(Server.bench.is_bare()),
+    reader.post_call(Server.bench.jigs()),
     reader.post_call(Server.build_list.show()),
   ]
 
@@ -277,6 +280,8 @@ test "a hidden post is just as if it were deleted, and once shown, as if it neve
       (author, needs) = (if post.is_sams { sam } else { ann }, [Text(post.need.name)])
       if post.gift is some(gift) {
         ids.push(shop.jig(author, "Jig {i}", needs, [Text(gift.name)]))
+        if post.choice is :build { _ = build(admin, ids[i]) }
+        if post.choice is :turn_down { admin.send(Server.jigs.set_turned_down(ids[i], true)) }
       } else {
         ids.push(shop.project(author, "Project {i}", needs))
         admin.send(Server.build_list.set_wanted(ids[i], true))

@@ -1,12 +1,13 @@
 // Building jigs, on the starter set's board with one more jig.
 import calls { Edit, Seen }
 import test_tabs { BrowserTab, css }
-import server/scenarios { TestClient, becomes_true }
+import server/scenarios { TestClient, becomes_true, checkpoint }
 import ../share/kind { Kind }
 import ./account { joined, signed_in }
 import ./board { Filter, Pages }
 import ./club { titles }
 import ./guide { steps_in, verdict_in }
+import ./hiding { replies }
 import ./jigs { build, rewrite }
 import ./main { play }
 import ./operations { Wording }
@@ -164,5 +165,29 @@ test "a built jig follows an operation's new name, and doesn't stop one being re
     _ = ed.send(Server.operations.reword(curve, Edit.of(wordings[curve], renamed)))
     ed.send(Server.operations.remove(weld, Seen.of(wordings[weld])))
     expect my_jigs_in(maya.open_tab("/bench")) == ["Torch", "Gives you: Cut curves"]
+  })
+}
+
+test "nothing that a member builds, turns down or takes back reaches anyone else, or the log" {
+  play(() => {
+    board = Workshop()
+    Workshop { admin, maya, sam, ed, .. } = board
+    ids = [pegboard, track, bookcase].map(title => board.id(title))
+    (jig, others) = (ids[0], [sam, ed, admin])
+    (at_first, since) = (others.map(other => replies(other, ids)), checkpoint())
+
+    for step in 0..5 {
+      match step {
+        0 => maya.send(Server.jigs.undo_built(jig, build(maya, jig) else panic("it's new")))
+        1 => _ = build(maya, jig)
+        2 => maya.send(Server.jigs.set_turned_down(jig, true))
+        3 => maya.send(Server.jigs.take_off(jig))
+        else => maya.send(Server.jigs.set_turned_down(jig, false))
+      }
+
+      expect others.map(other => replies(other, ids)) == at_first
+    }
+
+    expect not since.was_logged(jig) and not since.was_logged(pegboard)
   })
 }
