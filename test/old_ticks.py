@@ -1,0 +1,30 @@
+#!/usr/bin/env python3
+"""Starts the built server on data that was saved when "I've built this" made ticks.
+
+The program at commit 12d5870 wrote old_ticks.tar.gz. It has the board of src/my_jigs.tests, on
+which Maya had said that of Circular saw track.
+"""
+import os
+import shutil
+import sys
+
+sys.dont_write_bytecode = True
+from large_board import call, new_server
+
+shutil.unpack_archive(os.path.join(os.path.dirname(__file__), "old_ticks.tar.gz"), "old")
+with new_server("old"):
+    call("account/sign_in", email="maya@example.com", password="a-password")
+    assert len(call("bench/tools")) == 7
+    assert call("bench/jigs") == {"built": [], "givers": [], "turned_down": []}
+
+    [frame] = call("board/lanes", filter={"search": "Splined"}, pages={})[1]["cards"]
+    guide = call("guide/for_post", id=frame["id"])
+    assert [step["title"] for step in guide["steps"]] == ["Crosscut and miter box", "Spline cradle"]
+    sources = {need["name"]: need["source"] for need in guide["needs"]}
+    assert sources["Rip a straight edge"] == "tools"
+
+    # The old bench takes a jig, and keeps its ticks.
+    box = guide["steps"][0]
+    call("jigs/mark_built", jig_id=box["id"], seen=box["provided_ids"])
+    assert [jig["title"] for jig in call("bench/jigs")["built"]] == [box["title"]]
+    assert len(call("bench/tools")) == 7
