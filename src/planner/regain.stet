@@ -18,14 +18,25 @@ pub fn jigs_by_operation(
   var recipes = copy reach.recipes
   for id, recipe in turned_down { recipes[id] = recipe }
   needed = Set.of(recipes.values().flat_map(recipe => recipe.needs))
+
+  // A jig that needs all that it provides can't help, and would slow every try.
+  recipes.retain((_, recipe) => recipe.provides.any(it => not recipe.needs.has(it)))
   network = Network(reach.operations, recipes, needed)
   ladder = Ladder(network, network.jigs.map(jig => not turned_down.has(jig.id)))
+
+  goals = network.operations_of(lacking)
+  var answers = Map<Size, List<Size>>()
+  for goal in goals {
+    if answers.has(goal) { continue }
+    var alike = copy goals
+    jigs = ladder.enough_for(goal, edit alike, network) else continue
+    for other in alike { answers[other] = jigs }
+  }
 
   var found = Map<Text, List<Text>>()
   for operation in lacking {
     [goal] = network.operations_of([operation]) else panic("a post needs it, and it's beyond reach")
-    jigs = ladder.enough_for(goal, network) else continue
-    found[operation] = network.ids_of(jigs)
+    if answers.get(goal) is some(jigs) { found[operation] = network.ids_of(jigs) }
   }
 
   found
@@ -55,30 +66,37 @@ fn Ladder.new(network: Network, take is_allowed: List<Bool>) -> Ladder {
   Ladder { is_allowed, jigs, rungs }
 }
 
-// Returns the jigs in the order to build them, or none if all of them together aren't enough.
-fn Ladder.enough_for(self, goal: Size, network: Network) -> List<Size>? {
+// Returns the jigs in the order to build them, or none if all of them together aren't enough. It
+// narrows `alike` to the operations that fare just as the goal does, and so have the same answer.
+fn Ladder.enough_for(self, goal: Size, edit alike: List<Size>, network: Network) -> List<Size>? {
   // The chosen jigs reach the goal from this rung, and from none below it. So the jig that leads up
   // to it is needed, even with all of those before it.
   var rung = try @rungs.find_where(covered => covered[goal])
+  alike.retain(it => @rungs[rung][it] and not @rungs[rung - 1][it])
   var chosen = List<Size>(), is_usable = copy @is_allowed
   while rung > 0 {
     rung -= 1
     chosen.push(@jigs[rung])
     is_usable[@jigs[rung]] = true
 
-    // In a chain, each jig needs the one before it, which one try shows.
-    if rung > 0 and reaches(goal, @rungs[rung - 1], chosen, is_usable, network) {
-      rung = @rungs[..rung - 1].partition_point(
-        from => not reaches(goal, from, chosen, is_usable, network)
-      )
+    // This is a binary search, after two guesses that settle a chain: that the lowest rung from
+    // which this jig can be built will do, and that the one below it won't.
+    newest = network.jigs[@jigs[rung]]
+    var low = 0, tries = 0
+    while low < rung {
+      start = match tries {
+        0 => @rungs[..rung - 1].partition_point(covered => not newest.can_be_built(covered))
+        1 => rung - 1
+        else => (low + rung) / 2
+      }
+
+      var reached = copy @rungs[start]
+      _ = network.build(edit reached, chosen, jig => is_usable[jig])
+      alike.retain(it => reached[it] == reached[goal])
+      if reached[goal] { rung = start } else { low = start + 1 }
+      tries += 1
     }
   }
 
   chosen.reversed()
-}
-
-fn reaches(goal: Size, start: [Bool], first: [Size], is_usable: [Bool], network: Network) -> Bool {
-  var covered: List<Bool> = start
-  _ = network.build(edit covered, first, jig => is_usable[jig])
-  covered[goal]
 }
