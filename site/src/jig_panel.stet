@@ -26,13 +26,15 @@ pub view JigPanel(id: Text, title: Text, benefits: Benefits) {
         "."
       </p>
     }
-    if benefits.can_mark_built {
-      <BuiltButton class="primary" jig_id={id} provides={benefits.gifts.map(gift => gift.id)}/>
-    }
-    if benefits.is_turned_down {
-      <UseButton jig_id={id}/>
-    } else {
-      <TurnDownButton jig_id={id} title={title}/>
-    }
+    <div class="row">
+      if benefits.can_mark_built {
+        <BuiltButton class="primary" jig_id={id} provides={benefits.gifts.map(gift => gift.id)}/>
+      }
+      if benefits.is_turned_down {
+        <UseButton jig_id={id}/>
+      } else {
+        <TurnDownButton jig_id={id} title={title}/>
+      }
+    </div>
   </div>
 }

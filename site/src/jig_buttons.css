@@ -1,0 +1,1 @@
+.marks { --gap: 0.4rem; margin: 0 }
