@@ -190,6 +190,7 @@ pub fn describe(outlook: Outlook, planned: Plan, needs: [Text]) -> Guide {
 }
 
 fn trace_needs(outlook: Outlook, needs: [Text], earlier: [Text]) -> List<Need> {
+  proved require every id in earlier { not outlook.is_turned_down(id) }
   claim are_traced(result, needs, earlier, outlook)
 
   needs.map(id => Need {
@@ -200,6 +201,7 @@ fn trace_needs(outlook: Outlook, needs: [Text], earlier: [Text]) -> List<Need> {
 }
 
 fn source(outlook: Outlook, operation: Text, earlier: [Text]) -> Source {
+  proved require every id in earlier { not outlook.is_turned_down(id) }
   claim comes_from(operation, result, earlier, outlook)
 
   if outlook.visible.bench.tools.has(operation) { return :tools }
@@ -210,7 +212,7 @@ fn source(outlook: Outlook, operation: Text, earlier: [Text]) -> Source {
 
 fn turned_down_for(outlook: Outlook, lacking: [Text]) -> Map<Text, List<Text>> {
   claim every _, ids in result {
-    every id in ids { outlook.is_turned_down(id) }
+    every id in ids { outlook.is_turned_down(id) and outlook.reach.recipes.has(id) }
   }
 
   if lacking.is_empty() or outlook.visible.bench.turned_down.is_empty() { return Map() }
@@ -218,7 +220,10 @@ fn turned_down_for(outlook: Outlook, lacking: [Text]) -> Map<Text, List<Text>> {
 }
 
 fn gap(outlook: Outlook, operation_id: Text, turned_down: [Text]) -> Gap {
-  proved require every id in turned_down { outlook.is_turned_down(id) }
+  proved require every id in turned_down {
+    outlook.is_turned_down(id) and outlook.reach.recipes.has(id)
+  }
+
   claim succeeds
     and result.id == operation_id
     and outlook.visible.operations.row(operation_id)?.name == result.name

@@ -4,7 +4,7 @@ import server/backend { User }
 import ../share/kind { Kind }
 import ./access
 import ./outlook { Link, Outlook }
-import ./state { Bench, BuiltJig, State, Title }
+import ./state { Bench, BuiltJig, Post, State, Title }
 
 pub data Gift { key id: Text, name: Text, is_on_bench: Bool }
 
@@ -60,11 +60,40 @@ pub data Entry { title: Title, provides: List<Text> }
 
 fn Entry.new(jig: BuiltJig) -> Entry { Entry { title: jig.title, provides: jig.provides.keys() } }
 
+// The jig as this entry has it, but with no operation that the saved one lacks.
+fn Entry.cut_from(self, saved: BuiltJig) -> BuiltJig {
+  claim result.title == @title
+  claim every id: Text {
+    result.provides.has(id) == (saved.provides.has(id) and @provides.has(id))
+  }
+
+  BuiltJig { title: @title, provides: saved.provides.filter(id => @provides.has(id)) }
+}
+
 // Whether two benches differ in nothing but one built jig, and have the others in the same order.
 spec fn differ_only_in(a: Bench, b: Bench, jig_id: Text) -> Bool {
   identical(a, Bench { ..b, built: a.built })
     and every id: Text { id == jig_id or identical(a.built.get(id), b.built.get(id)) }
     and a.built.keys().filter(id => id != jig_id) == b.built.keys().filter(id => id != jig_id)
+}
+
+fn put_jig(edit bench: Bench, jig_id: Text, jig: BuiltJig) {
+  claim differ_only_in(bench, old bench, jig_id) and identical(bench.built.get(jig_id), some(jig))
+  claim bench.built.keys()
+    == if (old bench).built.has(jig_id) {
+      (old bench).built.keys()
+    } else {
+      (old bench).built.keys() + [jig_id]
+    }
+
+  bench.built[jig_id] = jig
+}
+
+fn remove_jig(edit bench: Bench, jig_id: Text) {
+  claim differ_only_in(bench, old bench, jig_id) and not bench.built.has(jig_id)
+
+  bench.built.retain((id, _) => id != jig_id)
+  prove bench.built.keys() == (old bench).built.keys().filter(id => id != jig_id)
 }
 
 // Returns none if the member's jig already has all that the post provides.
@@ -109,11 +138,20 @@ export mutation mark_built(
   own = access.own_bench(db, user)
   if own.has_built(jig_id, post.provides) { return none }
 
-  earlier = own.built.get(jig_id)
+  (jig, receipt) = as_built(post, own.built.get(jig_id))
+  access.change_own_bench(edit db, user, bench => put_jig(edit bench, jig_id, jig))
+  receipt
+}
+
+// What a member has after building a post, if they already had `earlier` from it.
+fn as_built(post: Post, earlier: BuiltJig?) -> (BuiltJig, Receipt) {
+  claim result.0.title == post.title and every id: Text {
+    result.0.provides.has(id) == (post.provides.has(id) or earlier?.provides.has(id) == true)
+  }
+
   var jig = BuiltJig { title: post.title, provides: earlier?.provides else Set() }
   jig.provides.extend(post.provides)
-  access.change_own_bench(edit db, user, bench => { bench.built[jig_id] = jig })
-  Receipt { before: earlier.map(it => Entry(it)), after: Entry(jig) }
+  (jig, Receipt { before: earlier.map(it => Entry(it)), after: Entry(jig) })
 }
 
 export mutation undo_built(user: User, edit db: State, jig_id: Text, receipt: Receipt) {
@@ -132,10 +170,11 @@ export mutation undo_built(user: User, edit db: State, jig_id: Text, receipt: Re
   }
 
   earlier = receipt.before else return take_off(user, edit db, jig_id)
-  provides = jig.provides.filter(id => earlier.provides.has(id))
-  access.change_own_bench(edit db, user, bench => {
-    bench.built[jig_id] = BuiltJig { title: earlier.title, provides }
-  })
+  access.change_own_bench(
+    edit db,
+    user,
+    bench => put_jig(edit bench, jig_id, earlier.cut_from(jig)),
+  )
 }
 
 export mutation take_off(user: User, edit db: State, jig_id: Text) {
@@ -151,7 +190,7 @@ export mutation take_off(user: User, edit db: State, jig_id: Text) {
     }
   }
 
-  access.change_own_bench(edit db, user, bench => bench.built.retain((id, _) => id != jig_id))
+  access.change_own_bench(edit db, user, bench => remove_jig(edit bench, jig_id))
 }
 
 // A jig can be brought back even if it's hidden or deleted, since the screen may be out of date.

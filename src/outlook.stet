@@ -90,6 +90,7 @@ pub fn Outlook.turned_down_jigs(self) -> Recipes {
 }
 
 pub fn Outlook.link(self, id: Text) -> Link {
+  proved require @reach.recipes.has(id)
   claim result.id == id and @visible.posts.row(id)?.title == result.title
 
   Link { id, title: @visible.posts.title(id) else panic("only a post that's shown is linked to") }

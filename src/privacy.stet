@@ -77,6 +77,14 @@ pub fn no_mutation_tells(
 
   (first, second) =
     (outcome(() => send(edit a, user, mutation)), outcome(() => send(edit b, user, mutation)))
+
+  // Each of these takes most of one search, so they get a step each.
+  spec holds =
+    not look_alike(old a, old b, user) or (identical(first, second) and look_alike(a, b, user))
+  prove if mutation is :set_tool(..) { holds }
+  prove if mutation is :set_wanted(..) { holds }
+  prove if mutation is :mark_built(..) { holds }
+  prove if mutation is :set_turned_down(..) { holds }
   proof_only(identical(first, second))
 }
 

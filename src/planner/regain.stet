@@ -27,14 +27,28 @@ pub fn jigs_by_operation(
   goals = network.operations_of(lacking)
   var answers = Map<Size, List<Size>>()
   for goal in goals {
+    invariant every _, jigs in answers {
+      every jig in jigs { ladder.jigs.has(jig) }
+    }
+
     if answers.has(goal) { continue }
     var alike = copy goals
     jigs = ladder.enough_for(goal, edit alike, network) else continue
-    for other in alike { answers[other] = jigs }
+    for other in alike {
+      invariant every _, answer in answers {
+        every jig in answer { ladder.jigs.has(jig) }
+      }
+
+      answers[other] = jigs
+    }
   }
 
   var found = Map<Text, List<Text>>()
   for operation in lacking {
+    invariant every _, ids in found {
+      every id in ids { turned_down.has(id) }
+    }
+
     [goal] = network.operations_of([operation]) else panic("a post needs it, and it's beyond reach")
     if answers.get(goal) is some(jigs) { found[operation] = network.ids_of(jigs) }
   }
@@ -48,6 +62,8 @@ pub fn jigs_by_operation(
 type Ladder { is_allowed: List<Bool>, jigs: List<Size>, rungs: List<List<Bool>> }
 
 fn Ladder.new(network: Network, take is_allowed: List<Bool>) -> Ladder {
+  claim every jig in result.jigs { jig < is_allowed.size and not is_allowed[jig] }
+
   // Starting from those that are within reach puts the nearest jigs first, so fewer are named.
   nearest = List
     .filled_by(network.jigs.size, it => Size(it))
@@ -69,6 +85,10 @@ fn Ladder.new(network: Network, take is_allowed: List<Bool>) -> Ladder {
 // Returns the jigs in the order to build them, or none if all of them together aren't enough. It
 // narrows `alike` to the operations that fare just as the goal does, and so have the same answer.
 fn Ladder.enough_for(self, goal: Size, edit alike: List<Size>, network: Network) -> List<Size>? {
+  claim if result is some(jigs) {
+    every jig in jigs { @jigs.has(jig) }
+  }
+
   // The chosen jigs reach the goal from this rung, and from none below it. So the jig that leads up
   // to it is needed, even with all of those before it.
   var rung = try @rungs.find_where(covered => covered[goal])
