@@ -81,7 +81,7 @@ Posts:
 - The plan for a post that's out of reach has the fewest jigs for the rest of what it needs.
 - Every screen answers within a second on a board of 2,000 posts, whatever is on the bench and with
   hundreds of jigs built or turned down, unless its jigs were made to defeat the search for the
-  fewest.
+  fewest, or for the turned-down ones to name.
 - Only projects go on a build list, and one that's deleted leaves it. A hidden one comes back in its
   place, unless the list's owner took it off meanwhile, from a page that still showed it.
 - There's no limit on how many posts a member makes. Disabling them hides none.

@@ -2,15 +2,22 @@
 
 A workshop board for hobbyists. Tick the operations that your tools can do, and it sorts every project into those that you can build now, those that you can build after a series of other members' jigs, and the rest, with what you lack for each. Your build list gets one plan for all of its projects, and your bench says which operation is worth getting next. NOTES.md has the rules.
 
+## Jigs that you've built, and jigs that you won't
+Each step of a plan, and each jig's page, has two buttons, and both offer Undo.
+- "I've built this" puts the jig under "My jigs" on My bench, and what it provides then counts as your tools do. It stays as you built it, whatever happens to its post, until you press "Take it off my bench".
+- "Not this one" turns the jig down, and your plans find another way. If there's none, a plan names some turned-down jigs that would give you what you lack. "Use it after all", on My bench or the jig's page, brings one back.
+
+Nobody else sees either. Data from earlier releases opens with its ticks as they were, but those releases refuse data that this one has saved a bench in, so back up before you upgrade.
+
 ## The limit on finding the fewest jigs
-A plan has the fewest jigs on any board of up to 30 operations and 60 jigs, where a jig needs up to four operations and provides one or two. That goes for any bench, and any number of projects. Operations that you've ticked or can't reach don't count toward the limit, and nor do jigs that you couldn't build or that would give you nothing.
+A plan has the fewest jigs on any board of up to 30 operations and 60 jigs, where a jig needs up to four operations and provides one or two. That goes for any bench, and any number of projects. Operations that your bench already has or can't reach don't count toward the limit, and nor do jigs that you've turned down, that you couldn't build or that would give you nothing.
 
 Within that limit, the fewest jigs come before an answer in a second. Only a board that was made to defeat the search has been slow, and an editor can hide the posts of a member who made one.
 
 On a larger or more tangled board, the search gets a fixed amount of work, which is often still enough. If it isn't, the plan is the shortest that was found, has no jig to spare, and says "There may be a shorter way."
 
 ## Hiding someone's posts
-If a member's posts spoil the board, disable them under People, and then press "Hide their posts". To every reader it's then as if those posts were deleted, except that they still count as using their operations. Nothing is lost: "Show their posts", or enabling the member, brings each back as it was, with its place on each build list.
+If a member's posts spoil the board, disable them under People, and then press "Hide their posts". To every reader it's then as if those posts were deleted, except that they still count as using their operations. Jigs that members built from them stay on their benches, under the titles that they had. Nothing is lost: "Show their posts", or enabling the member, brings each back as it was, with its place on each build list.
 
 ## Names
 A name that someone has is refused, to a newcomer and in an invitation. Two names are the same if they differ only in capitals, in how an accented letter was typed, or in the white space at the ends or between words. Names that merely look alike are allowed, such as "Maya" and "Máya", or one with a Cyrillic "а" or an invisible character. Members who shared a name before this rule still do.
@@ -36,16 +43,21 @@ For the planner, with any tools and any posts:
 - A post stands as "Build it now" exactly when the tools cover it, and as "Out of reach" exactly when its plan lacks something.
 
 For what the server sends to the page:
-- The planner is given the reader's own ticks and just the posts that aren't hidden, as they're saved at that moment.
-- A post's plan and the build list have the planner's steps in its order, what it says is lacking, and its mark for the fewest jigs. They give every operation that's needed, and say truly whether it comes from the tools, from which earlier step, or from nowhere. Titles and operations' names are the current ones.
+- The planner's tools are just the reader's own ticks and the operations of their built jigs. Its posts are just those that aren't hidden, as they're saved at that moment, except that a jig which the reader turned down provides nothing.
+- A jig that the reader turned down is never a step, on a post's page, a card or the build list, and never a suggested jig. Each jig that a plan names as turned down really is. A card says truly whether its jig is built or turned down.
+- A post's plan and the build list have the planner's steps in its order, what it says is lacking, and its mark for the fewest jigs. They give every operation that's needed, and say truly whether it comes from a tick, or else from the earliest built jig that has it, from which earlier step, or from nowhere. Posts' titles and operations' names are the current ones.
 - A card has the same jigs, lacking operations and mark as its post's plan, and is in the right lane. With no search or "Only my posts", each project or jig that isn't hidden is counted once, in its lane.
 - The build list has just the projects that its reader put there and that aren't deleted or hidden.
+- My bench has each built jig, in order and with its saved title, and links it just if its post isn't hidden or deleted. It lists just the turned-down jigs that aren't.
 - None of these is refused, apart from the plan of a post that doesn't exist or is hidden.
-- A hidden post is never a card, a step, a suggested jig, a project on a list or one of the posts that a jig is needed for. Its own page is refused, and so is "I've built this".
+- A hidden post is never a card, a step, a suggested jig, a jig that's named as turned down, a project on a list or one of the posts that a jig is needed for. Its own page is refused.
 
-For benches and build lists:
-- No query's or mutation's reply or refusal depends on another's, even for an admin, and nothing from one is saved where others can see it. That's proved for the ten exports that read a bench. Only src/state.stet can reach the table, and the compiler checks that no other route asks it for a row. It doesn't cover timing: an open page refreshes after any save, so others could tell that somebody saved something.
-- A tick, a change to the list and "I've built this" each change just what they say, so a list's other projects keep their order, even hidden ones. A listed operation can always be ticked. A project can be put on a list just if it isn't hidden, and no jig can.
+For benches, with their built and turned-down jigs, and for build lists:
+- No query's or mutation's reply or refusal depends on another's, even for an admin, and nothing from one is saved where others can see it. That's proved for the fifteen exports that read a bench. Only src/state.stet can reach the table, and the compiler checks that no other route asks it for a row. It doesn't cover timing: an open page refreshes after any save, so others could tell that somebody saved something.
+- A tick, a change to the list, turning a jig down and bringing it back each change just what they say, so a list's other projects keep their order, even hidden ones. A listed operation can always be ticked. A project can be put on a list just if it isn't hidden, and no jig can.
+- A post can be turned down just if it's a jig that isn't hidden or deleted. The same goes for building it, so long as it still provides what the reader was shown.
+- Building a jig takes nothing away, and changes only that jig's entry. A new one goes last, with the post's title and operations. One that's there keeps its place and its operations, and gains the new ones and the current title. If there are none to gain, nothing changes.
+- Taking a jig off removes that one alone, and loses nothing that a tick or another jig gives. An Undo changes only its own jig, and never gives the bench an operation.
 
 For hiding:
 - Hiding, showing, disabling and enabling change no post, bench, build list or name, nor whether anyone else's posts are hidden.
@@ -65,20 +77,22 @@ For every mutation:
 - The page, about which nothing is proved: that it draws what it's sent, says "There may be a shorter way." unless a plan has the mark, and follows other people's changes.
 - That the planner always finishes, and never panics. That's tried on drawn boards.
 - The order of a lane and which cards are on each page, authors' names, which jigs are suggested for a lacking operation, and which posts a jig is needed for.
+- That a plan names turned-down jigs whenever they'd give a lacking operation, and that those are enough, with none to spare. src/planner/regain.tests compares that with a slower model.
+- That Undo restores a built jig as it was, the operations that My bench shows for each jig and the jig that it names beside each operation, the order of the turned-down jigs, and the marks on a jig's own page. src/bench.tests puts a bench and a model through drawn changes.
 - That a hidden post's photo isn't found, and that those who may hide or show someone's posts are those who may disable them. On drawn boards, src/hiding.tests compares what a reader is sent, advice included, with what they're sent once the same posts are deleted.
-- That data from before names were checked still opens, with its shared names (test/old_data.py).
+- That data from before names were checked still opens, with its shared names (test/old_data.py), and that the ticks which "I've built this" used to make stay ticks (test/old_ticks.py).
 - That the advice on what to get next is right, which is compared with a slower model.
-- That the server answers within a second. test/large_board.py times five boards of 2,000 posts, with benches from empty to full, and checks the plans on two. test/hidden_flood.py does both for one with 5,000 hidden jigs too. Within the limit nothing caps the search's time, and slow/bred_board.py has a board that was made to take far longer.
+- That the server answers within a second. test/large_board.py times five boards of 2,000 posts, with benches from empty to full, and checks the plans on two. test/hidden_flood.py does both for one with 5,000 hidden jigs too, and test/many_jigs.py times three with hundreds of jigs built or turned down. Nothing caps the time that it takes to name turned-down jigs. Within the limit nothing caps the search's time, and slow/bred_board.py has a board that was made to take far longer.
 - That the server's log doesn't say what's on a bench or a build list. src/privacy.tests tries each export that reads one.
 - That a visitor sees nothing, that only an admin gives out roles, and that only editors see email addresses. src/access.tests tries those on every route, and sends generated requests until each mutation has saved.
 - That allowed changes to posts and operations are saved as they were sent, including after crashes, lost replies and races, and all of search, photos and accounts.
 
 ## Finding your way
 - src/state.stet has the saved data and its rules, src/access.stet says who may see and do what, and src/privacy.stet proves that benches stay private.
-- src/planner/ works out the plans. Start with series.stet, which says what it means for one to work, and plan.stet, which has the promises. shortest.stet is the search, position.stet explains why it misses nothing, and limit.stet states the limit.
+- src/planner/ works out the plans. Start with series.stet, which says what it means for one to work, and plan.stet, which has the promises. shortest.stet is the search, position.stet explains why it misses nothing, and limit.stet states the limit. regain.stet picks the turned-down jigs to name.
 - The other files in src/ export what the screens in site/src/ call, and the .tests files are beside them. The proofs/ folders under src/ have the lemmas.
 
-The page uses Stet's look, data table, pagination, MultiSelect, dialogs, menus, toasts and uploads. It leaves out tabs, since the three lanes are meant to be seen together and Projects or Jigs is one filter among several. It leaves out tree_view too, since a tree would repeat a jig that two steps need.
+The page uses Stet's look, data table, pagination, MultiSelect, dialogs, menus, toasts and uploads. It leaves out tabs, since the three lanes are meant to be seen together and Projects or Jigs is one filter among several. It leaves out tree_view too, since a tree would repeat a jig that two steps need. The jigs on My bench are plain lists and not data tables, since they have one order, which matters, and no columns to sort by.
 
 ## Putting it online
 Stet's pages are experimental, and `stet doc KNOWN.pages` lists their known bugs.
