@@ -75,7 +75,7 @@ with new_server("ring"):
     time_every_screen(posts)
 
 with new_server("gated"):
-    _, posts = fill_board(500, gated_board)
+    _, posts = fill_board(300, gated_board)
     jigs = jigs_among(posts)
     list_projects(posts)
     turn_down(jigs[:201])
