@@ -1,5 +1,12 @@
 # Notes
 
+## Open question
+- What should happen to a deleted post if an editor removes an operation that it names? It can't
+  come back as it was, since a post only names operations that are listed. For now, the removal is
+  allowed, as it always was, and bringing the post back is refused, with the reason. Adding an
+  operation of the same name doesn't help. The other choice is to let a deleted post block the
+  removal, which would tell editors something about it.
+
 ## Rules that always hold
 Who may see and do what:
 - A visitor can join and sign in, and sees nothing of the board.
@@ -7,8 +14,8 @@ Who may see and do what:
   and a build list.
 - Only an editor or an admin changes the list of operations. They can also invite and disable
   members, and only an admin gives out roles.
-- Only its author can change or delete a post, and nobody can hide a single one. Nobody can post
-  from someone else's account.
+- Only its author can change, delete or bring back a post, and nobody can hide a single one. Nobody
+  can post from someone else's account.
 - Nobody is given a name that someone else has, even when two ask at once.
 - Nobody else can see or change what's on your bench or your build list, not even an admin. That
   includes the jigs that you've built or turned down, which change nothing for anyone else. The
@@ -20,6 +27,12 @@ Hidden posts:
 - No reader is shown a hidden post, or a plan that relies on one. To everyone, editors and admins
   too, it's as if it were deleted. A jig that you've built from it is yours, and stays.
 - Hiding and showing change no post, bench or build list.
+
+Deleted posts:
+- A post that's brought back is just as it was when it was deleted, and is on the board once.
+- Until then, no plan uses it, and nobody else is shown anything of it, not even an admin, apart
+  from a jig that they'd built.
+- Deleting a post and bringing it back change no bench or build list.
 
 Benches:
 - What your bench can do is just your ticks and the jigs that you've built.
@@ -43,7 +56,9 @@ you've built, and "jigs" leaves out those that you've turned down:
 - Putting projects on your list never costs more jigs than their own plans have between them.
 - No plan has a jig to spare, even if the others were built in another order.
 - You're only told that you lack an operation when no series of jigs could give it to you.
-- When a post is changed or deleted, everyone's plans follow.
+- When a post is changed, deleted or brought back, everyone's plans follow.
+- Turning jigs down never makes a screen take over a second to name them, on a board of 2,000 posts.
+- A plan never stops naming them on a board of up to 30 operations and 60 jigs.
 
 Posts:
 - A post only names operations that are on the list, so one that's in use can't be removed, even
@@ -54,6 +69,11 @@ Posts:
 ## Other rules
 - A post stays a project or a jig, as it was first posted. It can name up to 30 operations that it
   needs, and 30 that it provides.
+- Delete asks first, and its message offers Undo. "Only my posts" offers to bring back the last post
+  that you deleted, whether it's showing projects or jigs, until you do so or delete another. An
+  Undo for an earlier one is then refused, with a message.
+- Bringing back a post of yours that's already on the board changes nothing, and isn't refused.
+- A deleted post's photo counts toward your 200 MB for as long as you're offered that post.
 - Each lane of the board has its newest posts first, but those that are out of reach go by how few
   operations you lack.
 - A renamed operation keeps its ticks and its posts. A removed one goes from every bench, and from
@@ -73,20 +93,23 @@ Posts:
 - A jig that you've turned down is left out of your plans, lanes, counts, build list, suggested jigs
   and advice, and of what another jig's page says that you'd use it for. It keeps its own card, page
   and plan, and is still counted in its lane of jigs.
-- It stays turned down when its post is changed, or hidden and shown again. My bench lists those
-  that aren't hidden or deleted, earliest first.
+- It stays turned down when its post is changed, hidden and shown again, or deleted and brought back.
+  My bench lists those that aren't hidden or deleted, earliest first.
 - If you lack an operation only because of jigs that you turned down, the plan names some that would
   together be enough, with none to spare. They may not be the fewest, and each operation has its own.
+- Where naming them all would take too long, a plan starts with the operations that are nearest to
+  your bench, and stops. For each that it skips, it says so and links to the turned-down jigs on My
+  bench. It never says that of an operation which they wouldn't give you.
 - A card that lists jigs says "There may be a shorter way." whenever its post's plan does.
 - The plan for a post that's out of reach has the fewest jigs for the rest of what it needs.
 - Every screen answers within a second on a board of 2,000 posts, whatever is on the bench and with
   hundreds of jigs built or turned down, unless its jigs were made to defeat the search for the
-  fewest, or for the turned-down ones to name.
-- Only projects go on a build list, and one that's deleted leaves it. A hidden one comes back in its
+  fewest.
+- Only projects go on a build list, and one that's deleted or hidden leaves it. It comes back in its
   place, unless the list's owner took it off meanwhile, from a page that still showed it.
 - There's no limit on how many posts a member makes. Disabling them hides none.
 - Under Operations, the number of posts includes hidden ones, since it says why an operation can't
-  be removed.
+  be removed. It leaves out deleted ones.
 - Someone who's joining is only told that a name is taken once their mailed code is right. The same
   code then works with another name.
 - Disabled and invited people keep their names. Deleting an invitation frees its name, and so does
