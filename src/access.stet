@@ -70,6 +70,12 @@ pub fn post_to_change(db: State, user: User, id: Str) -> Post {
   saved
 }
 
+// The refusal is the same for someone else's post as for one that never existed.
+pub fn post_to_bring_back(db: State, user: User, id: Str) -> Post {
+  if db.own_deleted_post(user) is some(deleted) and deleted.id == id { return deleted.post }
+  fail calls.not_found("Only the last post that you deleted can be brought back.")
+}
+
 // This is the only way to look inside a bench (see main.stet). A new member's is empty.
 pub fn own_bench(db: State, user: User) -> Bench {
   claim identical(result, db.bench_of(user.id))

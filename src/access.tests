@@ -13,7 +13,7 @@ import ./photos { picture }
 import ./reset
 import ./shop { Shop }
 import ./starter_set
-import ./posts
+import ./posts { delete_post }
 
 // This fails if a user can see or change what's another's, or use what's only for staff. It finds
 // each export by itself, and the list has what members are meant to share.
@@ -104,7 +104,7 @@ test "nor does an admin's request, on a new board" (seed: request_search.Seed) w
   about_posts: [Str] = [
     "POST /_calls/posts/add", "POST /_calls/posts/update", "POST /_calls/posts/delete",
     "POST /_calls/photos/set", "POST /_calls/photos/remove", "POST /_calls/jigs/mark_built",
-    "POST /_calls/jigs/undo_built",
+    "POST /_calls/jigs/undo_built", "POST /_calls/posts/bring_back",
   ]
 
   request_search.run(play, seed, set_up_admin, except: about_posts, requests: 200)
@@ -129,6 +129,9 @@ fn set_up_users(name: Str) -> Customer {
   user.send(Server.photos.set(sled, picture()))
   user.send(Server.photos.remove(sled, Seen.of(user.send(Server.posts.show(sled)).photo)))
   user.send(Server.photos.set(sled, picture()))
+  delete_post(user, sled)
+  user.send(Server.posts.bring_back(sled))
+  delete_post(user, shop.project(user, "Crate by {name}", ["rip-{name}"]))
   build_and_undo(user, sled)
   user.send(Server.jigs.set_turned_down(sled, true))
   shop.tick(user, ["rip-{name}"])

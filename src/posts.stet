@@ -4,7 +4,8 @@ import server/backend { Tx, User }
 import ../share/kind { Kind }
 import ./access
 import ./account
-import ./state { Instructions, OperationIds, State, Summary, Title }
+import ./outlook { Link }
+import ./state { DeletedPost, Instructions, OperationIds, State, Summary, Title }
 
 // What an author writes. Whether it's a project or a jig is settled when it's first posted.
 pub data Details {
@@ -77,8 +78,32 @@ export mutation update(user: User, edit db: State, id: Text, change: Edit<Detail
 }
 
 export mutation delete(user: User, edit db: State, id: Text, seen: Seen<Details>) {
-  seen.check_unchanged(Details(access.post_to_change(db, user, id)))
+  post = access.post_to_change(db, user, id)
+  seen.check_unchanged(Details(post))
   db.posts.remove(id)
+  db.keep_deleted_post(user, DeletedPost { id, post })
+}
+
+// The post that the caller can bring back.
+export query last_deleted(user: User, db: State) -> Link? {
+  deleted = try db.own_deleted_post(user)
+  Link { id: deleted.id, title: deleted.post.title }
+}
+
+// The post gets its old id, which is its address and its place on the board, and is how build lists
+// and benches refer to it.
+export mutation bring_back(user: User, edit db: State, id: Text) {
+  // It may be back already, from another page.
+  if db.posts.get(id) is some(saved) and access.may_change(user, saved) { return }
+  post = access.post_to_bring_back(db, user, id)
+  if not (post.needs + post.provides).all(it => db.operations.has(it)) {
+    fail calls.invalid(
+      "“{post.title}” can't be brought back, since one of its operations is no longer on the list."
+    )
+  }
+
+  db.posts.insert(id, post)
+  db.forget_deleted_post(user)
 }
 
 fn check_operations(db: State, kind: Kind, details: Details) {

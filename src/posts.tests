@@ -59,6 +59,10 @@ test "a post is refused, new or edited, if its operations make no sense" {
   })
 }
 
+pub fn delete_post(author: TestClient, id: Text) {
+  author.send(Server.posts.delete(id, Seen.of(author.send(Server.posts.show(id)).details)))
+}
+
 fn project_count(member: TestClient) -> Int {
   member.send(Server.board.lanes(Filter {}, Pages {})).sum(lane => lane.total)
 }

@@ -91,6 +91,9 @@ pub PostIndexes is store.Indexes<Text, Post> {
   }
 }
 
+// Its photo stays on disk, and counts toward its author's quota, for as long as this is saved.
+pub data DeletedPost { id: Text, post: Post }
+
 // A jig as a member built it, which doesn't follow its post.
 pub data BuiltJig { title: Title, provides: Set<Text> }
 
@@ -147,6 +150,10 @@ pub type State {
   pub operations: store.Table<Text, Operation, store.InMemory, OperationIndexes> = store.Table(),
   pub posts: store.Table<Text, Post, store.InMemory, PostIndexes> = store.Table(),
 
+  // By user id, the last post that each deleted, until they bring it back. It's out of `posts`, so
+  // no plan or reader can come upon it. Other modules can only get at the caller's own row.
+  deleted_posts: store.Table<Text, DeletedPost> = store.Table(),
+
   // The ids of the disabled members whose posts are hidden. The posts themselves stay as they are.
   pub hidden_authors: store.Table<Text, ()> = store.Table(),
 
@@ -195,6 +202,15 @@ pub fn State.uses_of(self, operation_id: Str) -> Int {
   @posts.count_by(it => it.operation, operation_id)
 }
 
+pub fn State.own_deleted_post(self, user: User) -> DeletedPost? { @deleted_posts.get(user.id) }
+
+// This takes the place of the one that they deleted before.
+pub fn State.keep_deleted_post(edit self, user: User, take deleted: DeletedPost) {
+  @deleted_posts.put(user.id, deleted)
+}
+
+pub fn State.forget_deleted_post(edit self, user: User) { @deleted_posts.remove(user.id) }
+
 pub fn State.own_bench_row(self, user: User) -> Private<Bench>? { @benches.get(user.id) }
 
 pub fn State.save_own_bench(edit self, user: User, take bench: Bench) {
@@ -239,7 +255,7 @@ pub State is saved_state.Stored {
   // This runs after every change, and nothing is saved if a rule is broken. Each `proved require`
   // has the prover show that no mutation could break that rule.
   fn rules(before: State, after: State, edit tx: saved_state.Tx) {
-    State { names, operations, posts, hidden_authors, benches } = after
+    State { names, operations, posts, deleted_posts, hidden_authors, benches } = after
     is_editor = tx.role >= Role.editor.rank()
 
     only_own_name = names.all_changes(before.names, (member_id, _, _) => member_id == tx.user_id)
@@ -271,6 +287,21 @@ pub State is saved_state.Stored {
 
     kept_kinds = tx.keeps_rule("a post stays a project or a jig", same_kind)
     proved require kept_kinds
+
+    only_own_deleted = deleted_posts.all_changes(before.deleted_posts, (member_id, _, deleted) => {
+      member_id == tx.user_id and (deleted is none or deleted?.post.author_id == member_id)
+    })
+
+    kept_deleted = tx.keeps_rule("a deleted post is only kept for its author", only_own_deleted)
+    proved require kept_deleted
+
+    are_as_deleted = deleted_posts.all_changes(before.deleted_posts, (_, _, kept) => {
+      DeletedPost { id, post } = kept else return true
+      before.posts.get(id) == post and not posts.has(id)
+    })
+
+    kept_whole = tx.keeps_rule("a deleted post is kept as it was, off the board", are_as_deleted)
+    proved require kept_whole
 
     // This tests every row and not just the changed ones, since enabling someone could break it.
     are_disabled = hidden_authors.all().keys().all(id => tx.members.get(id)?.disabled == true)

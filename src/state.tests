@@ -13,6 +13,7 @@ fn sample_state() -> State {
   for id in ["maya", "other maya"] { sample.names.insert(id, "Maya") }
   for name in ["rip", "bore", "carve"] { sample.operations.insert(name, operation(name)) }
   sample.posts.insert("sled", jig_by("ann"))
+  sample.deleted_posts.insert("cy", DeletedPost { id: "fence", post: jig_by("cy") })
   sample.benches.insert("ann", Private("ann", Bench { tools: Set.of([Text("rip")]) }))
   sample
 }
@@ -76,6 +77,22 @@ test "a post stays a project or a jig" {
   project = Post { ..jig_by("ann"), kind: :project, provides: [] }
   expect is_allowed("ann", it => it.posts.put("new", project))
   expect not is_allowed("ann", it => it.posts.put("sled", project))
+}
+
+fn delete_sled(edit current: State, keeper_id: Str, kept: Post) {
+  current.posts.remove("sled")
+  current.deleted_posts.put(keeper_id, DeletedPost { id: "sled", post: kept })
+}
+
+test "a deleted post is only kept for its author, as it was, and off the board" {
+  expect is_allowed("ann", it => delete_sled(edit it, "ann", jig_by("ann")))
+  expect not is_allowed("ann", it => delete_sled(edit it, "bo", jig_by("ann")))
+  expect not is_allowed("ann", it => delete_sled(edit it, "ann", jig_by("ann", title: "Fence")))
+  expect not is_allowed("ann", it => {
+    it.deleted_posts.put("ann", DeletedPost { id: "sled", post: jig_by("ann") })
+  })
+
+  expect not is_allowed("bo", Role.admin.rank(), it => it.deleted_posts.remove("cy"))
 }
 
 test "a post only names operations that are listed" {
