@@ -1,14 +1,20 @@
 // Bringing back a deleted post.
 import calls { Seen }
-import server/scenarios { TestClient, anonymous }
+import test_tabs { BrowserTab, css }
+import server/scenarios { TestClient, anonymous, kill, start, wait }
 import ./account { joined, signed_in }
+import ./board { Filter, Pages }
+import ./club { titles }
+import ./guide { steps_in }
 import ./jigs { rewrite }
 import ./main { play }
+import ./my_jigs { Workshop, bookcase, eventually, miter_box, pegboard, track }
 import ./operations { Wording }
-import ./posts { delete_post }
+import ./photos { picture }
+import ./posts { Details, delete_post }
 import ./shop { Shop }
 
-with scenarios
+with scenarios, test_tabs
 
 const too_late = "Only the last post that you deleted can be brought back."
 
@@ -61,5 +67,115 @@ test "a deleted post doesn't keep an operation listed, and can't come back witho
         == "“Sled” can't be brought back, since one of its operations is no longer on the list."
     expect ann.send(Server.posts.show(id)) fails e and e.kind is :not_found
     expect offer_to(ann) == "Sled"
+  })
+}
+
+// ## On the board of my_jigs.tests
+
+// Gives Pegboard template a summary, instructions and a photo, and returns its id.
+fn Workshop.fill_in_pegboard(self) -> Text {
+  id = @id(pegboard)
+  bare = @sam.send(Server.posts.show(id)).details
+  rewrite(@sam, id, Details { ..bare, summary: "Even holes.", instructions: "Clamp it on." })
+  @sam.send(Server.photos.set(id, picture()))
+  wait(1h)
+  id
+}
+
+fn Workshop.post_bench_hook(self) -> Text {
+  @shop.jig(@sam, "Bench hook", titles([:rough_cut, :glue]), titles([:crosscut]))
+}
+
+fn Workshop.jigs_found(self, search: Text) -> Int {
+  @maya.send(Server.board.lanes(Filter { kind: :jig, search }, Pages {})).sum(lane => lane.total)
+}
+
+fn Workshop.uses_of(self, name: Str) -> Int? {
+  @ed.send(Server.operations.list()).first_where(it => it.wording.name == name)?.uses
+}
+
+fn delete_in(tab: BrowserTab, id: Str) {
+  tab.visit("/posts/{id}")
+  tab.click("Delete")
+  tab.click("Delete it")
+}
+
+fn offers_in(tab: BrowserTab) -> List<Text> { tab.texts(css("#bring-back button")) }
+
+test "Undo brings a jig back as it was, and an open plan follows" {
+  play(() => {
+    board = Workshop()
+    Workshop { maya, sam, .. } = board
+    id = board.fill_in_pegboard()
+    (post, photo) = (maya.send(Server.posts.show(id)), maya.get("/photos/{id}"))
+    (plan, tab) = (board.open(bookcase), sam.open_tab("/"))
+    short_way = steps_in(plan)
+    expect short_way.sorted() == [bookcase, track, miter_box, pegboard]
+
+    delete_in(tab, id)
+    long_way: List<Text> = [track, miter_box, "Drill guide block", "Shelf pin template", bookcase]
+    expect eventually(() => steps_in(plan) == long_way) and board.jigs_found("Pegboard") == 0
+    for reader in [maya, sam] {
+      expect reader.send(Server.posts.show(id)) fails e and e.kind is :not_found
+      expect reader.get("/photos/{id}").status() == 404
+    }
+
+    tab.click("Undo")
+    expect tab.is_visible("Your jig is back.") and eventually(() => steps_in(plan) == short_way)
+    expect maya.send(Server.posts.show(id)) == post
+    expect photo.status() == 200 and maya.get("/photos/{id}").bytes() == photo.bytes()
+  })
+}
+
+test "Only my posts offers the last one over a restart, and it comes back in its place" {
+  play(() => {
+    board = Workshop()
+    Workshop { maya, sam, .. } = board
+    (id, _) = (board.fill_in_pegboard(), board.post_bench_hook())
+    photo = maya.get("/photos/{id}")
+    expect board.uses_of("Drill evenly spaced holes") == 3
+    delete_post(sam, id)
+    expect board.uses_of("Drill evenly spaced holes") == 2
+    kill()
+    start([])
+    wait(2h)
+
+    (his, hers) = (sam.open_tab(each("/", "/?kind=jig")), maya.open_tab("/?only_mine=true"))
+    expect offers_in(his) == [] and hers.is_checked("Only my posts") and offers_in(hers) == []
+    his.click("Only my posts")
+    his.click("Bring back “{pegboard}”")
+    expect offers_in(his) == [] and board.uses_of("Drill evenly spaced holes") == 3
+    expect photo.status() == 200 and maya.get("/photos/{id}").bytes() == photo.bytes()
+    hers.visit("/?kind=jig")
+    expect hers.texts(css(".standing-ready .post-card h3")) == ["Bench hook", pegboard, track]
+  })
+}
+
+test "each member is offered just their last, and an Undo for an earlier one is refused" {
+  play(() => {
+    board = Workshop()
+    Workshop { admin, sam, .. } = board
+    (id, hook) = (board.id(pegboard), board.post_bench_hook())
+    (laptop, phone) = (sam.open_tab("/"), sam.open_tab("/?only_mine=true", browser: "phone"))
+    delete_in(laptop, id)
+    delete_post(sam, hook)
+    delete_post(admin, board.id("Wren house"))
+    expect offer_to(sam) == "Bench hook" and offer_to(admin) == "Wren house"
+    laptop.click("Undo")
+    expect laptop.has_text(css("body"), too_late) and board.jigs_found("Pegboard") == 0
+
+    // The phone hasn't heard that the laptop got there first.
+    laptop.click("Only my posts")
+    expect eventually(() => offers_in(phone) == ["Bring back “Bench hook”"])
+    phone.set_network(:offline)
+    for tab in [laptop, phone] { tab.click("Bring back “Bench hook”") }
+    phone.set_network(:ok)
+    expect eventually(() => phone.is_visible("Your post is back."))
+    expect board.jigs_found("Bench hook") == 1 and offers_in(laptop) + offers_in(phone) == []
+
+    delete_post(sam, hook)
+    expect eventually(() => offers_in(laptop) == ["Bring back “Bench hook”"])
+    laptop.click("Bring back “Bench hook”")
+    expect board.jigs_found("Bench hook") == 1 and offer_to(sam) is none
   })
 }

@@ -1,8 +1,11 @@
 // The first screen: what this reader can build now, after some jigs, and not yet.
 import icons { Icon }
+import widgets/toasts
 import ../../share/kind { Kind }
 import ../../src/bench
 import ../../src/board { Filter, Pages }
+import ../../src/outlook { Link }
+import ../../src/posts
 import ../../src/starter_set
 import ./lane { LaneView }
 import ./layout { Shell }
@@ -22,6 +25,7 @@ view BoardScreen(
   )
   live is_bench_bare = await Server.bench.is_bare()
   live is_new_board = await Server.starter_set.is_offered()
+  live last_deleted = await Server.posts.last_deleted()
   live is_filtered = @only_mine or not @search.is_blank()
 
   fn turn_to_first_pages() { (@ready, @after_jigs, @out_of_reach) = (1, 1, 1) }
@@ -64,6 +68,7 @@ view BoardScreen(
       "Only my posts"
     </label>
   </div>
+  if @only_mine and @last_deleted is some(deleted) { <BringBackOffer deleted={deleted}/> }
   if @lanes.all(lane => lane.total == 0) {
     <p class="empty">
       if @is_filtered { "No {@kind.name}s match." } else { "Nobody has posted a {@kind.name} yet." }
@@ -91,5 +96,21 @@ view EmptyBench() {
       <p>"Tick the operations that you can do, and this board sorts itself around your bench."</p>
     </div>
     <a class="button end" href="/bench"><Icon name={icons.hammer}/> "Set up my bench"</a>
+  </div>
+}
+
+view BringBackOffer(deleted: Link) {
+  <div class="card row prompt" id="bring-back">
+    <p>"Your last deleted post is kept until you delete another."</p>
+    <button
+      class="end"
+      on.click={
+        await Server.posts.bring_back(deleted.id)
+        toasts.show("Your post is back.", kind: :success)
+      }
+    >
+      <Icon name={icons.undo_2}/>
+      "Bring back “{deleted.title}”"
+    </button>
   </div>
 }

@@ -5,6 +5,7 @@ import router
 import widgets/dialog
 import widgets/relative_time { RelativeTime }
 import widgets/toasts
+import ../../share/kind { Kind }
 import ../../src/build_list
 import ../../src/guide
 import ../../src/jigs
@@ -80,7 +81,7 @@ view AuthorButtons(post: Post) {
         is_destructive: true,
       ) {
         await Server.posts.delete(post.id, @decision.seen)
-        toasts.show("Your {post.kind.name} has been deleted.")
+        offer_to_undo(post.id, post.kind)
         router.replace("/")
       }
     }
@@ -88,4 +89,14 @@ view AuthorButtons(post: Post) {
     <Icon name={icons.trash_2}/>
     "Delete"
   </button>
+}
+
+// This is outside the view, since the message outlasts the post's screen.
+action offer_to_undo(id: Text, kind: Kind) {
+  overlap if running
+
+  if await toasts.show_with_button("Your {kind.name} has been deleted.", "Undo") {
+    await Server.posts.bring_back(id)
+    toasts.show("Your {kind.name} is back.", kind: :success)
+  }
 }
