@@ -4,11 +4,12 @@ import test_tabs { BrowserTab, css }
 import server/scenarios { TestClient, anonymous, kill, start, wait }
 import ./account { joined, signed_in }
 import ./board { Filter, Pages }
+import ./build_list
 import ./club { titles }
 import ./guide { steps_in }
-import ./jigs { rewrite }
+import ./jigs { build, rewrite }
 import ./main { play }
-import ./my_jigs { Workshop, bookcase, eventually, miter_box, pegboard, track }
+import ./my_jigs { Workshop, bookcase, eventually, frame, miter_box, pegboard, track }
 import ./operations { Wording }
 import ./photos { picture }
 import ./posts { Details, delete_post }
@@ -177,5 +178,56 @@ test "each member is offered just their last, and an Undo for an earlier one is 
     expect eventually(() => offers_in(laptop) == ["Bring back “Bench hook”"])
     laptop.click("Bring back “Bench hook”")
     expect board.jigs_found("Bench hook") == 1 and offer_to(sam) is none
+  })
+}
+
+fn Workshop.set_wanted(self, id: Text, is_wanted: Bool = true) {
+  @maya.send(Server.build_list.set_wanted(id, is_wanted))
+}
+
+test "a project comes back in its place on a list that has changed meanwhile" {
+  play(() => {
+    board = Workshop()
+    tray = board.shop.project(board.sam, "Tool tray", titles([:crosscut, :glue]))
+    for title in [bookcase, "Tool tray", frame] { board.set_wanted(board.id(title)) }
+    (tab, entries) = (board.maya.open_tab("/list"), css(".entry a"))
+    delete_post(board.sam, tray)
+    expect eventually(() => tab.texts(entries) == [bookcase, frame])
+    board.set_wanted(board.id("Wren house"))
+    board.sam.send(Server.posts.bring_back(tray))
+    expect eventually(() => tab.texts(entries) == [bookcase, "Tool tray", frame, "Wren house"])
+  })
+}
+
+test "it stays off a list whose owner took it off, from a page that still showed it" {
+  play(() => {
+    board = Workshop()
+    house = board.id("Wren house")
+    board.set_wanted(house)
+    delete_post(board.admin, house)
+    board.set_wanted(house, is_wanted: false)
+    board.admin.send(Server.posts.bring_back(house))
+    expect board.maya.send(Server.build_list.show()).entries.is_empty()
+  })
+}
+
+test "a jig that comes back is still turned down, and a built one links to it again" {
+  play(() => {
+    board = Workshop()
+    Workshop { maya, sam, ed, .. } = board
+    id = board.id(pegboard)
+    maya.send(Server.jigs.set_turned_down(id, true))
+    _ = build(ed, id)
+    (hers, his) = (maya.open_tab("/bench"), ed.open_tab("/bench"))
+    (turned_down, link) = (css("#turned-down a"), css("#my-jigs a"))
+    expect hers.texts(turned_down) == [pegboard] and his.texts(link) == [pegboard]
+
+    delete_post(sam, id)
+    expect eventually(() => hers.count(turned_down) == 0 and his.count(link) == 0)
+    expect his.texts(css("#my-jigs strong")) == [pegboard]
+
+    sam.send(Server.posts.bring_back(id))
+    expect eventually(() => hers.texts(turned_down) == [pegboard] and his.texts(link) == [pegboard])
+    expect his.attribute(link, "href") == "/posts/{id}" and board.steps(bookcase).size == 4
   })
 }

@@ -65,15 +65,13 @@ export mutation set_wanted(user: User, edit db: State, project_id: Text, is_want
   claim if succeeds {
     after = db.bench_of(user.id)
     identical(after, Bench { ..before, wanted: after.wanted }) and every other: Text {
-      if db.posts.has(other) {
-        after.wanted.has(other)
-          == if other == project_id { is_wanted } else { before.wanted.has(other) }
-      }
+      after.wanted.has(other)
+        == if other == project_id { is_wanted } else { before.wanted.has(other) }
     }
   }
 
-  // The other projects keep their order, even those that are hidden.
-  spec kept = before.wanted.filter(id => (old db).posts.has(id))
+  // The other projects keep their order, even those that are hidden or deleted.
+  spec kept = before.wanted
   claim if succeeds and is_wanted != kept.has(project_id) {
     db.bench_of(user.id).wanted
       == if is_wanted { kept + [project_id] } else { kept.filter(id => id != project_id) }
@@ -85,8 +83,8 @@ export mutation set_wanted(user: User, edit db: State, project_id: Text, is_want
     fail calls.invalid("Only a project goes on your list. Its plan has the jigs that it needs.")
   }
 
-  // A hidden project keeps its place, for when it's shown again.
-  var ids = access.own_bench(db, user).wanted.filter(id => db.posts.has(id))
+  // A hidden or deleted project keeps its place, for when it comes back.
+  var ids = access.own_bench(db, user).wanted
   if is_wanted == ids.has(project_id) { return }
   if is_wanted { ids.push(project_id) } else { ids.retain(other => other != project_id) }
   access.change_own_bench(edit db, user, bench => { bench.wanted = ids })
