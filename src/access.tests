@@ -1,7 +1,7 @@
 import calls { Seen }
 import server/access_test { Customer }
 import server/request_search
-import server/scenarios { TestClient, anonymous, checkpoint }
+import server/scenarios { Reply, TestClient, anonymous, checkpoint }
 import server/two_worlds
 import ./account { joined, mailed_code, signed_in }
 import ./bench
@@ -75,6 +75,32 @@ test "nobody else can tell what's on a member's bench or list, not even an admin
     for outsider in [bo, admin] { use_a_jig(shop, outsider, sled) }
     _ = invited("cy")
   })
+}
+
+test "nobody else can tell what a member could bring back, not even an admin" with scenarios {
+  set_time_limit(5m)
+  two_worlds.run(play, worlds => {
+    (ann, bo, admin) = (joined("ann"), joined("bo"), signed_in("admin"))
+    admin.send(Server.starter_set.load(false))
+    shop = Shop()
+    sled = shop.jig(ann, "Sled", needs: ["rip"], provides: ["miter"])
+    lathe = shop.jig(ann, "Lathe", needs: ["bore"], provides: ["turn"])
+    fence = shop.jig(bo, "Fence", needs: ["rip"], provides: ["miter"])
+    _ = worlds.secretly_either(
+      owner: ann,
+      outsiders: [bo, admin, anonymous()],
+      () => delete_both(ann, sled, lathe),
+      () => delete_both(ann, lathe, sled),
+    )
+
+    for outsider in [bo, admin] { use_a_jig(shop, outsider, fence) }
+    _ = invited("cy")
+  })
+}
+
+fn delete_both(author: TestClient, first: Text, last: Text) -> Reply {
+  delete_post(author, first)
+  author.post_call(Server.posts.delete(last, Seen.of(author.send(Server.posts.show(last)).details)))
 }
 
 // These calls only work if several arguments agree, so a test can't make them up.

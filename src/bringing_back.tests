@@ -1,5 +1,6 @@
 // Bringing back a deleted post.
 import calls { Seen }
+import tasks
 import test_tabs { BrowserTab, css }
 import server/scenarios { TestClient, anonymous, kill, start, wait }
 import ./account { joined, signed_in }
@@ -7,6 +8,7 @@ import ./board { Filter, Pages }
 import ./build_list
 import ./club { titles }
 import ./guide { steps_in }
+import ./hiding { replies }
 import ./jigs { build, rewrite }
 import ./main { play }
 import ./my_jigs { Workshop, bookcase, eventually, frame, miter_box, pegboard, track }
@@ -68,6 +70,90 @@ test "a deleted post doesn't keep an operation listed, and can't come back witho
         == "“Sled” can't be brought back, since one of its operations is no longer on the list."
     expect ann.send(Server.posts.show(id)) fails e and e.kind is :not_found
     expect offer_to(ann) == "Sled"
+  })
+}
+
+fn is_on_board(member: TestClient, id: Text) -> Bool {
+  member.post_call(Server.posts.show(id)).status() == 200
+}
+
+test "when two pages bring a post back just as a third deletes another, one comes first" {
+  play(() => {
+    (shop, ann) = (Shop(), joined("ann"))
+    (shelf, stool) = (shop.project(ann, "Shelf", ["rip"]), shop.project(ann, "Stool", ["rip"]))
+    deleting = Server.posts.delete(stool, Seen.of(shop.details("Stool", ["rip"])))
+    delete_post(ann, shelf)
+    simulate(only: [], () => {
+      statuses = tasks.map_index(3, i => match i {
+        0 => ann.post_call(deleting).status()
+        else => ann.post_call(Server.posts.bring_back(shelf)).status()
+      })
+
+      expect statuses == if is_on_board(ann, shelf) { [200, 200, 200] } else { [200, 404, 404] }
+      expect offer_to(ann) == "Stool" and not is_on_board(ann, stool)
+    })
+  })
+}
+
+test "a post is either on the board or offered, even if the server crashes or its disk fails" {
+  play(() => {
+    (shop, ann) = (Shop(), joined("ann"))
+    id = shop.project(ann, "Shelf", ["rip"])
+    ann.send(Server.photos.set(id, picture()))
+    shelf = ann.send(Server.posts.show(id))
+    if each(false, true) {
+      _ = simulate(() => ann.post_call(Server.posts.delete(id, Seen.of(shelf.details))))
+    } else {
+      delete_post(ann, id)
+      _ = simulate(() => ann.post_call(Server.posts.bring_back(id)))
+    }
+
+    expect is_on_board(ann, id) == (offer_to(ann) is none)
+    ann.send(Server.posts.bring_back(id))
+    expect ann.send(Server.posts.show(id)) == shelf and ann.get("/photos/{id}").status() == 200
+  })
+}
+
+// Ann wrote the first two posts, and Bo the others.
+type Pick = Int where 0 <= it < 4
+type Move = delete(Pick) | bring_back(Pick)
+type Moves = List<Move> where 4 <= it.size <= 12
+
+test "after any deleting and bringing back, the board and the offers match a model" (moves: Moves) {
+  set_time_limit(2m)
+  play(() => {
+    (shop, reader, authors) = (Shop(), signed_in("admin"), [joined("ann"), joined("bo")])
+    ids: List<Text> = authors.flat_map(author => [
+      shop.jig(author, "Sled", needs: ["rip"], provides: ["miter"]),
+      shop.project(author, "Frame", ["miter"]),
+    ])
+
+    shop.tick(reader, ["rip"])
+    for id in [ids[3], ids[1]] { reader.send(Server.build_list.set_wanted(id, true)) }
+    reader.send(Server.jigs.set_turned_down(ids[0], true))
+
+    // The reader is sent the same whenever the same posts are on the board.
+    var is_there = [true; 4], offers: List<Text?> = [none, none]
+    var sent = Map.of([is_there], it => (it, replies(reader, ids)))
+    for move in moves {
+      match move {
+        :delete(pick) => {
+          if not is_there[pick] { continue }
+          delete_post(authors[pick / 2], ids[pick])
+          (is_there[pick], offers[pick / 2]) = (false, ids[pick])
+        }
+        :bring_back(pick) => {
+          if offers[pick / 2] == ids[pick] { (is_there[pick], offers[pick / 2]) = (true, none) }
+          status = authors[pick / 2].post_call(Server.posts.bring_back(ids[pick])).status()
+          expect status == if is_there[pick] { 200 } else { 404 }
+        }
+      }
+
+      expect ids.map(id => is_on_board(reader, id)) == is_there
+      expect authors.map(author => author.send(Server.posts.last_deleted())?.id) == offers
+      now = replies(reader, ids)
+      expect sent.get_or_insert(is_there, now) == now
+    }
   })
 }
 
@@ -139,7 +225,7 @@ test "Only my posts offers the last one over a restart, and it comes back in its
     expect board.uses_of("Drill evenly spaced holes") == 2
     kill()
     start([])
-    wait(2h)
+    wait(48h)
 
     (his, hers) = (sam.open_tab(each("/", "/?kind=jig")), maya.open_tab("/?only_mine=true"))
     expect offers_in(his) == [] and hers.is_checked("Only my posts") and offers_in(hers) == []

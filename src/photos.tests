@@ -3,7 +3,7 @@ import test_tabs { css }
 import server/scenarios { anonymous, becomes_true }
 import ./account { joined, signed_in }
 import ./main { play }
-import ./posts
+import ./posts { delete_post }
 import ./shop { Shop }
 
 with scenarios
@@ -57,5 +57,24 @@ test "a photo is redrawn, shown on the board, kept through an edit, and removed"
     tab.click("Remove the photo")
     tab.click("Remove")
     expect tab.is_visible("Add a photo") and ann.get("/photos/{id}").status() == 404
+  })
+}
+
+test "a deleted post's photo counts toward the 200 MB, until another post is deleted" {
+  set_time_limit(3m)
+  play(() => {
+    (shop, ann) = (Shop(), joined("ann"))
+    large = concat([pixel, List.filled(3_000_000 - pixel.size, u8(0))])
+    ids = List.filled_by(68, i => shop.project(ann, "Shelf {i}", ["rip"]))
+    for id in ids[..66] { ann.send(Server.photos.set(id, picture(large))) }
+    one_more = Server.photos.set(ids[66], picture(large))
+
+    delete_post(ann, ids[0])
+    expect ann.send(one_more) fails e and e.code == "over_quota"
+    ann.send(Server.posts.bring_back(ids[0]))
+    expect ann.get("/photos/{ids[0]}").bytes() == large
+
+    for id in [ids[0], ids[67]] { delete_post(ann, id) }
+    ann.send(one_more)
   })
 }
