@@ -3,7 +3,7 @@ import server/backend { User }
 import ../share/standing { Standing }
 import ./outlook { Link, Outlook }
 import ./planner/plan { Plan, agrees_with }
-import ./planner/regain
+import ./planner/regain { WayBack }
 import ./state { Bench, State }
 
 part proofs/guide
@@ -26,12 +26,14 @@ pub data Step {
 pub data Detour { key id: Text, title: Text, lacking: List<Text> }
 
 // `turned_down` has jigs that the reader turned down, and that would together give the operation.
+// If `is_skipped`, there are such jigs, but the plan stopped before naming them.
 pub data Gap {
   key id: Text,
   name: Text,
   usual_tools: Text,
   detours: List<Detour>,
   turned_down: List<Link>,
+  is_skipped: Bool,
 }
 
 // Unless `is_fewest`, there may be a series with fewer steps.
@@ -185,7 +187,7 @@ pub fn describe(outlook: Outlook, planned: Plan, needs: [Text]) -> Guide {
     steps,
     is_fewest: planned.is_fewest,
     needs: trace_needs(outlook, needs, planned.steps),
-    gaps: planned.lacking.map(id => gap(outlook, id, ways_back.get(id) else [])),
+    gaps: planned.lacking.map(id => gap(outlook, id, ways_back.get(id) else :named([]))),
   }
 }
 
@@ -210,17 +212,17 @@ fn source(outlook: Outlook, operation: Text, earlier: [Text]) -> Source {
   :step((position else return :lacking) + 1)
 }
 
-fn turned_down_for(outlook: Outlook, lacking: [Text]) -> Map<Text, List<Text>> {
-  claim every _, ids in result {
-    every id in ids { outlook.is_turned_down(id) and outlook.reach.recipes.has(id) }
+fn turned_down_for(outlook: Outlook, lacking: [Text]) -> Map<Text, WayBack> {
+  claim every _, way in result {
+    every id in way.ids() { outlook.is_turned_down(id) and outlook.reach.recipes.has(id) }
   }
 
   if lacking.is_empty() or outlook.visible.bench.turned_down.is_empty() { return Map() }
   regain.jigs_by_operation(outlook.reach, outlook.turned_down_jigs(), lacking)
 }
 
-fn gap(outlook: Outlook, operation_id: Text, turned_down: [Text]) -> Gap {
-  proved require every id in turned_down {
+fn gap(outlook: Outlook, operation_id: Text, way_back: WayBack) -> Gap {
+  proved require every id in way_back.ids() {
     outlook.is_turned_down(id) and outlook.reach.recipes.has(id)
   }
 
@@ -255,6 +257,7 @@ fn gap(outlook: Outlook, operation_id: Text, turned_down: [Text]) -> Gap {
     name: operation.name,
     usual_tools: operation.usual_tools,
     detours,
-    turned_down: turned_down.map(id => outlook.link(id)),
+    turned_down: way_back.ids().map(id => outlook.link(id)),
+    is_skipped: way_back is :skipped,
   }
 }

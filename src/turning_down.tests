@@ -2,6 +2,7 @@
 import calls { Seen }
 import test_tabs { BrowserTab, css }
 import server/scenarios { anonymous, kill, start }
+import ./account { joined, signed_in }
 import ./advice
 import ./build_list
 import ./club { titles }
@@ -13,6 +14,7 @@ import ./my_jigs {
 }
 import ./people { id_of }
 import ./posts
+import ./shop { Shop }
 import ./starter/usual { Usual }
 
 with scenarios, test_tabs
@@ -197,6 +199,41 @@ test "a built jig counts until it's taken off, even if it's turned down" {
     expect steps_in(plan) == ["Spline cradle", frame]
     bench.click("Use it after all: {track}")
     expect eventually(() => steps_in(plan).sorted() == [track, "Spline cradle", frame])
+  })
+}
+
+test "a plan that stops says so for each operation that it skips, and links to My bench" {
+  set_time_limit(2m)
+  play(() => {
+    // The stool takes one jig, each chest takes a chain of 150, and no jig would help with the
+    // bowl.
+    links: List<Text> = List.filled_by(150, i => "link {i}")
+    ends: List<Text> = List.filled_by(120, i => "end {i}")
+    (shop, ann) = (Shop.listing(signed_in("admin"), links + ends + ["turn"]), joined("ann"))
+    shop.tick(ann, ["link 0"])
+    var jigs = List.filled_by(149, i => shop.jig(ann, "Jig {i}", [links[i]], [links[i + 1]]))
+    var projects: List<Text> = [shop.project(ann, "Stool", ["link 1"])]
+    for some_ends in ends.chunks(30) {
+      jigs.push(shop.jig(ann, "Last jig", ["link 149"], some_ends))
+      projects.push(shop.project(ann, "Chest", some_ends))
+    }
+
+    projects.push(shop.project(ann, "Bowl", ["turn"]))
+    for id in jigs { ann.send(Server.jigs.set_turned_down(id, true)) }
+    for id in projects { ann.send(Server.build_list.set_wanted(id, true)) }
+    gaps = ann.send(Server.build_list.show()).guide.gaps
+    skipped = gaps.count(gap => gap.is_skipped)
+    expect gaps.size == 122 and skipped > 0 and not gaps[121].is_skipped
+    expect gaps[1..121].all(gap => gap.turned_down.size == if gap.is_skipped { 0 } else { 150 })
+
+    tab = ann.open_tab("/list")
+    lines = tab.texts(css(".way-back"))
+    stopped = "You could get this with jigs that you turned down. "
+      + "Naming them would take too long, so this plan stopped."
+    expect lines.size == 121 and lines[0] == "{way_back} Jig 0"
+    expect lines.count(line => line == stopped) == skipped
+    tab.click(css(".gap:nth-last-child(2) a"))
+    expect tab.address() == "/bench#turned-down" and turned_down_in(tab).size == 153
   })
 }
 

@@ -97,6 +97,13 @@ view GapView(gap: Gap) {
         }
       </p>
     }
+    if gap.is_skipped {
+      <p class="way-back">
+        "You could get this with "
+        <a href="/bench#turned-down">"jigs that you turned down"</a>
+        ". Naming them would take too long, so this plan stopped."
+      </p>
+    }
     for detour in gap.detours {
       <p class="detour">
         <a href="/posts/{detour.id}">{detour.title}</a>

@@ -1,18 +1,35 @@
 // Which of the jigs that a member turned down would give them an operation that they lack.
+import ./estimate { Effort, GaveUp }
 import ./network { Network }
 import ./reach { Reach }
 import ./series { Recipes }
 
+// The jigs to bring back for one operation. It's `skipped` if there are some, but naming them would
+// have taken too long.
+pub type WayBack = named(List<Text>) | skipped
+
+pub fn WayBack.ids(self) -> List<Text> {
+  if self is :named(ids) { ids } else { [] }
+}
+
+// A step of work is one look at one jig or operation, and this many take up to 0.3 seconds.
+const work_per_plan = 15_000_000
+
+// A browser takes about this long to draw a name, even one that took no work to find.
+const work_per_name = 3000
+
 // `turned_down` has those jigs as they were posted. For each lacking operation that they would lead
-// to, this returns some of them that are enough, if any other jig may be used too. None of those
-// could be left out, though they may not be the fewest.
+// to, this names some of them that are enough, if any other jig may be used too. None of those
+// could be left out, though they may not be the fewest. On a board that's over README.md's limit,
+// it skips the operations that are left once it has done `work`.
 pub fn jigs_by_operation(
   reach: Reach,
   turned_down: Recipes,
   lacking: [Text],
-) -> Map<Text, List<Text>> {
-  claim every _, ids in result {
-    every id in ids { turned_down.has(id) }
+  work: Int = work_per_plan,
+) -> Map<Text, WayBack> {
+  claim every _, way in result {
+    every id in way.ids() { turned_down.has(id) }
   }
 
   var recipes = copy reach.recipes
@@ -24,33 +41,25 @@ pub fn jigs_by_operation(
   network = Network(reach.operations, recipes, needed)
   ladder = Ladder(network, network.jigs.map(jig => not turned_down.has(jig.id)))
 
-  goals = network.operations_of(lacking)
+  is_small = network.operation_count() <= 30 and network.jigs.size <= 60
+  var effort: Effort = if is_small { :unlimited } else { :left(work) }
   var answers = Map<Size, List<Size>>()
-  for goal in goals {
-    invariant every _, jigs in answers {
-      every jig in jigs { ladder.jigs.has(jig) }
-    }
+  ladder.answer(
+    network.operations_of(lacking),
+    network,
+    edit answers,
+    edit effort,
+  ) catch GaveUp(_) {}
 
-    if answers.has(goal) { continue }
-    var alike = copy goals
-    jigs = ladder.enough_for(goal, edit alike, network) else continue
-    for other in alike {
-      invariant every _, answer in answers {
-        every jig in answer { ladder.jigs.has(jig) }
-      }
-
-      answers[other] = jigs
-    }
-  }
-
-  var found = Map<Text, List<Text>>()
+  var found = Map<Text, WayBack>()
   for operation in lacking {
-    invariant every _, ids in found {
-      every id in ids { turned_down.has(id) }
-    }
-
     [goal] = network.operations_of([operation]) else panic("a post needs it, and it's beyond reach")
-    if answers.get(goal) is some(jigs) { found[operation] = network.ids_of(jigs) }
+    if ladder.rung_for(goal) is none { continue }
+    found[operation] = if answers.get(goal) is some(jigs) {
+      :named(network.ids_of(jigs))
+    } else {
+      :skipped
+    }
   }
 
   found
@@ -82,18 +91,58 @@ fn Ladder.new(network: Network, take is_allowed: List<Bool>) -> Ladder {
   Ladder { is_allowed, jigs, rungs }
 }
 
-// Returns the jigs in the order to build them, or none if all of them together aren't enough. It
-// narrows `alike` to the operations that fare just as the goal does, and so have the same answer.
-fn Ladder.enough_for(self, goal: Size, edit alike: List<Size>, network: Network) -> List<Size>? {
-  claim if result is some(jigs) {
-    every jig in jigs { @jigs.has(jig) }
+// The lowest rung that has an operation, or none if all the jigs together aren't enough.
+fn Ladder.rung_for(self, operation: Size) -> Size? {
+  rung = @rungs.partition_point(covered => not covered[operation])
+  if rung < @rungs.size { rung } else { none }
+}
+
+// Finds the jigs for each goal that's on the ladder. It starts with the nearest, which take the
+// least work and are of the most use, in case it gives up.
+fn Ladder.answer(
+  self,
+  goals: [Size],
+  network: Network,
+  edit answers: Map<Size, List<Size>>,
+  edit effort: Effort,
+) {
+  var by_rung = List.filled(@rungs.size, List<Size>())
+  for goal in goals {
+    if @rung_for(goal) is some(rung) { by_rung[rung].push(goal) }
+  }
+
+  for rung, neighbors in by_rung {
+    for goal in neighbors {
+      if answers.has(goal) { continue }
+      var alike = copy neighbors
+      jigs = @enough_for(goal, rung, edit alike, network, edit effort)
+      for other in alike {
+        effort.spend(jigs.size * work_per_name)
+        answers[other] = jigs
+      }
+    }
+  }
+}
+
+// Returns the jigs for a goal that's first covered at the rung `top`, in the order to build them.
+// It narrows `alike` to the operations that fare just as the goal does, and so have the same
+// answer.
+fn Ladder.enough_for(
+  self,
+  goal: Size,
+  top: Size,
+  edit alike: List<Size>,
+  network: Network,
+  edit effort: Effort,
+) -> List<Size> {
+  claim if succeeds {
+    every jig in result { @jigs.has(jig) }
   }
 
   // The chosen jigs reach the goal from this rung, and from none below it. So the jig that leads up
   // to it is needed, even with all of those before it.
-  var rung = try @rungs.find_where(covered => covered[goal])
-  alike.retain(it => @rungs[rung][it] and not @rungs[rung - 1][it])
-  var chosen = List<Size>(), is_usable = copy @is_allowed
+  var rung = top, chosen = List<Size>(), is_usable = copy @is_allowed
+  effort.spend(is_usable.size + alike.size)
   while rung > 0 {
     rung -= 1
     chosen.push(@jigs[rung])
@@ -112,6 +161,7 @@ fn Ladder.enough_for(self, goal: Size, edit alike: List<Size>, network: Network)
 
       var reached = copy @rungs[start]
       _ = network.build(edit reached, chosen, jig => is_usable[jig])
+      effort.spend(chosen.size + alike.size + work_between(@rungs[start], reached, network))
       alike.retain(it => reached[it] == reached[goal])
       if reached[goal] { rung = start } else { low = start + 1 }
       tries += 1
@@ -119,4 +169,14 @@ fn Ladder.enough_for(self, goal: Size, edit alike: List<Size>, network: Network)
   }
 
   chosen.reversed()
+}
+
+// Building looks at each jig that needs an operation which it has just covered.
+fn work_between(before: [Bool], after: [Bool], network: Network) -> Size {
+  var work = after.size
+  for operation, users in network.users {
+    if after[operation] and not before[operation] { work += users.size }
+  }
+
+  work
 }
