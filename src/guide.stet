@@ -181,13 +181,16 @@ pub fn describe(outlook: Outlook, planned: Plan, needs: [Text]) -> Guide {
     })
   }
 
+  providers = providers_of(outlook, planned.lacking)
   ways_back = turned_down_for(outlook, planned.lacking)
   Guide {
     standing: plan.standing(outlook.reach, needs),
     steps,
     is_fewest: planned.is_fewest,
     needs: trace_needs(outlook, needs, planned.steps),
-    gaps: planned.lacking.map(id => gap(outlook, id, ways_back.get(id) else :named([]))),
+    gaps: planned.lacking.map(id => {
+      gap(outlook, id, providers.get(id) else [], ways_back.get(id) else :named([]))
+    }),
   }
 }
 
@@ -221,7 +224,39 @@ fn turned_down_for(outlook: Outlook, lacking: [Text]) -> Map<Text, WayBack> {
   regain.jigs_by_operation(outlook.reach, outlook.turned_down_jigs(), lacking)
 }
 
-fn gap(outlook: Outlook, operation_id: Text, way_back: WayBack) -> Gap {
+// The jigs that provide each of these operations, oldest first. This reads the posts just once,
+// since turning one jig down can leave a list lacking thousands.
+fn providers_of(outlook: Outlook, lacking: [Text]) -> Map<Text, List<Text>> {
+  claim are_usable(result, outlook)
+
+  wanted = Set.of(lacking)
+  var providers = Map<Text, List<Text>>()
+  for id, jig in outlook.reach.recipes {
+    invariant are_usable(providers, outlook)
+
+    for operation in jig.provides {
+      invariant are_usable(providers, outlook)
+
+      if wanted.has(operation) { providers.get_or_insert(operation, []).push(id) }
+    }
+  }
+
+  providers
+}
+
+spec fn are_usable(providers: Map<Text, List<Text>>, outlook: Outlook) -> Bool {
+  every _, ids in providers {
+    every id in ids {
+      outlook.reach.recipes.has(id) and not outlook.is_turned_down(id)
+    }
+  }
+}
+
+fn gap(outlook: Outlook, operation_id: Text, providers: [Text], way_back: WayBack) -> Gap {
+  proved require every id in providers {
+    outlook.reach.recipes.has(id) and not outlook.is_turned_down(id)
+  }
+
   proved require every id in way_back.ids() {
     outlook.is_turned_down(id) and outlook.reach.recipes.has(id)
   }
@@ -234,13 +269,14 @@ fn gap(outlook: Outlook, operation_id: Text, way_back: WayBack) -> Gap {
 
   // Each has a jig's id, and how many operations the reader lacks for it.
   var ways = List<(Text, Size)>()
-  for id, jig in outlook.reach.recipes {
+  for id in providers {
     invariant every way in ways {
       outlook.reach.recipes.has(way.0) and not outlook.is_turned_down(way.0)
     }
 
     // A jig that needs this very operation is no way around it.
-    if not jig.provides.has(operation_id) or jig.needs.has(operation_id) { continue }
+    jig = outlook.reach.recipes[id]
+    if jig.needs.has(operation_id) { continue }
     ways.push((id, jig.needs.count(need => not outlook.reach.operations.has(need))))
   }
 
