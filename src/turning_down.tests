@@ -228,8 +228,8 @@ test "a plan that stops says so for each operation that it skips, and links to M
 
     tab = ann.open_tab("/list")
     lines = tab.texts(css(".way-back"))
-    stopped = "You could get this with jigs that you turned down. "
-      + "Naming them would take too long, so this plan stopped."
+    stopped = "You could get this with jigs that you turned down, "
+      + "but this plan stopped naming them. See them on My bench"
     expect lines.size == 121 and lines[0] == "{way_back} Jig 0"
     expect lines.count(line => line == stopped) == skipped
     tab.click(css(".gap:nth-last-child(2) a"))

@@ -99,9 +99,8 @@ view GapView(gap: Gap) {
     }
     if gap.is_skipped {
       <p class="way-back">
-        "You could get this with "
-        <a href="/bench#turned-down">"jigs that you turned down"</a>
-        ". Naming them would take too long, so this plan stopped."
+        "You could get this with jigs that you turned down, but this plan stopped naming them. "
+        <a href="/bench#turned-down">"See them on My bench"</a>
       </p>
     }
     for detour in gap.detours {
