@@ -72,7 +72,10 @@ pub fn post_to_change(db: State, user: User, id: Str) -> Post {
 
 // The refusal is the same for someone else's post as for one that never existed.
 pub fn post_to_bring_back(db: State, user: User, id: Str) -> Post {
-  if db.own_deleted_post(user) is some(deleted) and deleted.id == id { return deleted.post }
+  if db.own_deleted_post(user) is some(kept) and kept.id == id and may_change(user, kept.post) {
+    return kept.post
+  }
+
   fail calls.not_found("Only the last post that you deleted can be brought back.")
 }
 

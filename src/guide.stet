@@ -59,6 +59,21 @@ pub spec fn Guide.shows(self, planned: Plan, needs: [Text], outlook: Outlook) ->
     and every gap in @gaps {
       gap.has_true_detours(outlook) and gap.has_true_links(outlook)
     }
+    and if is_small_board(outlook) {
+      every gap in @gaps { not gap.is_skipped }
+    }
+}
+
+// Whether the posts need no more than 30 operations between them, and at most 60 are jigs.
+spec fn is_small_board(outlook: Outlook) -> Bool {
+  any operations: List<Text>, jig_ids: List<Text> {
+    operations.size <= 30 and jig_ids.size <= 60 and every id: Text {
+      if outlook.visible.posts.row(id) is some(post) {
+        every need in post.needs { operations.has(need) }
+          and (post.provides.is_empty() or jig_ids.has(id))
+      }
+    }
+  }
 }
 
 spec fn Gap.has_true_detours(self, outlook: Outlook) -> Bool {
@@ -220,6 +235,10 @@ fn turned_down_for(outlook: Outlook, lacking: [Text]) -> Map<Text, WayBack> {
     every id in way.ids() { outlook.is_turned_down(id) and outlook.reach.recipes.has(id) }
   }
 
+  claim if is_small_board(outlook) {
+    every _, way in result { way is not :skipped }
+  }
+
   if lacking.is_empty() or outlook.visible.bench.turned_down.is_empty() { return Map() }
   regain.jigs_by_operation(outlook.reach, outlook.turned_down_jigs(), lacking)
 }
@@ -266,6 +285,7 @@ fn gap(outlook: Outlook, operation_id: Text, providers: [Text], way_back: WayBac
     and outlook.visible.operations.row(operation_id)?.name == result.name
     and result.has_true_detours(outlook)
     and result.has_true_links(outlook)
+    and result.is_skipped == (way_back is :skipped)
 
   // Each has a jig's id, and how many operations the reader lacks for it.
   var ways = List<(Text, Size)>()

@@ -20,6 +20,7 @@ import ./build_list
 import ./guide
 import ./jigs
 import ./people
+import ./posts
 import ./privacy
 import ./routes
 import ./state { database }
@@ -45,6 +46,9 @@ claim never uses state.State.own_bench_row except [
   jigs.take_off,
   jigs.undo_built,
 ]
+
+// No plan or other route can tell anything about a deleted post, even the caller's own.
+claim never uses state.State.own_deleted_post except [posts.bring_back, posts.last_deleted]
 
 fn main() {
   system.private_file_modes()  // so that this machine's other users can't read what it saves

@@ -78,6 +78,14 @@ export mutation update(user: User, edit db: State, id: Text, change: Edit<Detail
 }
 
 export mutation delete(user: User, edit db: State, id: Text, seen: Seen<Details>) {
+  claim db.differs_only_in_post(old db, id, user.id)
+  claim if succeeds {
+    not db.posts.has(id)
+      and db.last_deleted_by(user.id) is some(kept)
+      and kept.id == id
+      and identical(some(kept.post), (old db).posts.row(id))
+  }
+
   post = access.post_to_change(db, user, id)
   seen.check_unchanged(Details(post))
   db.posts.remove(id)
@@ -86,6 +94,9 @@ export mutation delete(user: User, edit db: State, id: Text, seen: Seen<Details>
 
 // The post that the caller can bring back.
 export query last_deleted(user: User, db: State) -> Link? {
+  spec kept = db.last_deleted_by(user.id)
+  claim succeeds and result?.id == kept?.id and result?.title == kept?.post.title
+
   deleted = try db.own_deleted_post(user)
   Link { id: deleted.id, title: deleted.post.title }
 }
@@ -93,6 +104,25 @@ export query last_deleted(user: User, db: State) -> Link? {
 // The post gets its old id, which is its address and its place on the board, and is how build lists
 // and benches refer to it.
 export mutation bring_back(user: User, edit db: State, id: Text) {
+  spec kept = (old db).last_deleted_by(user.id)
+  spec is_back = (old db).posts.row(id)?.author_id == user.id
+  claim succeeds
+    == (is_back
+      or (kept is some(it)
+        and it.id == id
+        and it.post.author_id == user.id
+        and every operation: Text {
+          if it.post.names(operation) { db.operations.has(operation) }
+        }))
+
+  claim db.differs_only_in_post(old db, id, user.id)
+  claim if succeeds and not is_back {
+    identical(db.posts.row(id), kept?.post) and db.last_deleted_by(user.id) is none
+  }
+
+  // It never overwrites a post, and doing it twice changes nothing more.
+  claim if fails or (old db).posts.has(id) { identical(db, old db) }
+
   // It may be back already, from another page.
   if db.posts.get(id) is some(saved) and access.may_change(user, saved) { return }
   post = access.post_to_bring_back(db, user, id)

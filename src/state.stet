@@ -70,7 +70,7 @@ pub data Post {
   photo: Photo? = none,
 } where not needs.is_empty() and provides.is_empty() == (kind is :project)
 
-spec fn Post.names(self, operation_id: Text) -> Bool {
+pub spec fn Post.names(self, operation_id: Text) -> Bool {
   @needs.has(operation_id) or @provides.has(operation_id)
 }
 
@@ -210,6 +210,17 @@ pub fn State.keep_deleted_post(edit self, user: User, take deleted: DeletedPost)
 }
 
 pub fn State.forget_deleted_post(edit self, user: User) { @deleted_posts.remove(user.id) }
+
+pub spec fn State.last_deleted_by(self, member_id: Text) -> DeletedPost? {
+  @deleted_posts.row(member_id)
+}
+
+// Whether two states differ in nothing but one post, and in what one member could bring back.
+pub spec fn State.differs_only_in_post(self, other: State, id: Text, member_id: Text) -> Bool {
+  identical(State { ..self, posts: other.posts, deleted_posts: other.deleted_posts }, other)
+    and @posts.differs_only_at(other.posts, id)
+    and @deleted_posts.differs_only_at(other.deleted_posts, member_id)
+}
 
 pub fn State.own_bench_row(self, user: User) -> Private<Bench>? { @benches.get(user.id) }
 

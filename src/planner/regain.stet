@@ -18,6 +18,27 @@ const work_per_plan = 15_000_000
 // A browser takes about this long to draw a name, even one that took no work to find.
 const work_per_name = 3000
 
+// README.md's limit, within which nothing is skipped. It's written in terms of the posts, and apart
+// from the test that the code makes.
+pub spec fn is_within_limit(
+  allowed: Recipes,
+  turned_down: Recipes,
+  operations: [Text],
+  jig_ids: [Text],
+) -> Bool {
+  operations.size <= 30
+    and jig_ids.size <= 60
+    and are_among(allowed, operations, jig_ids)
+    and are_among(turned_down, operations, jig_ids)
+}
+
+spec fn are_among(posts: Recipes, operations: [Text], jig_ids: [Text]) -> Bool {
+  every id, post in posts {
+    every need in post.needs { operations.has(need) }
+      and (post.provides.is_empty() or jig_ids.has(id))
+  }
+}
+
 // `turned_down` has those jigs as they were posted. For each lacking operation that they would lead
 // to, this names some of them that are enough, if any other jig may be used too. None of those
 // could be left out, though they may not be the fewest. On a board that's over README.md's limit,
@@ -32,8 +53,21 @@ pub fn jigs_by_operation(
     every id in way.ids() { turned_down.has(id) }
   }
 
+  claim every operations: List<Text>, jig_ids: List<Text> {
+    if is_within_limit(reach.recipes, turned_down, operations, jig_ids) {
+      every _, way in result { way is not :skipped }
+    }
+  }
+
   var recipes = copy reach.recipes
-  for id, recipe in turned_down { recipes[id] = recipe }
+  for id, recipe in turned_down {
+    invariant every it, post in recipes {
+      reach.recipes.get(it) == post or turned_down.get(it) == post
+    }
+
+    recipes[id] = recipe
+  }
+
   needed = Set.of(recipes.values().flat_map(recipe => recipe.needs))
 
   // A jig that needs all that it provides can't help, and would slow every try.
@@ -42,6 +76,17 @@ pub fn jigs_by_operation(
   ladder = Ladder(network, network.jigs.map(jig => not turned_down.has(jig.id)))
 
   is_small = network.operation_count() <= 30 and network.jigs.size <= 60
+  prove every operations: List<Text>, jig_ids: List<Text> {
+    if is_within_limit(reach.recipes, turned_down, operations, jig_ids) { is_small }
+  } by {
+    if is_within_limit(reach.recipes, turned_down, operations, jig_ids) {
+      prove every it in needed { operations.has(it) }
+      prove are_among(recipes, operations, jig_ids)
+      prove every jig in network.jigs { jig_ids.has(jig.id) }
+      network.is_no_larger(reach.operations, recipes, needed, operations, jig_ids)
+    }
+  }
+
   var effort: Effort = if is_small { :unlimited } else { :left(work) }
   var answers = Map<Size, List<Size>>()
   ladder.answer(
@@ -53,6 +98,10 @@ pub fn jigs_by_operation(
 
   var found = Map<Text, WayBack>()
   for operation in lacking {
+    invariant if is_small {
+      every _, way in found { way is not :skipped }
+    }
+
     [goal] = network.operations_of([operation]) else panic("a post needs it, and it's beyond reach")
     if ladder.rung_for(goal) is none { continue }
     found[operation] = if answers.get(goal) is some(jigs) {
@@ -106,17 +155,49 @@ fn Ladder.answer(
   edit answers: Map<Size, List<Size>>,
   edit effort: Effort,
 ) {
+  claim if old effort is :unlimited { succeeds }
+  claim if succeeds {
+    every goal in goals { @rung_for(goal) is none or answers.has(goal) }
+  }
+
+  claim every goal, jigs in answers {
+    (old answers).has(goal) or every jig in jigs { @jigs.has(jig) }
+  }
+
   var by_rung = List.filled(@rungs.size, List<Size>())
-  for goal in goals {
+  for done, goal in goals {
+    invariant by_rung.size == @rungs.size
+    invariant every it in goals[..done] {
+      if @rung_for(it) is some(rung) { by_rung[rung].has(it) }
+    }
+
     if @rung_for(goal) is some(rung) { by_rung[rung].push(goal) }
   }
 
   for rung, neighbors in by_rung {
-    for goal in neighbors {
+    invariant if old effort is :unlimited { effort is :unlimited }
+    invariant every lower in 0..rung {
+      every it in by_rung[lower] { answers.has(it) }
+    }
+
+    for done, goal in neighbors {
+      invariant if old effort is :unlimited { effort is :unlimited }
+      invariant every lower in 0..rung {
+        every it in by_rung[lower] { answers.has(it) }
+      }
+
+      invariant every it in neighbors[..done] { answers.has(it) }
+
       if answers.has(goal) { continue }
       var alike = copy neighbors
       jigs = @enough_for(goal, rung, edit alike, network, edit effort)
-      for other in alike {
+      spec before = answers
+      for at, other in alike {
+        invariant if old effort is :unlimited { effort is :unlimited }
+        invariant every it: Size {
+          if before.has(it) or alike[..at].has(it) { answers.has(it) }
+        }
+
         effort.spend(jigs.size * work_per_name)
         answers[other] = jigs
       }
@@ -135,8 +216,9 @@ fn Ladder.enough_for(
   network: Network,
   edit effort: Effort,
 ) -> List<Size> {
+  claim if old effort is :unlimited { succeeds and effort is :unlimited }
   claim if succeeds {
-    every jig in result { @jigs.has(jig) }
+    every jig in result { @jigs.has(jig) } and alike.has(goal) == (old alike).has(goal)
   }
 
   // The chosen jigs reach the goal from this rung, and from none below it. So the jig that leads up
