@@ -50,6 +50,10 @@ claim never uses state.State.own_bench_row except [
 // No plan or other route can tell anything about a deleted post, even the caller's own.
 claim never uses state.State.own_deleted_post except [posts.bring_back, posts.last_deleted]
 
+// Nothing else ends the offer to bring one back.
+claim never uses state.State.keep_deleted_post except [posts.delete]
+claim never uses state.State.forget_deleted_post except [posts.bring_back]
+
 fn main() {
   system.private_file_modes()  // so that this machine's other users can't read what it saves
   host = settings.host("HOST") else "127.0.0.1"

@@ -63,3 +63,11 @@ with new_server("locked"):
     _, gaps = turn_down_and_list(posts, 201)
     assert [len(gap["turned_down"]) for gap in gaps[:230]] == [1] * 200 + [31] * 30
     assert len(gaps) == 1799 and gaps[-1]["is_skipped"]
+
+    # Deleting the one jig that leads to all the wide ones, and bringing it back, are quick too.
+    lock = call("posts/show", id=list(posts)[200])
+    timed("posts/delete", id=lock["id"], seen=lock["details"])
+    assert not any(gap["is_skipped"] for gap in timed("build_list/show")["guide"]["gaps"])
+    assert timed("posts/last_deleted")["id"] == lock["id"]
+    timed("posts/bring_back", id=lock["id"])
+    assert timed("build_list/show")["guide"]["gaps"] == gaps
