@@ -9,6 +9,16 @@ Each step of a plan, and each jig's page, has two buttons, and both offer Undo.
 
 Nobody else sees either. Data from earlier releases opens with its ticks as they were, but those releases refuse data that this one has saved a bench in, so back up before you upgrade.
 
+## The limit on naming turned-down jigs
+A plan never stops naming them on a board of up to 30 operations and 60 jigs. That goes for any bench and any number of projects, however many operations each jig needs and provides.
+
+On a larger board, a plan gets a fixed amount of work for this, which is often still enough, and gives at most 5,000 names in all. It starts with the operations that are nearest to your bench. If it has to stop, it says so for each operation that it skips, and links to the turned-down jigs on My bench.
+
+## Bringing back a deleted post
+Delete's message offers Undo. After that, "Only my posts" offers to bring back the last post that you deleted, until you do so or delete another. It comes back as it was, at its old address and in its place on the board and on each build list. Meanwhile nobody else sees it, and its photo still counts toward your 200 MB. It can't come back if an editor has since removed one of its operations.
+
+So the server, and any backup, still has each member's last deleted post. Posts that were deleted under earlier releases can't be brought back.
+
 ## The limit on finding the fewest jigs
 A plan has the fewest jigs on any board of up to 30 operations and 60 jigs, where a jig needs up to four operations and provides one or two. That goes for any bench, and any number of projects. Operations that your bench already has or can't reach don't count toward the limit, and nor do jigs that you've turned down, that you couldn't build or that would give you nothing.
 
@@ -37,7 +47,7 @@ For the planner, with any tools and any posts:
 - All that each step of a plan needs is covered by the tools or an earlier step. So is all that the project needs, apart from what the plan says is lacking.
 - No jig is listed twice, and none is in its own plan.
 - No plan has a jig to spare, even if the others were built in another order.
-- If a plan is marked as having the fewest jigs, no shorter series would cover as much of what's needed. Every plan within the limit above has that mark.
+- If a plan is marked as having the fewest jigs, no shorter series would cover as much of what's needed. Every plan within the limit on finding the fewest jigs has that mark.
 - A list's plan has no more jigs than its projects' own plans have between them, counting each once.
 - An operation is only called lacking if no series of jigs at all would cover it.
 - A post stands as "Build it now" exactly when the tools cover it, and as "Out of reach" exactly when its plan lacks something.
@@ -45,6 +55,7 @@ For the planner, with any tools and any posts:
 For what the server sends to the page:
 - The planner's tools are just the reader's own ticks and the operations of their built jigs. Its posts are just those that aren't hidden, as they're saved at that moment, except that a jig which the reader turned down provides nothing.
 - A jig that the reader turned down is never a step, on a post's page, a card or the build list, and never a suggested jig. Each jig that a plan names as turned down really is. A card says truly whether its jig is built or turned down.
+- No plan says that it stopped naming turned-down jigs, on a board of up to 30 operations and 60 jigs.
 - A post's plan and the build list have the planner's steps in its order, what it says is lacking, and its mark for the fewest jigs. They give every operation that's needed, and say truly whether it comes from a tick, or else from the earliest built jig that has it, from which earlier step, or from nowhere. Posts' titles and operations' names are the current ones.
 - A card has the same jigs, lacking operations and mark as its post's plan, and is in the right lane. With no search or "Only my posts", each project or jig that isn't hidden is counted once, in its lane.
 - The build list has just the projects that its reader put there and that aren't deleted or hidden.
@@ -54,17 +65,22 @@ For what the server sends to the page:
 
 For benches, with their built and turned-down jigs, and for build lists:
 - No query's or mutation's reply or refusal depends on another's, even for an admin, and nothing from one is saved where others can see it. That's proved for the fifteen exports that read a bench. Only src/state.stet can reach the table, and the compiler checks that no other route asks it for a row. It doesn't cover timing: an open page refreshes after any save, so others could tell that somebody saved something.
-- A tick, a change to the list, turning a jig down and bringing it back each change just what they say, so a list's other projects keep their order, even hidden ones. A listed operation can always be ticked. A project can be put on a list just if it isn't hidden, and no jig can.
+- A tick, a change to the list, turning a jig down and bringing it back each change just what they say, so a list's other projects keep their order, even hidden or deleted ones. A listed operation can always be ticked. A project can be put on a list just if it isn't hidden, and no jig can.
 - A post can be turned down just if it's a jig that isn't hidden or deleted. The same goes for building it, so long as it still provides what the reader was shown.
 - Building a jig takes nothing away, and changes only that jig's entry. A new one goes last, with the post's title and operations. One that's there keeps its place and its operations, and gains the new ones and the current title. If there are none to gain, nothing changes.
 - Taking a jig off removes that one alone, and loses nothing that a tick or another jig gives. An Undo changes only its own jig, and never gives the bench an operation.
+
+For deleted posts:
+- Deleting takes a post off the board, and keeps it, exactly as it was, as its author's last deleted post. Bringing it back puts just that under its old id, and ends the offer. Neither changes another post, another member's offer, a bench or a build list.
+- A post that's off the board can be brought back just if it's the last that you deleted and all its operations are still listed. If it's back already, nothing changes.
+- You're offered just your own last deleted post. Only src/state.stet can reach those, and the compiler checks that no route reads one except to offer it or bring it back, so no plan does, and that nothing else ends an offer.
 
 For hiding:
 - Hiding, showing, disabling and enabling change no post, bench, build list or name, nor whether anyone else's posts are hidden.
 - Hiding is refused unless the person is disabled. Enabling them shows their posts, and disabling hides none.
 
 For every mutation:
-- Only its author changes or deletes a post, and nobody posts from another's account. A post stays a project or a jig.
+- Only its author changes, deletes or brings back a post, and nobody posts from another's account. A post stays a project or a jig.
 - Only an editor or an admin changes the list of operations, and only its owner changes a bench or a build list.
 - A post can only be given operations that are listed, and one that a post names can't be removed, even if that post is hidden.
 - Nobody is given a name that someone else has. Which names count as the same is only tested.
@@ -77,19 +93,20 @@ For every mutation:
 - The page, about which nothing is proved: that it draws what it's sent, says "There may be a shorter way." unless a plan has the mark, and follows other people's changes.
 - That the planner always finishes, and never panics. That's tried on drawn boards.
 - The order of a lane and which cards are on each page, authors' names, which jigs are suggested for a lacking operation, and which posts a jig is needed for.
-- That a plan names turned-down jigs whenever they'd give a lacking operation, and that those are enough, with none to spare. src/planner/regain.tests compares that with a slower model.
+- That a plan names turned-down jigs, or says that it stopped, just when they'd give a lacking operation, and that those it names are enough, with none to spare. src/planner/regain.tests compares that with a slower model.
 - That Undo restores a built jig as it was, the operations that My bench shows for each jig and the jig that it names beside each operation, the order of the turned-down jigs, and the marks on a jig's own page. src/bench.tests puts a bench and a model through drawn changes.
 - That a hidden post's photo isn't found, and that those who may hide or show someone's posts are those who may disable them. On drawn boards, src/hiding.tests compares what a reader is sent, advice included, with what they're sent once the same posts are deleted.
-- That data from before names were checked still opens, with its shared names (test/old_data.py), and that the ticks which "I've built this" used to make stay ticks (test/old_ticks.py).
+- That a deleted post's photo isn't found, counts toward the 200 MB, and is there again when the post is, and that the post returns to its place in a lane. src/bringing_back.tests also tries restarts, crashes and a race, and compares drawn deletions with a model.
+- That data from before names were checked still opens, with its shared names (test/old_data.py), that data with a deleted post opens with nothing to bring back (test/old_deletion.py), and that the ticks which "I've built this" used to make stay ticks (test/old_ticks.py).
 - That the advice on what to get next is right, which is compared with a slower model.
-- That the server answers within a second. test/large_board.py times five boards of 2,000 posts, with benches from empty to full, and checks the plans on two. test/hidden_flood.py does both for one with 5,000 hidden jigs too, and test/many_jigs.py times three with hundreds of jigs built or turned down. Nothing caps the time that it takes to name turned-down jigs. Within the limit nothing caps the search's time, and slow/bred_board.py has a board that was made to take far longer.
+- That the server answers within a second. test/large_board.py times five boards of 2,000 posts, with benches from empty to full, and checks the plans on two. test/hidden_flood.py does both for one with 5,000 hidden jigs too, and test/many_jigs.py times three with hundreds of jigs built or turned down. test/slow_to_name.py times two on which a plan has to stop naming turned-down jigs, and checks the 5,000. No test times the browser's drawing. Within the limit on finding the fewest jigs, nothing caps the search's time, and slow/bred_board.py has a board that was made to take far longer.
 - That the server's log doesn't say what's on a bench or a build list. src/privacy.tests tries each export that reads one.
 - That a visitor sees nothing, that only an admin gives out roles, and that only editors see email addresses. src/access.tests tries those on every route, and sends generated requests until each mutation has saved.
 - That allowed changes to posts and operations are saved as they were sent, including after crashes, lost replies and races, and all of search, photos and accounts.
 
 ## Finding your way
 - src/state.stet has the saved data and its rules, src/access.stet says who may see and do what, and src/privacy.stet proves that benches stay private.
-- src/planner/ works out the plans. Start with series.stet, which says what it means for one to work, and plan.stet, which has the promises. shortest.stet is the search, position.stet explains why it misses nothing, and limit.stet states the limit. regain.stet picks the turned-down jigs to name.
+- src/planner/ works out the plans. Start with series.stet, which says what it means for one to work, and plan.stet, which has the promises. shortest.stet is the search, position.stet explains why it misses nothing, and limit.stet states the limit. regain.stet picks the turned-down jigs to name, and decides when to stop.
 - The other files in src/ export what the screens in site/src/ call, and the .tests files are beside them. The proofs/ folders under src/ have the lemmas.
 
 The page uses Stet's look, data table, pagination, MultiSelect, dialogs, menus, toasts and uploads. It leaves out tabs, since the three lanes are meant to be seen together and Projects or Jigs is one filter among several. It leaves out tree_view too, since a tree would repeat a jig that two steps need. The jigs on My bench are plain lists and not data tables, since they have one order, which matters, and no columns to sort by.
