@@ -17,7 +17,7 @@ On a larger board, a plan gets a fixed amount of work for this, which is often s
 ## Bringing back a deleted post
 Delete's message offers Undo. After that, "Only my posts" offers to bring back the last post that you deleted, until you do so or delete another. It comes back as it was, at its old address and in its place on the board and on each build list. Meanwhile nobody else sees it, and its photo still counts toward your 200 MB. It can't come back if an editor has since removed one of its operations.
 
-So the server, and any backup, still has each member's last deleted post. Posts that were deleted under earlier releases can't be brought back.
+So the server, and any backup, still has each member's last deleted post. Posts that were deleted under earlier releases can't be brought back. Those releases won't start on data that has one to bring back, unless you tell them to drop it, as their log explains.
 
 ## The limit on finding the fewest jigs
 A plan has the fewest jigs on any board of up to 30 operations and 60 jigs, where a jig needs up to four operations and provides one or two. That goes for any bench, and any number of projects. Operations that your bench already has or can't reach don't count toward the limit, and nor do jigs that you've turned down, that you couldn't build or that would give you nothing.
