@@ -41,7 +41,7 @@ Open http://127.0.0.1:8081, sign in as that admin, and load the starter set of o
 `stet prove` checks the proofs, and `stet test --scripts` runs the tests. They need Node 22.15 or later, Chromium and Python 3.
 
 ## What's proved
-Each proof is about calls that end without a panic. Those about the server assume that Stet's store and sign-in work as they say.
+Each proof is about calls that end without a panic. Those about the server assume that Stet's store and sign-in work as they say. None is about speed, or about what the page draws.
 
 For the planner, with any tools and any posts:
 - All that each step of a plan needs is covered by the tools or an earlier step. So is all that the project needs, apart from what the plan says is lacking.
@@ -49,23 +49,25 @@ For the planner, with any tools and any posts:
 - No plan has a jig to spare, even if the others were built in another order.
 - If a plan is marked as having the fewest jigs, no shorter series would cover as much of what's needed. Every plan within the limit on finding the fewest jigs has that mark.
 - A list's plan has no more jigs than its projects' own plans have between them, counting each once.
-- An operation is only called lacking if no series of jigs at all would cover it.
+- An operation is only called lacking if no series of jigs would cover it, leaving aside those that the reader turned down.
 - A post stands as "Build it now" exactly when the tools cover it, and as "Out of reach" exactly when its plan lacks something.
 
 For what the server sends to the page:
 - The planner's tools are just the reader's own ticks and the operations of their built jigs. Its posts are just those that aren't hidden, as they're saved at that moment, except that a jig which the reader turned down provides nothing.
 - A jig that the reader turned down is never a step, on a post's page, a card or the build list, and never a suggested jig. Each jig that a plan names as turned down really is. A card says truly whether its jig is built or turned down.
-- No plan says that it stopped naming turned-down jigs, on a board of up to 30 operations and 60 jigs.
-- A post's plan and the build list have the planner's steps in its order, what it says is lacking, and its mark for the fewest jigs. They give every operation that's needed, and say truly whether it comes from a tick, or else from the earliest built jig that has it, from which earlier step, or from nowhere. Posts' titles and operations' names are the current ones.
-- A card has the same jigs, lacking operations and mark as its post's plan, and is in the right lane. With no search or "Only my posts", each project or jig that isn't hidden is counted once, in its lane.
+- No plan says that it stopped naming turned-down jigs, on a board of up to 30 operations and 60 jigs. That it names any, and the right ones, is only tested.
+- A post's plan and the build list have the planner's steps in its order, what it says is lacking, and its mark for the fewest jigs. Posts' titles and operations' names are the current ones.
+- They give every operation that's needed, and say truly where it comes from: a tick, or else the earliest built jig that has it, or else an earlier step, or nowhere.
+- A card has the same jigs, lacking operations and mark as its post's plan, and is in the right lane. Each project or jig that isn't hidden is counted once, in its lane. What a search or "Only my posts" finds is only tested.
 - The build list has just the projects that its reader put there and that aren't deleted or hidden.
-- My bench has each built jig, in order and with its saved title, and links it just if its post isn't hidden or deleted. It lists just the turned-down jigs that aren't.
+- My bench has each built jig, in order and with its saved title, and links it just if its post isn't hidden or deleted. It lists each turned-down jig that isn't hidden or deleted, and no others.
 - None of these is refused, apart from the plan of a post that doesn't exist or is hidden.
 - A hidden post is never a card, a step, a suggested jig, a jig that's named as turned down, a project on a list or one of the posts that a jig is needed for. Its own page is refused.
 
 For benches, with their built and turned-down jigs, and for build lists:
-- No query's or mutation's reply or refusal depends on another's, even for an admin, and nothing from one is saved where others can see it. That's proved for the fifteen exports that read a bench. Only src/state.stet can reach the table, and the compiler checks that no other route asks it for a row. It doesn't cover timing: an open page refreshes after any save, so others could tell that somebody saved something.
-- A tick, a change to the list, turning a jig down and bringing it back each change just what they say, so a list's other projects keep their order, even hidden or deleted ones. A listed operation can always be ticked. A project can be put on a list just if it isn't hidden, and no jig can.
+- Nothing that you're sent, even a refusal, depends on someone else's bench or list, even if you're an admin. Nothing from yours is saved where others can see it. Both are proved for the fifteen calls that read a bench, and the note below covers the rest. Timing isn't covered: an open page refreshes after any save, so others could tell that somebody saved something.
+- A tick, a change to the list, "Not this one" and "Use it after all" each change just what they say. So a list's other projects keep their order, even hidden or deleted ones.
+- A listed operation can always be ticked. A project can be put on a list just if it isn't hidden or deleted, and no jig can.
 - A post can be turned down just if it's a jig that isn't hidden or deleted. The same goes for building it, so long as it still provides what the reader was shown.
 - Building a jig takes nothing away, and changes only that jig's entry. A new one goes last, with the post's title and operations. One that's there keeps its place and its operations, and gains the new ones and the current title. If there are none to gain, nothing changes.
 - Taking a jig off removes that one alone, and loses nothing that a tick or another jig gives. An Undo changes only its own jig, and never gives the bench an operation.
@@ -73,7 +75,9 @@ For benches, with their built and turned-down jigs, and for build lists:
 For deleted posts:
 - Deleting takes a post off the board, and keeps it, exactly as it was, as its author's last deleted post. Bringing it back puts just that under its old id, and ends the offer. Neither changes another post, another member's offer, a bench or a build list.
 - A post that's off the board can be brought back just if it's the last that you deleted and all its operations are still listed. If it's back already, nothing changes.
-- You're offered just your own last deleted post. Only src/state.stet can reach those, and the compiler checks that no route reads one except to offer it or bring it back, so no plan does, and that nothing else ends an offer.
+- You're offered just your own last deleted post, and no plan uses a deleted post.
+
+Today no other call reads a bench or a deleted post, or ends an offer, but that's only partly proved. The compiler stops any other call from using src/state.stet's functions for them. It wouldn't notice one that went through a call which is allowed to, or through a new function in that file. So a later change could leak a bench or a deleted post with every proof still passing.
 
 For hiding:
 - Hiding, showing, disabling and enabling change no post, bench, build list or name, nor whether anyone else's posts are hidden.
@@ -92,14 +96,14 @@ For every mutation:
 ## What's only tested
 - The page, about which nothing is proved: that it draws what it's sent, says "There may be a shorter way." unless a plan has the mark, and follows other people's changes.
 - That the planner always finishes, and never panics. That's tried on drawn boards.
-- The order of a lane and which cards are on each page, authors' names, which jigs are suggested for a lacking operation, and which posts a jig is needed for.
+- The order of a lane and which cards are on each page, authors' names, which jigs are suggested for a lacking operation and what the reader lacks for those, the ticks that My bench shows, and which posts a jig is needed for.
 - That a plan names turned-down jigs, or says that it stopped, just when they'd give a lacking operation, and that those it names are enough, with none to spare. src/planner/regain.tests compares that with a slower model.
 - That Undo restores a built jig as it was, the operations that My bench shows for each jig and the jig that it names beside each operation, the order of the turned-down jigs, and the marks on a jig's own page. src/bench.tests puts a bench and a model through drawn changes.
 - That a hidden post's photo isn't found, and that those who may hide or show someone's posts are those who may disable them. On drawn boards, src/hiding.tests compares what a reader is sent, advice included, with what they're sent once the same posts are deleted.
 - That a deleted post's photo isn't found, counts toward the 200 MB, and is there again when the post is, and that the post returns to its place in a lane. src/bringing_back.tests also tries restarts, crashes and a race, and compares drawn deletions with a model.
 - That data from before names were checked still opens, with its shared names (test/old_data.py), that data with a deleted post opens with nothing to bring back (test/old_deletion.py), and that the ticks which "I've built this" used to make stay ticks (test/old_ticks.py).
 - That the advice on what to get next is right, which is compared with a slower model.
-- That the server answers within a second. test/large_board.py times five boards of 2,000 posts, with benches from empty to full, and checks the plans on two. test/hidden_flood.py does both for one with 5,000 hidden jigs too, and test/many_jigs.py times three with hundreds of jigs built or turned down. test/slow_to_name.py times two on which a plan has to stop naming turned-down jigs, and checks the 5,000. No test times the browser's drawing. Within the limit on finding the fewest jigs, nothing caps the search's time, and slow/bred_board.py has a board that was made to take far longer.
+- That the server answers within a second, which REVIEWS.md shows isn't so on every board. test/large_board.py times five boards of 2,000 posts, with benches from empty to full, and checks the plans on two. test/hidden_flood.py does both for one with 5,000 hidden jigs too, and test/many_jigs.py times three with hundreds of jigs built or turned down. test/slow_to_name.py times two on which a plan has to stop naming turned-down jigs, and checks the 5,000. No test times the browser's drawing. Within the limit on finding the fewest jigs, nothing caps the search's time, and slow/bred_board.py has a board that was made to take far longer.
 - That the server's log doesn't say what's on a bench or a build list. src/privacy.tests tries each export that reads one.
 - That a visitor sees nothing, that only an admin gives out roles, and that only editors see email addresses. src/access.tests tries those on every route, and sends generated requests until each mutation has saved.
 - That allowed changes to posts and operations are saved as they were sent, including after crashes, lost replies and races, and all of search, photos and accounts.
