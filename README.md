@@ -65,7 +65,7 @@ For what the server sends to the page:
 - A hidden post is never a card, a step, a suggested jig, a jig that's named as turned down, a project on a list or one of the posts that a jig is needed for. Its own page is refused.
 
 For benches, with their built and turned-down jigs, and for build lists:
-- Nothing that you're sent, even a refusal, depends on someone else's bench or list, even if you're an admin. Nothing from yours is saved where others can see it. Both are proved for the fifteen calls that read a bench, and the note below covers the rest. Timing isn't covered: an open page refreshes after any save, so others could tell that somebody saved something.
+- Nothing that you're sent, even a refusal, depends on someone else's bench or list, even if you're an admin. Nothing from yours is saved where others can see it. Both are proved for the fifteen calls that read a bench. For other calls, see the end of the next list. Timing isn't covered: an open page refreshes after any save, so others could tell that somebody saved something.
 - A tick, a change to the list, "Not this one" and "Use it after all" each change just what they say. So a list's other projects keep their order, even hidden or deleted ones.
 - A listed operation can always be ticked. A project can be put on a list just if it isn't hidden or deleted, and no jig can.
 - A post can be turned down just if it's a jig that isn't hidden or deleted. The same goes for building it, so long as it still provides what the reader was shown.
