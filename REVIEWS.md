@@ -33,3 +33,31 @@ README.md or NOTES.md names each of these gaps. I tried them, and each could hur
 - **An editor can make a deleted post unrecoverable without knowing it.** Sam deletes the only post that names an operation, so it shows 0 posts, and an editor removes it. Sam is still offered the post, but is refused, and can't read his instructions to post them afresh. This is NOTES.md's open question.
 - **A stranger can post under what looks like a member's name.** With Sam already a member, I joined as "Sam" with a zero-width space at its end or in its middle, with a soft hyphen, and with a Cyrillic "а". Each could post. Members see only names, so they can't tell whose jig they're about to build.
 - **One member can slow the board for others.** With the 60 jigs and 8 projects of slow/bred_board.py, the board took 16 s for a reader who had ticked its first operation. A reader with no ticks wasn't held up. It lasts until an editor works out whose posts to hide.
+
+## 2027-01-09, a second review, of commit 9bc3f81
+I looked where the review above didn't, and found two bugs. One lets a stranger show an admin a false address, and the other is small. I saw no lost data. The program hasn't changed since that review, so its three bugs are still open.
+
+### What I tried
+All of it was on the built server, with Chromium for the page.
+- **Storage:** a restart after 6,000 large saves, the store's files cut short or missing, a second server on the same folder, and a folder reached through a link. It kept everything or refused to start, and it logged lost photos. With a limit on file size standing in for a full disk, it refused saves, kept all that it had confirmed, and recovered.
+- **Mail,** through a small SMTP relay of my own: an outage with a restart during it, refused, deferred and stalled addresses among good ones, and odd settings.
+- **Photos:** huge, thin, rotated, empty and cut-short files, slow and offline uploads, the 200 MB limit, and an upload racing a deletion 200 times.
+- **Accounts:** two admins demoting each other at once 400 times, and disabling each other 15 times. Joining with an invited or taken address, a reset link after being disabled, and a session that ends under a form or an open bench.
+- **The page:** drafts over a reload and a change of member, one post's operations edited on two devices, an operation removed under an open form, Back under Delete's question, double clicks, ten open tabs and odd addresses. My bench with 900 operations and 2,000 posts, and People with 2,000 invitations, each appeared within 0.4 s.
+
+I couldn't try `out/backup` or the Dockerfile, since this toolchain lacks the tool that `stet deploy` needs. I didn't try a relay with TLS or a login, and didn't check the planner's answers again.
+
+### Bugs, worst first
+**1. A stranger can make People show someone else's address as theirs.**
+- Input: "Ed Moss" is a member, at ed.moss@example.com. A stranger joins by the form, with the address moc.elpmaxe@ssom.de, which is Ed's backwards. Their name is "Ed Moss", a space, and U+202E, the invisible right-to-left override. The admin opens People.
+- Right answer: the stranger's row shows moc.elpmaxe@ssom.de. README.md allows names that look alike, so the address is all that an admin has to go by. src/account.stet gives that as the reason for mailing a code.
+- What it did: both rows read "Ed Moss (ed.moss@example.com)", and I could see no difference. Each has "Make admin", which acts without asking, and an admin can disable all the others. An exact copy needs an address that's still one when it's reversed, and a mailbox there. Any other is shown backwards.
+- The same name garbles other members' plans. A step for the stranger's jig read "A jig by Ed Moss ehtal a no nruT :uoy sevig hcihw ,".
+
+**2. An extra space lets an operation be listed twice.**
+- Input: load the starter set, and add the operation `Rip a  straight edge`, with two spaces after "a". Sam posts a project that needs the new one. Maya has ticked the original.
+- Right answer: the addition is refused as already on the list, as it is when the extra space is at either end. NOTES.md says that no two operations have the same name, and the page draws these two the same. People's names already ignore such a space.
+- What it did: Operations listed "Rip a straight edge" twice, and Maya's plan said that she lacks "Rip a straight edge". An editor can rename the copy, but can't remove it while Sam's post names it.
+
+### For the owner to decide
+- **One member's photos can use gigabytes of every reader's memory.** NOTES.md says that a file that's sent without the page is kept as it came. I sent four black PNGs of 22,000 by 22,000 pixels and 59 KB each, as the photos of four new projects. When another member opened the board, Chromium went from 0.5 GB to 4.7 GB for a few seconds. With small photos it stayed at 0.5 GB. I didn't try a phone, which may not have that much.
