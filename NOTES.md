@@ -21,6 +21,10 @@ Who may see and do what:
   includes the jigs that you've built or turned down, which change nothing for anyone else. The
   server's log says who saved a change to one, but not what it was about.
 
+Names, titles and operations, as they're shown:
+- None of them changes how an address or the words beside it read, whenever it was saved.
+- People shows each address on a line of its own, apart from the name.
+
 Hidden posts:
 - Only a disabled member's posts are ever hidden, so enabling them shows their posts again.
 - Only someone who may disable a person can hide or show their posts.
@@ -116,6 +120,8 @@ Posts:
   inviting that address again under another. It can always be invited again under the same one.
 - Capitals go by Unicode's rules for all languages. So "Strauß", "STRAUSS" and "Strauss" are one
   name, but the Turkish "Işık" and "IŞIK" are two.
+- A name or a title is saved as it was typed. Among other words, it reads in the direction of its own
+  first letter, and any invisible characters that would force a direction are left out.
 - Members who already shared a name keep it, and can do all that anyone else can.
 - A post can have one photo, and a member 200 MB of them. The page shrinks each, which also drops
   where it was taken. A file that's sent without the page is kept as it came.

@@ -4,6 +4,7 @@ import unicode
 import extra/text_order
 import server/backend { Staff, Tx, User }
 import ../share/category { Category }
+import ../share/direction { isolated }
 import ./access
 import ./state { Hint, OperationName, State }
 
@@ -42,7 +43,7 @@ export mutation remove(_: Staff, edit db: State, id: Text, seen: Seen<Wording>) 
   wording = wording_of(db, id)
   seen.check_unchanged(wording)
   if db.uses_of(id) > 0 {
-    fail calls.invalid("“{wording.name}” can't be removed while a post names it.")
+    fail calls.invalid("“{isolated(wording.name)}” can't be removed while a post names it.")
   }
 
   db.operations.remove(id)
@@ -56,7 +57,7 @@ fn save(edit db: State, id: Str, wording: Wording) {
   Wording { name, category, usual_tools } = wording
   if db.operations.find(it => it.name, unicode.name_key(name)) is some((other_id, other))
       and other_id != id {
-    fail calls.invalid("“{other.name}” is already on the list.", field: "name")
+    fail calls.invalid("“{isolated(other.name)}” is already on the list.", field: "name")
   }
 
   db.operations.put(id, state.Operation { name, category, usual_tools })

@@ -1,6 +1,7 @@
 // Writing and reading one project or jig.
 import calls { Edit, Seen }
 import server/backend { Tx, User }
+import ../share/direction { isolated }
 import ../share/kind { Kind }
 import ./access
 import ./account
@@ -127,8 +128,9 @@ export mutation bring_back(user: User, edit db: State, id: Text) {
   if db.posts.get(id) is some(saved) and access.may_change(user, saved) { return }
   post = access.post_to_bring_back(db, user, id)
   if not (post.needs + post.provides).all(it => db.operations.has(it)) {
+    title = isolated(post.title)
     fail calls.invalid(
-      "“{post.title}” can't be brought back, since one of its operations is no longer on the list."
+      "“{title}” can't be brought back, since one of its operations is no longer on the list."
     )
   }
 

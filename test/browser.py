@@ -7,25 +7,34 @@ import tempfile
 import time
 from contextlib import contextmanager
 
-from large_board import URL
+from large_board import URL, cookies
 
 
 class Tab:
     def __init__(self, chromium):
-        self.chromium, self.session, self.count = chromium, {}, 0
+        self.chromium, self.session, self.count, self.following = chromium, {}, 0, set()
         target = self.send("Target.createTarget", url="about:blank")
         self.session = self.send("Target.attachToTarget", **target, flatten=True)
+        self.send("Network.enable")
+        for cookie in cookies:
+            self.send("Network.setCookie", name=cookie.name, value=cookie.value, url=URL)
 
     def send(self, method, **params):
         self.count += 1
         request = {"id": self.count, "method": method, "params": params, **self.session}
         self.chromium.stdin.write(json.dumps(request).encode() + b"\0")
         self.chromium.stdin.flush()
-        while True:
-            reply = json.loads(b"".join(iter(self.next_byte, b"\0")))
-            if reply.get("id") == self.count:
-                assert "error" not in reply, reply
-                return reply["result"]
+        while (reply := self.receive()).get("id") != self.count:
+            pass
+        assert "error" not in reply, reply
+        return reply["result"]
+
+    def receive(self):
+        message = json.loads(b"".join(iter(self.next_byte, b"\0")))
+        if message.get("method") == "Network.requestWillBeSent":
+            if "/_calls/live" in message["params"]["request"]["url"]:
+                self.following.add(message["params"]["loaderId"])
+        return message
 
     def next_byte(self):
         byte = self.chromium.stdout.read(1)
@@ -50,18 +59,14 @@ class Tab:
         self.wait_until("text => document.body?.innerText.includes(text)", text)
 
     def visit(self, path, text):
-        """Returns once the new page shows this text."""
-        self.run("() => document.body.remove()")
-        self.send("Page.navigate", url=URL + path)
-        self.wait_for(text)
+        """Opens a screen, and waits until it shows this text."""
+        loader = self.send("Page.navigate", url=URL + path)["loaderId"]
 
-    def sign_in(self, email):
-        self.send("Network.clearBrowserCookies")
-        self.visit("/", "Sign in")
-        self.type("[name=email]", email)
-        self.type("[name=password]", "a-password")
-        self.click("form button", "Sign in")
-        self.wait_for("My bench")
+        # The server draws the screen first. A click could be lost until the page's script has taken
+        # over, which is when it starts to follow changes.
+        while loader not in self.following:
+            self.receive()
+        self.wait_for(text)
 
     def click(self, selector, text=""):
         """Clicks the first match that has this text in it."""
@@ -69,7 +74,6 @@ class Tab:
             """(selector, text) => {
               const found = [...document.querySelectorAll(selector)]
                 .find(it => it.textContent.includes(text))
-              found?.focus()
               found?.click()
               return !!found
             }""",
@@ -79,7 +83,7 @@ class Tab:
 
     def type(self, selector, text):
         self.click(selector)
-        self.run("() => document.activeElement.select()")
+        self.run("selector => document.querySelector(selector).focus()", selector)
         self.send("Input.insertText", text=text)
 
     def lines(self, selector="body"):
@@ -120,6 +124,7 @@ class Tab:
 
 @contextmanager
 def new_tab():
+    """Starts a browser for whoever `call` is signed in as."""
     program = next(filter(None, map(shutil.which, ["chromium", "chromium-browser", "google-chrome"])))
     with tempfile.TemporaryDirectory(ignore_cleanup_errors=True) as profile:
         flags = ["--headless", "--remote-debugging-pipe", "--no-proxy-server"]

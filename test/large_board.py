@@ -1,5 +1,6 @@
 #!/usr/bin/env python3
 """Fills the built server with boards of 2,000 posts, and checks its answers and how long they take."""
+import http.cookiejar
 import json
 import os
 import random
@@ -14,8 +15,9 @@ from contextlib import contextmanager
 POSTS = 2000
 URL = os.environ["URL"]
 ADMIN = {"email": "admin@example.com", "password": "a-password"}
+cookies = http.cookiejar.CookieJar()
 client = urllib.request.build_opener(
-    urllib.request.ProxyHandler({}), urllib.request.HTTPCookieProcessor()
+    urllib.request.ProxyHandler({}), urllib.request.HTTPCookieProcessor(cookies)
 )
 
 

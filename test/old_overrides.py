@@ -11,7 +11,7 @@ import sys
 
 sys.dont_write_bytecode = True
 from browser import new_tab
-from large_board import call, join, new_server
+from large_board import ADMIN, call, join, new_server
 
 
 def id_of(kind, search):
@@ -20,26 +20,32 @@ def id_of(kind, search):
     return id
 
 
-def check_drawn(selector, *lines):
-    drawn = tab.as_drawn(selector)
-    wanted = [line.replace(" ", "") for line in lines]
-    assert any(drawn[at : at + len(lines)] == wanted for at in range(len(drawn))), (lines, drawn)
+def check_row(name, address):
+    lines = tab.as_drawn(".list")
+    assert (name.replace(" ", ""), address) in zip(lines, lines[1:]), lines
+
+
+def check_sentence(selector, sentence):
+    lines = tab.as_drawn(selector)
+    assert sentence.replace(" ", "") in "".join(lines), lines
 
 
 shutil.unpack_archive(os.path.join(os.path.dirname(__file__), "old_overrides.tar.gz"), "old")
-with new_server("old"), new_tab() as tab:
+with new_server("old"):
     join("שרה כהן", "sarah@example.com")
-    tab.sign_in("admin@example.com")
-    tab.visit("/people", "Invite someone")
-    check_drawn(".list", "Ed Moss", "ed.moss@example.com")
-    check_drawn(".list", "Ed Moss", "moc.elpmaxe@ssom.de")
-    check_drawn(".list", "שרה כהן"[::-1], "sarah@example.com")
+    call("account/sign_in", **ADMIN)
+    with new_tab() as tab:
+        tab.visit("/people", "Invite someone")
+        check_row("Ed Moss", "ed.moss@example.com")
+        check_row("Ed Moss", "moc.elpmaxe@ssom.de")
+        check_row("שרה כהן"[::-1], "sarah@example.com")
 
-    tab.sign_in("maya@example.com")
-    tab.visit(f"/posts/{id_of('project', 'Bookcase')}", "Pegboard template")
-    check_drawn(".steps", "A jig by Ed Moss, which gives you: Drill evenly spaced holes")
+    call("account/sign_in", email="maya@example.com", password="a-password")
+    with new_tab() as tab:
+        tab.visit(f"/posts/{id_of('project', 'Bookcase')}", "Pegboard template")
+        check_sentence(".steps", "A jig by Ed Moss, which gives you: Drill evenly spaced holes")
 
-    tab.visit(f"/posts/{id_of('jig', 'Pegboard Sam')}", "What it gives you")
-    tab.click("button.primary", "I've built this")
-    tab.wait_for("Undo")
-    check_drawn(".toast", "“Pegboard template” is on your bench.")
+        tab.visit(f"/posts/{id_of('jig', 'Pegboard Sam')}", "What it gives you")
+        tab.click("button.primary", "I've built this")
+        tab.wait_for("Undo")
+        check_sentence(".toast", "“Pegboard template” is on your bench.")

@@ -31,10 +31,7 @@ def texts(draw):
 
 
 def fill_board(text):
-    """Gives one editor something to see in each part of each screen.
-
-    Returns the ids, and the wording of an operation that's in use.
-    """
+    """Gives one editor something to see in each part of each screen, and returns the ids."""
     join(next(text), "ed@example.com")
     call("account/sign_in", **ADMIN)
     call("people/set_role", id=call("people/list")[1]["id"], role="editor")
@@ -65,7 +62,7 @@ def fill_board(text):
     deleted = post("deleted", "x")
     call("posts/delete", id=ids["deleted"], seen=deleted)
     call("operations/remove", id=ids["x"], seen=wordings["x"])
-    return ids, wordings["a"]
+    return ids
 
 
 def check(tab):
@@ -75,17 +72,16 @@ def check(tab):
                 moved.add("".join(character for character, _ in line).replace("§", ""))
 
 
-def look_everywhere(tab, ids, wording):
-    def visit(path, text):
-        tab.visit(path, text)
+def look_everywhere(tab, ids, text):
+    def visit(path, sign):
+        tab.visit(path, sign)
         check(tab)
 
-    def click(selector, label, text):
+    def click(selector, label, sign):
         tab.click(selector, label)
-        tab.wait_for(text)
+        tab.wait_for(sign)
         check(tab)
 
-    tab.sign_in("ed@example.com")
     visit("/?kind=jig", "Turned down")
     visit("/?only_mine=true", "First build")
     click("button", "Bring back", "can't be brought back")
@@ -95,15 +91,28 @@ def look_everywhere(tab, ids, wording):
     visit(f"/posts/{ids['far']}", "would give you this")
     click("button", "Delete", "Delete it")
     visit(f"/posts/{ids['step']}/edit", "Operations it provides")
+    tab.type(".post-form input", "Ω")
+    was = call("posts/show", id=ids["step"])["details"]
+    call("posts/update", id=ids["step"], change={"was": was, "now": {**was, "title": next(text)}})
+    click("button", "Save", "while you were editing")
+    click("button", "Cancel", "What it gives you")
     visit(f"/posts/{ids['step']}", "You'd use that for")
     click("button.primary", "I've built this", "is on your bench")
     click("button", "Not this one", "won't use")
 
     visit("/operations", "Usual tools")
     click("td button[aria-label^=Remove]", "", "It will go from")
+    visit("/operations", "Usual tools")
+    click("td button[aria-label^=Edit]", "", "Edit an operation")
+    tab.type("dialog input", "Ω")
+    first = call("operations/list")[0]
+    change = {"was": first["wording"], "now": {**first["wording"], "name": next(text)}}
+    call("operations/reword", id=first["id"], change=change)
+    click("dialog button", "Save", "while you were editing")
+    wording = next(it["wording"] for it in call("operations/list") if it["id"] == ids["a"])
 
     # These two refusals are hard to get from the page, so the server's words are put on it.
-    for name, arguments, text in [
+    for name, arguments, sign in [
         ("add", {"wording": wording}, "already on the list"),
         ("remove", {"id": ids["a"], "seen": wording}, "can't be removed"),
     ]:
@@ -111,16 +120,18 @@ def look_everywhere(tab, ids, wording):
             call(f"operations/{name}", **arguments)
         except HTTPError as refusal:
             tab.run("text => document.body.textContent = text", json.load(refusal)["message"])
-        tab.wait_for(text)
+        tab.wait_for(sign)
         check(tab)
 
 
 rng, moved = random.Random(1), set()
 draws = [lambda ending=ending: ending for ending in ENDINGS]
 draws += [lambda: "".join(rng.choices(THEIRS * 2 + CONTROLS + BREAKS, k=8))] * 5
-with new_tab() as tab:
-    for number, draw in enumerate(draws):
-        open("server.log", "w").close()
-        with new_server(f"board {number}"):
-            look_everywhere(tab, *fill_board(texts(draw)))
-        assert not moved, "\n".join(["These are drawn out of order:", *sorted(moved)])
+for number, draw in enumerate(draws):
+    open("server.log", "w").close()  # so that `join` doesn't find the last board's code
+    with new_server(f"board {number}"):
+        text = texts(draw)
+        ids = fill_board(text)
+        with new_tab() as tab:
+            look_everywhere(tab, ids, text)
+    assert not moved, "\n".join(["These are drawn out of order:", *sorted(moved)])

@@ -1,6 +1,7 @@
 // Where a member ticks the operations that their tools can do, and looks after their jigs.
 import icons { Icon }
 import ../../share/category { Category }
+import ../../share/direction { isolated }
 import ../../src/advice
 import ../../src/bench { Giver }
 import ../../src/operations { Operation }
@@ -73,7 +74,9 @@ view Tick(operation: Operation, is_saved: Bool, built_jig: Text?, is_by_jig: Boo
       <span class="name">{operation.wording.name}</span>
       <small>{operation.wording.usual_tools}</small>
     </span>
-    if built_jig is some(title) { <span class="badge success jig-name">"your {title}"</span> }
+    if built_jig is some(title) {
+      <span class="badge success jig-name">"your {isolated(title)}"</span>
+    }
     if is_by_jig { <span class="badge warning">"a jig can do it"</span> }
   </label>
 }

@@ -1,6 +1,7 @@
 // The first screen: what this reader can build now, after some jigs, and not yet.
 import icons { Icon }
 import widgets/toasts
+import ../../share/direction { isolated }
 import ../../share/kind { Kind }
 import ../../src/bench
 import ../../src/board { Filter, Pages }
@@ -110,7 +111,7 @@ view BringBackOffer(deleted: Link) {
       }
     >
       <Icon name={icons.undo_2}/>
-      "Bring back “{deleted.title}”"
+      "Bring back “{isolated(deleted.title)}”"
     </button>
   </div>
 }

@@ -1,5 +1,6 @@
 // A reader's plan: the jigs in order, then what they're for, and then whatever is lacking.
 import icons { Icon }
+import ../../share/direction { isolated, isolated_list }
 import ../../share/standing { Standing }
 import ../../src/guide { Gap, Guide, Need, Step }
 import ./jig_buttons { BuiltButton, TurnDownButton }
@@ -49,7 +50,9 @@ view JigStep(number: Int, step: Step) {
   <li>
     <span class="marker" aria-hidden="true">"{number}"</span>
     <h3><a href="/posts/{step.id}">{step.title}</a></h3>
-    <p class="muted">"A jig by {step.author}, which gives you: {step.provides.join(", ")}"</p>
+    <p class="muted">
+      "A jig by {isolated(step.author)}, which gives you: {isolated_list(step.provides)}"
+    </p>
     <Needs needs={step.needs}/>
     <div class="row choices">
       <BuiltButton
@@ -75,7 +78,7 @@ view Needs(needs: List<Need>) {
         <span>"{need.name} "</span>
         match need.source {
           :tools => <span class="badge success">"your tools"</span>
-          :built(title) => <span class="badge success jig-name">"your {title}"</span>
+          :built(title) => <span class="badge success jig-name">"your {isolated(title)}"</span>
           :step(number) => <span class="badge warning">"step {number}"</span>
           :lacking => <span class="badge danger">"lacking"</span>
         }
@@ -87,13 +90,15 @@ view Needs(needs: List<Need>) {
 view GapView(gap: Gap) {
   <div class="gap">
     <strong>{gap.name}</strong>
-    if not gap.usual_tools.is_blank() { <p class="muted">"Usual tools: {gap.usual_tools}"</p> }
+    if not gap.usual_tools.is_blank() {
+      <p class="muted">"Usual tools: {isolated(gap.usual_tools)}"</p>
+    }
     if not gap.turned_down.is_empty() {
       <p class="way-back">
         "You could get this with jigs that you turned down: "
         for i, link in gap.turned_down key link.id {
           if i > 0 { ", " }
-          <a href="/posts/{link.id}">{link.title}</a>
+          <a href="/posts/{link.id}">{isolated(link.title)}</a>
         }
       </p>
     }
@@ -105,8 +110,8 @@ view GapView(gap: Gap) {
     }
     for detour in gap.detours {
       <p class="detour">
-        <a href="/posts/{detour.id}">{detour.title}</a>
-        " would give you this, but for that you lack: {detour.lacking.join(", ")}"
+        <a href="/posts/{detour.id}">{isolated(detour.title)}</a>
+        " would give you this, but for that you lack: {isolated_list(detour.lacking)}"
       </p>
     }
   </div>

@@ -2,6 +2,7 @@
 import calls
 import icons { Icon }
 import widgets/toasts
+import ../../share/direction { isolated }
 import ../../src/jigs { Receipt }
 
 pub view JigMarks(is_built: Bool, is_turned_down: Bool) {
@@ -30,7 +31,7 @@ action offer_to_unbuild(jig_id: Text, outcome: Receipt?) {
   overlap if running
 
   receipt = outcome else return toasts.show("That jig was on your bench already.")
-  news = "“{receipt.after.title}” is on your bench."
+  news = "“{isolated(receipt.after.title)}” is on your bench."
   if await toasts.show_with_button(news, "Undo", kind: :success) {
     await Server.jigs.undo_built(jig_id, receipt)
   }
@@ -52,7 +53,7 @@ pub view TurnDownButton(jig_id: Text, title: Text, ...button) {
 action offer_to_bring_back(jig_id: Text, title: Text) {
   overlap if running
 
-  if await toasts.show_with_button("Your plans won't use “{title}”.", "Undo") {
+  if await toasts.show_with_button("Your plans won't use “{isolated(title)}”.", "Undo") {
     await Server.jigs.set_turned_down(jig_id, false)
   }
 }

@@ -1,4 +1,5 @@
 // What a jig gives the reader, and the buttons to say that they've built it or won't.
+import ../../share/direction { isolated }
 import ../../src/jigs { Benefits }
 import ./jig_buttons { BuiltButton, TurnDownButton, UseButton }
 
@@ -20,7 +21,7 @@ pub view JigPanel(id: Text, title: Text, benefits: Benefits) {
         "You'd use that for "
         for i, link in benefits.needed_by key link.id {
           if i > 0 { ", " }
-          <a href="/posts/{link.id}">{link.title}</a>
+          <a href="/posts/{link.id}">{isolated(link.title)}</a>
         }
         if @more > 0 { " and {@more} more" }
         "."

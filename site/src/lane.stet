@@ -1,5 +1,6 @@
 // One of the board's three lanes, and its cards.
 import extra/data_table/pagination { Pagination }
+import ../../share/direction { isolated }
 import ../../share/standing { Standing }
 import ../../src/board { Card, Lane }
 import ./guide_view { StandingIcon, doubt }
@@ -44,7 +45,7 @@ view CardView(card: Card) {
     <h3><a href="/posts/{card.id}">{card.title}</a></h3>
     <JigMarks is_built={card.is_built} is_turned_down={card.is_turned_down}/>
     if not card.summary.is_blank() { <p>{card.summary}</p> }
-    <small class="muted">"by {card.author}"</small>
+    <small class="muted">"by {isolated(card.author)}"</small>
     if not card.provides.is_empty() {
       <Chips class="provides" label="Gives you" names={card.provides}/>
     }

@@ -2,10 +2,12 @@
 import avatar { Avatar }
 import drafts
 import icons { Icon }
+import notices { Notices }
 import router
 import widgets/dialog
 import widgets/menus
 import widgets/toasts
+import ../../share/direction { isolated }
 import ../../src/account
 import ./sign_in { SignInAgain }
 
@@ -84,3 +86,17 @@ view AccountMenu(name: Str, is_editor: Bool) {
 // An input and its label. If what's typed is refused, Stet puts the reason after the label, inside
 // the div.
 pub view Field(label: Str, ...input) {<div><label>{label} <input .../></label></div>}
+
+// When someone else has changed a field, Stet quotes their text in the middle of a sentence. This
+// draws that notice where the text has to be isolated, and leaves the rest to Stet.
+pub view ChangedElsewhere() {
+  <Notices>
+    view show(notice) {
+      (before, some(rest)) = notice.text.cut_text("“") else return
+      (theirs, some(after)) = rest.cut_last_text("”") else return
+      if notice.kind is not :changed_elsewhere or isolated(theirs) == theirs { return }
+      <p class="field-error">"{before}“{isolated(theirs)}”{after}"</p>
+      <notices.Buttons notice={notice}/>
+    }
+  </Notices>
+}

@@ -1,4 +1,5 @@
 // The jigs that a member has built or turned down, as their bench lists them.
+import ../../share/direction { isolated_list }
 import ../../src/bench { MyJig }
 import ../../src/jigs
 import ../../src/outlook { Link }
@@ -27,7 +28,7 @@ view BuiltRow(jig: MyJig) {
         if jig.provides.is_empty() {
           "What it gave you is no longer listed."
         } else {
-          "Gives you: {jig.provides.join(", ")}"
+          "Gives you: {isolated_list(jig.provides)}"
         }
       </small>
     </div>

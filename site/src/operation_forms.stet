@@ -3,7 +3,7 @@ import editing { Draft }
 import widgets/dialog
 import ../../share/category { Category }
 import ../../src/operations { Operation, Wording }
-import ./layout { Field }
+import ./layout { ChangedElsewhere, Field }
 
 pub view AddOperationDialog(on.close) {
   var draft = Draft<Wording>.blank().preset((edit new) => new.category.set(:cutting))
@@ -42,6 +42,7 @@ pub view EditOperationDialog(operation: Operation, on.close) {
       }
     >
       <WordingFields wording={edit @draft}/>
+      <ChangedElsewhere/>
       <p class="muted">"Posts and benches will show the new name, so keep its meaning the same."</p>
       <footer>
         <button class="primary">"Save"</button>

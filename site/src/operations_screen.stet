@@ -4,6 +4,7 @@ import fields
 import icons { Icon }
 import extra/data_table { DataTable }
 import widgets/dialog
+import ../../share/direction { isolated }
 import ../../src/account
 import ../../src/operations { Operation }
 import ./layout { Shell }
@@ -87,7 +88,8 @@ view RowButtons(operation: Operation, on.edit) {
       class="ghost icon small"
       aria-label="Remove {@name}"
       on.click={
-        (question, detail) = ("Remove “{@name}”?", "It will go from everyone's bench too.")
+        question = "Remove “{isolated(@name)}”?"
+        detail = "It will go from everyone's bench too."
         if await dialog.confirm(question, detail: detail, accept: "Remove", is_destructive: true) {
           await Server.operations.remove(operation.id, @decision.seen)
         }

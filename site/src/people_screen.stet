@@ -1,4 +1,5 @@
 // The editors' list of accounts. For anyone else the query is refused, and they get the error page.
+import ../../share/direction { isolated }
 import ../../src/account
 import ../../src/people { Person }
 import ../../src/roles { Role }
@@ -41,7 +42,8 @@ view PeopleScreen() at "/people" in Shell {
 view PersonRow(person: Person, is_admin: Bool) {
   <li tabindex="-1">
     <div>
-      "{person.name} ({person.email})"
+      <div class="name">{isolated(person.name)}</div>
+      <div>{person.email}</div>
       <small>
         {person.role.name}
         if person.is_invited { ", invited" }

@@ -5,7 +5,7 @@ import router
 import ../../share/kind { Kind }
 import ../../src/operations { Operation }
 import ../../src/posts { Details }
-import ./layout { Field, Shell }
+import ./layout { ChangedElsewhere, Field, Shell }
 import ./operation_picker { OperationPicker }
 
 view NewPostScreen(kind: Kind) at "/new/{kind}" in Shell {
@@ -61,6 +61,7 @@ view EditPostScreen(id: Text) at "/posts/{id}/edit" in Shell {
       <p>"Everyone's plans will follow what you save."</p>
     </hgroup>
     <PostFields kind={@post.kind} details={edit @draft} listed={@listed}/>
+    <ChangedElsewhere/>
     <drafts.Autosave name="post"/>
     <footer>
       <button class="primary">"Save"</button>

@@ -5,6 +5,7 @@ import router
 import widgets/dialog
 import widgets/relative_time { RelativeTime }
 import widgets/toasts
+import ../../share/direction { isolated }
 import ../../share/kind { Kind }
 import ../../src/build_list
 import ../../src/guide
@@ -29,7 +30,7 @@ view PostScreen(id: Text) at "/posts/{id}" in Shell {
     <hgroup>
       <h1>{@details.title}</h1>
       <p>
-        "{@post.kind.title} by {@post.author}, posted "
+        "{@post.kind.title} by {isolated(@post.author)}, posted "
         <RelativeTime at={@post.posted} is_past={true}/>
       </p>
     </hgroup>
@@ -73,7 +74,7 @@ view AuthorButtons(post: Post) {
   <button
     class="ghost"
     on.click={
-      question = "Delete “{post.details.title}”?"
+      question = "Delete “{isolated(post.details.title)}”?"
       if await dialog.confirm(
         question,
         detail: @warning,
