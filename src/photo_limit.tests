@@ -1,0 +1,103 @@
+// No photo over 2,000 pixels wide or high is accepted, however it's sent.
+import test_tabs { css }
+import server/scenarios { becomes_true }
+import ./main { play }
+import ./my_jigs { Workshop, pegboard }
+import ./photos { picture }
+
+with scenarios
+
+const too_large = "A photo can't be over 2,000 pixels wide or high."
+const unknown_size = "That picture's size can't be told. It may be damaged."
+
+// ## Files
+// Only the JPEG has real pixels, since the server doesn't read those.
+
+fn little(number: Int, size: Int) -> List<u8> {
+  List.filled_by(size, i => u8.wrap(number >> (8 * i)))
+}
+
+fn big(number: Int, size: Int) -> List<u8> { little(number, size).reversed() }
+fn zeros(size: Int) -> List<u8> { List.filled(size, u8(0)) }
+
+fn png(width: Int, height: Int) -> List<u8> {
+  signature = concat([[0x89], "PNG\r\n\u{1a}\n"])
+  concat([signature, big(13, 4), "IHDR", big(width, 4), big(height, 4), [1], zeros(8)])
+}
+
+fn segment(marker: u8, body: [u8]) -> List<u8> {
+  concat([[0xff, marker], big(body.size + 2, 2), body])
+}
+
+fn jpeg_frame(width: Int, height: Int, marker: u8 = 0xc0) -> List<u8> {
+  segment(marker, concat([[8], big(height, 2), big(width, 2), [1, 1, 0x11, 0]]))
+}
+
+fn jpeg_of(parts: [u8]) -> List<u8> { concat([[0xff, 0xd8], parts, [0xff, 0xd9]]) }
+
+// It's plain gray, which takes two bits for each block of 8 by 8.
+fn jpeg(width: Int, height: Int) -> List<u8> {
+  jpeg_of(concat([
+    segment(0xdb, concat([[0], List.filled(64, u8(1))])),
+    jpeg_frame(width, height),
+    segment(0xc4, concat([[0x00, 1], zeros(16), [0x10, 1], zeros(16)])),
+    segment(0xda, [1, 1, 0, 0, 63, 0]),
+    zeros((width.ceil_div(8) * height.ceil_div(8)).ceil_div(4)),
+  ]))
+}
+
+fn gif_frame(width: Int, height: Int, left: Int = 0, top: Int = 0) -> List<u8> {
+  place = concat([little(left, 2), little(top, 2), little(width, 2), little(height, 2)])
+  concat([",", place, [0x80], ",;,;,;", [2, 2, 0x44, 1, 0]])
+}
+
+fn gif_of(width: Int, height: Int, blocks: [u8]) -> List<u8> {
+  concat(["GIF89a", little(width, 2), little(height, 2), [0x81, 0, 0], ";".repeat(12), blocks, ";"])
+}
+
+fn gif(width: Int, height: Int) -> List<u8> { gif_of(width, height, gif_frame(width, height)) }
+
+fn chunk(name: Str, body: [u8]) -> List<u8> {
+  concat([name, little(body.size, 4), body, zeros(body.size % 2)])
+}
+
+fn lossy(width: Int, height: Int) -> List<u8> {
+  chunk("VP8 ", concat([[0x10, 0, 0, 0x9d, 0x01, 0x2a], little(width, 2), little(height, 2)]))
+}
+
+fn webp_of(chunks: [u8]) -> List<u8> { chunk("RIFF", concat(["WEBP", chunks])) }
+
+// ## The page and the server
+
+test "a photo that's too large, or whose size can't be told, is refused, and the old one stays" {
+  play(() => {
+    board = Workshop()
+    (id, first) = (board.id(pegboard), png(2000, 2000))
+    board.sam.send(Server.photos.set(id, picture(first)))
+
+    large = [
+      png(22_000, 22_000), png(2001, 1), png(1, 2001), jpeg(2001, 2001), gif(2001, 2001),
+      webp_of(lossy(2001, 2001)),
+    ]
+
+    for file in large {
+      expect board.sam.send(Server.photos.set(id, picture(file))) fails e and e.message == too_large
+    }
+
+    expect board.sam.send(Server.photos.set(id, picture(first[..12]))) fails e
+      and e.message == unknown_size
+    expect board.maya.get("/photos/{id}").bytes() == first
+  })
+}
+
+test "the page shrinks a camera's photo, which is then accepted" with test_tabs {
+  play(() => {
+    board = Workshop()
+    id = board.id(pegboard)
+    tab = board.sam.open_tab("/posts/{id}")
+    tab.add_file("jig.jpg", "image/jpeg", jpeg(4032, 3024))
+    tab.type(css("input[type=file]"), "jig.jpg")
+    expect becomes_true(20s, () => tab.is_visible("Change the photo"))
+    expect board.maya.get("/photos/{id}").bytes().contains(concat([[8], big(960, 2), big(1280, 2)]))
+  })
+}
