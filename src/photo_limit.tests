@@ -1,9 +1,11 @@
 // No photo over 2,000 pixels wide or high is accepted, however it's sent.
 import test_tabs { css }
 import server/scenarios { becomes_true }
+import ./account { joined }
 import ./main { play }
 import ./my_jigs { Workshop, pegboard }
 import ./photos { picture }
+import ./shop { Shop }
 
 with scenarios
 
@@ -67,6 +69,47 @@ fn lossy(width: Int, height: Int) -> List<u8> {
 
 fn webp_of(chunks: [u8]) -> List<u8> { chunk("RIFF", concat(["WEBP", chunks])) }
 
+fn lossless(width: Int, height: Int) -> List<u8> {
+  chunk("VP8L", concat([[0x2f], little((width - 1) | ((height - 1) << 14), 4)]))
+}
+
+fn canvas(width: Int, height: Int) -> List<u8> {
+  chunk("VP8X", concat([zeros(4), little(width - 1, 3), little(height - 1, 3)]))
+}
+
+fn webp_frame(width: Int, height: Int, pixels: [u8]) -> List<u8> {
+  chunk("ANMF", concat([zeros(6), little(width - 1, 3), little(height - 1, 3), zeros(4), pixels]))
+}
+
+// A file for each place where a format can give a size. Those that give several have one pixel in
+// the other places, and some have a false size where a decoder wouldn't read it.
+fn files_of_size(width: Int, height: Int) -> List<List<u8>> {
+  (dot, frame) = (jpeg_frame(1, 1), jpeg_frame(width, height))
+  scan = concat([segment(0xda, [1, 1, 0, 0, 63, 0]), [7, 0xff, 0, 7, 0xff, 0xd0, 7]])
+  comment = concat([[0x21, 0xfe, 21], gif_frame(9999, 9999), [1, 0x3b, 0]])
+  [
+    png(width, height),
+    jpeg_of(concat([frame, scan])),
+    jpeg_of(jpeg_frame(width, height, marker: 0xc2)),
+    jpeg_of(concat([segment(0xe1, jpeg_of(dot)), segment(0xc4, zeros(20)), frame])),
+    jpeg_of(concat([segment(0xe1, jpeg_of(jpeg_frame(9999, 9999))), [7, 0xff, 0xff], frame])),
+    jpeg_of(concat([dot, scan, frame])),
+    gif_of(width, height, gif_frame(1, 1)),
+    gif_of(1, 1, concat([comment, gif_frame(width, height)])),
+    gif_of(1, 1, concat([gif_frame(1, 1), gif_frame(1, 1, left: width - 1, top: height - 1)])),
+    webp_of(lossy(width, height)),
+    webp_of(lossless(width, height)),
+    webp_of(concat([canvas(width, height), webp_frame(1, 1, lossy(1, 1))])),
+    webp_of(concat([
+      canvas(1, 1),
+      chunk("ICCP", lossless(9999, 9999)[..13]),
+      lossy(width, height),
+    ])),
+    webp_of(concat([canvas(1, 1), webp_frame(width, height, lossy(1, 1))])),
+    webp_of(concat([canvas(1, 1), webp_frame(1, 1, lossless(width, height))])),
+  ]
+}
+
 // ## The page and the server
 
 test "a photo that's too large, or whose size can't be told, is refused, and the old one stays" {
@@ -99,5 +142,26 @@ test "the page shrinks a camera's photo, which is then accepted" with test_tabs 
     tab.type(css("input[type=file]"), "jig.jpg")
     expect becomes_true(20s, () => tab.is_visible("Change the photo"))
     expect board.maya.get("/photos/{id}").bytes().contains(concat([[8], big(960, 2), big(1280, 2)]))
+  })
+}
+
+// The most is what a WebP's 14 bits can hold.
+type Side = Int where 1 <= it <= 16_383
+
+test "a photo is accepted just if it's within the limit, wherever its file says so" (side: Side) {
+  play(() => {
+    ann = joined("ann")
+    id = Shop().project(ann, "Shelf", ["rip"])
+    small = 1 + side % 2000
+    for (width, height) in [(side, small), (small, side), (2000, 2000), (2001, 1), (1, 2001)] {
+      for file in files_of_size(width, height) {
+        setting = Server.photos.set(id, picture(file))
+        if width <= 2000 and height <= 2000 {
+          ann.send(setting)
+        } else {
+          expect ann.send(setting) fails e and e.message == too_large
+        }
+      }
+    }
   })
 }
