@@ -68,6 +68,8 @@ Posts:
 - A post only names operations that are on the list, so one that's in use can't be removed, even
   if the post is hidden.
 - Every post needs at least one operation. A jig provides at least one, and a project provides none.
+- No photo over 2,000 pixels wide or high is accepted, however it's sent, nor one whose size can't
+  be told. The post then keeps the photo that it had. Photos that were saved before this rule stay.
 - No two operations have the same name, whatever their capitals.
 
 ## Other rules
@@ -124,4 +126,6 @@ Posts:
   first letter, and any invisible characters that would force a direction are left out.
 - Members who already shared a name keep it, and can do all that anyone else can.
 - A post can have one photo, and a member 200 MB of them. The page shrinks each, which also drops
-  where it was taken. A file that's sent without the page is kept as it came.
+  where it was taken. A file that's sent without the page is kept as it came, if it's accepted.
+- A photo's size is the largest that its file gives, in its header or for any frame. A file that's
+  cut short after giving its size is accepted.

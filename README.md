@@ -32,6 +32,9 @@ If a member's posts spoil the board, disable them under People, and then press "
 ## Names
 A name that someone has is refused, to a newcomer and in an invitation. Two names are the same if they differ only in capitals, in how an accented letter was typed, or in the white space at the ends or between words. Names that merely look alike are allowed, such as "Maya" and "Máya", or one with a Cyrillic "а" or an invisible character. Members who shared a name before this rule still do.
 
+## The limit on photos
+A photo is refused, with the reason, if it's over 2,000 pixels wide or high, or if its size can't be told. The post then keeps the photo that it had. The page shrinks a camera's photos before it sends them, so only a file that's sent without the page meets this limit. That has to be a PNG, JPEG, GIF or WebP of up to 3 MB. Larger photos that earlier releases saved stay, until their authors change or remove them.
+
 ## Starting it
 
     ADMIN_EMAIL=you@example.com ADMIN_PASSWORD=a-long-password stet run --watch
@@ -79,6 +82,9 @@ For deleted posts:
 
 Today no other call reads a bench or a deleted post, or ends an offer, but that's only partly proved. The compiler stops any other call from using src/state.stet's functions for them. It wouldn't notice one that went through a call which is allowed to, or through a new function in that file. So a later change could leak a bench or a deleted post with every proof still passing.
 
+For photos:
+- An upload is only saved if its longest side, as the server reads it, is at most 2,000 pixels. Reading that from the file is only tested.
+
 For hiding:
 - Hiding, showing, disabling and enabling change no post, bench, build list or name, nor whether anyone else's posts are hidden.
 - Hiding is refused unless the person is disabled. Enabling them shows their posts, and disabling hides none.
@@ -103,6 +109,7 @@ For every mutation:
 - That a deleted post's photo isn't found, counts toward the 200 MB, and is there again when the post is, and that the post returns to its place in a lane. src/bringing_back.tests also tries restarts, crashes and a race, and compares drawn deletions with a model.
 - That data from before names were checked still opens, with its shared names (test/old_data.py), that data with a deleted post opens with nothing to bring back (test/old_deletion.py), and that the ticks which "I've built this" used to make stay ticks (test/old_ticks.py).
 - That no name, title or operation moves the words beside it. test/reading_order.py measures each character in Chromium, on each screen and in each message that has one, with drawn texts. It leaves out Stet's own notice that quotes back your unsaved typing. test/old_overrides.py looks at a name and a title that an earlier release saved.
+- That a photo's size is read rightly, and that one within the limit is accepted. src/photo_limit.tests puts drawn sizes in each place that the four formats have for one, and test/old_photo.py checks that a larger photo from an earlier release stays.
 - That the advice on what to get next is right, which is compared with a slower model.
 - That the server answers within a second, which REVIEWS.md shows isn't so on every board. test/large_board.py times five boards of 2,000 posts, with benches from empty to full, and checks the plans on two. test/hidden_flood.py does both for one with 5,000 hidden jigs too, and test/many_jigs.py times three with hundreds of jigs built or turned down. test/slow_to_name.py times two on which a plan has to stop naming turned-down jigs, and checks the 5,000. No test times the browser's drawing. Within the limit on finding the fewest jigs, nothing caps the search's time, and slow/bred_board.py has a board that was made to take far longer.
 - That the server's log doesn't say what's on a bench or a build list. src/privacy.tests tries each export that reads one.

@@ -5,6 +5,7 @@ import ./account { joined }
 import ./main { play }
 import ./my_jigs { Workshop, pegboard }
 import ./photos { picture }
+import ./picture_size { longest_side }
 import ./shop { Shop }
 
 with scenarios
@@ -89,6 +90,7 @@ fn files_of_size(width: Int, height: Int) -> List<List<u8>> {
   comment = concat([[0x21, 0xfe, 21], gif_frame(9999, 9999), [1, 0x3b, 0]])
   [
     png(width, height),
+    concat([png(1, 1), big(26, 4), "fcTL", zeros(4), big(width, 4), big(height, 4), zeros(18)]),
     jpeg_of(concat([frame, scan])),
     jpeg_of(jpeg_frame(width, height, marker: 0xc2)),
     jpeg_of(concat([segment(0xe1, jpeg_of(dot)), segment(0xc4, zeros(20)), frame])),
@@ -164,4 +166,34 @@ test "a photo is accepted just if it's within the limit, wherever its file says 
       }
     }
   })
+}
+
+// ## Damaged files
+
+test "a size can't be told from a file that doesn't give one where it should" {
+  files = [
+    png(0, 5),
+    jpeg_of(jpeg_frame(5, 0)),
+    jpeg_of(segment(0xe1, jpeg(5, 5))),
+    gif_of(5, 5, "?"),
+    concat([png(5, 5)[..8], zeros(4), "CgBI", zeros(4), png(5, 5)[8..]]),
+    webp_of(concat([chunk("JUNK", zeros(2)), lossy(5, 5)])),
+    png(5, 5)[..23],
+    jpeg(5, 5)[..79],
+    gif(5, 5)[..9],
+    webp_of(lossy(5, 5))[..29],
+  ]
+
+  for file in files { expect longest_side(file) is none }
+}
+
+test "a file that's cut short is never larger, and no damage causes a panic" (at: u8, byte: u8) {
+  for whole in files_of_size(300, 200) {
+    place = at % whole.size
+    expect (longest_side(whole[..place]) else 0) <= 300
+
+    var damaged = copy whole
+    damaged[place] = byte
+    expect longest_side(damaged) != 0
+  }
 }
