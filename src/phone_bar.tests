@@ -1,8 +1,11 @@
 // The bar with Board, My bench and My list stays in view, whatever messages are showing.
-import test_tabs { css }
+import test_tabs { BrowserTab, css }
+import server/scenarios { becomes_true }
 import server/scenarios
+import ./account { joined }
 import ./main { play }
 import ./my_jigs { Workshop, pegboard }
+import ./shop { Shop }
 import ./bench
 
 with scenarios, test_tabs
@@ -24,5 +27,48 @@ test "on a phone, two messages leave the bar and both Undo buttons in view" {
     tab.tap(css("nav a[href='/list'] svg"))
     jigs = board.maya.send(Server.bench.jigs())
     expect tab.address() == "/list" and jigs.built.size == 1 and jigs.turned_down.size == 1
+  })
+}
+
+// The bar is at the bottom up to a width of 768, and at the top beyond that.
+const windows = [(320, 480), (390, 800), (667, 320), (768, 1024), (769, 390), (1280, 800)]
+
+// Pointing at a link fails the test if anything else is at that point.
+fn expect_usable_bar(tab: BrowserTab) {
+  for (width, height) in windows {
+    tab.resize(width, height)
+    for href in ["/", "/bench", "/list"] {
+      link = css("nav a[href='{href}']")
+      box = tab.bounding_box(link)
+      expect box.y >= 0.0 and box.y + box.height <= F64(height)
+      for y in [2.0, box.height / 2.0, box.height - 2.0] { tab.point_at(link, box.width / 2.0, y) }
+    }
+  }
+}
+
+test "the bar is usable in any window, with any number of messages, and Stet's own too" {
+  set_time_limit(2m)
+  play(() => {
+    (shop, ann) = (Shop(), joined("ann"))
+    id = shop.jig(ann, "Long title ".repeat(7), needs: ["rip"], provides: ["miter"])
+    tab = ann.open_tab("/posts/{id}")
+    match each("one", "many", "delete", "offline") {
+      "one" => tab.click("I've built this")
+      "many" => for _ in 0..12 {
+        tab.click("Not this one")
+        tab.click("Use it after all")
+      }
+      "delete" => {
+        tab.click("Delete")
+        tab.click("Delete it")
+      }
+      else => {
+        tab.set_network(:offline)
+        tab.click("Not this one")
+      }
+    }
+
+    expect becomes_true(15s, () => tab.count(css(".toast, #notices p")) > 0)
+    expect_usable_bar(tab)
   })
 }
