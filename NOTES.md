@@ -78,6 +78,8 @@ Posts:
 - Delete asks first, and its message offers Undo. "Only my posts" offers to bring back the last post
   that you deleted, whether it's showing projects or jigs, until you do so or delete another. An
   Undo for an earlier one is then refused, with a message.
+- The bar with Board, My bench and My list stays in view and usable, whatever messages are showing.
+  On a phone they go above it.
 - Bringing back a post of yours that's already on the board changes nothing, and isn't refused.
 - A deleted post's photo counts toward your 200 MB for as long as you're offered that post.
 - Each lane of the board has its newest posts first, but those that are out of reach go by how few

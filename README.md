@@ -110,6 +110,7 @@ For every mutation:
 - That data from before names were checked still opens, with its shared names (test/old_data.py), that data with a deleted post opens with nothing to bring back (test/old_deletion.py), and that the ticks which "I've built this" used to make stay ticks (test/old_ticks.py).
 - That no name, title or operation moves the words beside it. test/reading_order.py measures each character in Chromium, on each screen and in each message that has one, with drawn texts. It leaves out Stet's own notice that quotes back your unsaved typing. test/old_overrides.py looks at a name and a title that an earlier release saved.
 - That a photo's size is read rightly, and that one within the limit is accepted. src/photo_limit.tests puts drawn sizes in each place that the four formats have for one, and test/old_photo.py checks that a larger photo from an earlier release stays.
+- That messages leave the bar usable. src/phone_bar.tests tries each kind in six sizes of window.
 - That the advice on what to get next is right, which is compared with a slower model.
 - That the server answers within a second, which REVIEWS.md shows isn't so on every board. test/large_board.py times five boards of 2,000 posts, with benches from empty to full, and checks the plans on two. test/hidden_flood.py does both for one with 5,000 hidden jigs too, and test/many_jigs.py times three with hundreds of jigs built or turned down. test/slow_to_name.py times two on which a plan has to stop naming turned-down jigs, and checks the 5,000. No test times the browser's drawing. Within the limit on finding the fewest jigs, nothing caps the search's time, and slow/bred_board.py has a board that was made to take far longer.
 - That the server's log doesn't say what's on a bench or a build list. src/privacy.tests tries each export that reads one.

@@ -21,6 +21,18 @@ fieldset[name=code] { display: contents }
   .beside-plan { grid-template-columns: minmax(0, 1fr) minmax(0, 28rem); gap: 3rem }
 }
 
+/* At these widths the look has the bar at the bottom, 3.5rem high, so messages go above it. */
+@media (max-width: 48rem) {
+  body:has(.shell) {
+    --above-bar: calc(4rem + env(safe-area-inset-bottom, 0px));
+
+    #notices { bottom: var(--above-bar) }
+
+    /* Too many toasts would spill onto the bar. The padding leaves room for their shadows. */
+    .toasts { --toasts-inset: auto 0.5rem var(--above-bar) auto; overflow-y: auto; padding: 0.5rem }
+  }
+}
+
 /* A badge with a jig's title, which can be long. */
 .jig-name { max-width: 50%; height: auto; white-space: normal; overflow-wrap: anywhere }
 
