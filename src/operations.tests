@@ -1,9 +1,10 @@
 import test_tabs { css }
-import server/scenarios { anonymous, becomes_true }
+import server/scenarios { Reply, TestClient, anonymous, becomes_true }
 import ./account { joined, signed_in }
 import ./main { play }
 import ./people { invited }
 import ./shop { Shop }
+import ./starter_set
 
 test "an editor adds operations, and they're listed by category and name"
     with scenarios, test_tabs {
@@ -26,6 +27,35 @@ test "no two operations have the same name, whatever their capitals" with scenar
     _ = admin.send(Server.operations.add(Wording { name: "Rip", category: :cutting }))
     again = Server.operations.add(Wording { name: each("Rip", " RIP "), category: :other })
     expect admin.send(again) fails e and e.message == "“Rip” is already on the list."
+  })
+}
+
+// Returns false if the name is refused, and fails the test on any other refusal.
+fn is_saved(reply: Reply) -> Bool {
+  expect reply.status() == 200 or reply.text_at("message").ends_with("” is already on the list.")
+  reply.status() == 200
+}
+
+fn adds(editor: TestClient, name: OperationName) -> Bool {
+  is_saved(editor.post_call(Server.operations.add(Wording { name, category: :other })))
+}
+
+fn renames(editor: TestClient, from: Str, name: OperationName) -> Bool {
+  found = editor.send(Server.operations.list()).first_where(it => it.wording.name == from)
+  Operation { id, wording, .. } = found else panic("that isn't listed")
+  change = Edit.of(wording, Wording { ..wording, name })
+  is_saved(editor.post_call(Server.operations.reword(id, change)))
+}
+
+test "other white space between its words doesn't make a name new" with scenarios {
+  play(() => {
+    admin = signed_in("admin")
+    admin.send(Server.starter_set.load(true))
+    expect not adds(admin, "Rip a  straight edge")
+    expect not adds(admin, "Rip a\nstraight edge")
+    expect not adds(admin, "Rip a\u{a0}straight edge")
+    expect not renames(admin, "Sand smooth", "RIP  A STRAIGHT EDGE")
+    expect adds(admin, "Rip a straightedge") and renames(admin, "Sand smooth", "Sand  Smooth")
   })
 }
 
