@@ -1,3 +1,5 @@
+import random { Rng }
+import tasks
 import test_tabs { css }
 import server/scenarios { Reply, TestClient, anonymous, becomes_true }
 import ./account { joined, signed_in }
@@ -56,6 +58,53 @@ test "other white space between its words doesn't make a name new" with scenario
     expect not adds(admin, "Rip a\u{a0}straight edge")
     expect not renames(admin, "Sand smooth", "RIP  A STRAIGHT EDGE")
     expect adds(admin, "Rip a straightedge") and renames(admin, "Sand smooth", "Sand  Smooth")
+  })
+}
+
+// Each row has ways to write one part of a name. Some make it the same name, and some another.
+const spellings: List<List<Text>> = [
+  ["", " ", "\n", "\u{3000}"],
+  ["Straße", "STRASSE", "strasse", "Strase"],
+  [" ", "  ", "\t", "\u{a0}", "\r\n", "\u{2003}", "\u{85}", "", " \u{200b}"],
+  ["café", "CAFE\u{301}", "Café ", "cafe"],
+]
+
+fn spelled(edit rng: Rng) -> OperationName {
+  var name = ""
+  for ways in spellings { name.add(ways[rng.below(ways.size)]) }
+  OperationName.of(name) else never
+}
+
+test "an operation can be given a name just when a person could" (seed: Int) with scenarios {
+  play(() => {
+    var rng = random.new(seed)
+    admin = signed_in("admin")
+    for i in 0..8 {
+      name = spelled(edit rng)
+      inviting = Server.people.invite(name, "{i}@example.com", :member)
+      is_new = admin.post_call(inviting).status() == 200
+      if rng.chance(0.5) {
+        expect adds(admin, name) == is_new
+      } else {
+        expect adds(admin, "Spare {i}") and renames(admin, "Spare {i}", name) == is_new
+      }
+    }
+  })
+}
+
+test "when one editor adds a name just as another renames to its twin, just one gets it"
+    with scenarios {
+  play(() => {
+    (admin, (ed, _)) = (signed_in("admin"), invited("ed", :editor))
+    expect adds(admin, "Saw")
+    simulate(only: [], () => {
+      got_it = tasks.map_index(2, i => match i {
+        0 => adds(admin, "Rip cut")
+        else => renames(ed, "Saw", "Rip  cut")
+      })
+
+      expect got_it.sorted() == [false, true]
+    })
   })
 }
 
