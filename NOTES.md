@@ -70,7 +70,8 @@ Posts:
 - Every post needs at least one operation. A jig provides at least one, and a project provides none.
 - No photo over 2,000 pixels wide or high is accepted, however it's sent, nor one whose size can't
   be told. The post then keeps the photo that it had. Photos that were saved before this rule stay.
-- No two operations have the same name, whatever their capitals.
+- No operation is given a name that another has, even when two editors ask at once. Two operations'
+  names are the same just when two people's would be.
 
 ## Other rules
 - A post stays a project or a jig, as it was first posted. It can name up to 30 operations that it
@@ -84,6 +85,8 @@ Posts:
 - A deleted post's photo counts toward your 200 MB for as long as you're offered that post.
 - Each lane of the board has its newest posts first, but those that are out of reach go by how few
   operations you lack.
+- Twin operations from earlier releases stay, with their ticks and posts. An editor can change either
+  while its name stays just as it's written, or give it a name that no other has.
 - A renamed operation keeps its ticks and its posts. A removed one goes from every bench, and from
   every built jig, which never stops its removal. A built jig that's left with none stays listed.
 - "I've built this" ticks nothing, and works whatever your tools. It puts the jig under "My jigs",

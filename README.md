@@ -32,6 +32,8 @@ If a member's posts spoil the board, disable them under People, and then press "
 ## Names
 A name that someone has is refused, to a newcomer and in an invitation. Two names are the same if they differ only in capitals, in how an accented letter was typed, or in the white space at the ends or between words. Names that merely look alike are allowed, such as "Maya" and "Máya", or one with a Cyrillic "а" or an invisible character. Members who shared a name before this rule still do.
 
+Operations' names are compared in the same way, so adding a twin, or renaming another operation to one, is refused. Twins from earlier releases stay, and an editor can still change either.
+
 ## The limit on photos
 A photo is refused, with the reason, if it's over 2,000 pixels wide or high, or if its size can't be told. The post then keeps the photo that it had. The page shrinks a camera's photos before it sends them, so only a file that's sent without the page meets this limit. That has to be a PNG, JPEG, GIF or WebP of up to 3 MB. Larger photos that earlier releases saved stay, until their authors change or remove them.
 
@@ -93,11 +95,11 @@ For every mutation:
 - Only its author changes, deletes or brings back a post, and nobody posts from another's account. A post stays a project or a jig.
 - Only an editor or an admin changes the list of operations, and only its owner changes a bench or a build list.
 - A post can only be given operations that are listed, and one that a post names can't be removed, even if that post is hidden.
-- Nobody is given a name that someone else has. Which names count as the same is only tested.
+- Nobody is given a name that someone else has, and no operation is given one that another has. Which names count as the same is only tested.
 
 ## What's checked as it runs
 - That a series which the search proposes covers what's needed. The planner builds each one before it takes out the spare jigs, and again after. If one fell short, the request would fail, and no plan would be shown.
-- At each save: that no two operations have the same name, that a post needs an operation and provides one just if it's a jig, that only an editor sets someone else's name, and that everyone whose posts are hidden is a disabled member.
+- At each save: that a post needs an operation and provides one just if it's a jig, that only an editor sets someone else's name, and that everyone whose posts are hidden is a disabled member.
 
 ## What's only tested
 - The page, about which nothing is proved: that it draws what it's sent, says "There may be a shorter way." unless a plan has the mark, and follows other people's changes.
@@ -107,7 +109,7 @@ For every mutation:
 - That Undo restores a built jig as it was, the operations that My bench shows for each jig and the jig that it names beside each operation, the order of the turned-down jigs, and the marks on a jig's own page. src/bench.tests puts a bench and a model through drawn changes.
 - That a hidden post's photo isn't found, and that those who may hide or show someone's posts are those who may disable them. On drawn boards, src/hiding.tests compares what a reader is sent, advice included, with what they're sent once the same posts are deleted.
 - That a deleted post's photo isn't found, counts toward the 200 MB, and is there again when the post is, and that the post returns to its place in a lane. src/bringing_back.tests also tries restarts, crashes and a race, and compares drawn deletions with a model.
-- That data from before names were checked still opens, with its shared names (test/old_data.py), that data with a deleted post opens with nothing to bring back (test/old_deletion.py), and that the ticks which "I've built this" used to make stay ticks (test/old_ticks.py).
+- That data from before names were checked still opens, with its shared names (test/old_data.py) and twin operations (test/old_twins.py), that data with a deleted post opens with nothing to bring back (test/old_deletion.py), and that the ticks which "I've built this" used to make stay ticks (test/old_ticks.py).
 - That no name, title or operation moves the words beside it. test/reading_order.py measures each character in Chromium, on each screen and in each message that has one, with drawn texts. It leaves out Stet's own notice that quotes back your unsaved typing. test/old_overrides.py looks at a name and a title that an earlier release saved.
 - That a photo's size is read rightly, and that one within the limit is accepted. src/photo_limit.tests puts drawn sizes in each place that the four formats have for one, and test/old_photo.py checks that a larger photo from an earlier release stays.
 - That messages leave the bar usable. src/phone_bar.tests tries each kind in six sizes of window.

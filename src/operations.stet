@@ -1,6 +1,5 @@
 // The list of workshop operations, which the editors keep.
 import calls { Edit, Seen }
-import unicode
 import extra/text_order
 import server/backend { Staff, Tx, User }
 import ../share/category { Category }
@@ -53,11 +52,13 @@ fn wording_of(db: State, id: Str) -> Wording {
   Wording(db.operations.get(id) else fail calls.not_found("That operation has been removed."))
 }
 
-fn save(edit db: State, id: Str, wording: Wording) {
+// An operation that has a twin from an earlier release can keep its name, just as it's written.
+pub fn save(edit db: State, id: Str, wording: Wording) {
   Wording { name, category, usual_tools } = wording
-  if db.operations.find(it => it.name, unicode.name_key(name)) is some((other_id, other))
-      and other_id != id {
-    fail calls.invalid("“{isolated(other.name)}” is already on the list.", field: "name")
+  if db.operations.get(id)?.name != name
+      and db.operations_called(name).first_where(other => other != id) is some(other) {
+    taken = isolated(wording_of(db, other).name)
+    fail calls.invalid("“{taken}” is already on the list.", field: "name")
   }
 
   db.operations.put(id, state.Operation { name, category, usual_tools })

@@ -3,10 +3,11 @@ import calls
 import server/backend { Staff, Tx, User }
 import ../share/kind { Kind }
 import ./access
+import ./operations { Wording }
 import ./posts { Details }
 import ./starter/examples { Example }
 import ./starter/usual { Usual }
-import ./state { Operation, State }
+import ./state { State }
 
 export query is_offered(user: User, db: State) -> Bool {
   access.is_editor(user) and db.operations.size() == 0
@@ -20,13 +21,11 @@ export mutation load(_: Staff, edit db: State, edit tx: Tx, with_examples: Bool)
 
   var ids = List<Text>()
   for usual in Usual.all {
-    id = tx.new_id()
-    db.operations.insert(id, Operation {
-      name: usual.title,
-      category: usual.category,
-      usual_tools: usual.tools,
-    })
+    invariant db.has_no_twins()
 
+    id = tx.new_id()
+    wording = Wording { name: usual.title, category: usual.category, usual_tools: usual.tools }
+    operations.save(edit db, id, wording)
     ids.push(id)
   }
 

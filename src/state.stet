@@ -16,15 +16,15 @@ import ./roles { Role }
 pub type UserName = Text
   where not it.is_blank() and it.char_count() <= 100, "Enter a name of up to 100 characters."
 
-// Two people's names are the same if they have the same key. It leaves out capitals, how an
-// accented letter was typed, and all that white space does apart from separating words.
-pub fn user_name_key(name: Str) -> Text { unicode.words(unicode.name_key(name)).join(" ") }
+// Two people's names, or two operations', are the same if they have the same key. It leaves out
+// capitals, how an accented letter was typed, and all that white space does but separate words.
+pub fn name_key(name: Str) -> Text { unicode.words(unicode.name_key(name)).join(" ") }
 
 pub data NameIndexes { name: store.Index<Text> }
 
 pub NameIndexes is store.Indexes<Text, UserName> {
   // This isn't unique, since members who shared a name before that was refused still do.
-  fn add_keys(edit self, _member_id: Text, name: UserName) { @name.add(user_name_key(name)) }
+  fn add_keys(edit self, _member_id: Text, name: UserName) { @name.add(name_key(name)) }
 }
 
 pub type Names = store.Table<Text, UserName, store.InMemory, NameIndexes>
@@ -40,9 +40,8 @@ pub data Operation { name: OperationName, category: Category, usual_tools: Hint 
 pub data OperationIndexes { name: store.Index<Text> }
 
 pub OperationIndexes is store.Indexes<Text, Operation> {
-  fn add_keys(edit self, _id: Text, operation: Operation) {
-    @name.add_unique(unicode.name_key(operation.name))
-  }
+  // This isn't unique, since twins that were listed before they were refused still are.
+  fn add_keys(edit self, _id: Text, operation: Operation) { @name.add(name_key(operation.name)) }
 }
 
 pub type Title = Text
@@ -166,11 +165,28 @@ pub State is store.Tables
 
 // How many people have a name, including those who are disabled or only invited.
 pub fn State.people_called(self, name: Str) -> Int {
-  @names.count_by(it => it.name, user_name_key(name))
+  @names.count_by(it => it.name, name_key(name))
 }
 
 pub fn State.is_called(self, member_id: Str, name: Str) -> Bool {
-  @names.get(member_id) is some(theirs) and user_name_key(theirs) == user_name_key(name)
+  @names.get(member_id) is some(theirs) and name_key(theirs) == name_key(name)
+}
+
+// The ids of the operations that have a name.
+pub fn State.operations_called(self, name: Str) -> List<Text> {
+  claim every id: Text {
+    result.has(id) == (@operations.row(id) is some(it) and name_key(it.name) == name_key(name))
+  }
+
+  @operations.all_with_key(it => it.name, name_key(name)).keys()
+}
+
+pub spec fn State.has_no_twins(self) -> Bool {
+  every a: Text, b: Text {
+    if @operations.row(a) is some(first) and @operations.row(b) is some(second) {
+      a == b or name_key(first.name) != name_key(second.name)
+    }
+  }
 }
 
 // A post as readers find it. One that's hidden is as if it were deleted.
@@ -283,6 +299,14 @@ pub State is saved_state.Stored {
     only_editors = operations.all_changes(before.operations, (_, _, _) => is_editor)
     kept_list = tx.keeps_rule("only an editor changes the list of operations", only_editors)
     proved require kept_list
+
+    are_distinct = operations.all_changes(before.operations, (id, was, now) => {
+      name = now?.name else return true
+      was?.name == name or after.operations_called(name).all(other => other == id)
+    })
+
+    kept_distinct = tx.keeps_rule("no operation is given a name that another has", are_distinct)
+    proved require kept_distinct
 
     only_authors = posts.all_old_rows(before.posts, post => post.author_id == tx.user_id)
     kept_posts = tx.keeps_rule("only its author can change or delete a post", only_authors)

@@ -12,6 +12,7 @@ fn sample_state() -> State {
   sample.names.insert("cy", "Cy")
   for id in ["maya", "other maya"] { sample.names.insert(id, "Maya") }
   for name in ["rip", "bore", "carve"] { sample.operations.insert(name, operation(name)) }
+  for id in ["sand", "twin"] { sample.operations.insert(id, operation("Sand smooth")) }
   sample.posts.insert("sled", jig_by("ann"))
   sample.deleted_posts.insert("cy", DeletedPost { id: "fence", post: jig_by("cy") })
   sample.benches.insert("ann", Private("ann", Bench { tools: Set.of([Text("rip")]) }))
@@ -56,6 +57,18 @@ test "only an editor changes the list of operations" {
   (role, id) = (each(0, editor), each("rip", "new"))
   expect is_allowed("bo", role, it => it.operations.put(id, operation("Saw"))) == (role == editor)
   expect is_allowed("bo", role, it => it.operations.remove("carve")) == (role == editor)
+}
+
+test "no operation is given a name that another has, but twins keep theirs" {
+  twin = operation(each("rip", " RIP", "Sand  smooth"))
+  expect not is_allowed("bo", editor, it => it.operations.put(each("new", "bore", "twin"), twin))
+  expect not is_allowed("bo", editor, it => {
+    for id in ["new", "bore"] { it.operations.put(id, operation("Saw")) }
+  })
+
+  expect is_allowed("bo", editor, it => it.operations.put("rip", operation("RIP")))
+  reworded = Operation { ..operation("Sand smooth"), usual_tools: "Block" }
+  expect is_allowed("bo", editor, it => it.operations.put("twin", reworded))
 }
 
 test "only its author can change or delete a post, even if the other is an admin" {
