@@ -1,12 +1,5 @@
 # Notes
 
-## Open question
-- What should happen to a deleted post if an editor removes an operation that it names? It can't
-  come back as it was, since a post only names operations that are listed. For now, the removal is
-  allowed, as it always was, and bringing the post back is refused, with the reason. Adding an
-  operation of the same name doesn't help. The other choice is to let a deleted post block the
-  removal, which would tell editors something about it.
-
 ## Rules that always hold
 Who may see and do what:
 - A visitor can join and sign in, and sees nothing of the board.
@@ -81,6 +74,8 @@ Posts:
   Undo for an earlier one is then refused, with a message.
 - The bar with Board, My bench and My list stays in view and usable, whatever messages are showing.
   On a phone they go above it.
+- A deleted post doesn't block the removal of an operation. Bringing it back is then refused, with
+  the reason, even if an operation of the same name has been added since.
 - Bringing back a post of yours that's already on the board changes nothing, and isn't refused.
 - A deleted post's photo counts toward your 200 MB for as long as you're offered that post.
 - Each lane of the board has its newest posts first, but those that are out of reach go by how few

@@ -73,6 +73,21 @@ test "a deleted post doesn't keep an operation listed, and can't come back witho
   })
 }
 
+test "nor can a project whose only operation was removed, even once that name is listed again" {
+  play(() => {
+    (admin, sam) = (signed_in("admin"), joined("sam"))
+    shop = Shop.listing(admin, ["Weld"])
+    id = shop.project(sam, "Steel stand", ["Weld"])
+    delete_post(sam, id)
+    wording = Wording { name: "Weld", category: :cutting }
+    admin.send(Server.operations.remove(shop.id("Weld"), Seen.of(wording)))
+    if each(false, true) { _ = admin.send(Server.operations.add(wording)) }
+
+    expect sam.send(Server.posts.bring_back(id)) fails e
+      and e.message.ends_with("since one of its operations is no longer on the list.")
+  })
+}
+
 fn is_on_board(member: TestClient, id: Text) -> Bool {
   member.post_call(Server.posts.show(id)).status() == 200
 }
