@@ -1,0 +1,41 @@
+#!/usr/bin/env python3
+"""Checks and times long build lists on deep boards, where a plan has hundreds of jigs."""
+import sys
+
+sys.dont_write_bytecode = True
+from large_board import call, check_guide, fill_board, new_server, timed, within_reach
+
+
+def deep_board(rng, operations):
+    """Each jig needs 30 operations below its level, and provides that level and 29 below it."""
+    jigs = []
+    for k in range(1800):
+        level = 1 + k * 499 // 1800
+        below = operations[:level]
+        needs, others = rng.sample(below, min(level, 30)), rng.sample(below, min(level, 29))
+        jigs.append((needs, [operations[level]] + others))
+    return operations[:1], jigs + [([operations[1 + (k + 1) * 498 // 199]], []) for k in range(199)]
+
+
+def list_every_project(posts):
+    projects = [id for id, post in posts.items() if not post["provides"]]
+    for id in projects:
+        call("build_list/set_wanted", project_id=id, is_wanted=True)
+    return projects
+
+
+with new_server("deep"):
+    tools, posts = fill_board(500, deep_board, writers=1)
+    projects = list_every_project(posts)
+    shown = timed("build_list/show")
+    assert [lane["total"] for lane in timed("board/lanes", filter={}, pages={})] == [0, 199, 0]
+    assert [entry["standing"] for entry in shown["entries"]] == ["after_jigs"] * 199
+    assert shown["guide"]["gaps"] == []
+
+    needs = {need for id in projects for need in posts[id]["needs"]}
+    steps = check_guide(shown["guide"], needs, tools, posts, within_reach(tools, posts.values()))
+
+    # The last projects have the longest plans, so it takes few to have as many jigs as the list.
+    own_jigs = set()
+    while len(own_jigs) < len(steps):
+        own_jigs.update(step["id"] for step in timed("guide/for_post", id=projects.pop())["steps"])
