@@ -1,9 +1,10 @@
 #!/usr/bin/env python3
 """Checks and times long build lists on deep boards, where a plan has hundreds of jigs."""
+import itertools
 import sys
 
 sys.dont_write_bytecode = True
-from large_board import call, check_guide, fill_board, new_server, timed, within_reach
+from large_board import POSTS, call, check_guide, fill_board, new_server, timed, within_reach
 
 
 def deep_board(rng, operations):
@@ -15,6 +16,24 @@ def deep_board(rng, operations):
         needs, others = rng.sample(below, min(level, 30)), rng.sample(below, min(level, 29))
         jigs.append((needs, [operations[level]] + others))
     return operations[:1], jigs + [([operations[1 + (k + 1) * 498 // 199]], []) for k in range(199)]
+
+
+def drawn_board(needs, provides, span):
+    """A board at README.md's limit for a second, whose jigs name operations up to `span` below."""
+
+    def draw(rng, operations):
+        jigs = []
+        for k in range(POSTS - 200):
+            level = 1 + k * 499 // (POSTS - 200)
+            below = operations[max(0, level - span) : level]
+            needed, others = (rng.sample(below, min(len(below), n)) for n in (needs, provides - 1))
+            jigs.append((needed, [operations[level]] + others))
+        rng.shuffle(jigs)
+        levels = [499 - k * 498 // 200 for k in reversed(range(200))]
+        projects = [[operations[it], rng.choice(operations[:it])] for it in levels]
+        return operations[:1], jigs + [(needed, []) for needed in projects]
+
+    return draw
 
 
 def list_every_project(posts):
@@ -39,3 +58,15 @@ with new_server("deep"):
     own_jigs = set()
     while len(own_jigs) < len(steps):
         own_jigs.update(step["id"] for step in timed("guide/for_post", id=projects.pop())["steps"])
+
+for needs, provides, span in itertools.product((5, 30), (2, 30), (40, 500)):
+    name = f"jigs that need {needs} and provide {provides}, from a span of {span}"
+    with new_server(name):
+        print(name)
+        _, posts = fill_board(500, drawn_board(needs, provides, span), writers=1)
+        projects = list_every_project(posts)
+        assert timed("build_list/show")["guide"]["standing"] == "after_jigs"
+        for kind in ("project", "jig"):
+            timed("board/lanes", filter={"kind": kind}, pages={})
+        timed("guide/for_post", id=projects[-1])
+        timed("advice/for_bench")
