@@ -108,9 +108,10 @@ Posts:
   bench. It never says that of an operation which they wouldn't give you.
 - A card that lists jigs says "There may be a shorter way." whenever its post's plan does.
 - The plan for a post that's out of reach has the fewest jigs for the rest of what it needs.
-- Every screen answers within a second on a board of 2,000 posts, whatever is on the bench and with
-  hundreds of jigs built or turned down, unless its jigs were made to defeat the search for the
-  fewest.
+- The server answers every screen within a second on a board of up to 2,000 posts and 500 operations,
+  with a build list of up to 200 projects. That goes for any bench, and with hundreds of jigs built
+  or turned down, unless the board's jigs were made to defeat the search for the fewest. Beyond that
+  size it may take longer, since every rule on plans outranks the second.
 - Only projects go on a build list, and one that's deleted or hidden leaves it. It comes back in its
   place, unless the list's owner took it off meanwhile, from a page that still showed it.
 - There's no limit on how many posts a member makes. Disabling them hides none.

@@ -26,6 +26,11 @@ Within that limit, the fewest jigs come before an answer in a second. Only a boa
 
 On a larger or more tangled board, the search gets a fixed amount of work, which is often still enough. If it isn't, the plan is the shortest that was found, has no jig to spare, and says "There may be a shorter way."
 
+## The limit on answering in a second
+The server answers every screen within a second on a board of up to 2,000 posts and 500 operations, with a build list of up to 200 projects, however many operations each post names. The exception is a board that was made to defeat the search, as above.
+
+Nothing is refused beyond that size, and every rule on plans still holds, but a long list on a deep board takes longer, since it starts from each of its projects' own plans. Where each jig needs 30 operations and provides 30, a list of 200 took 0.4 s with 500 operations and 1.8 s with 1,800. A list of 1,000 took 2.6 s with 1,000 operations. A browser can also take a few seconds to draw a plan of many hundreds of jigs.
+
 ## Hiding someone's posts
 If a member's posts spoil the board, disable them under People, and then press "Hide their posts". To every reader it's then as if those posts were deleted, except that they still count as using their operations. Jigs that members built from them stay on their benches, under the titles that they had. Nothing is lost: "Show their posts", or enabling the member, brings each back as it was, with its place on each build list.
 
@@ -114,7 +119,7 @@ For every mutation:
 - That a photo's size is read rightly, and that one within the limit is accepted. src/photo_limit.tests puts drawn sizes in each place that the four formats have for one, and test/old_photo.py checks that a larger photo from an earlier release stays.
 - That messages leave the bar usable. src/phone_bar.tests tries each kind in six sizes of window.
 - That the advice on what to get next is right, which is compared with a slower model.
-- That the server answers within a second, which REVIEWS.md shows isn't so on every board. test/large_board.py times five boards of 2,000 posts, with benches from empty to full, and checks the plans on two. test/hidden_flood.py does both for one with 5,000 hidden jigs too, and test/many_jigs.py times three with hundreds of jigs built or turned down. test/slow_to_name.py times two on which a plan has to stop naming turned-down jigs, and checks the 5,000. No test times the browser's drawing. Within the limit on finding the fewest jigs, nothing caps the search's time, and slow/bred_board.py has a board that was made to take far longer.
+- That the server answers within a second, up to the size that's given above. test/long_list.py times nine deep boards of that size, and checks the list's plan on one. test/large_board.py times five boards of 2,000 posts, with benches from empty to full, and checks the plans on two. test/hidden_flood.py does both for one with 5,000 hidden jigs too, and test/many_jigs.py times three with hundreds of jigs built or turned down. test/slow_to_name.py times two on which a plan has to stop naming turned-down jigs, and checks the 5,000. No test times the browser's drawing. Within the limit on finding the fewest jigs, nothing caps the search's time, and slow/bred_board.py has a board that was made to take far longer.
 - That the server's log doesn't say what's on a bench or a build list. src/privacy.tests tries each export that reads one.
 - That a visitor sees nothing, that only an admin gives out roles, and that only editors see email addresses. src/access.tests tries those on every route, and sends generated requests until each mutation has saved.
 - That allowed changes to posts and operations are saved as they were sent, including after crashes, lost replies and races, and all of search, photos and accounts.

@@ -78,7 +78,7 @@ fn read_gif(edit input: Cursor, edit sides: List<Int>) {
     match input.u8() {
       ';' => return
       '!' => _ = input.u8()  // an extension
-      ',' => {  // a frame, which a browser makes room for
+      ',' => {               // a frame, which a browser makes room for
         (left, top) = (Int(input.le16()), Int(input.le16()))
         sides.extend([left + input.le16(), top + input.le16()])
         _ = input.bytes(palette_size(input.u8()) + 1)
@@ -90,7 +90,9 @@ fn read_gif(edit input: Cursor, edit sides: List<Int>) {
   }
 }
 
-fn palette_size(flags: u8) -> Int { if flags >= 0x80 { 6 << (flags & 7) } else { 0 } }
+fn palette_size(flags: u8) -> Int {
+  if flags >= 0x80 { 6 << (flags & 7) } else { 0 }
+}
 
 fn read_webp(edit input: Cursor, edit sides: List<Int>) {
   _ = input.bytes(10)

@@ -235,7 +235,7 @@ pub fn Network.build(
     number = waiting[done]
     done += 1
     jig = @jigs[number]
-    if not (is_allowed(number) and jig.can_be_built(covered) and jig.adds_to(covered)) { continue }
+    if not (is_allowed(number) and jig.adds_to(covered) and jig.can_be_built(covered)) { continue }
 
     built.push(number)
     spec before = covered

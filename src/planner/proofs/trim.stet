@@ -29,6 +29,15 @@ spec fn takes_operation(operation: Size, network: Network, goals: [Size], is_kep
   }
 }
 
+// Whether these are all the kept jigs that would still add something.
+spec fn has_all_to_come(jigs: [Size], network: Network, is_kept: [Bool], covered: [Bool]) -> Bool {
+  every number, jig in network.jigs {
+    if is_on(is_kept, number) and not jigs.has(number) {
+      every it in jig.provides { is_on(covered, it) }
+    }
+  }
+}
+
 // Leaving a jig out doesn't make another spare.
 proof fn stays_taken(network: Network, goals: [Size], before: [Bool], after: [Bool]) {
   require every jig: Size {
