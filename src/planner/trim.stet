@@ -128,9 +128,10 @@ fn makes_up_for(
     var blocked = List<Size>()
     for done, number in waiting {
       invariant has_all_to_come(blocked + waiting[done..], network, is_kept, covered)
-      invariant blocked.size <= done and if blocked.size == done {
-        every it in waiting[..done] { not network.is_due(it, covered) }
-      }
+      invariant blocked.size <= done
+        and if blocked.size == done {
+          every it in waiting[..done] { not network.is_due(it, covered) }
+        }
 
       jig = network.jigs[number]
       if not jig.can_be_built(covered) {
