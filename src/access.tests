@@ -8,6 +8,7 @@ import ./bench
 import ./build_list
 import ./jigs { build }
 import ./main { play }
+import ./operations { Wording }
 import ./people { id_of, invited }
 import ./photos { picture }
 import ./reset
@@ -149,7 +150,9 @@ fn set_up_users(name: Str) -> Customer {
   expect signed_out.post("/_calls/sign_out", "").status() == 204
   ((editor, _), (leaver, leaver_id)) =
     (invited("editor-{name}", :editor), invited("left-{name}", :editor))
-  shop = Shop.listing(admin, ["rip-{name}", "bore-{name}"])
+  shop = Shop.listing(admin, ["rip-{name}", "bore-{name}", "spare-{name}"])
+  spare = Wording { name: "spare-{name}", category: :cutting }
+  admin.send(Server.operations.remove(shop.id(spare.name), Seen.of(spare)))
   sled = shop.jig(user, "Sled by {name}", needs: ["rip-{name}"], provides: ["bore-{name}"])
   user.send(Server.build_list.set_wanted(shop.project(user, "Box by {name}", ["rip-{name}"]), true))
   user.send(Server.photos.set(sled, picture()))
