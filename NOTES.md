@@ -80,8 +80,8 @@ Posts:
 - A deleted post's photo counts toward your 200 MB for as long as you're offered that post.
 - Each lane of the board has its newest posts first, but those that are out of reach go by how few
   operations you lack.
-- Twin operations from earlier releases stay, with their ticks and posts. An editor can change either
-  while its name stays just as it's written, or give it a name that no other has.
+- Twin operations from earlier releases stay, with their ticks and posts. An editor can change
+  either while its name stays just as it's written, or give it a name that no other has.
 - A renamed operation keeps its ticks and its posts. A removed one goes from every bench, and from
   every built jig, which never stops its removal. A built jig that's left with none stays listed.
 - "I've built this" ticks nothing, and works whatever your tools. It puts the jig under "My jigs",
@@ -108,10 +108,10 @@ Posts:
   bench. It never says that of an operation which they wouldn't give you.
 - A card that lists jigs says "There may be a shorter way." whenever its post's plan does.
 - The plan for a post that's out of reach has the fewest jigs for the rest of what it needs.
-- The server answers every screen within a second on a board of up to 2,000 posts and 500 operations,
-  with a build list of up to 200 projects. That goes for any bench, and with hundreds of jigs built
-  or turned down, unless the board's jigs were made to defeat the search for the fewest. Beyond that
-  size it may take longer, since every rule on plans outranks the second.
+- The server answers every screen within a second on a board of up to 2,000 posts and 500
+  operations, with a build list of up to 200 projects. That goes for any bench, and with hundreds of
+  jigs built or turned down, unless the board's jigs were made to defeat the search for the fewest.
+  Beyond that size it may take longer, since every rule on plans outranks the second.
 - Only projects go on a build list, and one that's deleted or hidden leaves it. It comes back in its
   place, unless the list's owner took it off meanwhile, from a page that still showed it.
 - There's no limit on how many posts a member makes. Disabling them hides none.
@@ -123,8 +123,8 @@ Posts:
   inviting that address again under another. It can always be invited again under the same one.
 - Capitals go by Unicode's rules for all languages. So "Strauß", "STRAUSS" and "Strauss" are one
   name, but the Turkish "Işık" and "IŞIK" are two.
-- A name or a title is saved as it was typed. Among other words, it reads in the direction of its own
-  first letter, and any invisible characters that would force a direction are left out.
+- A name or a title is saved as it was typed. Among other words, it reads in the direction of its
+  own first letter, and any invisible characters that would force a direction are left out.
 - Members who already shared a name keep it, and can do all that anyone else can.
 - A post can have one photo, and a member 200 MB of them. The page shrinks each, which also drops
   where it was taken. A file that's sent without the page is kept as it came, if it's accepted.

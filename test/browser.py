@@ -44,7 +44,7 @@ class Tab:
     def run(self, function, *arguments):
         """Calls a JavaScript function in the page."""
         code = f"({function})(...{json.dumps(arguments)})"
-        reply = self.send("Runtime.evaluate", expression=code, awaitPromise=True, returnByValue=True)
+        reply = self.send("Runtime.evaluate", expression=code, returnByValue=True)
         assert "exceptionDetails" not in reply, reply
         return reply["result"].get("value")
 
@@ -125,7 +125,7 @@ class Tab:
 @contextmanager
 def new_tab():
     """Starts a browser for whoever `call` is signed in as."""
-    program = next(filter(None, map(shutil.which, ["chromium", "chromium-browser", "google-chrome"])))
+    program = shutil.which("chromium") or shutil.which("chromium-browser") or "google-chrome"
     with tempfile.TemporaryDirectory(ignore_cleanup_errors=True) as profile:
         flags = ["--headless", "--remote-debugging-pipe", "--no-proxy-server"]
         flags += ["--window-size=1600,1000", f"--user-data-dir={profile}"]

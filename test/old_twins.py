@@ -37,7 +37,7 @@ def check_refused(current_name, name):
 def lacking_for_batten():
     call("account/sign_in", email="maya@example.com", password="a-password")
     assert original_id in call("bench/tools")
-    [card] = call("board/lanes", filter={"search": "Batten", "kind": "project"}, pages={})[2]["cards"]
+    [card] = call("board/lanes", filter={"search": "Batten"}, pages={})[2]["cards"]
     call("account/sign_in", **ADMIN)
     return card["lacking"]
 
