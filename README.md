@@ -37,9 +37,11 @@ If a member's posts spoil the board, disable them under People, and then press "
 ## Names
 A name that someone has is refused, to a newcomer and in an invitation. Two names are the same if they differ only in capitals, in how an accented letter was typed, or in the white space at the ends or between words. Names that merely look alike are allowed, such as "Maya" and "Máya", or one with a Cyrillic "а" or an invisible character. Members who shared a name before this rule still do.
 
-Operations' names are compared in the same way, so adding a twin, or renaming another operation to one, is refused. Twins from earlier releases stay, and an editor can still change either.
+Operations' names are compared in the same way, so adding a twin, or renaming another operation to one, is refused. Twins from earlier releases stay, with their ticks and posts. An editor can change either while its name stays just as it's written, or give it a name that no other has.
 
-## The limit on photos
+## The limits on posts and photos
+A post can name up to 30 operations that it needs, and 30 that it provides. A member can make any number of posts, with one photo for each and 200 MB of photos in all.
+
 A photo is refused, with the reason, if it's over 2,000 pixels wide or high, or if its size can't be told. The post then keeps the photo that it had. The page shrinks a camera's photos before it sends them, so only a file that's sent without the page meets this limit. That has to be a PNG, JPEG, GIF or WebP of up to 3 MB. Larger photos that earlier releases saved stay, until their authors change or remove them.
 
 ## Starting it

@@ -105,6 +105,18 @@ test "a late Undo neither takes back a newer build, nor brings back a jig that w
   })
 }
 
+test "the first Undo takes off a jig that was taken off and built again unchanged" {
+  play(() => {
+    (shop, ann) = (Shop(), joined("ann"))
+    sled = shop.jig(ann, "Sled", needs: ["rip"], provides: ["miter"])
+    first = build(ann, sled) else panic("it's new")
+    ann.send(Server.jigs.take_off(sled))
+    expect build(ann, sled) == first
+    ann.send(Server.jigs.undo_built(sled, first))
+    expect ann.send(Server.bench.jigs()).built.is_empty()
+  })
+}
+
 test "the server's log doesn't say which jig a member has built" {
   play(() => {
     (shop, ann, bo) = (Shop(), joined("ann"), joined("bo"))
