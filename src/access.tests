@@ -6,15 +6,16 @@ import server/two_worlds
 import ./account { joined, mailed_code, signed_in }
 import ./bench
 import ./build_list
-import ./jigs { build }
+import ./jigs
 import ./main { play }
 import ./operations { Wording }
 import ./people { id_of, invited }
-import ./photos { picture }
+import ./photos
+import ./posts
 import ./reset
-import ./shop { Shop }
+import ./scenes/requests { build, delete_post, picture }
+import ./scenes/shop { Shop }
 import ./starter_set
-import ./posts { delete_post }
 
 // This fails if a user can see or change what's another's, or use what's only for staff. It finds
 // each export by itself, and the list has what members are meant to share.

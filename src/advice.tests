@@ -2,7 +2,7 @@ import test_tabs { css }
 import server/scenarios
 import ./account { joined }
 import ./main { play }
-import ./shop { Shop }
+import ./scenes/shop { Shop }
 
 test "the bench counts projects as they're ticked, and says what to get next"
     with scenarios, test_tabs {

@@ -1,14 +1,16 @@
 import calls { Seen }
 import tasks
 import test_tabs { css }
-import server/scenarios { becomes_true, wait }
+import server/scenarios { wait }
 import ./account { joined, signed_in }
 import ./guide { Guide }
-import ./jigs { build, rewrite }
+import ./jigs
 import ./main { play }
 import ./operations { Wording }
-import ./shop { Shop }
 import ./posts
+import ./scenes/requests { build, rewrite }
+import ./scenes/screens { eventually }
+import ./scenes/shop { Shop }
 
 with scenarios
 
@@ -63,7 +65,7 @@ test "a bench lists its jigs, and names the earliest beside each operation" with
     tab = ann.open_tab("/bench")
     expect tab.count(css("#my-jigs li")) == 0
     for id in [hook, box, sled] { _ = build(ann, id) }
-    expect becomes_true(15s, () => tab.texts(css("#my-jigs a")) == ["Hook", "Box", "Sled"])
+    expect eventually(() => tab.texts(css("#my-jigs a")) == ["Hook", "Box", "Sled"])
     expect tab.texts(css("#my-jigs small"))[1] == "Gives you: crosscut, miter"
 
     tab.click("miter")
@@ -89,7 +91,7 @@ test "a jig whose operations have all been removed stays, and leaves the bench b
 
     seen = Seen.of(Wording { name: "turn", category: :cutting })
     signed_in("admin").send(Server.operations.remove(shop.id("turn"), seen))
-    expect becomes_true(15s, () => tab.is_visible("Start with your tools"))
+    expect eventually(() => tab.is_visible("Start with your tools"))
     tab.click("My bench")
     expect tab.texts(css("#my-jigs :is(strong, a, small)"))
       == ["Lathe", "What it gave you is no longer listed."]

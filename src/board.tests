@@ -1,15 +1,11 @@
-import test_tabs { BrowserTab, css }
+import test_tabs { css }
 import server/scenarios { TestClient, becomes_true }
 import ./account { joined }
 import ./main { play }
-import ./shop { Shop }
+import ./scenes/screens { eventually, lanes_in }
+import ./scenes/shop { Shop }
 
 with scenarios, test_tabs
-
-// Returns the titles in each of the three lanes.
-pub fn lanes_in(tab: BrowserTab) -> List<Text> {
-  [1, 2, 3].map(n => tab.texts(css(".lane:nth-of-type({n}) h3")).join(", "))
-}
 
 // Bo can only rip, and wrote the stool.
 fn bo_at_a_full_board(shop: Shop) -> TestClient {
@@ -44,7 +40,7 @@ test "the board sorts projects and jigs by what the reader's bench can do" {
 
     tab.click("Projects")
     shop.tick(bo, ["turn"])
-    expect becomes_true(15s, () => lanes_in(tab) == ["Batten, Shelf", "Bowl, Frame", "Stool"])
+    expect eventually(() => lanes_in(tab) == ["Batten, Shelf", "Bowl, Frame", "Stool"])
   })
 }
 

@@ -4,18 +4,17 @@ import tasks
 import test_tabs { BrowserTab, css }
 import server/scenarios { TestClient, anonymous, kill, start, wait }
 import ./account { joined, signed_in }
-import ./board { Filter, Pages }
+import ./board { Filter }
 import ./build_list
-import ./club { titles }
-import ./guide { steps_in }
-import ./hiding { replies }
-import ./jigs { build, rewrite }
+import ./jigs
 import ./main { play }
-import ./my_jigs { Workshop, bookcase, eventually, frame, miter_box, pegboard, track }
+import ./my_jigs { Workshop, bookcase, frame, miter_box, pegboard, track }
 import ./operations { Wording }
-import ./photos { picture }
-import ./posts { Details, delete_post }
-import ./shop { Shop }
+import ./photos
+import ./posts { Details }
+import ./scenes/requests { build, delete_post, lane_totals, picture, replies, rewrite }
+import ./scenes/screens { eventually, steps_in }
+import ./scenes/shop { Shop, titles }
 
 with scenarios, test_tabs
 
@@ -189,7 +188,7 @@ fn Workshop.post_bench_hook(self) -> Text {
 }
 
 fn Workshop.jigs_found(self, search: Text) -> Int {
-  @maya.send(Server.board.lanes(Filter { kind: :jig, search }, Pages {})).sum(lane => lane.total)
+  lane_totals(@maya, filter: Filter { kind: :jig, search }).sum()
 }
 
 fn Workshop.uses_of(self, name: Str) -> Int? {

@@ -1,11 +1,11 @@
 import calls { Seen }
 import test_tabs { css }
-import server/scenarios { becomes_true, checkpoint }
+import server/scenarios { checkpoint }
 import ./account { joined }
-import ./guide { steps_in, verdict_in }
 import ./main { play }
 import ./posts
-import ./shop { Shop }
+import ./scenes/screens { eventually, steps_in, verdict_in }
+import ./scenes/shop { Shop }
 
 with scenarios
 
@@ -38,7 +38,7 @@ test "a jig that two projects on the list need is listed once" with test_tabs {
     expect tab.texts(css(".steps > li:last-child li")) == ["crosscut step 1", "miter step 2"]
 
     ann.send(Server.posts.delete(frame, Seen.of(shop.details("Frame", ["miter", "crosscut"]))))
-    expect becomes_true(15s, () => steps_in(tab) == ["Sled", "Your projects"])
+    expect eventually(() => steps_in(tab) == ["Sled", "Your projects"])
     expect tab.texts(css(".entry a")) == ["Box"]
   })
 }

@@ -3,10 +3,10 @@ import calls { Seen }
 import test_tabs { BrowserTab, css }
 import server/scenarios { TestClient }
 import ./account { joined, signed_in }
-import ./guide { has_doubt, steps_in, verdict_in }
 import ./main { play }
 import ./posts
-import ./shop { Shop }
+import ./scenes/screens { has_doubt, steps_in, verdict_in }
+import ./scenes/shop { Shop, titles }
 import ./starter/usual { Usual }
 import ./starter_set
 
@@ -76,8 +76,6 @@ fn Club.new() -> Club {
   shop.tick(bo, titles([:rough_cut, :drill, :sand, :glue, :finish, :rout]))
   Club { shop, editor, ann, bo, jig_ids }
 }
-
-pub fn titles(operations: [Usual]) -> List<Text> { operations.map(it => Text(it.title)) }
 
 // Posts a project, and opens its page for the reader.
 fn Club.open_project(self, title: Str, needs: [Text]) -> BrowserTab {

@@ -1,16 +1,13 @@
 import calls { Edit, Seen }
-import test_tabs { BrowserTab, css }
-import server/scenarios { becomes_true }
+import test_tabs { css }
+import server/scenarios
 import ./account { joined, signed_in }
 import ./main { play }
 import ./posts
-import ./shop { Shop }
+import ./scenes/screens { eventually, has_doubt, steps_in, verdict_in }
+import ./scenes/shop { Shop }
 
 with scenarios, test_tabs
-
-pub fn steps_in(tab: BrowserTab) -> List<Text> { tab.texts(css(".steps h3")) }
-pub fn verdict_in(tab: BrowserTab) -> Text { tab.texts(css(".verdict")).join("") }
-pub fn has_doubt(tab: BrowserTab) -> Bool { tab.is_visible("There may be a shorter way.") }
 
 test "a plan lists a shared jig once, and says where each operation comes from" {
   play(() => {
@@ -79,14 +76,14 @@ test "an open plan follows as a jig's author changes it and deletes it" {
     _ = ann.send(
       Server.posts.update(sled, Edit.of(shop.details("Sled", ["rip"], ["miter"]), harder))
     )
-    expect becomes_true(15s, () => verdict_in(tab) == "You lack 1 operation")
+    expect eventually(() => verdict_in(tab) == "You lack 1 operation")
     shop.tick(bo, ["bore"])
-    expect becomes_true(15s, () => steps_in(tab) == ["Better sled", "Frame"])
+    expect eventually(() => steps_in(tab) == ["Better sled", "Frame"])
     ann.send(Server.posts.delete(sled, Seen.of(harder)))
-    expect becomes_true(15s, () => steps_in(tab) == ["Frame"])
+    expect eventually(() => steps_in(tab) == ["Frame"])
     expect verdict_in(tab) == "You lack 1 operation"
     shop.tick(bo, ["miter"])
-    expect becomes_true(15s, () => verdict_in(tab) == "You can build this now")
+    expect eventually(() => verdict_in(tab) == "You can build this now")
   })
 }
 

@@ -2,22 +2,21 @@
 import calls { Seen }
 import tasks
 import test_tabs { BrowserTab, css }
-import server/scenarios { Reply, TestClient, anonymous, becomes_true, kill, start, wait }
-import ../share/kind { Kind }
+import server/scenarios { TestClient, anonymous, kill, start, wait }
 import ./account { joined, signed_in }
-import ./advice
 import ./bench
 import ./board { Filter, Pages }
 import ./build_list
-import ./club { titles }
-import ./guide { steps_in, verdict_in }
-import ./jigs { build }
+import ./guide
+import ./jigs
 import ./main { play }
 import ./operations
 import ./people { id_of, invited }
-import ./photos { picture }
+import ./photos
 import ./posts
-import ./shop { Shop }
+import ./scenes/requests { build, delete_post, lane_totals, picture, replies }
+import ./scenes/screens { eventually, steps_in, verdict_in }
+import ./scenes/shop { Shop, titles }
 import ./starter/usual { Usual }
 import ./starter_set
 
@@ -48,7 +47,7 @@ fn Spoiled.new() -> Spoiled {
     maya.send(Server.build_list.set_wanted(id, true))
   }
 
-  expect totals(maya) == [3, 5, 0]
+  expect lane_totals(maya) == [3, 5, 0]
   Spoiled { sam_id: id_of(admin, "sam"), shop, admin, maya, sam, ed, miracle, block }
 }
 
@@ -60,10 +59,6 @@ fn Spoiled.disable_and_hide(self) {
 fn project_id(reader: TestClient, title: Str) -> Text {
   lanes = reader.send(Server.board.lanes(Filter { search: title }, Pages {}))
   copy lanes.flat_map(lane => lane.cards)[0].id
-}
-
-fn totals(reader: TestClient, filter: Filter = Filter {}) -> List<Int> {
-  reader.send(Server.board.lanes(filter, Pages {})).map(lane => Int(lane.total))
 }
 
 fn card_counts(tab: BrowserTab) -> List<Int> {
@@ -78,15 +73,15 @@ test "hidden posts leave an open board and every plan, and stay out after a rest
     Spoiled { admin, maya, ed, sam_id, block, .. } = Spoiled()
     tab = maya.open_tab("/")
     ed.send(Server.people.set_disabled(sam_id, true))
-    expect totals(maya) == [3, 5, 0] and card_counts(tab) == [3, 5, 0]
+    expect lane_totals(maya) == [3, 5, 0] and card_counts(tab) == [3, 5, 0]
     ed.send(Server.people.set_posts_hidden(sam_id, true))
-    expect becomes_true(15s, () => card_counts(tab) == [2, 3, 2])
+    expect eventually(() => card_counts(tab) == [2, 3, 2])
     if each(false, true) {
       kill()
       start([])
     }
 
-    expect totals(maya) == [2, 3, 2]
+    expect lane_totals(maya) == [2, 3, 2]
     tab.visit("/posts/{project_id(maya, "Splined picture frame")}")
     expect steps_in(tab)
       == ["Circular saw track", "Crosscut and miter box", "Spline cradle", "Splined picture frame"]
@@ -95,8 +90,8 @@ test "hidden posts leave an open board and every plan, and stay out after a rest
     tab.visit("/posts/{stool}")
     expect tab.texts(css(".gap strong")) == ["Cut a true circle", "Turn on a lathe"]
     expect maya.send(Server.guide.for_post(stool)).gaps.all(gap => gap.detours.is_empty())
-    expect totals(maya, filter: Filter { kind: :jig }).sum() == 7
-    expect totals(maya, filter: Filter { kind: :jig, search: "Miracle" }).sum() == 0
+    expect lane_totals(maya, filter: Filter { kind: :jig }).sum() == 7
+    expect lane_totals(maya, filter: Filter { kind: :jig, search: "Miracle" }).sum() == 0
 
     for reader in [maya, admin] {
       expect reader.open_tab("/posts/{block}").is_visible(not_found)
@@ -120,7 +115,7 @@ test "a post that's shown again has its photo, its date and its place on a list"
 
     wait(1m)
     ed.send(Server.people.set_posts_hidden(sam_id, false))
-    expect becomes_true(15s, () => steps_in(tab) == ["Miracle jig", "Your projects"])
+    expect eventually(() => steps_in(tab) == ["Miracle jig", "Your projects"])
     expect tab.texts(css(".entry a"))
       == ["Glued block", "Wren house", "Bookcase with movable shelves"]
     expect maya.send(Server.posts.show(block)) == post
@@ -139,14 +134,14 @@ test "posts are only hidden while their author is disabled, and not by a member 
     ed.send(Server.people.set_disabled(sam_id, true))
     expect maya.send(hiding) fails e and e.kind is :forbidden
     expect anonymous().send(hiding) fails e and e.kind is :signed_out
-    expect totals(maya) == [3, 5, 0]
+    expect lane_totals(maya) == [3, 5, 0]
 
     for _ in 0..2 { ed.send(hiding) }
     ed.send(Server.people.set_disabled(sam_id, true))
-    expect totals(maya) == [2, 3, 2]
+    expect lane_totals(maya) == [2, 3, 2]
     for is_disabled in [false, true] {
       ed.send(Server.people.set_disabled(sam_id, is_disabled))
-      expect totals(maya) == [3, 5, 0]
+      expect lane_totals(maya) == [3, 5, 0]
     }
   })
 }
@@ -161,7 +156,7 @@ test "only an admin hides or shows the posts of an editor or another admin" {
       expect ed.send(call) fails e and e.kind is :forbidden
       admin.send(call)
       expect ed.send(Server.people.set_disabled(sam_id, false)) fails e and e.kind is :forbidden
-      expect totals(maya) == if are_hidden { [2, 3, 2] } else { [3, 5, 0] }
+      expect lane_totals(maya) == if are_hidden { [2, 3, 2] } else { [3, 5, 0] }
     }
   })
 }
@@ -175,7 +170,7 @@ test "a hidden post can't be built or listed, but a jig built from it and its op
     building = Server.jigs.mark_built(miracle, Seen.of(provides))
     _ = maya.send(building)
     board.disable_and_hide()
-    expect maya.send(Server.bench.tools()).size == 6 and totals(maya) == [7, 0, 0]
+    expect maya.send(Server.bench.tools()).size == 6 and lane_totals(maya) == [7, 0, 0]
 
     expect ed.send(building) fails e and e.message == not_found
     expect ed.send(Server.build_list.set_wanted(block, true)) fails e and e.message == not_found
@@ -224,7 +219,7 @@ test "when someone is enabled just as their posts are hidden, the posts end up s
       })
 
       expect statuses == [200, 200] or statuses == [200, 400]
-      expect totals(ed) == [0, 0, 1]
+      expect lane_totals(ed) == [0, 0, 1]
     })
   })
 }
@@ -237,35 +232,6 @@ type Skill = bore | crosscut | miter | rip
 data Drawn { is_sams: Bool, need: Skill, gift: Skill?, choice: Choice }
 type Choice = leave | build | turn_down
 type DrawnBoard = List<Drawn> where 4 <= it.size <= 10
-
-// All that a reader is told about these posts, including each refusal.
-pub fn replies(reader: TestClient, ids: [Text]) -> List<Text> {
-  var all: List<Reply> = [
-    reader.post_call(Server.advice.for_bench()),
-    reader.post_call(Server.bench.tools()),
-    reader.post_call(Server.bench.is_bare()),
-    reader.post_call(Server.bench.jigs()),
-    reader.post_call(Server.build_list.show()),
-  ]
-
-  for kind in Kind.all {
-    for search in ["", "sam"] {
-      all.push(reader.post_call(Server.board.lanes(Filter { kind, search }, Pages {})))
-    }
-  }
-
-  for id in ids {
-    all.extend([
-      reader.post_call(Server.posts.show(id)),
-      reader.post_call(Server.posts.to_edit(id)),
-      reader.post_call(Server.guide.for_post(id)),
-      reader.post_call(Server.jigs.benefits(id)),
-      reader.post_call(Server.build_list.has(id)),
-    ])
-  }
-
-  all.map(reply => "{reply.status()} {reply.body}")
-}
 
 test "a hidden post is just as if it were deleted, and once shown, as if it never was" (
   board: DrawnBoard,
@@ -298,8 +264,7 @@ test "a hidden post is just as if it were deleted, and once shown, as if it neve
     admin.send(Server.people.set_disabled(sam_id, false))
     sam_again = signed_in("sam")
     for i, id in ids {
-      if not board[i].is_sams { continue }
-      sam_again.send(Server.posts.delete(id, Seen.of(admin.send(Server.posts.show(id)).details)))
+      if board[i].is_sams { delete_post(sam_again, id) }
     }
 
     expect replies(admin, ids) == while_hidden
@@ -322,16 +287,17 @@ test "a disabled person's row hides and shows their posts, and says when they're
     expect row_of(tab, 3) == ["member", "Hide their posts", "Enable"]
     tab.click("Hide their posts: sam@example.com")
     expect row_of(tab, 3) == ["member, posts hidden", "Show their posts", "Enable"]
-    expect row_of(tab, 2) == ["member", "Disable"] and totals(maya) == [2, 3, 2]
+    expect row_of(tab, 2) == ["member", "Disable"] and lane_totals(maya) == [2, 3, 2]
     tab.click("Show their posts: sam@example.com")
-    expect row_of(tab, 3) == ["member", "Hide their posts", "Enable"] and totals(maya) == [3, 5, 0]
+    expect row_of(tab, 3) == ["member", "Hide their posts", "Enable"]
+      and lane_totals(maya) == [3, 5, 0]
 
     office = admin.open_tab("/people")
     office.click("Make sam@example.com editor")
     office.click("Hide their posts: sam@example.com")
-    expect becomes_true(15s, () => row_of(tab, 3) == ["editor, posts hidden"])
+    expect eventually(() => row_of(tab, 3) == ["editor, posts hidden"])
     office.click("Enable sam@example.com")
-    expect becomes_true(15s, () => row_of(tab, 3) == ["editor"])
+    expect eventually(() => row_of(tab, 3) == ["editor"])
   })
 }
 
@@ -340,9 +306,9 @@ test "a post's open page goes when it's hidden, and comes back when it's shown" 
     board = Spoiled()
     tab = board.maya.open_tab("/posts/{board.block}")
     board.disable_and_hide()
-    expect becomes_true(15s, () => tab.is_visible(not_found))
+    expect eventually(() => tab.is_visible(not_found))
     expect not tab.screen().contains("Glued block")
     board.ed.send(Server.people.set_posts_hidden(board.sam_id, false))
-    expect becomes_true(15s, () => tab.texts(css("h1")) == ["Glued block"])
+    expect eventually(() => tab.texts(css("h1")) == ["Glued block"])
   })
 }

@@ -3,10 +3,12 @@ import test_tabs { css }
 import server/scenarios { TestClient, checkpoint }
 import ./account { joined }
 import ./bench
-import ./guide { Source, verdict_in }
+import ./guide { Source }
 import ./main { play }
 import ./posts
-import ./shop { Shop }
+import ./scenes/requests { build, rewrite }
+import ./scenes/screens { verdict_in }
+import ./scenes/shop { Shop }
 
 with scenarios
 
@@ -63,17 +65,6 @@ test "a builder gets only the operations that they saw, and keeps them if the po
 
 fn sources(reader: TestClient, id: Text) -> List<Source> {
   reader.send(Server.guide.for_post(id)).needs.map(need => need.source)
-}
-
-// Says "I've built this" of a post as it is now.
-pub fn build(member: TestClient, id: Text) -> Receipt? {
-  provides: List<Text> = member.send(Server.posts.show(id)).details.provides
-  member.send(Server.jigs.mark_built(id, Seen.of(provides)))
-}
-
-pub fn rewrite(author: TestClient, id: Text, details: posts.Details) {
-  saved = author.send(Server.posts.show(id)).details
-  _ = author.send(Server.posts.update(id, Edit.of(saved, details)))
 }
 
 test "a built jig counts as a tool, even for building it again, and a new title isn't enough" {

@@ -1,19 +1,19 @@
 // Building jigs, on the starter set's board with one more jig.
 import calls { Edit, Seen }
 import test_tabs { BrowserTab, css }
-import server/scenarios { TestClient, becomes_true, checkpoint }
+import server/scenarios { TestClient, checkpoint }
 import ../share/kind { Kind }
 import ./account { joined, signed_in }
 import ./board { Filter, Pages }
-import ./club { titles }
-import ./guide { steps_in, verdict_in }
-import ./hiding { replies }
-import ./jigs { build, rewrite }
+import ./guide
+import ./jigs
 import ./main { play }
 import ./operations { Wording }
 import ./people { id_of }
 import ./posts
-import ./shop { Shop }
+import ./scenes/requests { build, lane_totals, replies, rewrite }
+import ./scenes/screens { eventually, my_jigs_in, source_in, steps_in, verdict_in }
+import ./scenes/shop { Shop, titles }
 import ./starter_set
 
 with scenarios, test_tabs
@@ -58,9 +58,7 @@ pub fn Workshop.id(self, title: Str) -> Text {
 }
 
 // How many projects are in each of Maya's lanes.
-pub fn Workshop.lanes(self) -> List<Int> {
-  @maya.send(Server.board.lanes(Filter {}, Pages {})).map(lane => Int(lane.total))
-}
+pub fn Workshop.lanes(self) -> List<Int> { lane_totals(@maya) }
 
 // The jigs in Maya's plan for a post. They're sorted, since any order that works will do.
 pub fn Workshop.steps(self, title: Str) -> List<Text> {
@@ -71,17 +69,6 @@ pub fn Workshop.steps(self, title: Str) -> List<Text> {
 pub fn Workshop.open(self, title: Str) -> BrowserTab {
   @maya.open_tab("/posts/{@id(title)}", browser: title)
 }
-
-// Where a plan says that the post itself gets an operation from.
-pub fn source_in(tab: BrowserTab, operation: Str) -> Text {
-  needs = tab.texts(css(".steps > li:last-child .needs li"))
-  needs.filter_map(need => need.strip_prefix("{operation} ").map(it => Text(it))).join("")
-}
-
-// Each title under My jigs, and then what it gives.
-pub fn my_jigs_in(tab: BrowserTab) -> List<Text> { tab.texts(css("#my-jigs :is(strong, small)")) }
-
-pub fn eventually(condition: fn() -> Bool) -> Bool { becomes_true(15s, condition) }
 
 test "an operation comes from a tick, or else from the earliest jig that gives it" {
   play(() => {

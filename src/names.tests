@@ -9,19 +9,19 @@ import ./reset
 
 with scenarios
 
-pub const name_is_taken = "Someone here already has that name. Add an initial or a town."
+const name_is_taken = "Someone here already has that name. Add an initial or a town."
 
 // Someone who has been mailed a code to join, at `mailbox`@example.com.
-pub type Newcomer { mailbox: Text, code: Text }
+type Newcomer { mailbox: Text, code: Text }
 
-pub fn Newcomer.new(mailbox: Str) -> Newcomer {
+fn Newcomer.new(mailbox: Str) -> Newcomer {
   since = checkpoint()
   anonymous().send(Server.account.join("Anyone", "{mailbox}@example.com", "a-password", none))
   Newcomer { mailbox, code: mailed_code(mailbox, since) }
 }
 
 // Returns false if the name is refused, and fails the test on any other refusal.
-pub fn Newcomer.joins_as(self, name: UserName) -> Bool {
+fn Newcomer.joins_as(self, name: UserName) -> Bool {
   joining = Server.account.join(name, "{@mailbox}@example.com", "a-password", @code)
   anonymous().send(joining) catch refusal {
     expect refusal.message == name_is_taken

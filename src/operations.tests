@@ -5,7 +5,7 @@ import server/scenarios { Reply, TestClient, anonymous, becomes_true }
 import ./account { joined, signed_in }
 import ./main { play }
 import ./people { invited }
-import ./shop { Shop }
+import ./scenes/shop { Shop }
 import ./starter_set
 
 test "an editor adds operations, and they're listed by category and name"

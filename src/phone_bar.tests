@@ -1,12 +1,12 @@
 // The bar with Board, My bench and My list stays in view, whatever messages are showing.
 import test_tabs { BrowserTab, css }
-import server/scenarios { becomes_true }
 import server/scenarios
 import ./account { joined }
+import ./bench
 import ./main { play }
 import ./my_jigs { Workshop, pegboard }
-import ./shop { Shop }
-import ./bench
+import ./scenes/screens { eventually }
+import ./scenes/shop { Shop }
 
 with scenarios, test_tabs
 
@@ -68,7 +68,7 @@ test "the bar is usable in any window, with any number of messages, and Stet's o
       }
     }
 
-    expect becomes_true(15s, () => tab.count(css(".toast, #notices p")) > 0)
+    expect eventually(() => tab.count(css(".toast, #notices p")) > 0)
     expect_usable_bar(tab)
   })
 }

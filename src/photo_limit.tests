@@ -4,9 +4,10 @@ import server/scenarios { becomes_true }
 import ./account { joined }
 import ./main { play }
 import ./my_jigs { Workshop, pegboard }
-import ./photos { picture }
+import ./photos
 import ./picture_size { longest_side }
-import ./shop { Shop }
+import ./scenes/requests { picture }
+import ./scenes/shop { Shop }
 
 with scenarios
 

@@ -1,20 +1,12 @@
-import codec
 import test_tabs { css }
 import server/scenarios { anonymous, becomes_true }
 import ./account { joined, signed_in }
 import ./main { play }
-import ./posts { delete_post }
-import ./shop { Shop }
+import ./posts
+import ./scenes/requests { delete_post, picture, pixel }
+import ./scenes/shop { Shop }
 
 with scenarios
-
-// This is a GIF of one pixel.
-const pixel: List<u8> =
-  codec.from_base64("R0lGODlhAQABAIAAAP///wAAACwAAAAAAQABAAACAkQBADs=") else never
-
-pub fn picture(bytes: [u8] = pixel) -> Upload<3_000_000> {
-  Upload { client_file_name: "a.gif", client_content_type: "image/gif", bytes }
-}
 
 test "only its author changes a post's photo, and only members see it" {
   play(() => {

@@ -1,12 +1,12 @@
 import tasks
 import test_tabs { BrowserTab, css }
-import server/scenarios { TestClient, anonymous, kill, start, wait }
+import server/scenarios { anonymous, kill, start, wait }
 import ./account { joined, signed_in }
-import ./board { Filter, Pages }
 import ./build_list
 import ./main { play }
 import ./operations { Wording }
-import ./shop { Shop }
+import ./scenes/requests { lane_totals }
+import ./scenes/shop { Shop }
 
 with scenarios
 
@@ -59,14 +59,6 @@ test "a post is refused, new or edited, if its operations make no sense" {
   })
 }
 
-pub fn delete_post(author: TestClient, id: Text) {
-  author.send(Server.posts.delete(id, Seen.of(author.send(Server.posts.show(id)).details)))
-}
-
-fn project_count(member: TestClient) -> Int {
-  member.send(Server.board.lanes(Filter {}, Pages {})).sum(lane => lane.total)
-}
-
 test "a post is saved once, even if the server crashes or its disk fails" {
   play(() => {
     (shop, ann) = (Shop(), joined("ann"))
@@ -74,7 +66,7 @@ test "a post is saved once, even if the server crashes or its disk fails" {
     adding = Server.posts.add(:project, shop.details("Shelf", ["rip"]))
     _ = simulate(() => same_call.post_call(adding))
     _ = same_call.send(adding)
-    expect project_count(ann) == 1
+    expect lane_totals(ann).sum() == 1
   })
 }
 
@@ -101,7 +93,7 @@ test "when a post names an operation just as an editor removes it, exactly one s
       })
 
       expect statuses.sorted() == [200, 400]
-      expect ann.send(Server.operations.list()).size == 5 + project_count(ann)
+      expect ann.send(Server.operations.list()).size == 5 + lane_totals(ann).sum()
     })
   })
 }
@@ -195,6 +187,6 @@ test "a project is posted once, whatever the network does" with test_tabs {
     tab.set_network(each(:lost_request(1), :lost_reply(1), :repeat(5s)))
     tab.click("Post it")
     wait(45s)
-    expect project_count(ann) == 1 and tab.texts(css("h1")) == ["Shelf"]
+    expect lane_totals(ann).sum() == 1 and tab.texts(css("h1")) == ["Shelf"]
   })
 }

@@ -2,7 +2,7 @@
 import server/scenarios { checkpoint }
 import ./account { joined }
 import ./main { play }
-import ./shop { Shop }
+import ./scenes/shop { Shop }
 
 test "nothing that's on a bench or a list reaches the log, or leaves the server" (
   mutations: List<Mutation>,

@@ -1,14 +1,14 @@
 import test_tabs { BrowserTab }
 import server/scenarios
 import ./account { joined, signed_in }
-import ./board { lanes_in }
 import ./main { play }
 import ./operations
+import ./scenes/screens { lanes_in }
 
 with scenarios, test_tabs
 
 // Loads the examples, and returns the board of a member who has only the most basic tools.
-pub fn beginners_board() -> BrowserTab {
+fn beginners_board() -> BrowserTab {
   signed_in("admin").send(Server.starter_set.load(true))
   tab = joined("Maya").open_tab("/bench")
   for usual in [Usual.rough_cut, :drill, :sand, :glue, :finish] { tab.click(usual.title) }

@@ -5,16 +5,15 @@ import server/scenarios { anonymous, kill, start }
 import ./account { joined, signed_in }
 import ./advice
 import ./build_list
-import ./club { titles }
-import ./guide { steps_in, verdict_in }
-import ./jigs { build, rewrite }
+import ./guide
+import ./jigs
 import ./main { play }
-import ./my_jigs {
-  Workshop, bookcase, eventually, frame, miter_box, my_jigs_in, pegboard, source_in, stool, track,
-}
+import ./my_jigs { Workshop, bookcase, frame, miter_box, pegboard, stool, track }
 import ./people { id_of }
 import ./posts
-import ./shop { Shop }
+import ./scenes/requests { build, rewrite }
+import ./scenes/screens { eventually, my_jigs_in, source_in, steps_in, verdict_in }
+import ./scenes/shop { Shop, titles }
 import ./starter/usual { Usual }
 
 with scenarios, test_tabs

@@ -1,4 +1,4 @@
-import ./reach { letters, recipes_of }
+import ./letters { letters, recipes_of }
 import ./series { Recipe, Recipes }
 
 // Returns the steps, and then what's lacking, for the post "P".

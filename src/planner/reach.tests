@@ -1,13 +1,5 @@
+import ./letters { letters, recipes_of }
 import ./series { achieves }
-
-// Each jig is its id, what it needs and what it provides, with a letter for each operation.
-pub fn recipes_of(jigs: [(Str, Str, Str)]) -> Recipes {
-  Map.of(jigs, ((id, needs, provides)) => {
-    (Text(id), Recipe { needs: letters(needs), provides: letters(provides) })
-  })
-}
-
-pub fn letters(text: Str) -> List<Text> { List.filled_by(text.size, i => Text(text[i..i + 1])) }
 
 fn reach_of(tools: Str, jigs: [(Str, Str, Str)]) -> Text {
   Reach(Set.of(letters(tools)), recipes_of(jigs)).operations.keys().sorted().join("")

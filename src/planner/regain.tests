@@ -1,5 +1,5 @@
 import random
-import ./reach { letters, recipes_of }
+import ./letters { letters, recipes_of }
 import ./series { Recipe }
 
 // Returns the jigs that are named for each operation that a post needs and the reader lacks.

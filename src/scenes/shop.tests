@@ -1,10 +1,11 @@
 // Sets up a board for a scene, in which operations go by their names.
 import server/scenarios { TestClient }
-import ./account { signed_in }
-import ./bench
-import ./operations { Wording }
-import ./posts { Details }
-import ./state { OperationName, Title }
+import ../account { signed_in }
+import ../bench
+import ../operations { Wording }
+import ../posts { Details }
+import ../starter/usual { Usual }
+import ../state { OperationName, Title }
 
 pub type Shop { ids: Map<Text, Text> }
 
@@ -50,3 +51,6 @@ pub fn Shop.jig(self, author: TestClient, title: Str, needs: [Text], provides: [
 pub fn Shop.tick(self, member: TestClient, names: [Text]) {
   for name in names { member.send(Server.bench.set_tool(@id(name), true)) }
 }
+
+// What the starter set calls these operations.
+pub fn titles(operations: [Usual]) -> List<Text> { operations.map(it => Text(it.title)) }
