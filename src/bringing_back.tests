@@ -8,13 +8,13 @@ import ./board { Filter }
 import ./build_list
 import ./jigs
 import ./main { play }
-import ./my_jigs { Workshop, bookcase, frame, miter_box, pegboard, track }
 import ./operations { Wording }
 import ./photos
 import ./posts { Details }
 import ./scenes/requests { build, delete_post, lane_totals, picture, replies, rewrite }
 import ./scenes/screens { eventually, steps_in }
 import ./scenes/shop { Shop, titles }
+import ./scenes/workshop { Workshop, bookcase, frame, miter_box, pegboard, track }
 
 with scenarios, test_tabs
 
@@ -171,7 +171,7 @@ test "after any deleting and bringing back, the board and the offers match a mod
   })
 }
 
-// ## On the board of my_jigs.tests
+// ## On the board of scenes/workshop.tests
 
 // Gives Pegboard template a summary, instructions and a photo, and returns its id.
 fn Workshop.fill_in_pegboard(self) -> Text {
@@ -279,10 +279,6 @@ test "each member is offered just their last, and an Undo for an earlier one is 
     laptop.click("Bring back “Bench hook”")
     expect board.jigs_found("Bench hook") == 1 and offer_to(sam) is none
   })
-}
-
-fn Workshop.set_wanted(self, id: Text, is_wanted: Bool = true) {
-  @maya.send(Server.build_list.set_wanted(id, is_wanted))
 }
 
 test "a project comes back in its place on a list that has changed meanwhile" {

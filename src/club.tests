@@ -1,14 +1,12 @@
 // Plans on an ordinary club's board: the starter set with its examples, and 28 more jigs.
-import calls { Seen }
 import test_tabs { BrowserTab, css }
-import server/scenarios { TestClient }
-import ./account { joined, signed_in }
+import server/scenarios
 import ./main { play }
-import ./posts
+import ./scenes/requests { delete_post }
 import ./scenes/screens { has_doubt, steps_in, verdict_in }
 import ./scenes/shop { Shop, titles }
+import ./scenes/workshop { Workshop }
 import ./starter/usual { Usual }
-import ./starter_set
 
 with scenarios, test_tabs
 
@@ -56,30 +54,19 @@ const keepsake_jigs: List<Text> = [
   "Tall fence",
 ]
 
-// Ann posted the jigs, and `jig_ids` has those by title. Bo is the reader.
-data Club {
-  shop: Shop,
-  editor: TestClient,
-  ann: TestClient,
-  bo: TestClient,
-  jig_ids: Map<Text, Text>,
+// Sam has posted the club's jigs.
+fn Workshop.club() -> Workshop {
+  club = Workshop.bare()
+  for (title, needs, provides) in club_jigs {
+    _ = club.shop.jig(club.sam, title, titles(needs), titles(provides))
+  }
+
+  club
 }
 
-fn Club.new() -> Club {
-  (editor, ann, bo) = (signed_in("admin"), joined("ann"), joined("bo"))
-  editor.send(Server.starter_set.load(true))
-  shop = Shop.as_listed(editor)
-  jig_ids = Map.of(club_jigs, ((title, needs, provides)) => {
-    (title, shop.jig(ann, title, titles(needs), titles(provides)))
-  })
-
-  shop.tick(bo, titles([:rough_cut, :drill, :sand, :glue, :finish, :rout]))
-  Club { shop, editor, ann, bo, jig_ids }
-}
-
-// Posts a project, and opens its page for the reader.
-fn Club.open_project(self, title: Str, needs: [Text]) -> BrowserTab {
-  @bo.open_tab("/posts/{@shop.project(@ann, title, needs)}")
+// Sam posts a project, and Maya opens its page.
+fn Workshop.open_project(self, title: Str, needs: [Text]) -> BrowserTab {
+  @maya.open_tab("/posts/{@shop.project(@sam, title, needs)}")
 }
 
 // Returns a plan's jigs, sorted, and expects it to have no doubt that they're the fewest.
@@ -91,7 +78,7 @@ fn fewest_in(tab: BrowserTab) -> List<Text> {
 
 test "a keepsake box takes six jigs, on its page and on its card" {
   play(() => {
-    tab = Club().open_project("Keepsake box", keepsake_needs)
+    tab = Workshop.club().open_project("Keepsake box", keepsake_needs)
     expect verdict_in(tab) == "You can build this after 6 jigs"
     expect fewest_in(tab) == keepsake_jigs
 
@@ -102,7 +89,7 @@ test "a keepsake box takes six jigs, on its page and on its card" {
 
 test "projects that take two jigs and four take just those six on a list" {
   play(() => {
-    club = Club()
+    club = Workshop.club()
     rack = club.open_project("Peg rack", titles([:drill_rows, :box_joint]))
     rack_jigs: List<Text> = ["Box joint template", "Pegboard template"]
     expect fewest_in(rack) == rack_jigs
@@ -126,17 +113,16 @@ test "projects that take two jigs and four take just those six on a list" {
 
 test "a project that needs all 22 operations takes 14 jigs" {
   play(() => {
-    tab = Club().open_project("Masterpiece", titles(Usual.all))
+    tab = Workshop.club().open_project("Masterpiece", titles(Usual.all))
     expect verdict_in(tab) == "You can build this after 14 jigs" and fewest_in(tab).size == 14
   })
 }
 
 test "the keepsake box takes nine jigs once the tall fence is deleted" {
   play(() => {
-    club = Club()
+    club = Workshop.club()
     tab = club.open_project("Keepsake box", keepsake_needs)
-    fence = club.shop.details("Tall fence", titles([:plane, :rip, :glue]), titles([:resaw]))
-    club.ann.send(Server.posts.delete(club.jig_ids["Tall fence"], Seen.of(fence)))
+    delete_post(club.sam, club.id("Tall fence"))
 
     tab.reload()
     expect verdict_in(tab) == "You can build this after 9 jigs"
@@ -146,19 +132,19 @@ test "the keepsake box takes nine jigs once the tall fence is deleted" {
 
 test "a jig that provides what the keepsake box needs, and needs the same, takes its six jigs" {
   play(() => {
-    club = Club()
-    id = club.shop.jig(club.ann, "Box maker", keepsake_needs, keepsake_needs)
-    expect fewest_in(club.bo.open_tab("/posts/{id}")) == keepsake_jigs
+    club = Workshop.club()
+    id = club.shop.jig(club.sam, "Box maker", keepsake_needs, keepsake_needs)
+    expect fewest_in(club.maya.open_tab("/posts/{id}")) == keepsake_jigs
   })
 }
 
 test "a project that's out of reach has the fewest jigs for the rest of what it needs" {
   play(() => {
-    club = Club()
-    _ = Shop.listing(club.editor, ["Weld"])
-    id = Shop.as_listed(club.editor).project(club.ann, "Strongbox", keepsake_needs + ["Weld"])
+    club = Workshop.club()
+    _ = Shop.listing(club.ed, ["Weld"])
+    id = Shop.as_listed(club.ed).project(club.sam, "Strongbox", keepsake_needs + ["Weld"])
 
-    tab = club.bo.open_tab("/posts/{id}")
+    tab = club.maya.open_tab("/posts/{id}")
     expect verdict_in(tab) == "You lack 1 operation" and tab.texts(css(".gap strong")) == ["Weld"]
     expect fewest_in(tab) == keepsake_jigs
   })

@@ -2,10 +2,10 @@
 import calls { Seen }
 import tasks
 import test_tabs { BrowserTab, css }
-import server/scenarios { TestClient, anonymous, kill, start, wait }
+import server/scenarios { anonymous, kill, start, wait }
 import ./account { joined, signed_in }
 import ./bench
-import ./board { Filter, Pages }
+import ./board { Filter }
 import ./build_list
 import ./guide
 import ./jigs
@@ -17,48 +17,21 @@ import ./posts
 import ./scenes/requests { build, delete_post, lane_totals, picture, replies }
 import ./scenes/screens { eventually, steps_in, verdict_in }
 import ./scenes/shop { Shop, titles }
-import ./starter/usual { Usual }
-import ./starter_set
+import ./scenes/workshop { Workshop, bookcase, frame, miter_box, stool, track }
 
 with scenarios
 
-// Sam posted Miracle jig and Glued block, Ed is an editor, and Maya is the reader.
-data Spoiled {
-  shop: Shop,
-  admin: TestClient,
-  maya: TestClient,
-  sam: TestClient,
-  ed: TestClient,
-  sam_id: Text,
-  miracle: Text,
-  block: Text,
-}
+const glued_block = "Glued block"
 
-fn Spoiled.new() -> Spoiled {
-  admin = signed_in("admin")
-  admin.send(Server.starter_set.load(true))
-  (shop, maya, sam, ed) = (Shop.as_listed(admin), joined("maya"), joined("sam"), joined("ed"))
-  admin.send(Server.people.set_role(id_of(admin, "ed"), :editor))
-  shop.tick(maya, titles([:rough_cut, :drill, :sand, :glue, :finish, :rout]))
-  miracle = shop.jig(sam, "Miracle jig", needs: titles([:glue]), provides: titles(Usual.all))
-  block = shop.project(sam, "Glued block", titles([:glue]))
-  sam.send(Server.photos.set(block, picture()))
-  for id in [block, project_id(maya, "Wren house")] {
-    maya.send(Server.build_list.set_wanted(id, true))
-  }
-
-  expect lane_totals(maya) == [3, 5, 0]
-  Spoiled { sam_id: id_of(admin, "sam"), shop, admin, maya, sam, ed, miracle, block }
-}
-
-fn Spoiled.disable_and_hide(self) {
-  @ed.send(Server.people.set_disabled(@sam_id, true))
-  @ed.send(Server.people.set_posts_hidden(@sam_id, true))
-}
-
-fn project_id(reader: TestClient, title: Str) -> Text {
-  lanes = reader.send(Server.board.lanes(Filter { search: title }, Pages {}))
-  copy lanes.flat_map(lane => lane.cards)[0].id
+// Sam has posted Miracle jig, and a project with a photo that's first on Maya's list.
+fn Workshop.spoiled() -> Workshop {
+  board = Workshop.bare()
+  _ = board.post_miracle()
+  block = board.shop.project(board.sam, glued_block, titles([:glue]))
+  board.sam.send(Server.photos.set(block, picture()))
+  for id in [block, board.id("Wren house")] { board.set_wanted(id) }
+  expect lane_totals(board.maya) == [3, 5, 0]
+  board
 }
 
 fn card_counts(tab: BrowserTab) -> List<Int> {
@@ -70,7 +43,9 @@ const not_found = "That post has been deleted, or never existed."
 test "hidden posts leave an open board and every plan, and stay out after a restart"
     with test_tabs {
   play(() => {
-    Spoiled { admin, maya, ed, sam_id, block, .. } = Spoiled()
+    board = Workshop.spoiled()
+    Workshop { admin, maya, ed, sam_id, .. } = board
+    block = board.id(glued_block)
     tab = maya.open_tab("/")
     ed.send(Server.people.set_disabled(sam_id, true))
     expect lane_totals(maya) == [3, 5, 0] and card_counts(tab) == [3, 5, 0]
@@ -82,14 +57,13 @@ test "hidden posts leave an open board and every plan, and stay out after a rest
     }
 
     expect lane_totals(maya) == [2, 3, 2]
-    tab.visit("/posts/{project_id(maya, "Splined picture frame")}")
-    expect steps_in(tab)
-      == ["Circular saw track", "Crosscut and miter box", "Spline cradle", "Splined picture frame"]
+    tab.visit("/posts/{board.id(frame)}")
+    expect steps_in(tab) == [track, miter_box, "Spline cradle", frame]
 
-    stool = project_id(maya, "Turned three-legged stool")
-    tab.visit("/posts/{stool}")
+    stool_id = board.id(stool)
+    tab.visit("/posts/{stool_id}")
     expect tab.texts(css(".gap strong")) == ["Cut a true circle", "Turn on a lathe"]
-    expect maya.send(Server.guide.for_post(stool)).gaps.all(gap => gap.detours.is_empty())
+    expect maya.send(Server.guide.for_post(stool_id)).gaps.all(gap => gap.detours.is_empty())
     expect lane_totals(maya, filter: Filter { kind: :jig }).sum() == 7
     expect lane_totals(maya, filter: Filter { kind: :jig, search: "Miracle" }).sum() == 0
 
@@ -102,13 +76,14 @@ test "hidden posts leave an open board and every plan, and stay out after a rest
 
 test "a post that's shown again has its photo, its date and its place on a list" with test_tabs {
   play(() => {
-    board = Spoiled()
-    Spoiled { maya, sam, ed, sam_id, block, .. } = board
+    board = Workshop.spoiled()
+    Workshop { maya, ed, sam_id, .. } = board
+    block = board.id(glued_block)
     (post, photo) = (maya.send(Server.posts.show(block)), maya.get("/photos/{block}"))
-    board.disable_and_hide()
+    board.set_sams_hidden(true)
     tab = maya.open_tab("/list")
     expect tab.texts(css(".entry a")) == ["Wren house"]
-    tab.visit("/posts/{project_id(maya, "Bookcase")}")
+    tab.visit("/posts/{board.id(bookcase)}")
     tab.click("Add to my list")
     tab.click("My list")
     expect verdict_in(tab) == "You can build the whole list after 4 jigs"
@@ -116,8 +91,7 @@ test "a post that's shown again has its photo, its date and its place on a list"
     wait(1m)
     ed.send(Server.people.set_posts_hidden(sam_id, false))
     expect eventually(() => steps_in(tab) == ["Miracle jig", "Your projects"])
-    expect tab.texts(css(".entry a"))
-      == ["Glued block", "Wren house", "Bookcase with movable shelves"]
+    expect tab.texts(css(".entry a")) == [glued_block, "Wren house", bookcase]
     expect maya.send(Server.posts.show(block)) == post
     expect photo.status() == 200 and maya.get("/photos/{block}").bytes() == photo.bytes()
     expect anonymous().post_call(Server.account.sign_in("sam@example.com", "a-password")).status()
@@ -127,7 +101,7 @@ test "a post that's shown again has its photo, its date and its place on a list"
 
 test "posts are only hidden while their author is disabled, and not by a member or a visitor" {
   play(() => {
-    Spoiled { maya, ed, sam_id, .. } = Spoiled()
+    Workshop { maya, ed, sam_id, .. } = Workshop.spoiled()
     hiding = Server.people.set_posts_hidden(sam_id, true)
     expect ed.send(hiding) fails e and e.message == "Only a disabled person's posts can be hidden."
     expect ed.send(Server.people.set_posts_hidden("nobody", true)) fails e and e.kind is :not_found
@@ -148,7 +122,7 @@ test "posts are only hidden while their author is disabled, and not by a member 
 
 test "only an admin hides or shows the posts of an editor or another admin" {
   play(() => {
-    Spoiled { admin, maya, ed, sam_id, .. } = Spoiled()
+    Workshop { admin, maya, ed, sam_id, .. } = Workshop.spoiled()
     admin.send(Server.people.set_role(sam_id, each(:editor, :admin)))
     admin.send(Server.people.set_disabled(sam_id, true))
     for are_hidden in [true, false] {
@@ -163,13 +137,14 @@ test "only an admin hides or shows the posts of an editor or another admin" {
 
 test "a hidden post can't be built or listed, but a jig built from it and its operations stay" {
   play(() => {
-    board = Spoiled()
-    Spoiled { maya, sam, ed, miracle, block, .. } = board
+    board = Workshop.spoiled()
+    Workshop { maya, sam, ed, .. } = board
+    (miracle, block) = (board.id("Miracle jig"), board.id(glued_block))
     _ = Shop.listing(ed, ["Weld"]).project(sam, "Gate", ["Weld"])
     provides: List<Text> = maya.send(Server.posts.show(miracle)).details.provides
     building = Server.jigs.mark_built(miracle, Seen.of(provides))
     _ = maya.send(building)
-    board.disable_and_hide()
+    board.set_sams_hidden(true)
     expect maya.send(Server.bench.tools()).size == 6 and lane_totals(maya) == [7, 0, 0]
 
     expect ed.send(building) fails e and e.message == not_found
@@ -184,9 +159,10 @@ test "a hidden post can't be built or listed, but a jig built from it and its op
 
 test "a hidden project stays off a list if its owner takes it off" {
   play(() => {
-    board = Spoiled()
-    board.disable_and_hide()
-    board.maya.send(Server.build_list.set_wanted(board.block, false))
+    board = Workshop.spoiled()
+    block = board.id(glued_block)
+    board.set_sams_hidden(true)
+    board.set_wanted(block, is_wanted: false)
     board.ed.send(Server.people.set_posts_hidden(board.sam_id, false))
     expect board.maya.send(Server.build_list.show()).entries.map(it => it.title) == ["Wren house"]
   })
@@ -280,7 +256,7 @@ fn row_of(tab: BrowserTab, number: Int) -> List<Text> {
 test "a disabled person's row hides and shows their posts, and says when they're hidden"
     with test_tabs {
   play(() => {
-    Spoiled { admin, maya, ed, .. } = Spoiled()
+    Workshop { admin, maya, ed, .. } = Workshop.spoiled()
     tab = ed.open_tab("/people")
     expect row_of(tab, 3) == ["member", "Disable"]
     tab.click("Disable sam@example.com")
@@ -303,12 +279,12 @@ test "a disabled person's row hides and shows their posts, and says when they're
 
 test "a post's open page goes when it's hidden, and comes back when it's shown" with test_tabs {
   play(() => {
-    board = Spoiled()
-    tab = board.maya.open_tab("/posts/{board.block}")
-    board.disable_and_hide()
+    board = Workshop.spoiled()
+    tab = board.open(glued_block)
+    board.set_sams_hidden(true)
     expect eventually(() => tab.is_visible(not_found))
-    expect not tab.screen().contains("Glued block")
+    expect not tab.screen().contains(glued_block)
     board.ed.send(Server.people.set_posts_hidden(board.sam_id, false))
-    expect eventually(() => tab.texts(css("h1")) == ["Glued block"])
+    expect eventually(() => tab.texts(css("h1")) == [glued_block])
   })
 }

@@ -1,74 +1,17 @@
-// Building jigs, on the starter set's board with one more jig.
+// Building jigs, on the board of scenes/workshop.tests.
 import calls { Edit, Seen }
-import test_tabs { BrowserTab, css }
-import server/scenarios { TestClient, checkpoint }
-import ../share/kind { Kind }
-import ./account { joined, signed_in }
-import ./board { Filter, Pages }
-import ./guide
+import test_tabs { css }
+import server/scenarios { checkpoint }
 import ./jigs
 import ./main { play }
 import ./operations { Wording }
-import ./people { id_of }
 import ./posts
-import ./scenes/requests { build, lane_totals, replies, rewrite }
+import ./scenes/requests { build, replies, rewrite }
 import ./scenes/screens { eventually, my_jigs_in, source_in, steps_in, verdict_in }
 import ./scenes/shop { Shop, titles }
-import ./starter_set
+import ./scenes/workshop { Workshop, bookcase, miter_box, pegboard, stool, track }
 
 with scenarios, test_tabs
-
-// Sam posted Pegboard template, Ed is an editor, and Maya is the reader.
-pub data Workshop {
-  shop: Shop,
-  admin: TestClient,
-  maya: TestClient,
-  sam: TestClient,
-  ed: TestClient,
-}
-
-pub const bookcase = "Bookcase with movable shelves"
-pub const frame = "Splined picture frame"
-pub const stool = "Turned three-legged stool"
-pub const track = "Circular saw track"
-pub const miter_box = "Crosscut and miter box"
-pub const pegboard = "Pegboard template"
-
-pub fn Workshop.new() -> Workshop {
-  admin = signed_in("admin")
-  admin.send(Server.starter_set.load(true))
-  (shop, maya, sam, ed) = (Shop.as_listed(admin), joined("maya"), joined("sam"), joined("ed"))
-  admin.send(Server.people.set_role(id_of(admin, "ed"), :editor))
-  for member in [maya, sam] {
-    shop.tick(member, titles([:rough_cut, :drill, :sand, :glue, :finish, :rout]))
-  }
-
-  _ = shop.jig(sam, pegboard, needs: titles([:rough_cut, :drill]), provides: titles([:drill_rows]))
-  workshop = Workshop { shop, admin, maya, sam, ed }
-  expect workshop.lanes() == [2, 3, 2] and workshop.steps(bookcase) == [track, miter_box, pegboard]
-  workshop
-}
-
-pub fn Workshop.id(self, title: Str) -> Text {
-  cards = Kind.all
-    .flat_map(kind => @ed.send(Server.board.lanes(Filter { kind, search: title }, Pages {})))
-    .flat_map(lane => lane.cards)
-
-  cards.first_where(card => card.title == title)?.id else panic("that isn't on the board")
-}
-
-// How many projects are in each of Maya's lanes.
-pub fn Workshop.lanes(self) -> List<Int> { lane_totals(@maya) }
-
-// The jigs in Maya's plan for a post. They're sorted, since any order that works will do.
-pub fn Workshop.steps(self, title: Str) -> List<Text> {
-  @maya.send(Server.guide.for_post(@id(title))).steps.map(step => step.title).sorted()
-}
-
-// Each gets its own browser, since the simulated one can't have several tabs follow changes.
-pub fn Workshop.open(self, title: Str) -> BrowserTab {
-  @maya.open_tab("/posts/{@id(title)}", browser: title)
-}
 
 test "an operation comes from a tick, or else from the earliest jig that gives it" {
   play(() => {

@@ -4,9 +4,9 @@ import server/scenarios
 import ./account { joined }
 import ./bench
 import ./main { play }
-import ./my_jigs { Workshop, pegboard }
 import ./scenes/screens { eventually }
 import ./scenes/shop { Shop }
+import ./scenes/workshop { Workshop, pegboard }
 
 with scenarios, test_tabs
 

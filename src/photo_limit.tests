@@ -3,11 +3,11 @@ import test_tabs { css }
 import server/scenarios { becomes_true }
 import ./account { joined }
 import ./main { play }
-import ./my_jigs { Workshop, pegboard }
 import ./photos
 import ./picture_size { longest_side }
 import ./scenes/requests { picture }
 import ./scenes/shop { Shop }
+import ./scenes/workshop { Workshop, pegboard }
 
 with scenarios
 

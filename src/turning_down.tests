@@ -1,4 +1,4 @@
-// Turning jigs down, on the board of my_jigs.tests.
+// Turning jigs down, on the board of scenes/workshop.tests.
 import calls { Seen }
 import test_tabs { BrowserTab, css }
 import server/scenarios { anonymous, kill, start }
@@ -8,13 +8,11 @@ import ./build_list
 import ./guide
 import ./jigs
 import ./main { play }
-import ./my_jigs { Workshop, bookcase, frame, miter_box, pegboard, stool, track }
-import ./people { id_of }
 import ./posts
 import ./scenes/requests { build, rewrite }
 import ./scenes/screens { eventually, my_jigs_in, source_in, steps_in, verdict_in }
 import ./scenes/shop { Shop, titles }
-import ./starter/usual { Usual }
+import ./scenes/workshop { Workshop, bookcase, frame, miter_box, pegboard, stool, track }
 
 with scenarios, test_tabs
 
@@ -29,10 +27,7 @@ test "a jig that's turned down leaves one member's plans, until they use it afte
   play(() => {
     board = Workshop()
     Workshop { maya, sam, .. } = board
-    for title in [bookcase, frame] {
-      maya.send(Server.build_list.set_wanted(board.id(title), true))
-    }
-
+    for title in [bookcase, frame] { board.set_wanted(board.id(title)) }
     expect board.list_size() == 4
     tab = board.open(bookcase)
     tab.click("Not this one: {pegboard}")
@@ -62,7 +57,7 @@ test "a jig that's turned down leaves one member's plans, until they use it afte
 test "a step of a list's plan can be turned down, and Undo brings it back" {
   play(() => {
     board = Workshop()
-    board.maya.send(Server.build_list.set_wanted(board.id(bookcase), true))
+    board.set_wanted(board.id(bookcase))
     tab = board.maya.open_tab("/list")
     tab.click("Not this one: {pegboard}")
     expect tab.is_visible("Your plans won't use “{pegboard}”.")
@@ -237,18 +232,6 @@ test "a plan that stops says so for each operation that it skips, and links to M
 }
 
 // ## Hidden posts
-
-fn Workshop.post_miracle(self) -> Text {
-  id = @shop.jig(@sam, "Miracle jig", needs: titles([:glue]), provides: titles(Usual.all))
-  expect @lanes() == [2, 5, 0]
-  id
-}
-
-fn Workshop.set_sams_hidden(self, are_hidden: Bool) {
-  id = id_of(@admin, "sam")
-  @ed.send(Server.people.set_disabled(id, true))
-  @ed.send(Server.people.set_posts_hidden(id, are_hidden))
-}
 
 test "a hidden jig is neither listed nor named, and is still turned down once it's shown" {
   play(() => {

@@ -1,8 +1,8 @@
 #!/usr/bin/env python3
 """Starts the built server on data that was saved when a deleted post was gone for good.
 
-The program at commit 7a0192b wrote old_deletion.tar.gz. It has the board of src/my_jigs.tests, on
-which Sam had deleted Pegboard template.
+The program at commit 7a0192b wrote old_deletion.tar.gz. It has the board of
+src/scenes/workshop.tests, on which Sam had deleted Pegboard template.
 """
 import os
 import shutil

@@ -1,8 +1,8 @@
 #!/usr/bin/env python3
 """Starts the built server on data that was saved when "I've built this" made ticks.
 
-The program at commit 12d5870 wrote old_ticks.tar.gz. It has the board of src/my_jigs.tests, on
-which Maya had said that of Circular saw track.
+The program at commit 12d5870 wrote old_ticks.tar.gz. It has the board of
+src/scenes/workshop.tests, on which Maya had said that of Circular saw track.
 """
 import os
 import shutil
