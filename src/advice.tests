@@ -3,6 +3,7 @@ import server/scenarios
 import ./account { joined }
 import ./main { play }
 import ./scenes/shop { Shop }
+import ./scenes/workshop { Workshop }
 
 test "the bench counts projects as they're ticked, and says what to get next"
     with scenarios, test_tabs {
@@ -27,5 +28,22 @@ test "the bench counts projects as they're ticked, and says what to get next"
     expect tab.texts(css(".tallies strong")) == ["1", "2", "3"]
     expect tab.texts(css(".tips strong")) == ["bore", "turn"]
     expect tab.texts(css(".tick:has(.badge) .name")) == ["crosscut"]
+  })
+}
+
+test "nothing is worth getting until one operation would bring a project within reach"
+    with scenarios, test_tabs {
+  play(() => {
+    workshop = Workshop()
+    tab = workshop.maya.open_tab("/bench")
+    expect not tab.is_visible("Worth getting next") and tab.count(css(".tips li")) == 0
+
+    for name in ["Turn on a lathe", "Saw a curve"] { tab.click(name) }
+    expect tab.texts(css(".tips :is(strong, span)")) == [
+      "Cut a true circle", "Brings 1 project within reach",
+      "Cut box joints", "Brings 1 project within reach",
+    ]
+
+    expect workshop.lanes() == [2, 3, 2]
   })
 }

@@ -2,8 +2,10 @@ import test_tabs { css }
 import server/scenarios { TestClient, becomes_true }
 import ./account { joined }
 import ./main { play }
+import ./posts { Details }
 import ./scenes/screens { eventually, lanes_in }
 import ./scenes/shop { Shop }
+import ./scenes/workshop { Workshop }
 
 with scenarios, test_tabs
 
@@ -54,6 +56,22 @@ test "the board can be searched, and narrowed to the reader's own posts" {
     tab.type("Search", "")
     expect becomes_true(5s, () => lanes_in(tab) == ["", "", "Stool"])
   })
+}
+
+test "a search needs every word, from the title, summary, author or operations" {
+  play(() => {
+    Workshop { shop, maya, sam, .. } = Workshop()
+    tray = shop.details("Café tray", ["Glue and clamp"])
+    details = Details { ..tray, summary: "In walnut", instructions: "Use epoxy." }
+    _ = sam.send(Server.posts.add(:project, details))
+    for search in ["CAFE walnut", "sam clamp"] { expect found_by(maya, search) == ["Café tray"] }
+    for search in ["epoxy", "cafe wren"] { expect found_by(maya, search) == [] }
+  })
+}
+
+fn found_by(reader: TestClient, search: Text) -> List<Text> {
+  shown = reader.send(Server.board.lanes(Filter { search }, Pages {}))
+  shown.flat_map(lane => lane.cards).map(card => card.title)
 }
 
 test "an empty board says so, and sends a newcomer to their bench" {

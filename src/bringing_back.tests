@@ -4,11 +4,13 @@ import tasks
 import test_tabs { BrowserTab, css }
 import server/scenarios { TestClient, anonymous, kill, start, wait }
 import ./account { joined, signed_in }
+import ./bench
 import ./board { Filter }
 import ./build_list
 import ./jigs
 import ./main { play }
 import ./operations { Wording }
+import ./people
 import ./photos
 import ./posts { Details }
 import ./scenes/requests { build, delete_post, lane_totals, picture, replies, rewrite }
@@ -183,10 +185,6 @@ fn Workshop.fill_in_pegboard(self) -> Text {
   id
 }
 
-fn Workshop.post_bench_hook(self) -> Text {
-  @shop.jig(@sam, "Bench hook", titles([:rough_cut, :glue]), titles([:crosscut]))
-}
-
 fn Workshop.jigs_found(self, search: Text) -> Int {
   lane_totals(@maya, filter: Filter { kind: :jig, search }).sum()
 }
@@ -325,5 +323,25 @@ test "a jig that comes back is still turned down, and a built one links to it ag
     sam.send(Server.posts.bring_back(id))
     expect eventually(() => hers.texts(turned_down) == [pegboard] and his.texts(link) == [pegboard])
     expect his.attribute(link, "href") == "/posts/{id}" and board.steps(bookcase).size == 4
+  })
+}
+
+test "a member who was disabled and hidden keeps their bench, their list and their offer" {
+  play(() => {
+    board = Workshop()
+    Workshop { admin, sam, sam_id, .. } = board
+    id = board.id(pegboard)
+    sam.send(Server.build_list.set_wanted(board.id("Wren house"), true))
+    delete_post(sam, id)
+    admin.send(Server.people.set_disabled(sam_id, true))
+    admin.send(Server.people.set_posts_hidden(sam_id, true))
+    admin.send(Server.people.set_disabled(sam_id, false))
+    expect board.steps(bookcase).size == 4
+
+    sam_again = signed_in("sam")
+    expect sam_again.send(Server.bench.tools()).size == 6 and offer_to(sam_again) == pegboard
+    expect sam_again.send(Server.build_list.show()).entries.map(it => it.title) == ["Wren house"]
+    sam_again.send(Server.posts.bring_back(id))
+    expect board.steps(bookcase).size == 3
   })
 }

@@ -4,8 +4,9 @@ import server/scenarios { checkpoint }
 import ./account { joined }
 import ./main { play }
 import ./posts
-import ./scenes/screens { eventually, steps_in, verdict_in }
+import ./scenes/screens { eventually, has_doubt, steps_in, verdict_in }
 import ./scenes/shop { Shop }
+import ./scenes/workshop { Workshop, bookcase, miter_box, stool, track }
 
 with scenarios
 
@@ -40,6 +41,24 @@ test "a jig that two projects on the list need is listed once" with test_tabs {
     ann.send(Server.posts.delete(frame, Seen.of(shop.details("Frame", ["miter", "crosscut"]))))
     expect eventually(() => steps_in(tab) == ["Sled", "Your projects"])
     expect tab.texts(css(".entry a")) == ["Box"]
+  })
+}
+
+test "a list has a plan for all that it doesn't lack, and a project that's added again goes last"
+    with test_tabs {
+  play(() => {
+    workshop = Workshop()
+    for title in [bookcase, stool] { workshop.set_wanted(workshop.id(title)) }
+    tab = workshop.maya.open_tab("/list")
+    expect tab.texts(css(".entry a")) == [bookcase, stool]
+    expect tab.texts(css(".gap strong")) == ["Cut a true circle", "Turn on a lathe"]
+    jigs = tab.texts(css(".steps h3 a"))
+    expect jigs.size == 4 and not has_doubt(tab)
+    expect jigs.has(track) and jigs.has(miter_box) and jigs.has("Drill guide block")
+
+    tab.click("Remove {bookcase}")
+    workshop.set_wanted(workshop.id(bookcase))
+    expect eventually(() => tab.texts(css(".entry a")) == [stool, bookcase])
   })
 }
 

@@ -16,7 +16,7 @@ with scenarios, test_tabs
 test "an operation comes from a tick, or else from the earliest jig that gives it" {
   play(() => {
     board = Workshop()
-    _ = board.shop.jig(board.sam, "Bench hook", titles([:rough_cut, :glue]), titles([:crosscut]))
+    _ = board.post_bench_hook()
     for title in ["Bench hook", miter_box] {
       page = board.open(title)
       expect not page.is_visible("Built")

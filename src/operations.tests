@@ -6,6 +6,7 @@ import ./account { joined, signed_in }
 import ./main { play }
 import ./people { invited }
 import ./scenes/shop { Shop }
+import ./scenes/workshop { Workshop }
 import ./starter_set
 
 test "an editor adds operations, and they're listed by category and name"
@@ -164,5 +165,21 @@ test "an operation isn't removed if a post names it while the editor decides"
     _ = shop.project(ann, "Bowl", ["turn"])
     expect becomes_true(10s, () => tab.is_visible("“turn” can't be removed while a post names it."))
     expect ann.send(Server.operations.list()).size == 6
+  })
+}
+
+test "an operation that's removed and added again is on nobody's bench" with scenarios, test_tabs {
+  play(() => {
+    Workshop { admin, maya, sam, .. } = Workshop()
+    first = Shop.listing(admin, ["Weld"])
+    first.tick(maya, ["Weld"])
+    seen = Seen.of(Wording { name: "Weld", category: :cutting })
+    admin.send(Server.operations.remove(first.id("Weld"), seen))
+    stand = Shop.listing(admin, ["Weld"]).project(sam, "Steel stand", ["Weld"])
+
+    tab = maya.open_tab("/bench")
+    expect tab.texts(css("#ticked")) == ["6 of 23 ticked"]
+    tab.visit("/posts/{stand}")
+    expect tab.texts(css(".gap strong")) == ["Weld"]
   })
 }

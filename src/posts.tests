@@ -5,8 +5,10 @@ import ./account { joined, signed_in }
 import ./build_list
 import ./main { play }
 import ./operations { Wording }
-import ./scenes/requests { lane_totals }
+import ./scenes/requests { lane_totals, rewrite }
+import ./scenes/screens { lanes_in }
 import ./scenes/shop { Shop }
+import ./scenes/workshop { Workshop, pegboard, track }
 
 with scenarios
 
@@ -56,6 +58,42 @@ test "a post is refused, new or edited, if its operations make no sense" {
       expect ann.send(updating) fails e and e.message.starts_with(message)
       expect ann.send(Server.posts.add(kind, wrong)) fails e and e.message.starts_with(message)
     }
+  })
+}
+
+// This writes the request by hand, since Details can't hold a text that's too long.
+fn Workshop.status_for_project(self, title: Str, summary: Str, instructions: Str) -> Int {
+  body = """
+    \{"kind": "project", "details": \{"needs": ["{@shop.id("Glue and clamp")}"],
+    "title": "{title}", "summary": "{summary}", "instructions": "{instructions}"}}
+    """
+  @sam.post("/_calls/posts/add", body).status()
+}
+
+test "the limits on a post's texts count characters, and its title can't be blank" {
+  play(() => {
+    workshop = Workshop()
+    (title, summary, instructions) = ("é".repeat(80), "é".repeat(200), "é".repeat(10_000))
+    expect workshop.status_for_project(title, summary, instructions) == 200
+    expect workshop.status_for_project(title + "é", summary, instructions) == 400
+    expect workshop.status_for_project(title, summary + "é", instructions) == 400
+    expect workshop.status_for_project(title, summary, instructions + "é") == 400
+    expect workshop.status_for_project("   ", summary, instructions) == 400
+    expect workshop.lanes() == [3, 3, 2]
+  })
+}
+
+test "an edited post keeps the time that it was posted, and its place in its lane" with test_tabs {
+  play(() => {
+    workshop = Workshop()
+    Workshop { maya, sam, .. } = workshop
+    id = workshop.id(pegboard)
+    at_first = sam.send(Server.posts.show(id))
+    _ = workshop.post_bench_hook()
+    wait(1h)
+    rewrite(sam, id, Details { ..at_first.details, title: "Peg strip", summary: "Even holes." })
+    expect maya.send(Server.posts.show(id)).posted == at_first.posted
+    expect lanes_in(maya.open_tab("/?kind=jig"))[0] == "Bench hook, Peg strip, {track}"
   })
 }
 

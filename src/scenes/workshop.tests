@@ -77,6 +77,11 @@ pub fn Workshop.set_wanted(self, id: Text, is_wanted: Bool = true) {
   @maya.send(Server.build_list.set_wanted(id, is_wanted))
 }
 
+// Sam posts a jig that crosscuts, and that the basic tools can build. Returns its id.
+pub fn Workshop.post_bench_hook(self) -> Text {
+  @shop.jig(@sam, "Bench hook", titles([:rough_cut, :glue]), titles([:crosscut]))
+}
+
 // Sam posts a jig that provides every operation. Returns its id.
 pub fn Workshop.post_miracle(self) -> Text {
   id = @shop.jig(@sam, "Miracle jig", needs: titles([:glue]), provides: titles(Usual.all))
