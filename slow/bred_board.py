@@ -12,7 +12,8 @@ import time
 os.environ.update(PROGRAM=os.path.abspath("tmp/main"), PORT="18080", URL="http://127.0.0.1:18080")
 sys.dont_write_bytecode = True
 sys.path.append(os.path.abspath("test"))
-from large_board import call, fill_board, new_server
+from support.boards import fill_board
+from support.server import call, new_server
 
 # What each jig needs and provides. The bench can only do operation 0.
 JIGS = [

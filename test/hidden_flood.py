@@ -4,10 +4,9 @@ import sys
 from concurrent.futures import ThreadPoolExecutor
 
 sys.dont_write_bytecode = True
-from large_board import (
-    ADMIN, board_at_the_limit, call, check_board, fill_board, join, new_server, time_every_screen,
-    timed,
-)
+from support.boards import board_at_the_limit, fill_board
+from support.checks import check_board, time_every_screen
+from support.server import ADMIN, call, join, new_server, timed
 
 
 def flood_and_hide(count):

@@ -4,7 +4,9 @@ import itertools
 import sys
 
 sys.dont_write_bytecode = True
-from large_board import POSTS, call, check_guide, fill_board, new_server, timed, within_reach
+from support.boards import POSTS, fill_board
+from support.checks import check_guide, within_reach
+from support.server import call, new_server, timed
 
 
 def deep_board(rng, operations):

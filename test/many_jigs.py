@@ -3,10 +3,9 @@
 import sys
 
 sys.dont_write_bytecode = True
-from large_board import (
-    POSTS, call, check_guide, fill_board, new_server, ring_board, tangled_board, time_every_screen,
-    timed, within_reach,
-)
+from support.boards import POSTS, fill_board, ring_board, tangled_board
+from support.checks import check_guide, time_every_screen, within_reach
+from support.server import call, new_server, timed
 
 
 def gated_board(rng, operations):

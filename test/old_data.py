@@ -10,7 +10,7 @@ import sys
 from urllib.error import HTTPError
 
 sys.dont_write_bytecode = True
-from large_board import call, join, new_server
+from support.server import call, join, new_server
 
 shutil.unpack_archive(os.path.join(os.path.dirname(__file__), "old_data.tar.gz"), "old")
 with new_server("old"):

@@ -10,8 +10,8 @@ import shutil
 import sys
 
 sys.dont_write_bytecode = True
-from browser import new_tab
-from large_board import ADMIN, call, join, new_server
+from support.browser import new_tab
+from support.server import ADMIN, call, join, new_server
 
 
 def id_of(kind, search):

@@ -10,7 +10,7 @@ import struct
 import sys
 
 sys.dont_write_bytecode = True
-from large_board import URL, call, client, new_server
+from support.server import URL, call, client, new_server
 
 shutil.unpack_archive(os.path.join(os.path.dirname(__file__), "old_photo.tar.gz"), "old")
 with new_server("old"):

@@ -9,7 +9,7 @@ import shutil
 import sys
 
 sys.dont_write_bytecode = True
-from large_board import call, new_server
+from support.server import call, new_server
 
 shutil.unpack_archive(os.path.join(os.path.dirname(__file__), "old_ticks.tar.gz"), "old")
 with new_server("old"):

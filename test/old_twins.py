@@ -10,7 +10,7 @@ import sys
 from urllib.error import HTTPError
 
 sys.dont_write_bytecode = True
-from large_board import ADMIN, call, new_server
+from support.server import ADMIN, call, new_server
 
 ORIGINAL, COPY = "Rip a straight edge", "Rip a  straight edge"
 

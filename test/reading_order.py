@@ -11,8 +11,8 @@ import sys
 from urllib.error import HTTPError
 
 sys.dont_write_bytecode = True
-from browser import new_tab
-from large_board import ADMIN, call, join, new_server
+from support.browser import new_tab
+from support.server import ADMIN, call, join, new_server
 
 THEIRS = "אבעرسΩλ７٣§"
 CONTROLS = "\u061c\u200e\u200f\u202a\u202b\u202c\u202d\u202e\u2066\u2067\u2068\u2069"

@@ -3,7 +3,9 @@
 import sys
 
 sys.dont_write_bytecode = True
-from large_board import POSTS, call, fill_board, new_server, timed, within_reach
+from support.boards import POSTS, fill_board
+from support.checks import within_reach
+from support.server import call, new_server, timed
 
 
 def projects_for(operations):

@@ -7,7 +7,7 @@ import tempfile
 import time
 from contextlib import contextmanager
 
-from large_board import URL, cookies
+from .server import URL, cookies
 
 
 class Tab:
