@@ -116,7 +116,7 @@ For every mutation:
 - That Undo restores a built jig as it was, the operations that My bench shows for each jig and the jig that it names beside each operation, the order of the turned-down jigs, and the marks on a jig's own page. src/bench.tests puts a bench and a model through drawn changes.
 - That a hidden post's photo isn't found, and that those who may hide or show someone's posts are those who may disable them. On drawn boards, src/hiding.tests compares what a reader is sent, advice included, with what they're sent once the same posts are deleted.
 - That a deleted post's photo isn't found, counts toward the 200 MB, and is there again when the post is, and that the post returns to its place in a lane. src/bringing_back.tests also tries restarts, crashes and a race, and compares drawn deletions with a model.
-- That data from before names were checked still opens, with its shared names (test/old_data.py) and twin operations (test/old_twins.py), that data with a deleted post opens with nothing to bring back (test/old_deletion.py), and that the ticks which "I've built this" used to make stay ticks (test/old_ticks.py).
+- That data from before names were checked still opens, with its shared names (test/old_shared_names.py) and twin operations (test/old_twins.py), that data with a deleted post opens with nothing to bring back (test/old_deletion.py), and that the ticks which "I've built this" used to make stay ticks (test/old_ticks.py).
 - That no name, title or operation moves the words beside it. test/reading_order.py measures each character in Chromium, on each screen and in each message that has one, with drawn texts. It leaves out Stet's own notice that quotes back your unsaved typing. test/old_overrides.py looks at a name and a title that an earlier release saved.
 - That a photo's size is read rightly, and that one within the limit is accepted. src/photo_limit.tests puts drawn sizes in each place that the four formats have for one, and test/old_photo.py checks that a larger photo from an earlier release stays.
 - That messages leave the bar usable. src/phone_bar.tests tries each kind in six sizes of window.

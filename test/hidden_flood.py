@@ -6,7 +6,7 @@ from concurrent.futures import ThreadPoolExecutor
 sys.dont_write_bytecode = True
 from support.boards import board_at_the_limit, fill_board
 from support.checks import check_board, time_every_screen
-from support.server import ADMIN, call, join, new_server, timed
+from support.server import ADMIN, call, join, new_server, sign_in, timed
 
 
 def flood_and_hide(count):
@@ -21,7 +21,7 @@ def flood_and_hide(count):
     with ThreadPoolExecutor(8) as pool:
         list(pool.map(add, range(count)))
 
-    call("account/sign_in", **ADMIN)
+    sign_in(ADMIN)
     stranger = call("people/list")[-1]["id"]
     call("people/set_disabled", id=stranger, is_disabled=True)
     timed("people/set_posts_hidden", id=stranger, are_hidden=True)

@@ -4,12 +4,12 @@ import itertools
 import sys
 
 sys.dont_write_bytecode = True
-from support.boards import POSTS, fill_board
+from support.boards import POSTS, fill_board, needs_of, projects_among, put_on_list
 from support.checks import check_guide, within_reach
-from support.server import call, new_server, timed
+from support.server import new_server, timed
 
 
-def deep_board(rng, operations):
+def deep_and_wide_board(rng, operations):
     """Each jig needs 30 operations below its level, and provides that level and 29 below it."""
     jigs = []
     for k in range(1800):
@@ -38,22 +38,16 @@ def drawn_board(needs, provides, span):
     return draw
 
 
-def list_every_project(posts):
-    projects = [id for id, post in posts.items() if not post["provides"]]
-    for id in projects:
-        call("build_list/set_wanted", project_id=id, is_wanted=True)
-    return projects
-
-
 with new_server("deep"):
-    tools, posts = fill_board(500, deep_board, writers=1)
-    projects = list_every_project(posts)
+    tools, posts = fill_board(500, deep_and_wide_board, writers=1)
+    projects = projects_among(posts)
+    put_on_list(projects)
     shown = timed("build_list/show")
     assert [lane["total"] for lane in timed("board/lanes", filter={}, pages={})] == [0, 199, 0]
     assert [entry["standing"] for entry in shown["entries"]] == ["after_jigs"] * 199
     assert shown["guide"]["gaps"] == []
 
-    needs = {need for id in projects for need in posts[id]["needs"]}
+    needs = needs_of(projects, posts)
     steps = check_guide(shown["guide"], needs, tools, posts, within_reach(tools, posts.values()))
 
     # The last projects have the longest plans, so it takes few to have as many jigs as the list.
@@ -66,7 +60,8 @@ for needs, provides, span in itertools.product((5, 30), (2, 30), (40, 500)):
     with new_server(name):
         print(name)
         _, posts = fill_board(500, drawn_board(needs, provides, span), writers=1)
-        projects = list_every_project(posts)
+        projects = projects_among(posts)
+        put_on_list(projects)
         assert timed("build_list/show")["guide"]["standing"] == "after_jigs"
         for kind in ("project", "jig"):
             timed("board/lanes", filter={"kind": kind}, pages={})

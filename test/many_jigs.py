@@ -3,9 +3,12 @@
 import sys
 
 sys.dont_write_bytecode = True
-from support.boards import POSTS, fill_board, ring_board, tangled_board
+from support.boards import (
+    POSTS, fill_board, jigs_among, needs_of, projects_among, put_on_list, ring_board, tangled_board,
+    turn_down,
+)
 from support.checks import check_guide, time_every_screen, within_reach
-from support.server import call, new_server, timed
+from support.server import new_server, timed
 
 
 def gated_board(rng, operations):
@@ -18,26 +21,9 @@ def gated_board(rng, operations):
     return operations[:1], jigs + [(rng.sample(operations, 30), []) for _ in range(POSTS - len(jigs))]
 
 
-def jigs_among(posts):
-    return [id for id, post in posts.items() if post["provides"]]
-
-
-def turn_down(jigs):
-    for id in jigs:
-        timed("jigs/set_turned_down", jig_id=id, is_turned_down=True)
-
-
 def build(jigs, posts):
     for id in jigs:
         timed("jigs/mark_built", jig_id=id, seen=posts[id]["provides"])
-
-
-def list_projects(posts):
-    """Puts 100 on the list, and returns all that they need."""
-    projects = [id for id, post in posts.items() if not post["provides"]][:100]
-    for id in projects:
-        call("build_list/set_wanted", project_id=id, is_wanted=True)
-    return {need for id in projects for need in posts[id]["needs"]}
 
 
 def check_list(needs, tools, posts, turned_down):
@@ -59,7 +45,9 @@ def check_list(needs, tools, posts, turned_down):
 
 with new_server("tangled"):
     tools, posts = fill_board(120, tangled_board)
-    jigs, needs = jigs_among(posts), list_projects(posts)
+    jigs, projects = jigs_among(posts), projects_among(posts)[:100]
+    needs = needs_of(projects, posts)
+    put_on_list(projects)
     turn_down(jigs[:400])
     check_list(needs, tools, posts, set(jigs[:400]))
     build(jigs[390:410], posts)
@@ -69,14 +57,14 @@ with new_server("tangled"):
 
 with new_server("ring"):
     _, posts = fill_board(120, ring_board)
-    list_projects(posts)
+    put_on_list(projects_among(posts)[:100])
     turn_down(jigs_among(posts)[-500:])
     time_every_screen(posts)
 
 with new_server("gated"):
     _, posts = fill_board(300, gated_board)
     jigs = jigs_among(posts)
-    list_projects(posts)
+    put_on_list(projects_among(posts)[:100])
     turn_down(jigs[:201])
     assert max(len(gap["turned_down"]) for gap in timed("build_list/show")["guide"]["gaps"]) == 31
 

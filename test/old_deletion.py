@@ -4,24 +4,21 @@
 The program at commit 7a0192b wrote old_deletion.tar.gz. It has the board of
 src/scenes/workshop.tests, on which Sam had deleted Pegboard template.
 """
-import os
-import shutil
 import sys
 
 sys.dont_write_bytecode = True
-from support.server import call, new_server
+from support.server import ADMIN, call, server_on_old_data, sign_in
 
-shutil.unpack_archive(os.path.join(os.path.dirname(__file__), "old_deletion.tar.gz"), "old")
-with new_server("old"):
-    call("account/sign_in", email="sam@example.com", password="a-password")
+with server_on_old_data("old_deletion.tar.gz"):
+    sign_in("sam@example.com")
     assert call("posts/last_deleted") is None
 
-    call("account/sign_in", email="maya@example.com", password="a-password")
+    sign_in("maya@example.com")
     [bookcase] = call("board/lanes", filter={"search": "Bookcase"}, pages={})[1]["cards"]
     assert len(bookcase["jigs"]) == 4
 
     # A post that the old program saved can be deleted and brought back.
-    call("account/sign_in", email="admin@example.com", password="a-password")
+    sign_in(ADMIN)
     post = call("posts/show", id=bookcase["id"])
     call("posts/delete", id=post["id"], seen=post["details"])
     call("posts/bring_back", id=post["id"])

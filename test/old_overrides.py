@@ -5,13 +5,11 @@ The program at commit cb0de4a wrote old_overrides.tar.gz. It has the starter set
 Ed Moss joined, and so did a stranger with his name and the override, and his address backwards. The
 stranger posted Pegboard template, and then Sam posted one with the override in its title.
 """
-import os
-import shutil
 import sys
 
 sys.dont_write_bytecode = True
 from support.browser import new_tab
-from support.server import ADMIN, call, join, new_server
+from support.server import ADMIN, call, join, server_on_old_data, sign_in
 
 
 def id_of(kind, search):
@@ -30,17 +28,16 @@ def check_sentence(selector, sentence):
     assert sentence.replace(" ", "") in "".join(lines), lines
 
 
-shutil.unpack_archive(os.path.join(os.path.dirname(__file__), "old_overrides.tar.gz"), "old")
-with new_server("old"):
+with server_on_old_data("old_overrides.tar.gz"):
     join("שרה כהן", "sarah@example.com")
-    call("account/sign_in", **ADMIN)
+    sign_in(ADMIN)
     with new_tab() as tab:
         tab.visit("/people", "Invite someone")
         check_row("Ed Moss", "ed.moss@example.com")
         check_row("Ed Moss", "moc.elpmaxe@ssom.de")
         check_row("שרה כהן"[::-1], "sarah@example.com")
 
-    call("account/sign_in", email="maya@example.com", password="a-password")
+    sign_in("maya@example.com")
     with new_tab() as tab:
         tab.visit(f"/posts/{id_of('project', 'Bookcase')}", "Pegboard template")
         check_sentence(".steps", "A jig by Ed Moss, which gives you: Drill evenly spaced holes")

@@ -4,17 +4,14 @@
 The program at commit cb0de4a wrote old_photo.tar.gz. Sam posted Pegboard template, and sent it a
 black PNG of 22,000 by 22,000 pixels.
 """
-import os
-import shutil
 import struct
 import sys
 
 sys.dont_write_bytecode = True
-from support.server import URL, call, client, new_server
+from support.server import URL, call, client, server_on_old_data, sign_in
 
-shutil.unpack_archive(os.path.join(os.path.dirname(__file__), "old_photo.tar.gz"), "old")
-with new_server("old"):
-    call("account/sign_in", email="sam@example.com", password="a-password")
+with server_on_old_data("old_photo.tar.gz"):
+    sign_in("sam@example.com")
     lanes = call("board/lanes", filter={"kind": "jig", "only_mine": True}, pages={})
     [id] = [card["id"] for lane in lanes for card in lane["cards"]]
 

@@ -1,19 +1,16 @@
 #!/usr/bin/env python3
 """Starts the built server on data that was saved when "I've built this" made ticks.
 
-The program at commit 12d5870 wrote old_ticks.tar.gz. It has the board of
-src/scenes/workshop.tests, on which Maya had said that of Circular saw track.
+The program at commit 12d5870 wrote old_ticks.tar.gz. It has the board of src/scenes/workshop.tests,
+on which Maya had said that of Circular saw track.
 """
-import os
-import shutil
 import sys
 
 sys.dont_write_bytecode = True
-from support.server import call, new_server
+from support.server import call, server_on_old_data, sign_in
 
-shutil.unpack_archive(os.path.join(os.path.dirname(__file__), "old_ticks.tar.gz"), "old")
-with new_server("old"):
-    call("account/sign_in", email="maya@example.com", password="a-password")
+with server_on_old_data("old_ticks.tar.gz"):
+    sign_in("maya@example.com")
     assert len(call("bench/tools")) == 7
     assert call("bench/jigs") == {"built": [], "givers": [], "turned_down": []}
 

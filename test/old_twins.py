@@ -4,13 +4,11 @@
 The program at commit cb0de4a wrote old_twins.tar.gz. It has the starter set, and a copy of "Rip a
 straight edge" with two spaces. Sam's project Batten needs the copy, and Maya ticked the original.
 """
-import os
-import shutil
 import sys
 from urllib.error import HTTPError
 
 sys.dont_write_bytecode = True
-from support.server import ADMIN, call, new_server
+from support.server import ADMIN, call, server_on_old_data, sign_in
 
 ORIGINAL, COPY = "Rip a straight edge", "Rip a  straight edge"
 
@@ -35,15 +33,14 @@ def check_refused(current_name, name):
 
 
 def lacking_for_batten():
-    call("account/sign_in", email="maya@example.com", password="a-password")
+    sign_in("maya@example.com")
     assert original_id in call("bench/tools")
     [card] = call("board/lanes", filter={"search": "Batten"}, pages={})[2]["cards"]
-    call("account/sign_in", **ADMIN)
+    sign_in(ADMIN)
     return card["lacking"]
 
 
-shutil.unpack_archive(os.path.join(os.path.dirname(__file__), "old_twins.tar.gz"), "old")
-with new_server("old"):
+with server_on_old_data("old_twins.tar.gz"):
     original_id = listed()[ORIGINAL]["id"]
     assert lacking_for_batten() == [COPY]
 

@@ -12,7 +12,7 @@ from urllib.error import HTTPError
 
 sys.dont_write_bytecode = True
 from support.browser import new_tab
-from support.server import ADMIN, call, join, new_server
+from support.server import ADMIN, call, join, new_server, sign_in
 
 THEIRS = "אבעرسΩλ７٣§"
 CONTROLS = "\u061c\u200e\u200f\u202a\u202b\u202c\u202d\u202e\u2066\u2067\u2068\u2069"
@@ -30,12 +30,12 @@ def texts(draw):
         yield "§" * count + draw()
 
 
-def fill_board(text):
+def fill_every_screen(text):
     """Gives one editor something to see in each part of each screen, and returns the ids."""
     join(next(text), "ed@example.com")
-    call("account/sign_in", **ADMIN)
+    sign_in(ADMIN)
     call("people/set_role", id=call("people/list")[1]["id"], role="editor")
-    call("account/sign_in", email="ed@example.com", password="a-password")
+    sign_in("ed@example.com")
     wordings = {
         letter: {"name": next(text), "category": "other", "usual_tools": next(text)}
         for letter in "abcdefghijxy"
@@ -128,10 +128,9 @@ rng, moved = random.Random(1), set()
 draws = [lambda ending=ending: ending for ending in ENDINGS]
 draws += [lambda: "".join(rng.choices(THEIRS * 2 + CONTROLS + BREAKS, k=8))] * 5
 for number, draw in enumerate(draws):
-    open("server.log", "w").close()  # so that `join` doesn't find the last board's code
     with new_server(f"board {number}"):
         text = texts(draw)
-        ids = fill_board(text)
+        ids = fill_every_screen(text)
         with new_tab() as tab:
             look_everywhere(tab, ids, text)
     assert not moved, "\n".join(["These are drawn out of order:", *sorted(moved)])

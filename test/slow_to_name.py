@@ -3,7 +3,7 @@
 import sys
 
 sys.dont_write_bytecode = True
-from support.boards import POSTS, fill_board
+from support.boards import POSTS, fill_board, projects_among, put_on_list, turn_down
 from support.checks import within_reach
 from support.server import call, new_server, timed
 
@@ -12,7 +12,7 @@ def projects_for(operations):
     return [(operations[n : n + 30], []) for n in range(0, len(operations), 30)]
 
 
-def deep_board(rng, operations):
+def one_way_board(rng, operations):
     """Each operation has one jig, which needs 20 earlier ones, so most take hundreds of jigs."""
     jigs = [(rng.sample(operations[:n], min(n, 20)), [operations[n]]) for n in range(1, 901)]
     return operations[:1], jigs + projects_for(rng.sample(operations[1:], 900))
@@ -34,11 +34,8 @@ def locked_board(rng, operations):
 def turn_down_and_list(posts, count):
     """Turns down the first jigs, and lists every project. Returns those jigs and the list's gaps."""
     turned_down = list(posts)[:count]
-    for id in turned_down:
-        call("jigs/set_turned_down", jig_id=id, is_turned_down=True)
-    for id, post in posts.items():
-        if not post["provides"]:
-            call("build_list/set_wanted", project_id=id, is_wanted=True)
+    turn_down(turned_down)
+    put_on_list(projects_among(posts))
 
     timed("guide/for_post", id=list(posts)[-1])
     timed("advice/for_bench")
@@ -49,8 +46,8 @@ def turn_down_and_list(posts, count):
     return turned_down, gaps
 
 
-with new_server("deep"):
-    tools, posts = fill_board(901, deep_board)
+with new_server("one_way"):
+    tools, posts = fill_board(901, one_way_board)
     turned_down, gaps = turn_down_and_list(posts, 900)
     assert len({gap["id"] for gap in gaps}) == 900
     for gap in gaps:

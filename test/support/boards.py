@@ -6,7 +6,7 @@ Those that only one script uses are in that script.
 import random
 from concurrent.futures import ThreadPoolExecutor
 
-from .server import call
+from .server import call, timed
 
 POSTS = 2000
 
@@ -64,3 +64,25 @@ def fill_board(operation_count, draw, writers=8):
 
     with ThreadPoolExecutor(writers) as pool:
         return set(tools), dict(zip(pool.map(add, posts), posts))
+
+
+def jigs_among(posts):
+    return [id for id, post in posts.items() if post["provides"]]
+
+
+def projects_among(posts):
+    return [id for id, post in posts.items() if not post["provides"]]
+
+
+def needs_of(projects, posts):
+    return {need for id in projects for need in posts[id]["needs"]}
+
+
+def put_on_list(projects):
+    for id in projects:
+        call("build_list/set_wanted", project_id=id, is_wanted=True)
+
+
+def turn_down(jigs):
+    for id in jigs:
+        timed("jigs/set_turned_down", jig_id=id, is_turned_down=True)

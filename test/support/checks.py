@@ -1,6 +1,7 @@
 """Checks the server's answers on a large board against a plain model, and how long they take."""
 import random
 
+from .boards import jigs_among, projects_among, put_on_list
 from .server import call, timed
 
 
@@ -32,7 +33,7 @@ def check_guide(guide, needs, tools, posts, reachable):
 
 def check_board(tools, posts, is_within_limit):
     reachable = within_reach(tools, posts.values())
-    projects = {id: set(post["needs"]) for id, post in posts.items() if not post["provides"]}
+    projects = {id: set(posts[id]["needs"]) for id in projects_among(posts)}
     ready = sum(needs <= tools for needs in projects.values())
     buildable = sum(needs <= reachable for needs in projects.values())
     totals = [ready, buildable - ready, len(projects) - buildable]
@@ -56,7 +57,7 @@ def check_board(tools, posts, is_within_limit):
     # The list grows until it has every project, and is looked at on the way.
     needs, own_jigs = set(), set()
     for count, id in enumerate(projects, 1):
-        call("build_list/set_wanted", project_id=id, is_wanted=True)
+        put_on_list([id])
         needs |= projects[id]
         if count <= 100:
             own_jigs.update(own_plan(id))
@@ -67,10 +68,8 @@ def check_board(tools, posts, is_within_limit):
 
 def time_every_screen(posts):
     """Goes from an empty bench to a full one, since each screen is slowest for a different one."""
-    jig = next(id for id, post in posts.items() if post["provides"])
-    projects = [id for id, post in posts.items() if not post["provides"]][:10]
-    for id in projects:
-        call("build_list/set_wanted", project_id=id, is_wanted=True)
+    jig, projects = jigs_among(posts)[0], projects_among(posts)[:10]
+    put_on_list(projects)
     for id in call("bench/tools"):
         call("bench/set_tool", operation_id=id, is_ticked=False)
 

@@ -3,14 +3,19 @@ import http.cookiejar
 import json
 import os
 import re
+import shutil
 import subprocess
 import time
 import urllib.request
 import uuid
 from contextlib import contextmanager
+from pathlib import Path
 
 URL = os.environ["URL"]
-ADMIN = {"email": "admin@example.com", "password": "a-password"}
+ADMIN = "admin@example.com"
+PASSWORD = "a-password"  # everyone's
+LOG = Path("server.log")
+TEST_FOLDER = Path(__file__).resolve().parent.parent
 cookies = http.cookiejar.CookieJar()
 client = urllib.request.build_opener(
     urllib.request.ProxyHandler({}), urllib.request.HTTPCookieProcessor(cookies)
@@ -32,10 +37,14 @@ def timed(name, **arguments):
     return result
 
 
+def sign_in(email):
+    call("account/sign_in", email=email, password=PASSWORD)
+
+
 def sign_in_when_ready():
     for _ in range(200):
         try:
-            return call("account/sign_in", **ADMIN)
+            return sign_in(ADMIN)
         except OSError:
             time.sleep(0.1)
     raise SystemExit("the server didn't start")
@@ -43,11 +52,12 @@ def sign_in_when_ready():
 
 def join(name, email):
     """Leaves the client signed in as the new member. The server prints their code in its log."""
-    details = {"name": name, "email": email, "password": "a-password"}
+    details = {"name": name, "email": email, "password": PASSWORD}
+    logged_before = LOG.stat().st_size  # which may have an older code for this address
     call("account/join", **details)
     for _ in range(200):
-        with open("server.log") as log:
-            mail = re.search(f'to "{email}": "Your code to join"\n.* (\\S+)\n', log.read())
+        logged_since = LOG.read_bytes()[logged_before:].decode(errors="replace")
+        mail = re.search(f'to "{email}": "Your code to join"\n.* (\\S+)\n', logged_since)
         if mail:
             return call("account/join", **details, code=mail[1])
         time.sleep(0.1)
@@ -56,14 +66,15 @@ def join(name, email):
 
 @contextmanager
 def new_server(folder):
+    """Runs a server that saves in this folder, and signs in as its admin."""
     settings = {
         **os.environ,
-        "ADMIN_EMAIL": ADMIN["email"],
-        "ADMIN_PASSWORD": ADMIN["password"],
+        "ADMIN_EMAIL": ADMIN,
+        "ADMIN_PASSWORD": PASSWORD,
         "DATA": folder,
         "SMTP": "log",
     }
-    with open("server.log", "a") as log:
+    with LOG.open("a") as log:
         server = subprocess.Popen([os.environ["PROGRAM"]], env=settings, stdout=log, stderr=log)
     try:
         sign_in_when_ready()
@@ -71,3 +82,11 @@ def new_server(folder):
     finally:
         server.kill()
         server.wait()
+
+
+@contextmanager
+def server_on_old_data(archive):
+    """The same, on a copy of what an earlier release saved, which is in this file of test/."""
+    shutil.unpack_archive(TEST_FOLDER / archive, "old")
+    with new_server("old"):
+        yield

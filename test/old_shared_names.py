@@ -1,19 +1,17 @@
 #!/usr/bin/env python3
 """Starts the built server on data that was saved when two people could still take one name.
 
-The program at commit 7f6e01f wrote old_data.tar.gz. Its admin listed one operation. Two members
-joined as "Maya", and one as "Sam", who posted a project and was disabled. Another "Sam" was invited.
+The program at commit 7f6e01f wrote old_shared_names.tar.gz. Its admin listed one operation. Two
+members joined as "Maya", and one as "Sam", who posted a project and was disabled. Another "Sam" was
+invited.
 """
-import os
-import shutil
 import sys
 from urllib.error import HTTPError
 
 sys.dont_write_bytecode = True
-from support.server import call, join, new_server
+from support.server import call, join, server_on_old_data, sign_in
 
-shutil.unpack_archive(os.path.join(os.path.dirname(__file__), "old_data.tar.gz"), "old")
-with new_server("old"):
+with server_on_old_data("old_shared_names.tar.gz"):
     call("people/invite", name="Sam", email="other-sam@example.com", role="member")
     people = call("people/list")
     assert [person["name"] for person in people] == ["Admin", "Maya", "Maya", "Sam", "Sam"]
@@ -22,7 +20,7 @@ with new_server("old"):
 
     [glue] = [operation["id"] for operation in call("operations/list")]
     for number in (1, 2):
-        call("account/sign_in", email=f"maya{number}@example.com", password="a-password")
+        sign_in(f"maya{number}@example.com")
         call("bench/set_tool", operation_id=glue, is_ticked=True)
         call("posts/add", kind="project", details={"title": f"Shelf {number}", "needs": [glue]})
 
