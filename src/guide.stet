@@ -90,15 +90,11 @@ pub fn describe(outlook: Outlook, planned: Plan, needs: [Text]) -> Guide {
     })
   }
 
-  providers = providers_of(outlook, planned.lacking)
-  ways_back = turned_down_for(outlook, planned.lacking)
   Guide {
     standing: plan.standing(outlook.reach, needs),
     steps,
     is_fewest: planned.is_fewest,
     needs: trace_needs(outlook, needs, planned.steps),
-    gaps: planned.lacking.map(id => {
-      gap(outlook, id, providers.get(id) else [], ways_back.get(id) else :named([]))
-    }),
+    gaps: gaps_for(outlook, planned.lacking),
   }
 }

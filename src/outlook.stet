@@ -78,9 +78,19 @@ pub spec fn Outlook.are_names(self, names: [Text], ids: [Text]) -> Bool {
 
 pub fn Outlook.is_turned_down(self, id: Str) -> Bool { @visible.bench.turned_down.has(id) }
 
+// Whether a post is on the board, and the reader hasn't turned it down.
+pub spec fn Outlook.is_shown_and_allowed(self, id: Text) -> Bool {
+  @reach.recipes.has(id) and not @is_turned_down(id)
+}
+
+// A jig stays turned down while it's hidden or deleted, but only one that's on the board is named.
+pub spec fn Outlook.is_shown_and_turned_down(self, id: Text) -> Bool {
+  @reach.recipes.has(id) and @is_turned_down(id)
+}
+
 // The jigs that the reader has turned down, as they were posted.
 pub fn Outlook.turned_down_jigs(self) -> Recipes {
-  claim every id, _ in result { @is_turned_down(id) and @reach.recipes.has(id) }
+  claim every id, _ in result { @is_shown_and_turned_down(id) }
 
   @visible.posts.filter_map((id, post) => if @is_turned_down(id) {
     some(recipe_of(post, false))
