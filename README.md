@@ -5,7 +5,7 @@ A workshop board for hobbyists. Tick the operations that your tools can do, and 
 ## Jigs that you've built, and jigs that you won't
 Each step of a plan, and each jig's page, has two buttons, and both offer Undo.
 - "I've built this" puts the jig under "My jigs" on My bench, and what it provides then counts as your tools do. It stays as you built it, whatever happens to its post, until you press "Take it off my bench".
-- "Not this one" turns the jig down, and your plans find another way. If there's none, a plan names some turned-down jigs that would give you what you lack. "Use it after all", on My bench or the jig's page, brings one back.
+- "Not this one" turns the jig down, and your plans find another way. If there's none, a plan names some turned-down jigs that would give you what you lack. "Use it after all", on My bench or the jig's page, lets your plans use one again.
 
 Nobody else sees either. Data from earlier releases opens with its ticks as they were, but those releases refuse data that this one has saved a bench in, so back up before you upgrade.
 
@@ -128,7 +128,7 @@ For every mutation:
 
 ## Finding your way
 - src/state.stet has the saved data and its rules, src/access.stet says who may see and do what, and src/privacy.stet proves that benches stay private.
-- src/planner/ works out the plans. Start with series.stet, which says what it means for one to work, and plan.stet, which has the promises. shortest.stet is the search, position.stet explains why it misses nothing, and limit.stet states the limit. regain.stet picks the turned-down jigs to name, and decides when to stop.
+- src/planner/ works out the plans. Start with series.stet, which says what it means for one to work, and plan.stet, which has the promises. shortest.stet is the search, position.stet explains why it misses nothing, and fewest_limit.stet states the limit. regain.stet picks the turned-down jigs to name, and decides when to stop.
 - The other files in src/ export what the screens in site/src/ call, and the .tests files are beside them. The proofs/ folders under src/ have the lemmas.
 
 The page uses Stet's look, data table, pagination, MultiSelect, dialogs, menus, toasts and uploads. It leaves out tabs, since the three lanes are meant to be seen together and Projects or Jigs is one filter among several. It leaves out tree_view too, since a tree would repeat a jig that two steps need. The jigs on My bench are plain lists and not data tables, since they have one order, which matters, and no columns to sort by.

@@ -1,5 +1,5 @@
 #!/usr/bin/env python3
-"""Shows a board within README.md's limit that takes many seconds.
+"""Shows a board that takes many seconds, though it's within the limit on finding the fewest jigs.
 
 Its jigs were bred by keeping each random change that gave the search more work. After `stet build`,
 run this from the project's top. It only prints the times, since the fewest jigs come before speed.

@@ -193,7 +193,7 @@ export mutation take_off(user: User, edit db: State, jig_id: Text) {
   access.change_own_bench(edit db, user, bench => remove_jig(edit bench, jig_id))
 }
 
-// A jig can be brought back even if it's hidden or deleted, since the screen may be out of date.
+// "Use it after all" works even on a hidden or deleted jig, since the screen may be out of date.
 export mutation set_turned_down(user: User, edit db: State, jig_id: Text, is_turned_down: Bool) {
   spec before = (old db).bench_of(user.id)
   claim succeeds == (not is_turned_down or db.shown_post(jig_id)?.kind == Kind.jig)

@@ -78,7 +78,7 @@ test "a built jig counts as a tool, even for building it again, and a new title 
   })
 }
 
-test "a late Undo neither takes back a newer build, nor brings back a jig that was taken off" {
+test "a late Undo neither takes back a newer build, nor restores a jig that was taken off" {
   play(() => {
     (shop, ann) = (Shop(), joined("ann"))
     sled = shop.jig(ann, "Sled", needs: ["rip"], provides: ["miter"])

@@ -54,7 +54,7 @@ test "a jig that's turned down leaves one member's plans, until they use it afte
   })
 }
 
-test "a step of a list's plan can be turned down, and Undo brings it back" {
+test "a step of a list's plan can be turned down, and Undo puts it in the plan again" {
   play(() => {
     board = Workshop()
     board.set_wanted(board.id(bookcase))

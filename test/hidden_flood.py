@@ -1,10 +1,10 @@
 #!/usr/bin/env python3
-"""Checks that 5,000 hidden jigs take a board of 2,000 posts past neither the limit nor a second."""
+"""Checks that with 5,000 hidden jigs, plans still have the fewest jigs and come within a second."""
 import sys
 from concurrent.futures import ThreadPoolExecutor
 
 sys.dont_write_bytecode = True
-from support.boards import board_at_the_limit, fill_board
+from support.boards import fewest_limit_board, fill_board
 from support.checks import check_board, time_every_screen
 from support.server import ADMIN, call, join, new_server, sign_in, timed
 
@@ -28,7 +28,7 @@ def flood_and_hide(count):
 
 
 with new_server("flooded"):
-    tools, posts = fill_board(30, board_at_the_limit)
+    tools, posts = fill_board(30, fewest_limit_board)
     flood_and_hide(5000)
-    check_board(tools, posts, is_within_limit=True)
+    check_board(tools, posts, is_within_fewest_limit=True)
     time_every_screen(posts)

@@ -3,7 +3,7 @@
 import sys
 
 sys.dont_write_bytecode = True
-from support.boards import POSTS, board_at_the_limit, fill_board, ring_board, tangled_board
+from support.boards import POSTS, fewest_limit_board, fill_board, ring_board, tangled_board
 from support.checks import check_board, time_every_screen
 from support.server import new_server, timed
 
@@ -25,12 +25,12 @@ def wide_board(rng, operations):
 
 with new_server("tangled"):
     tools, posts = fill_board(120, tangled_board)
-    check_board(tools, posts, is_within_limit=False)
+    check_board(tools, posts, is_within_fewest_limit=False)
     time_every_screen(posts)
 
-with new_server("at_the_limit"):
-    tools, posts = fill_board(30, board_at_the_limit)
-    check_board(tools, posts, is_within_limit=True)
+with new_server("fewest_limit"):
+    tools, posts = fill_board(30, fewest_limit_board)
+    check_board(tools, posts, is_within_fewest_limit=True)
     time_every_screen(posts)
 
 with new_server("sparse"):

@@ -21,7 +21,7 @@ def deep_and_wide_board(rng, operations):
 
 
 def drawn_board(needs, provides, span):
-    """A board at README.md's limit for a second, whose jigs name operations up to `span` below."""
+    """It's at the limit on answering in a second. Its jigs name operations up to `span` below."""
 
     def draw(rng, operations):
         jigs = []

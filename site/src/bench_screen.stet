@@ -13,7 +13,7 @@ view BenchScreen() at "/bench" in Shell {
   live listed = await Server.operations.list()
   live tools = await Server.bench.tools()
   live jigs = await Server.bench.jigs()
-  live outlook = await Server.advice.for_bench()
+  live advice = await Server.advice.for_bench()
 
   <title>"My bench"</title>
   <header>
@@ -24,9 +24,9 @@ view BenchScreen() at "/bench" in Shell {
     <span class="badge" id="ticked">"{@tools.size} of {@listed.size} ticked"</span>
   </header>
   <div class="bench">
-    <Racks listed={@listed} tools={@tools} givers={@jigs.givers} by_jig={@outlook.by_jig}/>
+    <Racks listed={@listed} tools={@tools} givers={@jigs.givers} by_jig={@advice.by_jig}/>
     <aside class="stack" aria-label="How far your bench goes">
-      <AdviceView advice={@outlook}/>
+      <AdviceView advice={@advice}/>
     </aside>
     <div class="stack">
       <MyJigs built={@jigs.built}/>

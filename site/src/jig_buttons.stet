@@ -41,7 +41,7 @@ pub view TurnDownButton(jig_id: Text, title: Text, ...button) {
   <button
     on.click={
       await Server.jigs.set_turned_down(jig_id, true)
-      offer_to_bring_back(jig_id, title)
+      offer_to_use_after_all(jig_id, title)
     }
     ...
   >
@@ -50,7 +50,7 @@ pub view TurnDownButton(jig_id: Text, title: Text, ...button) {
   </button>
 }
 
-action offer_to_bring_back(jig_id: Text, title: Text) {
+action offer_to_use_after_all(jig_id: Text, title: Text) {
   overlap if running
 
   if await toasts.show_with_button("Your plans won't use “{isolated(title)}”.", "Undo") {

@@ -82,7 +82,7 @@ view AuthorButtons(post: Post) {
         is_destructive: true,
       ) {
         await Server.posts.delete(post.id, @decision.seen)
-        offer_to_undo(post.id, post.kind)
+        offer_to_bring_back(post.id, post.kind)
         router.replace("/")
       }
     }
@@ -93,7 +93,7 @@ view AuthorButtons(post: Post) {
 }
 
 // This is outside the view, since the message outlasts the post's screen.
-action offer_to_undo(id: Text, kind: Kind) {
+action offer_to_bring_back(id: Text, kind: Kind) {
   overlap if running
 
   if await toasts.show_with_button("Your {kind.name} has been deleted.", "Undo") {

@@ -15,7 +15,7 @@ fn turned_down_for(outlook: Outlook, lacking: [Text]) -> Map<Text, WayBack> {
     every id in way.ids() { outlook.is_shown_and_turned_down(id) }
   }
 
-  claim if is_small_board(outlook) {
+  claim if is_board_within_naming_limit(outlook) {
     every _, way in result { way is not :skipped }
   }
 

@@ -13,13 +13,14 @@ pub spec fn Guide.shows(self, planned: Plan, needs: [Text], outlook: Outlook) ->
     and every gap in @gaps {
       gap.has_true_detours(outlook) and gap.has_true_links(outlook)
     }
-    and if is_small_board(outlook) {
+    and if is_board_within_naming_limit(outlook) {
       every gap in @gaps { not gap.is_skipped }
     }
 }
 
-// Whether the posts need no more than 30 operations between them, and at most 60 are jigs.
-spec fn is_small_board(outlook: Outlook) -> Bool {
+// The limit on naming turned-down jigs is that the posts need no more than 30 operations between
+// them, and that at most 60 are jigs.
+spec fn is_board_within_naming_limit(outlook: Outlook) -> Bool {
   any operations: List<Text>, jig_ids: List<Text> {
     operations.size <= 30 and jig_ids.size <= 60 and every id: Text {
       if outlook.visible.posts.row(id) is some(post) {

@@ -1,6 +1,6 @@
 // Which jigs a member should build for a post, and which operations they'd still lack.
 import ../../share/standing { Standing }
-import ./limit { is_within_limit }
+import ./fewest_limit { is_within_fewest_limit }
 import ./reach { Reach }
 import ./series { achieves, has_no_repeats, is_covered, is_in_order }
 import ./shortest
@@ -93,7 +93,7 @@ pub fn for_post(reach: Reach, id: Text) -> Plan {
   spec wanted = reach.recipes[id].needs
   claim is_sound(result, reach, wanted) and agrees_with(result, standing(reach, wanted))
   claim is_honest(result, reach, wanted) and has_none_to_spare(result.steps, reach, wanted)
-  claim if is_within_limit(reach) { result.is_fewest }
+  claim if is_within_fewest_limit(reach) { result.is_fewest }
 
   // No jig helps build itself.
   claim not result.steps.has(id)
@@ -120,7 +120,7 @@ pub fn for_projects(reach: Reach, ids: [Text]) -> Plan {
   spec wanted = needs_of(reach, ids)
   claim is_sound(result, reach, wanted) and agrees_with(result, standing(reach, wanted))
   claim is_honest(result, reach, wanted) and has_none_to_spare(result.steps, reach, wanted)
-  claim if is_within_limit(reach) { result.is_fewest }
+  claim if is_within_fewest_limit(reach) { result.is_fewest }
 
   // It has no more jigs than the projects' own plans have between them.
   claim every jigs: List<Text> {
@@ -222,7 +222,7 @@ fn improving_on(known: [Text], reach: Reach, needs: [Text]) -> Plan {
   proved require covers(known, reach, needs)
   claim is_sound(result, reach, needs) and agrees_with(result, standing(reach, needs))
   claim is_honest(result, reach, needs) and has_none_to_spare(result.steps, reach, needs)
-  claim if is_within_limit(reach) { result.is_fewest }
+  claim if is_within_fewest_limit(reach) { result.is_fewest }
   claim result.steps.size <= known.size
 
   goals = needs.filter(need => reach.operations.has(need))
@@ -237,12 +237,12 @@ fn steps_for(reach: Reach, goals: [Text], known: [Text]) -> (List<Text>, Bool) {
   claim achieves(reach.tools, reach.recipes, result.0, goals) and result.0.size <= known.size
   claim has_none_to_spare(result.0, reach, goals) and are_jigs(result.0, reach)
   claim result.0.is_empty() == every goal in goals { reach.tools.has(goal) }
-  claim if is_within_limit(reach) { result.1 }
+  claim if is_within_fewest_limit(reach) { result.1 }
   claim if result.1 { takes_at_least(result.0.size, reach, goals) }
 
   if goals.all(goal => reach.tools.has(goal)) { return ([], true) }
-  prove if is_within_limit(reach) { shortest.is_small(reach.network) } by {
-    limit.search_is_unlimited(reach)
+  prove if is_within_fewest_limit(reach) { shortest.can_search_fully(reach.network) } by {
+    fewest_limit.search_is_unlimited(reach)
   }
 
   network = reach.network

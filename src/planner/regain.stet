@@ -4,8 +4,8 @@ import ./network { Network }
 import ./reach { Reach }
 import ./series { Recipes }
 
-// The jigs to bring back for one operation. It's `skipped` if there are some, but naming them would
-// have taken too long.
+// The turned-down jigs that would give one operation. It's `skipped` if there are some, but naming
+// them would have taken too long.
 pub type WayBack = named(List<Text>) | skipped
 
 pub fn WayBack.ids(self) -> List<Text> {
@@ -18,9 +18,9 @@ const work_per_plan = 15_000_000
 // A browser takes about this long to draw a name, even one that took no work to find.
 const work_per_name = 3000
 
-// README.md's limit, within which nothing is skipped. It's written in terms of the posts, and apart
-// from the test that the code makes.
-pub spec fn is_within_limit(
+// The limit on naming turned-down jigs, within which nothing is skipped. It's written in terms of
+// the posts, and apart from `can_name_all`, the test that the code makes.
+pub spec fn is_within_naming_limit(
   allowed: Recipes,
   turned_down: Recipes,
   operations: [Text],
@@ -41,8 +41,8 @@ spec fn are_among(posts: Recipes, operations: [Text], jig_ids: [Text]) -> Bool {
 
 // `turned_down` has those jigs as they were posted. For each lacking operation that they would lead
 // to, this names some of them that are enough, if any other jig may be used too. None of those
-// could be left out, though they may not be the fewest. On a board that's over README.md's limit,
-// it skips the operations that are left once it has done `work`.
+// could be left out, though they may not be the fewest. Beyond the limit on naming them, it
+// skips the operations that are left once it has done `work`.
 pub fn jigs_by_operation(
   reach: Reach,
   turned_down: Recipes,
@@ -54,7 +54,7 @@ pub fn jigs_by_operation(
   }
 
   claim every operations: List<Text>, jig_ids: List<Text> {
-    if is_within_limit(reach.recipes, turned_down, operations, jig_ids) {
+    if is_within_naming_limit(reach.recipes, turned_down, operations, jig_ids) {
       every _, way in result { way is not :skipped }
     }
   }
@@ -75,11 +75,11 @@ pub fn jigs_by_operation(
   network = Network(reach.operations, recipes, needed)
   ladder = Ladder(network, network.jigs.map(jig => not turned_down.has(jig.id)))
 
-  is_small = network.operation_count() <= 30 and network.jigs.size <= 60
+  can_name_all = network.operation_count() <= 30 and network.jigs.size <= 60
   prove every operations: List<Text>, jig_ids: List<Text> {
-    if is_within_limit(reach.recipes, turned_down, operations, jig_ids) { is_small }
+    if is_within_naming_limit(reach.recipes, turned_down, operations, jig_ids) { can_name_all }
   } by {
-    if is_within_limit(reach.recipes, turned_down, operations, jig_ids) {
+    if is_within_naming_limit(reach.recipes, turned_down, operations, jig_ids) {
       prove every it in needed { operations.has(it) }
       prove are_among(recipes, operations, jig_ids)
       prove every jig in network.jigs { jig_ids.has(jig.id) }
@@ -87,7 +87,7 @@ pub fn jigs_by_operation(
     }
   }
 
-  var effort: Effort = if is_small { :unlimited } else { :left(work) }
+  var effort: Effort = if can_name_all { :unlimited } else { :left(work) }
   var answers = Map<Size, List<Size>>()
   ladder.answer(
     network.operations_of(lacking),
@@ -98,7 +98,7 @@ pub fn jigs_by_operation(
 
   var found = Map<Text, WayBack>()
   for operation in lacking {
-    invariant if is_small {
+    invariant if can_name_all {
       every _, way in found { way is not :skipped }
     }
 
@@ -114,9 +114,9 @@ pub fn jigs_by_operation(
   found
 }
 
-// What's gained by bringing back one jig after another, and building all the allowed ones that each
-// leads to. `rungs[n]` has what's covered with the first n of `jigs`. Every operation shares this,
-// since a long build list can lack hundreds.
+// What's gained by using one turned-down jig after another, and building all the allowed ones that
+// each leads to. `rungs[n]` has what's covered with the first n of `jigs`. Every operation shares
+// this, since a long build list can lack hundreds.
 type Ladder { is_allowed: List<Bool>, jigs: List<Size>, rungs: List<List<Bool>> }
 
 fn Ladder.new(network: Network, take is_allowed: List<Bool>) -> Ladder {

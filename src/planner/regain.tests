@@ -98,7 +98,7 @@ test "on any board, jigs are named just if they're enough, and none is spare" (s
   var rng = random.new(seed)
   (operations, jigs) = (rng.between(4, 30), rng.between(1, 60))
 
-  // Within the limit, it goes on even with no work to spend.
+  // Within the limit on naming, it goes on even with no work to spend.
   expect skipped_on_drawn_board(edit rng, operations, jigs, 0) == 0
   expect skipped_on_drawn_board(edit rng, operations + 30, jigs + 60, work_per_plan) == 0
 }

@@ -12,7 +12,7 @@ pub data Found { jigs: List<Size>, is_fewest: Bool }
 pub fn search(network: Network, goals: [Size], known: [Size]) -> Found {
   claim is_trim(result.jigs, network, goals) and result.jigs.size <= known.size
   claim if result.is_fewest { is_least(result.jigs.size, network, goals) }
-  claim if is_small(network) { result.is_fewest }
+  claim if can_search_fully(network) { result.is_fewest }
 
   var best = trimmed(network, known, goals), is_fewest = true
   shorten(network, goals, edit best) catch GaveUp(_) { is_fewest = false }
@@ -54,15 +54,15 @@ const work_per_screen = 16_000_000
 // The board has two lanes of cards with jigs.
 const plans_per_board = 16
 
-// On a board within README.md's limit, the search never gives up. On any other, a plan gets a share
-// of one screen's work. That's the same on every screen, since a list has to start from the very
-// plans that its projects' pages show, and it may need one of those for each operation.
+// Within the limit on finding the fewest jigs, the search never gives up. Beyond it, a plan gets a
+// share of one screen's work. That's the same on every screen, since a list has to start from the
+// very plans that its projects' pages show, and it may need one of those for each operation.
 fn allowance(network: Network) -> Effort {
-  if is_small(network) { return :unlimited }
+  if can_search_fully(network) { return :unlimited }
   :left(work_per_screen / max(plans_per_board, network.operation_count()))
 }
 
-pub fn is_small(network: Network) -> Bool {
+pub fn can_search_fully(network: Network) -> Bool {
   network.operation_count() <= 30
     and network.jigs.size <= 60
     and network.jigs.all(jig => jig.needs.size <= 4 and jig.provides.size <= 2)

@@ -22,8 +22,11 @@ def tangled_board(rng, operations):
     return operations[:20], jigs + projects
 
 
-def board_at_the_limit(rng, operations):
-    """It has 30 operations and 60 jigs, which lead from two tools to all but the last."""
+def fewest_limit_board(rng, operations):
+    """It's at the limit on finding the fewest jigs, with 30 operations and 60 jigs.
+
+    Those lead from two tools to all but the last operation.
+    """
     jigs = []
     for n in range(60):
         level = 2 + n % 27

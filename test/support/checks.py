@@ -31,7 +31,7 @@ def check_guide(guide, needs, tools, posts, reachable):
     return steps
 
 
-def check_board(tools, posts, is_within_limit):
+def check_board(tools, posts, is_within_fewest_limit):
     reachable = within_reach(tools, posts.values())
     projects = {id: set(posts[id]["needs"]) for id in projects_among(posts)}
     ready = sum(needs <= tools for needs in projects.values())
@@ -39,7 +39,7 @@ def check_board(tools, posts, is_within_limit):
     totals = [ready, buildable - ready, len(projects) - buildable]
 
     def plan_of(guide, needs):
-        assert guide["is_fewest"] or not is_within_limit
+        assert guide["is_fewest"] or not is_within_fewest_limit
         return check_guide(guide, needs, tools, posts, reachable)
 
     def own_plan(id):

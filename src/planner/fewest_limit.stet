@@ -1,10 +1,11 @@
-// README.md's limit, within which every plan is known to have the fewest jigs. It's written here in
-// terms of the posts, and apart from the test that the search makes, so that neither can drift.
+// The limit on finding the fewest jigs, within which every plan is known to have them. It's written
+// here in terms of the posts, and apart from `shortest.can_search_fully`, so that neither can
+// drift.
 import ./reach { Reach }
 import ./series { Recipe }
 import ./shortest
 
-pub spec fn is_within_limit(reach: Reach) -> Bool {
+pub spec fn is_within_fewest_limit(reach: Reach) -> Bool {
   gains(reach).size <= 30 and helpers(reach).size <= 60 and every _, jig in reach.recipes {
     if could_help(jig, reach) {
       jig.needs.count(it => is_gained(it, reach)) <= 4
@@ -43,15 +44,15 @@ pub proof fn holds_for_any_bench(reach: Reach, listed: [Text], jig_ids: [Text]) 
     }
   }
 
-  claim is_within_limit(reach)
+  claim is_within_fewest_limit(reach)
 
   pigeonhole(gains(reach), it => it, listed)
   pigeonhole(helpers(reach), id => id, jig_ids)
 }
 
 pub proof fn search_is_unlimited(reach: Reach) {
-  require is_within_limit(reach)
-  claim shortest.is_small(reach.network)
+  require is_within_fewest_limit(reach)
+  claim shortest.can_search_fully(reach.network)
 
   Reach { tools, recipes, operations, network, .. } = reach
   prove every jig in network.jigs {
