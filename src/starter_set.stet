@@ -7,7 +7,7 @@ import ./operations { Wording }
 import ./posts { Details }
 import ./starter/examples { Example }
 import ./starter/usual { Usual }
-import ./state { State }
+import ./state { State, name_key }
 
 export query is_offered(user: User, db: State) -> Bool {
   access.is_editor(user) and db.operations.size() == 0
@@ -21,7 +21,9 @@ export mutation load(_: Staff, edit db: State, edit tx: Tx, with_examples: Bool)
 
   var ids = List<Text>()
   for usual in Usual.all {
-    invariant db.has_no_twins()
+    // The rule against twins compares the start of this change with its end, so its proof needs to
+    // know that no save undoes what an earlier one checked.
+    invariant has_no_twins(db)
 
     id = tx.new_id()
     wording = Wording { name: usual.title, category: usual.category, usual_tools: usual.tools }
@@ -33,6 +35,16 @@ export mutation load(_: Staff, edit db: State, edit tx: Tx, with_examples: Bool)
   for example in examples.jigs + examples.projects {
     kind: Kind = if example.provides.is_empty() { :project } else { :jig }
     _ = posts.publish(edit db, edit tx, kind, details_of(example, ids))
+  }
+}
+
+// This isn't true of every board, since twins from earlier releases stay. It's true while the
+// starter set loads, because that begins with no operations.
+spec fn has_no_twins(db: State) -> Bool {
+  every a: Text, b: Text {
+    if db.operations.row(a) is some(first) and db.operations.row(b) is some(second) {
+      a == b or name_key(first.name) != name_key(second.name)
+    }
   }
 }
 
