@@ -33,6 +33,11 @@ export mutation load(_: Staff, edit db: State, edit tx: Tx, with_examples: Bool)
 
   if not with_examples { return }
   for example in examples.jigs + examples.projects {
+    // No example takes the place of a post that was there already.
+    invariant every id: Text {
+      if (old db).posts.has(id) { identical(db.posts.row(id), (old db).posts.row(id)) }
+    }
+
     kind: Kind = if example.provides.is_empty() { :project } else { :jig }
     _ = posts.publish(edit db, edit tx, kind, details_of(example, ids))
   }
