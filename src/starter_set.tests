@@ -1,9 +1,10 @@
-import test_tabs { BrowserTab }
+import test_tabs { BrowserTab, css, open_tab }
 import server/scenarios
-import ./account { joined, signed_in }
+import ./account { joined, sign_in_by_form, signed_in }
 import ./main { play }
 import ./operations
-import ./scenes/screens { lanes_in }
+import ./scenes/screens { lanes_in, steps_in, verdict_in }
+import ./scenes/workshop { frame, miter_box, track }
 
 with scenarios, test_tabs
 
@@ -23,6 +24,29 @@ test "the examples give a beginner something in each lane" {
       "Splined picture frame, Bookcase with movable shelves",
       // 1, 2, 3 lacking
       "End-grain cutting board, Turned three-legged stool, Box-jointed tool tote",
+    ]
+  })
+}
+
+test "README.md's example runs as it's shown" {
+  play(() => {
+    tab = open_tab("/")
+    sign_in_by_form(tab, "admin", "a-password")
+    tab.click("Load the starter set")
+    tab.click("My bench")
+    for usual in [Usual.rough_cut, :sand, :drill, :glue, :finish] { tab.click(usual.title) }
+    tab.click("Board")
+    expect tab.texts(css(".total")) == ["2", "2", "3"]
+
+    tab.click(frame)
+    expect verdict_in(tab) == "You can build this after 3 jigs"
+    expect steps_in(tab) == [track, miter_box, "Spline cradle", frame]
+    expect tab.texts(css(".needs li")) == [
+      "Cut to rough size your tools", "Glue and clamp your tools",
+      "Rip a straight edge step 1", "Glue and clamp your tools",
+      "Cut true miters step 2", "Glue and clamp your tools",
+      "Rip a straight edge step 1", "Cut true miters step 2", "Slot corners for splines step 3",
+      "Glue and clamp your tools", "Sand smooth your tools",
     ]
   })
 }
