@@ -65,17 +65,17 @@ const length_size = 2
 
 type Marker = frame | other_segment | no_segment | end_of_image
 
-// Each of the codes from 0xc0 to 0xcf begins a frame, and says how it's compressed, apart from three
-// that the standard uses for other things.
+// Each of the codes from 0xc0 to 0xcf begins a frame, and says how it's compressed, apart from
+// three that the standard uses for other things.
 table marker_for(code: u8) -> Marker {
   0xc4        => :other_segment  // Huffman tables
   0xc8        => :other_segment  // reserved for extensions
   0xcc        => :other_segment  // settings for arithmetic coding
   0xc0..=0xcf => :frame
-  0x00        => :no_segment     // not a marker, but how 0xff is written among the pixels
-  0x01        => :no_segment     // for an arithmetic coder's own use
-  0xd0..=0xd7 => :no_segment     // a place among the pixels where a decoder can restart
-  0xd8        => :no_segment     // the start of an image
+  0x00        => :no_segment  // not a marker, but how 0xff is written among the pixels
+  0x01        => :no_segment  // for an arithmetic coder's own use
+  0xd0..=0xd7 => :no_segment  // a place among the pixels where a decoder can restart
+  0xd8        => :no_segment  // the start of an image
   0xd9        => :end_of_image
   else        => :other_segment
 }
